@@ -1,0 +1,24 @@
+type Denominator = Int where 1 <= it <= 1000
+
+test "equal values are equal fractions" (top: i16, bottom: Denominator, scale: Denominator) {
+  expect Fraction(Int(top) * scale, bottom * scale) == Fraction(top, bottom)
+  expect Fraction(top, bottom).is_whole() == (Int(top) % bottom == 0)
+}
+
+test "rounding agrees with whole-number division" (top: i16, bottom: Denominator) {
+  expect Fraction(top, bottom).floor().to_int() == Int(top).floor_div(bottom)
+  expect Fraction(top, bottom).ceil().to_int() == -(-Int(top)).floor_div(bottom)
+}
+
+test "thirds add up exactly" {
+  expect total([Fraction(1, 3), Fraction(1, 2), Fraction(1, 6)]) == Fraction(1)
+  expect Fraction(1, 3).minus(Fraction(1, 2)) == Fraction(-1, 6)
+  expect Fraction(1, 3).over(Fraction(-1, 2)) == Fraction(-2, 3)
+  expect Fraction(1, 3).is_below(Fraction(1, 2)) and not Fraction(1, 3).is_below(Fraction(1, 3))
+}
+
+test "a fraction can outgrow an Int" {
+  large = Fraction(Int.max_value())
+  expect large.times(large).to_int() is none
+  expect large.times(large).over(large) == large
+}
