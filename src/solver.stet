@@ -1,0 +1,123 @@
+// Solves linear inequalities exactly, for unknowns that are 0 or more and may have to be whole. It
+// uses the dual simplex method, and branches on an unknown that isn't whole yet.
+import ./fraction { Fraction }
+
+// The solver leans toward a low total cost, but stops at the first solution that it finds.
+pub data Unknown { cost: Fraction, is_whole: Bool } where not cost.is_negative()
+
+// The sum of each unknown times its weight is at most `limit`.
+pub data Inequality { weights: List<Fraction>, limit: Fraction }
+
+pub type Outcome = solved(List<Fraction>) | impossible | undecided
+
+// A row's variable equals `value`, less each weight times its column's variable. Variables are
+// numbered with the unknowns first, and then the slack of each inequality.
+data Row { variable: Int, value: Fraction, weights: List<Fraction> }
+data Tableau { columns: List<Int>, costs: List<Fraction>, rows: List<Row> }
+
+// Whole numbers can make the search exponential, so it gives up after `max_branches`. It always
+// decides a problem that has no whole unknowns.
+pub fn solve(unknowns: [Unknown], inequalities: [Inequality], max_branches: Int) -> Outcome {
+  var pending: List<Tableau> = [Tableau(unknowns, inequalities)], branches = 0
+  while pending.pop() is some(next) {
+    var tableau = next
+    if not tableau.make_feasible() { continue }
+
+    row = tableau.rows.first_where(row => is_unsettled(row, unknowns))
+      else return :solved(tableau.solution())
+    if branches == max_branches { return :undecided }
+    branches += 1
+
+    pending.push(tableau.with_row(row.value.floor().minus(row.value), negated(row.weights)))
+    pending.push(tableau.with_row(row.value.minus(row.value.ceil()), row.weights))
+  }
+
+  :impossible
+}
+
+fn is_unsettled(row: Row, unknowns: [Unknown]) -> Bool {
+  row.variable < unknowns.size and unknowns[row.variable].is_whole and not row.value.is_whole()
+}
+
+fn negated(weights: [Fraction]) -> List<Fraction> { weights.map(weight => weight.negated()) }
+
+fn Tableau.new(unknowns: [Unknown], inequalities: [Inequality]) -> Tableau {
+  Tableau {
+    columns: List.filled_by(unknowns.size, at => at),
+    costs: unknowns.map(unknown => unknown.cost),
+    rows: List.filled_by(inequalities.size, at => Row {
+      variable: unknowns.size + at,
+      value: inequalities[at].limit,
+      weights: inequalities[at].weights,
+    }),
+  }
+}
+
+fn Tableau.with_row(self, value: Fraction, weights: [Fraction]) -> Tableau {
+  row = Row { variable: @columns.size + @rows.size, value, weights }
+  Tableau { ..self, rows: @rows + [row] }
+}
+
+fn Tableau.solution(self) -> List<Fraction> {
+  var values = List.filled(@columns.size, Fraction(0))
+  for row in @rows {
+    if row.variable < values.size { values[row.variable] = row.value }
+  }
+
+  values
+}
+
+// Returns false if not even fractions can meet the inequalities. Both choices go to the lowest
+// variable (Bland's rule), which keeps the pivots from cycling.
+fn Tableau.make_feasible(edit self) -> Bool {
+  loop {
+    row = @rows.find_min_by(row => (not row.value.is_negative(), row.variable)) else return true
+    if not @rows[row].value.is_negative() { return true }
+    column = @entering_column(@rows[row]) else return false
+    @pivot(row, column)
+  }
+}
+
+// Finds the column that raises the row at the least cost.
+fn Tableau.entering_column(self, row: Row) -> Int? {
+  var best: (Int, Fraction)? = none
+  for column, weight in row.weights {
+    if not weight.is_negative() { continue }
+    price = @costs[column].over(weight.negated())
+    if best is some((rival, rival_price)) {
+      if rival_price.is_below(price) { continue }
+      if rival_price == price and @columns[rival] < @columns[column] { continue }
+    }
+
+    best = (column, price)
+  }
+
+  best?.0
+}
+
+fn Tableau.pivot(edit self, at: Int, column: Int) {
+  leaving = @rows[at]
+  scale = Fraction(1).over(leaving.weights[column])
+  var weights =
+    leaving.weights.map(weight => if weight.is_zero() { weight } else { weight.times(scale) })
+  weights[column] = scale
+  entering = Row { variable: @columns[column], value: leaving.value.times(scale), weights }
+  @columns[column] = leaving.variable
+
+  for other, edit row in @rows {
+    if other == at or row.weights[column].is_zero() { continue }
+    row.value = row.value.minus(row.weights[column].times(entering.value))
+    eliminate(edit row.weights, column, entering.weights)
+  }
+
+  eliminate(edit @costs, column, entering.weights)
+  @rows[at] = entering
+}
+
+// Rewrites `weights` without the variable that was in `column`, whose own row is now `entering`.
+fn eliminate(edit weights: [Fraction], column: Int, entering: [Fraction]) {
+  factor = replace(edit weights[column], Fraction(0))
+  for at, weight in entering {
+    if not weight.is_zero() { weights[at] = weights[at].minus(factor.times(weight)) }
+  }
+}

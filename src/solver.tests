@@ -1,0 +1,37 @@
+type Weight = Int where -4 <= it <= 4
+type Limit = Int where -12 <= it <= 12
+
+fn inequality(weights: [Int], limit: Int) -> Inequality {
+  Inequality { weights: weights.map(weight => Fraction(weight)), limit: Fraction(limit) }
+}
+
+fn unknowns(costs: [Int], is_whole: Bool) -> List<Unknown> {
+  costs.map(cost => Unknown { cost: Fraction(cost), is_whole })
+}
+
+test "the cheaper unknown is used first" {
+  rules = [inequality([-1, -1], -5), inequality([2, 0], 3)]
+  expect solve(unknowns([1, 2], false), rules, 0) == :solved([Fraction(3, 2), Fraction(7, 2)])
+  expect solve(unknowns([1, 2], true), rules, 9) == :solved([Fraction(1), Fraction(4)])
+}
+
+test "a search that's cut short doesn't say that there's no solution" {
+  rules = [inequality([2, 2], 7), inequality([-2, -2], -7)]
+  expect solve(unknowns([1, 1], true), rules, 1) == :undecided
+  expect solve(unknowns([1, 1], true), rules, 99) == :impossible
+}
+
+test "agrees with trying every point" (rows: [(Weight, Weight, Weight, Limit); 3]) {
+  fits = List.filled_by(125, n => [n % 5, n / 5 % 5, n / 25]).filter(point => {
+    rows.all(((a, b, c, limit)) => a * point[0] + b * point[1] + c * point[2] <= limit)
+  })
+
+  rules = rows.map(((a, b, c, limit)) => inequality([a, b, c], limit))
+    + [inequality([1, 0, 0], 4), inequality([0, 1, 0], 4), inequality([0, 0, 1], 4)]
+  outcome = solve(unknowns([0, 1, 1], true), rules, 999)
+  if outcome is :solved(values) {
+    expect fits.any(point => point.map(n => Fraction(n)) == values)
+  } else {
+    expect outcome == :impossible and fits.is_empty()
+  }
+}
