@@ -13,26 +13,39 @@ pub type Outcome = solved(List<Fraction>) | impossible | undecided
 // A row's variable equals `value`, less each weight times its column's variable. Variables are
 // numbered with the unknowns first, and then the slack of each inequality.
 data Row { variable: Int, value: Fraction, weights: List<Fraction> }
-data Tableau { columns: List<Int>, costs: List<Fraction>, rows: List<Row> }
+
+data Tableau {
+  columns: List<Int>,
+  costs: List<Fraction>,
+  rows: List<Row>,
+  branched_on: List<Int> = [],
+}
+
+// A search that only goes deeper can creep along an edge one unit at a time, far from any solution.
+// So after this many branches, it takes up the oldest one that's pending.
+const dive_length = 32
 
 // Whole numbers can make the search exponential, so it gives up after `max_branches`. It always
 // decides a problem that has no whole unknowns.
 pub fn solve(unknowns: [Unknown], inequalities: [Inequality], max_branches: Int) -> Outcome {
-  var pending: List<Tableau> = [Tableau(unknowns, inequalities)], branches = 0
-  while pending.pop() is some(next) {
-    var tableau = next
+  var pending = Deque<Tableau>(), branches = 0
+  pending.push_back(Tableau(unknowns, inequalities))
+  loop {
+    next = if branches % dive_length == 0 { pending.pop_front() } else { pending.pop_back() }
+    var tableau = next else return :impossible
     if not tableau.make_feasible() { continue }
 
-    row = tableau.rows.first_where(row => is_unsettled(row, unknowns))
+    // The unknowns take turns, for the same reason.
+    unsettled = tableau.rows.filter(row => is_unsettled(row, unknowns))
+    row = unsettled.min_by(row => tableau.branched_on.count(past => past == row.variable))
       else return :solved(tableau.solution())
     if branches == max_branches { return :undecided }
     branches += 1
+    tableau.branched_on.push(row.variable)
 
-    pending.push(tableau.with_row(row.value.floor().minus(row.value), negated(row.weights)))
-    pending.push(tableau.with_row(row.value.minus(row.value.ceil()), row.weights))
+    pending.push_back(tableau.with_row(row.value.floor().minus(row.value), negated(row.weights)))
+    pending.push_back(tableau.with_row(row.value.minus(row.value.ceil()), row.weights))
   }
-
-  :impossible
 }
 
 fn is_unsettled(row: Row, unknowns: [Unknown]) -> Bool {

@@ -1,0 +1,147 @@
+// Shares the stock among the kit's lines. Lines can compete for an item, so filling them one after
+// another would undercount. The solver proposes a plan, and the plan's own check decides.
+import graph
+import ./fraction { Fraction }
+import ./kit { Line }
+import ./plan { Draw, Plan }
+import ./solver { Inequality, Unknown }
+
+const default_max_branches = 2000
+
+pub type Filling = filled(Plan) | short | undecided
+
+// `is_most` is false if the search gave up before it had ruled out one more household.
+pub data Count { plan: Plan, is_most: Bool }
+
+pub type TooManyHouseholds {}
+
+// Splits the lines into groups that share no item, each of which can be filled by itself.
+pub fn groups(lines: [Line]) -> List<List<Line>> {
+  var linked = graph.UnionFind.new(), by_root = Map<Int, List<Line>>()
+  for line in lines {
+    for source in line.sources { _ = linked.union(line.item, source.item) }
+  }
+
+  for line in lines { by_root.get_or_insert(linked.find(line.item), []).push(line) }
+  by_root.values()
+}
+
+// Finds the most households whose kits can all be complete. `stock` has the usable amount of each
+// item.
+pub fn count(lines: [Line], stock: [Fraction], max_branches: Int = default_max_branches) -> Count {
+  require not lines.is_empty()
+  claim if succeeds { result.plan.is_sound(lines, stock) }
+
+  var best = Plan { households: 0, draws: [] }, is_most = true
+  var too_many = ceiling(lines, stock) + 1
+  var attempt = too_many - 1  // This is the answer unless lines compete.
+  while attempt > best.households {
+    match fill(lines, stock, attempt, max_branches) {
+      :filled(plan) => best = plan
+      :short => {
+        too_many = attempt
+        is_most = true
+      }
+      :undecided => {
+        too_many = attempt
+        is_most = false
+      }
+    }
+
+    attempt = best.households + (too_many - best.households) / 2
+  }
+
+  if not best.is_sound(lines, stock) { panic("the count's plan is sound") }
+  Count { plan: best, is_most }
+}
+
+fn ceiling(lines: [Line], stock: [Fraction]) -> Int {
+  lowest = lines.filter_map(line => line.reach(stock).to_int()).min() else fail TooManyHouseholds {}
+  if lowest == Int.max_value() { fail TooManyHouseholds {} }
+  lowest
+}
+
+pub fn can_fill(lines: [Line], stock: [Fraction], households: Int) -> Bool {
+  fill(lines, stock, households, default_max_branches) is :filled(_)
+}
+
+fn fill(lines: [Line], stock: [Fraction], households: Int, max_branches: Int) -> Filling {
+  claim if result is :filled(plan) {
+    plan.households == households and plan.is_sound(lines, stock)
+  }
+
+  if lines.any(line => line.reach(stock).is_below(Fraction(households))) { return :short }
+
+  var draws = List<Draw>(), is_decided = true
+  for group in groups(lines) {
+    match fill_group(group, stock, households, max_branches) {
+      :filled(part) => draws.extend(part.draws)
+      :short => return :short
+      :undecided => is_decided = false
+    }
+  }
+
+  if not is_decided { return :undecided }
+  plan = Plan { households, draws }
+  if not plan.is_sound(lines, stock) { panic("the solver's plan is sound") }
+  :filled(plan)
+}
+
+fn fill_group(lines: [Line], stock: [Fraction], households: Int, max_branches: Int) -> Filling {
+  if lines.all(line => not stock[line.item].is_below(line.need_for(households))) {
+    own = lines.map(line => Draw {
+      line: line.item,
+      source: line.sources[0],
+      steps: line.need_for(households),
+    })
+
+    return :filled(Plan { households, draws: own })
+  }
+
+  // There's one unknown for each source of each line: how many steps to draw from it.
+  var draws = List<Draw>(), unknowns = List<Unknown>()
+  for line in lines {
+    for source in line.sources {
+      draws.push(Draw { line: line.item, source, steps: Fraction(0) })
+
+      // A substitute costs double, so that households get the kit's own item where they can.
+      penalty = Fraction(if source.item == line.item { 1 } else { 2 })
+      cost = source.gives.over(line.need).times(penalty)
+      unknowns.push(Unknown { cost, is_whole: source.has_whole_steps })
+    }
+  }
+
+  items = Set.of(draws.map(draw => draw.source.item))
+  inequalities = lines.map(line => line_is_filled(line, households, draws))
+    + items.map(item => item_is_not_overdrawn(item, stock[item], draws))
+  match solver.solve(unknowns, inequalities, max_branches) {
+    :solved(steps) => {
+      for at, edit draw in draws { draw.steps = steps[at] }
+      :filled(Plan { households, draws: draws.filter(draw => draw.steps.is_positive()) })
+    }
+    :impossible => :short
+    :undecided => :undecided
+  }
+}
+
+fn line_is_filled(line: Line, households: Int, draws: [Draw]) -> Inequality {
+  Inequality {
+    weights: draws.map(draw => if draw.line == line.item {
+      draw.source.gives.negated()
+    } else {
+      Fraction(0)
+    }),
+    limit: line.need_for(households).negated(),
+  }
+}
+
+fn item_is_not_overdrawn(item: kit.ItemId, held: Fraction, draws: [Draw]) -> Inequality {
+  Inequality {
+    weights: draws.map(draw => if draw.source.item == item {
+      draw.source.takes
+    } else {
+      Fraction(0)
+    }),
+    limit: held,
+  }
+}
