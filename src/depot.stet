@@ -1,0 +1,183 @@
+// Reads a depot's files into one value, with every amount in its item's common unit.
+import time
+import ./fraction { Fraction }
+import ./kit { ItemId, Line }
+import ./lots { Days, Lot, Quantity }
+import ./sheet { Row }
+import ./units { Packs, Unit }
+
+// The text of each file. A depot with no packs or no substitutes leaves that one empty.
+pub data Files { kit: Text, stock: Text, packs: Text = "", substitutes: Text = "" }
+
+// A kit item or a substitute. It's reported in `unit`, which is the one it was first named with.
+pub data Item { name: Text, unit: Unit }
+
+data Holding { item: ItemId, lot: Lot, unit_size: Fraction }
+
+// The kit's items come first, so lines[id].item is id.
+pub type Depot {
+  pub readonly items: List<Item> = [],
+  pub readonly lines: List<Line> = [],
+  pub readonly unused: Map<Text, Text> = Map(),  // names in stock.csv that no line can use, by key
+  ids: Map<Text, ItemId> = Map(),
+  holdings: List<Holding> = [],
+}
+
+pub fn Depot.new(files: Files) -> Depot {
+  packs = Packs(files.packs)
+  var depot = Depot {}
+  depot.read_kit(files.kit, packs)
+  depot.read_substitutes(files.substitutes, packs)
+  depot.read_stock(files.stock, packs)
+  depot
+}
+
+// The usable amount of each item on that day.
+pub fn Depot.usable(self, day: time.Date, min_days: Days) -> List<Fraction> {
+  @totals(day, min_days, breakdown => breakdown.usable)
+}
+
+// Adds up one part of every lot, for each item.
+pub fn Depot.totals(
+  self,
+  day: time.Date,
+  min_days: Days,
+  part: fn(lots.Breakdown) -> Quantity,
+) -> List<Fraction> {
+  var totals = List.filled(@items.size, Fraction(0))
+  for holding in @holdings {
+    amount = sheet.exactly(part(holding.lot.breakdown(day, min_days))).times(holding.unit_size)
+    totals[holding.item] = totals[holding.item].plus(amount)
+  }
+
+  totals
+}
+
+fn Depot.read_kit(edit self, text: Str, packs: Packs) {
+  for row in sheet.rows("kit.csv", text, ["item", "quantity", "unit"]) {
+    if @ids.has(row.key("item")) { fail row.mistake("{row.cell("item")} is already in the kit") }
+    (item, unit) = @item_and_unit(row, "item", "unit", packs)
+    need = row.positive("quantity").times(unit.size)
+    check_whole_pieces(row, "quantity", need, unit)
+    @lines.push(Line(item, unit.measure, need))
+  }
+
+  if @lines.is_empty() {
+    fail sheet.Mistake { file: "kit.csv", line: 1, message: "the kit has no items" }
+  }
+}
+
+fn Depot.read_substitutes(edit self, text: Str, packs: Packs) {
+  if text.is_blank() { return }
+  columns = ["item", "quantity", "unit", "substitute", "substitute_quantity", "substitute_unit"]
+  for row in sheet.rows("substitutes.csv", text, columns) {
+    (item, unit) = @item_and_unit(row, "item", "unit", packs)
+    if item >= @lines.size { fail row.mistake("{row.cell("item")} isn't in the kit") }
+
+    (substitute, substitute_unit) = @item_and_unit(row, "substitute", "substitute_unit", packs)
+    if @lines[item].sources.any(source => source.item == substitute) {
+      fail row.mistake("{row.cell("substitute")} already counts as {row.cell("item")}")
+    }
+
+    replaced = row.positive("quantity").times(unit.size)
+    used = row.positive("substitute_quantity").times(substitute_unit.size)
+    @lines[item].allow(substitute, substitute_unit.measure, used.over(replaced))
+  }
+}
+
+fn Depot.read_stock(edit self, text: Str, packs: Packs) {
+  // Every column is required, since a misspelled "reserved" would make that stock count.
+  columns = ["lot", "item", "quantity", "unit", "expires", "reserved", "damaged"]
+  var first_lines = Map<(Text, ItemId), Int>()
+  var dated = Set<ItemId>()
+  var undated = List<(ItemId, Row)>()
+  for row in sheet.rows("stock.csv", text, columns) {
+    if not @ids.has(row.key("item")) {
+      _ = @unused.get_or_insert(row.key("item"), row.cell("item"))
+      continue
+    }
+
+    (item, unit) = @item_and_unit(row, "item", "unit", packs)
+    first_line = first_lines.get_or_insert((row.key("lot"), item), row.line)
+    if first_line != row.line {
+      fail row.mistake(
+        "lot {row.cell("lot")} of {row.cell("item")} is already on line {first_line}"
+      )
+    }
+
+    lot = read_lot(row, unit)
+    if lot.expires is not none { dated.add(item) }
+    if row.cell("expires").is_empty() { undated.push((item, row)) }
+    @holdings.push(Holding { item, lot, unit_size: unit.size })
+  }
+
+  // A forgotten date would make food count for ever.
+  for (item, row) in undated {
+    if dated.has(item) {
+      fail row.mistake("other lots of {row.cell("item")} expire, so give a date or write never")
+    }
+  }
+}
+
+// Adds the item if it's new. Nothing converts between weight, volume and pieces.
+fn Depot.item_and_unit(
+  edit self,
+  row: Row,
+  item_column: Str,
+  unit_column: Str,
+  packs: Packs,
+) -> (ItemId, Unit) {
+  unit = packs.unit(row, item_column, unit_column)
+  id = @ids.get_or_insert(row.key(item_column), @items.size)
+  if id == @items.size { @items.push(Item { name: row.cell(item_column), unit }) }
+
+  item = @items[id]
+  if item.unit.measure != unit.measure {
+    fail row.mistake(
+      "{item.name} is {item.unit.measure.verb}, so it can't be given in \"{unit.name}\""
+    )
+  }
+
+  (id, unit)
+}
+
+fn read_lot(row: Row, unit: Unit) -> Lot {
+  quantity = read_pieces(row, "quantity", unit)
+  Lot {
+    quantity,
+    reserved: read_part(row, "reserved", quantity, unit),
+    damaged: read_part(row, "damaged", quantity, unit),
+    expires: read_expiry(row),
+  }
+}
+
+fn read_part(row: Row, column: Str, whole: Quantity, unit: Unit) -> Quantity {
+  cell = row.cell(column)
+  if cell.is_empty() { return 0 }
+  if cell.equals_no_case_ascii("all") { return whole }
+  part = read_pieces(row, column, unit)
+  if part > whole { fail row.mistake("{column} is more than the lot's quantity") }
+  part
+}
+
+fn read_pieces(row: Row, column: Str, unit: Unit) -> Quantity {
+  quantity = row.quantity(column)
+  check_whole_pieces(row, column, sheet.exactly(quantity).times(unit.size), unit)
+  quantity
+}
+
+fn check_whole_pieces(row: Row, column: Str, amount: Fraction, unit: Unit) {
+  if unit.measure.is_counted and not amount.is_whole() {
+    fail row.mistake("{column} doesn't come to a whole number of pieces")
+  }
+}
+
+// A label that gives only a month is taken at its first day, which is the safe reading.
+fn read_expiry(row: Row) -> time.Date? {
+  cell = row.cell("expires")
+  if cell.is_empty() or cell.equals_no_case_ascii("never") { return none }
+  if time.Date.parse(cell) is some(date) { return date }
+  month = time.YearMonth.parse(cell)
+    else fail row.mistake("expires is \"{cell}\", but must be like 2027-03-31, 2027-03 or never")
+  month.first_day()
+}

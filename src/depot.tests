@@ -1,0 +1,94 @@
+const stock_header = "lot,item,quantity,unit,expires,reserved,damaged"
+const substitutes_header = "item,quantity,unit,substitute,substitute_quantity,substitute_unit"
+
+fn load(stock: Str = "", substitutes: Str = "", kit: Str = "Rice,5,kg\nSoap,2,each") -> Depot {
+  Depot(Files {
+    kit: "item,quantity,unit\n{kit}",
+    stock: "{stock_header}\n{stock}",
+    packs: "item,pack,quantity,unit\nrice,sack,25,kg\nsoap,box,5,each",
+    substitutes: "{substitutes_header}\n{substitutes}",
+  })
+}
+
+fn problem(stock: Str = "", substitutes: Str = "", kit: Str = "Rice,5,kg\nSoap,2,each") -> Text {
+  _ = load(stock, substitutes, kit) catch e { return "{e}" }
+  "none"
+}
+
+fn usable_on(day: Str, stock: Str) -> List<Int?> {
+  date = time.Date.parse(day) else panic("that's a date")
+  load(stock).usable(date, 30).map(amount => amount.to_int())
+}
+
+test "lots in different units add up, less what doesn't count" {
+  stock = """
+    A,rice,10,sack,2027-12-31,2,0.5
+    B,RICE,500,g,never,,
+    C,rice,99,kg,2027-02-05,,
+    A,soap,3,box,,,0.2
+    D,soap,99,box,,ALL,
+    E,soap,99,box,,1,all
+    """
+  expect usable_on("2027-01-06", stock) == [287_000, 14]
+  expect usable_on("2027-01-07", stock) == [188_000, 14]
+}
+
+test "a month alone expires on its first day" {
+  expect usable_on("2027-03-02", "A,rice,1,g,2027-04,,") == [1, 0]
+  expect usable_on("2027-03-03", "A,rice,1,g,2027-04,,") == [0, 0]
+}
+
+test "a substitute is allowed in the direction and ratio of its row" {
+  depot = load(substitutes: "rice,1,sack,Pasta,30,kg\nsoap,1,each,rice,100,g")
+  expect depot.items.map(item => item.name) == ["Rice", "Soap", "Pasta"]
+  rates = depot.lines.map(line => {
+    line.sources[1..].map(source => (source.item, source.takes.over(source.gives)))
+  })
+
+  expect rates == [[(2, Fraction(6, 5))], [(0, Fraction(100))]]
+}
+
+test "a donation that the kit can't use is named, and needs no pack size" {
+  expect load("A,Toys,some,crates,,,\nB,toys,1,bag,,,").unused.values() == ["Toys"]
+}
+
+table BadLot  | rows: Str                               | message: Str {
+  twice       | "A,rice,1,kg,,,\na,Rice,1,kg,,,"        | "line 3: lot a of Rice is already on line 2"
+  nameless    | ",rice,1,kg,,,"                         | "line 2: lot is blank"
+  by_volume   | "A,rice,1,l,,,"                         | "line 2: Rice is weighed, so it can't be given in \"l\""
+  half_a_bar  | "A,soap,0.5,box,,,"                     | "line 2: quantity doesn't come to a whole number of pieces"
+  overbooked  | "A,rice,1,kg,,2,"                       | "line 2: reserved is more than the lot's quantity"
+  flagged     | "A,rice,1,kg,,,yes"                     | "line 2: damaged is \"yes\", but must be 0 or more"
+  local_date  | "A,rice,1,kg,3/4/2027,,"                | "line 2: expires is \"3/4/2027\", but must be like"
+  no_such_day | "A,rice,1,kg,2027-02-29,,"              | "line 2: expires is \"2027-02-29\", but must be like"
+  no_date     | "A,rice,1,kg,,,\nB,rice,1,kg,2027-05,," | "line 2: other lots of rice expire"
+}
+
+test "a lot that's in doubt is refused" {
+  bad = each(BadLot.all)
+  expect problem(bad.rows).starts_with("stock.csv, {bad.message}")
+}
+
+test "a misspelled reserved column is refused" {
+  files = Files { kit: "item,quantity,unit\nrice,1,g", stock: stock_header.replace("ved", "vd") }
+  expect Depot(files) fails sheet.Mistake { line: 1, .. }
+}
+
+test "a kit that's in doubt is refused" {
+  expect problem(kit: "") == "kit.csv, line 1: the kit has no items"
+  expect problem(kit: "rice,1,kg\nRice,2,kg") == "kit.csv, line 3: Rice is already in the kit"
+  expect problem(kit: "rice,0,kg") == "kit.csv, line 2: quantity must be more than 0"
+  expect problem(kit: "pot,0.5,each")
+    == "kit.csv, line 2: quantity doesn't come to a whole number of pieces"
+}
+
+test "a substitute that's in doubt is refused" {
+  expect problem(substitutes: "pasta,1,kg,rice,1,kg")
+    == "substitutes.csv, line 2: pasta isn't in the kit"
+  expect problem(substitutes: "rice,2,kg,rice,1,kg")
+    == "substitutes.csv, line 2: rice already counts as rice"
+  expect problem(substitutes: "rice,1,kg,pasta,1,kg\nrice,1,kg,pasta,2,kg")
+    == "substitutes.csv, line 3: pasta already counts as rice"
+  expect problem(substitutes: "rice,1,kg,pasta,0,kg")
+    == "substitutes.csv, line 2: substitute_quantity must be more than 0"
+}
