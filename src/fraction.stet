@@ -113,6 +113,23 @@ pub fn Fraction.to_int(self) -> Int? {
   if @is_whole() { @numerator.to_int() } else { none }
 }
 
+// Writes the number for people, as in 1,234.5, and drops any digits after `places`.
+pub fn Fraction.rounded_down(self, places: Size) -> Text {
+  require not @is_negative()
+
+  scaled = @times(whole(Integer.from_int(10).pow(places))).floor()
+  var text = "{scaled.numerator}".pad_start(places + 1, '0')
+  point = text.size - places
+  decimals = Text(text[point..])
+  text.truncate(point)
+  for at in reverse 1..point {
+    if (point - at) % 3 == 0 { text.insert(at, ",") }
+  }
+
+  last = decimals.bytes.find_last_where(digit => digit != '0') else return text
+  "{text}.{decimals[..last + 1]}"
+}
+
 pub fn total(fractions: [Fraction]) -> Fraction {
   var sum = Fraction(0)
   for fraction in fractions { sum = sum.plus(fraction) }

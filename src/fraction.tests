@@ -22,3 +22,10 @@ test "a fraction can outgrow an Int" {
   expect large.times(large).to_int() is none
   expect large.times(large).over(large) == large
 }
+
+test "a number is shown with commas, and never as more than it is" {
+  expect Fraction(0).rounded_down(2) == "0" and Fraction(100).rounded_down(2) == "100"
+  expect Fraction(2, 3).rounded_down(2) == "0.66" and Fraction(1, 20).rounded_down(6) == "0.05"
+  expect Fraction(2_469_135, 2).rounded_down(2) == "1,234,567.5"
+  expect Fraction(999_999, 2).rounded_down(0) == "499,999"
+}

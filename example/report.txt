@@ -1,0 +1,32 @@
+On 2027-01-08 the depot can fully supply 237 households.
+
+Households that each kit item could serve, taken alone
+  Item         Per kit  Unit  Own stock  With substitutes
+  Rice              10  lb          334               413
+  Lentils            4  lb          212               432
+  Cooking oil        1  l           237               237
+  Tuna               6  can         240               306
+  Water              5  gal         465               465
+  Soap               4  each        450               450
+  Blanket            2  each        225               278
+
+Substitutes that the count relies on
+  Give   Amount  Unit  In place of  Amount  Unit
+  Beans      98  lb    Lentils          98  lb
+  Sheet      72  each  Blanket          24  each
+
+Stock (Expiring means expired, or with under 30 days left)
+  Item         Unit    Usable  Reserved  Damaged  Expiring
+  Rice         lb    3,343.23       400   110.23         0
+  Lentils      lb         850         0       50         0
+  Cooking oil  l       237.65         0     16.2       162
+  Tuna         can      1,440         0        0         0
+  Water        gal   2,325.95    228.24        0         0
+  Soap         each     1,800         0        0         0
+  Blanket      each       450        50      100         0
+  Pasta        lb      992.08         0        0         0
+  Beans        lb      881.84         0        0         0
+  Sardines     each       600         0        0         0
+  Sheet        each       320         0        0         0
+
+In stock, but neither in the kit nor a substitute: Winter coats

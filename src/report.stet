@@ -1,0 +1,118 @@
+// Writes the report, a section at a time.
+import printf
+import time
+import unicode
+import ./allocation { Count }
+import ./depot { Depot, Item }
+import ./fraction { Fraction }
+import ./lots { Days }
+
+pub data Request { day: time.Date, min_days: Days }
+
+pub fn write(depot: Depot, request: Request) -> Text {
+  stock = depot.usable(request.day, request.min_days)
+  count = allocation.count(depot.lines, stock)
+  sections: List<Text> = [
+    headline(request.day, count),
+    kit_section(depot, stock),
+    substitutes_section(depot, count),
+    stock_section(depot, request),
+    unused_section(depot),
+  ]
+
+  sections.filter(section => not section.is_empty()).join("\n")
+}
+
+fn headline(day: time.Date, count: Count) -> Text {
+  households = count.plan.households
+  noun = if households == 1 { "household" } else { "households" }
+  text = "On {day} the depot can fully supply {count_text(count)} {noun}.\n"
+  if count.is_most { return text }
+  text + "The substitutes are too tangled to rule out a higher count.\n"
+}
+
+fn count_text(count: Count) -> Text {
+  "{if count.is_most { "" } else { "at least " }}{count.plan.households.with_commas()}"
+}
+
+fn kit_section(depot: Depot, stock: [Fraction]) -> Text {
+  rows = depot.lines.map(line => {
+    item = depot.items[line.item]
+    cells([
+      item.name,
+      line.need.over(item.unit.size).rounded_down(6),
+      item.unit.name,
+      stock[line.item].over(line.need).rounded_down(0),
+      line.reach(stock).rounded_down(0),
+    ])
+  })
+
+  section(
+    "Households that each kit item could serve, taken alone",
+    ["Item", "Per kit", "Unit", "Own stock", "With substitutes"],
+    [:left, :right, :left, :right, :right],
+    rows,
+  )
+}
+
+fn substitutes_section(depot: Depot, count: Count) -> Text {
+  rows = count.plan.draws.filter(draw => draw.source.item != draw.line).map(draw => {
+    used = depot.items[draw.source.item]
+    replaced = depot.items[draw.line]
+    cells([
+      used.name,
+      amount_text(draw.taken(), used),
+      used.unit.name,
+      replaced.name,
+      amount_text(draw.filled(), replaced),
+      replaced.unit.name,
+    ])
+  })
+
+  section(
+    "Substitutes that the count relies on",
+    ["Give", "Amount", "Unit", "In place of", "Amount", "Unit"],
+    [:left, :right, :left, :left, :right, :left],
+    rows,
+  )
+}
+
+fn stock_section(depot: Depot, request: Request) -> Text {
+  Request { day, min_days } = request
+  columns = [
+    depot.usable(day, min_days),
+    depot.totals(day, min_days, lot => lot.reserved),
+    depot.totals(day, min_days, lot => lot.damaged),
+    depot.totals(day, min_days, lot => lot.expiring),
+  ]
+
+  rows = List.filled_by(depot.items.size, id => {
+    item = depot.items[id]
+    cells([item.name, item.unit.name]) + columns.map(totals => amount_text(totals[id], item))
+  })
+
+  section(
+    "Stock (Expiring means expired, or with under {min_days.with_noun("day", "days")} left)",
+    ["Item", "Unit", "Usable", "Reserved", "Damaged", "Expiring"],
+    [:left, :left, :right, :right, :right, :right],
+    rows,
+  )
+}
+
+fn unused_section(depot: Depot) -> Text {
+  if depot.unused.is_empty() { return "" }
+  "In stock, but neither in the kit nor a substitute: {name_list(depot.unused.values())}\n"
+}
+
+fn name_list(names: [Text]) -> Text { printf.replace_control_chars(names.join(", ")) }
+
+fn amount_text(amount: Fraction, item: Item) -> Text { amount.over(item.unit.size).rounded_down(2) }
+
+fn cells(texts: [Text]) -> List<Text> { copy texts }
+
+// A section with no rows is left out.
+fn section(title: Str, header: [Text], alignments: [unicode.Align], rows: [List<Text>]) -> Text {
+  if rows.is_empty() { return "" }
+  lines = unicode.format_table([cells(header)] + rows, alignments).lines().map(line => "  {line}\n")
+  "{title}\n{lines.join("")}"
+}
