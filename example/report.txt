@@ -1,4 +1,5 @@
 On 2027-01-08 the depot can fully supply 237 households.
+Limited by: Cooking oil
 
 Households that each kit item could serve, taken alone
   Item         Per kit  Unit  Own stock  With substitutes

@@ -3,6 +3,7 @@ import printf
 import time
 import unicode
 import ./allocation { Count }
+import ./bottlenecks
 import ./depot { Depot, Item }
 import ./fraction { Fraction }
 import ./lots { Days }
@@ -13,7 +14,7 @@ pub fn write(depot: Depot, request: Request) -> Text {
   stock = depot.usable(request.day, request.min_days)
   count = allocation.count(depot.lines, stock)
   sections: List<Text> = [
-    headline(request.day, count),
+    headline(request.day, count) + "Limited by: {limiting_text(depot, stock, count)}\n",
     kit_section(depot, stock),
     substitutes_section(depot, count),
     stock_section(depot, request),
@@ -33,6 +34,11 @@ fn headline(day: time.Date, count: Count) -> Text {
 
 fn count_text(count: Count) -> Text {
   "{if count.is_most { "" } else { "at least " }}{count.plan.households.with_commas()}"
+}
+
+fn limiting_text(depot: Depot, stock: [Fraction], count: Count) -> Text {
+  items = bottlenecks.limiting(depot.lines, stock, count.plan.households + 1)
+  name_list(items.map(item => depot.items[item].name))
 }
 
 fn kit_section(depot: Depot, stock: [Fraction]) -> Text {

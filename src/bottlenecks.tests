@@ -1,0 +1,43 @@
+import ./model { Sample }
+
+fn amounts(numbers: [Int]) -> List<Fraction> { numbers.map(number => Fraction(number)) }
+
+fn plain_lines(count: Size) -> List<Line> {
+  List.filled_by(count, item => Line(item, :count, Fraction(1)))
+}
+
+test "every item in a tie is named" {
+  expect limiting(plain_lines(3), amounts([4, 5, 4]), 5) == [0, 2]
+}
+
+test "lines that compete are all named, but not one that has another source" {
+  var lines = plain_lines(4)
+  for edit line in lines { line.allow(4, :count, Fraction(1)) }
+  lines[1].allow(5, :count, Fraction(1))
+  expect limiting(lines, amounts([4, 0, 4, 4, 1, 99]), 5) == [0, 2, 3]
+}
+
+test "the named lines do limit the count, and the others don't" (sample: Sample) {
+  set_time_limit(120s)
+  pieces = sample.held()
+  most = sample.most([0, 1, 2], pieces)
+  named = limiting(sample.lines(), sample.stock(), most + 1)
+  expect not named.is_empty()
+
+  for line in 0..3 {
+    (a, b) = ((line + 1) % 3, (line + 2) % 3)
+    sets: List<List<Int>> = [[], [a], [b], [a, b]]
+    spoils = sets.map(others => {
+      (others.is_empty() or sample.most(others, pieces) > most)
+        and sample.most(others + [line], pieces) == most
+    })
+
+    if named.has(line) { expect spoils.has(true) }
+
+    // A line that's short by itself, or whose purchase alone would help, is never missed.
+    if spoils[0] or spoils[3] { expect named.has(line) }
+  }
+
+  rest = [0, 1, 2].filter(line => not named.has(line))
+  expect rest.is_empty() or sample.most(rest, pieces) > most
+}
