@@ -1,6 +1,22 @@
 On 2027-01-08 the depot can fully supply 237 households.
 Limited by: Cooking oil
 
+Month by month, if no stock arrives or leaves
+  Date        Households  Limited by                Lots newly too near expiry
+  2027-01-08         237  Cooking oil
+  2027-02-08         237  Cooking oil
+  2027-03-08         237  Cooking oil
+  2027-04-08         199  Cooking oil               Cooking oil
+  2027-05-08         199  Cooking oil               Rice
+  2027-06-08         199  Cooking oil               Water
+  2027-07-08         199  Cooking oil
+  2027-08-08         199  Cooking oil               Beans
+  2027-09-08         199  Cooking oil               Sardines
+  2027-10-08         199  Cooking oil
+  2027-11-08          79  Rice                      Rice
+  2027-12-08           0  Cooking oil               Cooking oil
+  2028-01-08           0  Rice, Cooking oil, Water  Water, Pasta
+
 Households that each kit item could serve, taken alone
   Item         Per kit  Unit  Own stock  With substitutes
   Rice              10  lb          334               413

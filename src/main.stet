@@ -16,8 +16,9 @@ import ./sheet
 // hold packs.csv and substitutes.csv.
 data Options {
   folder: cli.File,
-  date: time.Date?,     // report on this day, such as 2027-03-31, and not today
-  min_days: Days = 30,  // count only stock with at least N days left before it expires
+  date: time.Date?,            // report on this day, such as 2027-03-31, and not today
+  min_days: Days = 30,         // count only stock with at least N days left before it expires
+  months: report.Months = 12,  // project the count N months ahead
 }
 
 Options is cli.Cli { folder as "FOLDER", date as "--date DATE" }
@@ -38,7 +39,12 @@ fn read_if_present(path: Path) -> Text {
 fn today() -> time.Date { zone.local(system.time_zone()).to_local(Clock.now()).date }
 
 fn run(options: Options) -> Text {
-  request = report.Request { day: options.date else today(), min_days: options.min_days }
+  request = report.Request {
+    day: options.date else today(),
+    min_days: options.min_days,
+    months: options.months,
+  }
+
   report.write(Depot(read_files(options.folder.path())), request)
 }
 
@@ -53,6 +59,7 @@ fn main() -> u8 {
       sheet.Mistake(mistake) => stop(1, "{mistake}")
       allocation.TooManyHouseholds(_) =>
         stop(1, "there are too many kits to count; check the units")
+      report.PastTheCalendar(_) => stop(2, "--months goes past the year 9999")
       io.Error(failure) => stop(2, "{failure}")
       zone.UnknownZone(_) => stop(2, "the time zone is unknown, so give the day with --date")
     }

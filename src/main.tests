@@ -54,6 +54,8 @@ test "a wrong option or a file that can't be read exits with 2" with scenarios {
 
     expect run_command("d --min-days -1").exit_code == 2
     expect run_command("d --date 2027-02-30").exit_code == 2
+    expect run_command("d --months {each(99_999, Int.max_value())}")
+      == CommandResult { exit_code: 2, stderr: "readiness: --months goes past the year 9999\n" }
     expect run_command("--help").stdout.contains("usage")
 
     write_file("d/substitutes.csv", [u8(0xff)])

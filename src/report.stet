@@ -8,13 +8,17 @@ import ./depot { Depot, Item }
 import ./fraction { Fraction }
 import ./lots { Days }
 
-pub data Request { day: time.Date, min_days: Days }
+pub type Months = Int where it >= 0
+pub data Request { day: time.Date, min_days: Days, months: Months }
+
+pub type PastTheCalendar {}
 
 pub fn write(depot: Depot, request: Request) -> Text {
   stock = depot.usable(request.day, request.min_days)
   count = allocation.count(depot.lines, stock)
   sections: List<Text> = [
     headline(request.day, count) + "Limited by: {limiting_text(depot, stock, count)}\n",
+    projection_section(depot, request),
     kit_section(depot, stock),
     substitutes_section(depot, count),
     stock_section(depot, request),
@@ -39,6 +43,37 @@ fn count_text(count: Count) -> Text {
 fn limiting_text(depot: Depot, stock: [Fraction], count: Count) -> Text {
   items = bottlenecks.limiting(depot.lines, stock, count.plan.households + 1)
   name_list(items.map(item => depot.items[item].name))
+}
+
+fn projection_section(depot: Depot, request: Request) -> Text {
+  if request.months == 0 { return "" }
+  if request.day.plus_months(request.months) is none { fail PastTheCalendar {} }
+
+  var rows = List<List<Text>>(), previous = List<Fraction>(), outcome = List<Text>()
+  for month in 0..=request.months {
+    // Counting from the first day keeps the 31st from drifting to the 28th after February.
+    day = request.day.plus_months(month) else panic("the last month is in the calendar")
+    stock = depot.usable(day, request.min_days)
+    if stock != previous {
+      count = allocation.count(depot.lines, stock)
+      outcome = [count_text(count), limiting_text(depot, stock, count)]
+    }
+
+    var lost = List<Text>()
+    for id, before in previous {
+      if stock[id].is_below(before) { lost.push(depot.items[id].name) }
+    }
+
+    rows.push(cells(["{day}"]) + outcome + [name_list(lost)])
+    previous = stock
+  }
+
+  section(
+    "Month by month, if no stock arrives or leaves",
+    ["Date", "Households", "Limited by", "Lots newly too near expiry"],
+    [:left, :right, :left, :left],
+    rows,
+  )
 }
 
 fn kit_section(depot: Depot, stock: [Fraction]) -> Text {
@@ -84,7 +119,7 @@ fn substitutes_section(depot: Depot, count: Count) -> Text {
 }
 
 fn stock_section(depot: Depot, request: Request) -> Text {
-  Request { day, min_days } = request
+  Request { day, min_days, months: _ } = request
   columns = [
     depot.usable(day, min_days),
     depot.totals(day, min_days, lot => lot.reserved),
