@@ -1,8 +1,8 @@
-item,quantity,unit
-Rice,10,lb
-Lentils,4,lb
-Cooking oil,1,l
-Tuna,6,can
-Water,5,gal
-Soap,4,each
-Blanket,2,each
+item,quantity,unit,buy_in
+Rice,10,lb,quintal
+Lentils,4,lb,sack
+Cooking oil,1,l,case
+Tuna,6,can,case
+Water,5,gal,case
+Soap,4,each,box
+Blanket,2,each,

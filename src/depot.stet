@@ -18,6 +18,7 @@ data Holding { item: ItemId, lot: Lot, unit_size: Fraction }
 pub type Depot {
   pub readonly items: List<Item> = [],
   pub readonly lines: List<Line> = [],
+  pub readonly buying_units: List<Unit> = [],    // for each line
   pub readonly unused: Map<Text, Text> = Map(),  // names in stock.csv that no line can use, by key
   ids: Map<Text, ItemId> = Map(),
   holdings: List<Holding> = [],
@@ -60,6 +61,10 @@ fn Depot.read_kit(edit self, text: Str, packs: Packs) {
     need = row.positive("quantity").times(unit.size)
     check_whole_pieces(row, "quantity", need, unit)
     @lines.push(Line(item, unit.measure, need))
+
+    buying_column = if row.cell("buy_in").is_empty() { "unit" } else { "buy_in" }
+    (_, buying_unit) = @item_and_unit(row, "item", buying_column, packs)
+    @buying_units.push(buying_unit)
   }
 
   if @lines.is_empty() {

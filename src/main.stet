@@ -19,6 +19,7 @@ data Options {
   date: time.Date?,            // report on this day, such as 2027-03-31, and not today
   min_days: Days = 30,         // count only stock with at least N days left before it expires
   months: report.Months = 12,  // project the count N months ahead
+  target: report.Target?,      // list what to buy to supply N households
 }
 
 Options is cli.Cli { folder as "FOLDER", date as "--date DATE" }
@@ -43,6 +44,7 @@ fn run(options: Options) -> Text {
     day: options.date else today(),
     min_days: options.min_days,
     months: options.months,
+    target: options.target,
   }
 
   report.write(Depot(read_files(options.folder.path())), request)

@@ -24,6 +24,22 @@ test "the day and the margin decide what counts" with scenarios {
   })
 }
 
+test "a target is met in whole packs" with scenarios {
+  with_depot(() => {
+    write_file("d/kit.csv", "item,quantity,unit,buy_in\nRice,5,lb,kg\nSoap,2,each,\n")
+    expect run_command("d --date 2027-01-07 --target 20").stdout.contains("""
+      Purchases to supply 20 households
+        Buy   Amount  Unit
+        Rice      23  kg
+        Soap      16  each
+      """)
+    expect run_command("d --date 2027-01-07 --target 10").stdout
+      .contains("Nothing has to be bought to supply 10 households.")
+    expect run_command("d --target {Int.max_value()}").stdout.contains("18,446,744,073,709,551,590")
+    expect run_command("d --target 0").exit_code == 2
+  })
+}
+
 test "a mistake in a file exits with 1, and prints no count" with scenarios {
   with_depot(() => {
     write_file("d/packs.csv", "item,pack,quantity,unit\nRice,sack,0,kg\n")

@@ -7,9 +7,11 @@ import ./bottlenecks
 import ./depot { Depot, Item }
 import ./fraction { Fraction }
 import ./lots { Days }
+import ./purchases { Offer, Purchase }
 
 pub type Months = Int where it >= 0
-pub data Request { day: time.Date, min_days: Days, months: Months }
+pub type Target = Int where it >= 1
+pub data Request { day: time.Date, min_days: Days, months: Months, target: Target? = none }
 
 pub type PastTheCalendar {}
 
@@ -19,6 +21,7 @@ pub fn write(depot: Depot, request: Request) -> Text {
   sections: List<Text> = [
     headline(request.day, count) + "Limited by: {limiting_text(depot, stock, count)}\n",
     projection_section(depot, request),
+    if request.target is some(target) { target_section(depot, stock, target) } else { "" },
     kit_section(depot, stock),
     substitutes_section(depot, count),
     stock_section(depot, request),
@@ -29,11 +32,14 @@ pub fn write(depot: Depot, request: Request) -> Text {
 }
 
 fn headline(day: time.Date, count: Count) -> Text {
-  households = count.plan.households
-  noun = if households == 1 { "household" } else { "households" }
-  text = "On {day} the depot can fully supply {count_text(count)} {noun}.\n"
-  if count.is_most { return text }
-  text + "The substitutes are too tangled to rule out a higher count.\n"
+  households = households_text(count.plan.households)
+  if count.is_most { return "On {day} the depot can fully supply {households}.\n" }
+  "On {day} the depot can fully supply at least {households}.\n"
+    + "The substitutes are too tangled to rule out a higher count.\n"
+}
+
+fn households_text(households: Int) -> Text {
+  "{households.with_commas()} {if households == 1 { "household" } else { "households" }}"
 }
 
 fn count_text(count: Count) -> Text {
@@ -74,6 +80,27 @@ fn projection_section(depot: Depot, request: Request) -> Text {
     [:left, :right, :left, :left],
     rows,
   )
+}
+
+fn offers(depot: Depot) -> List<Offer> {
+  depot.lines.map(line => Offer { item: line.item, pack_size: depot.buying_units[line.item].size })
+}
+
+fn target_section(depot: Depot, stock: [Fraction], target: Target) -> Text {
+  list = purchases.shopping_list(depot.lines, stock, offers(depot), target)
+  goal = households_text(target)
+  if list.is_empty() { return "Nothing has to be bought to supply {goal}.\n" }
+  section(
+    "Purchases to supply {goal}",
+    ["Buy", "Amount", "Unit"],
+    [:left, :right, :left],
+    list.map(purchase => purchase_cells(depot, purchase)),
+  )
+}
+
+fn purchase_cells(depot: Depot, purchase: Purchase) -> List<Text> {
+  item = purchase.offer.item
+  [depot.items[item].name, purchase.packs.rounded_down(0), depot.buying_units[item].name]
 }
 
 fn kit_section(depot: Depot, stock: [Fraction]) -> Text {
@@ -119,7 +146,7 @@ fn substitutes_section(depot: Depot, count: Count) -> Text {
 }
 
 fn stock_section(depot: Depot, request: Request) -> Text {
-  Request { day, min_days, months: _ } = request
+  Request { day, min_days, months: _, target: _ } = request
   columns = [
     depot.usable(day, min_days),
     depot.totals(day, min_days, lot => lot.reserved),

@@ -1,0 +1,47 @@
+import ./model { Sample }
+
+type PackSize = Int where 1 <= it <= 3
+type Target = Int where 1 <= it <= 4
+
+fn amounts(numbers: [Int]) -> List<Fraction> { numbers.map(number => Fraction(number)) }
+
+fn offers(sizes: [Int]) -> List<Offer> {
+  List.filled_by(sizes.size, item => Offer { item, pack_size: Fraction(sizes[item]) })
+}
+
+fn packs(list: [Purchase]) -> List<(Int, Int)> {
+  list.map(purchase => (Int(purchase.offer.item), purchase.packs.to_int() else panic("it's whole")))
+}
+
+// By the model, the list reaches the count, and wouldn't with any one pack left out.
+fn expect_just_enough(sample: Sample, sizes: [Int], list: [Purchase], households: Int) {
+  var pieces = sample.held()
+  for (item, count) in packs(list) { pieces[item] += count * sizes[item] }
+  expect sample.most([0, 1, 2], pieces) >= households
+
+  for (item, count) in packs(list) {
+    var fewer = copy pieces
+    fewer[item] -= sizes[item]
+    expect count > 0 and sample.most([0, 1, 2], fewer) < households
+  }
+}
+
+test "a list reaches its target with no pack to spare" (
+  sample: Sample,
+  pack_sizes: [PackSize; 3],
+  target: Target,
+) {
+  set_time_limit(120s)
+  sizes = pack_sizes.map(size => Int(size))
+  list = shopping_list(sample.lines(), sample.stock(), offers(sizes), target)
+  expect_just_enough(sample, sizes, list, target)
+}
+
+test "donated substitutes are used, but none is bought" {
+  var lines = List.filled_by(2, item => Line(item, :weight, Fraction(1)))
+  lines[0].allow(1, :weight, Fraction(2))
+  expect packs(shopping_list(lines, amounts([0, 0]), offers([1, 1]), 10)) == [(0, 10), (1, 10)]
+  expect packs(shopping_list(lines, amounts([0, 16]), offers([1, 1]), 10)) == [(0, 7)]
+  expect packs(shopping_list(lines, amounts([0, 16]), offers([5, 1]), 10)) == [(0, 2)]
+  expect shopping_list(lines, amounts([0, 30]), offers([1, 1]), 10).is_empty()
+}
