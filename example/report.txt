@@ -17,6 +17,25 @@ Month by month, if no stock arrives or leaves
   2027-12-08           0  Cooking oil               Cooking oil
   2028-01-08           0  Rice, Cooking oil, Water  Water, Pasta
 
+Purchases that raise the count most (pick one list; each goes until the next item runs out)
+  Households  Gain  Buy          Amount  Unit
+         278   +41  Cooking oil       4  case
+         306   +69  Cooking oil       7  case
+                    Blanket          56  each
+         413  +176  Cooking oil      17  case
+                    Tuna             14  case
+                    Blanket         270  each
+         432  +195  Rice              2  quintal
+                    Cooking oil      18  case
+                    Tuna             16  case
+                    Blanket         308  each
+         450  +213  Rice              4  quintal
+                    Lentils           2  sack
+                    Cooking oil      20  case
+                    Tuna             18  case
+                    Blanket         344  each
+For any other number of households, use --target.
+
 Households that each kit item could serve, taken alone
   Item         Per kit  Unit  Own stock  With substitutes
   Rice              10  lb          334               413

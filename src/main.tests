@@ -40,6 +40,20 @@ test "a target is met in whole packs" with scenarios {
   })
 }
 
+test "an empty depot is told what one kit takes" with scenarios {
+  with_depot(() => {
+    write_file("d/stock.csv", stock_header)
+    output = run_command("d").stdout
+    expect output.contains("supply 0 households.\nLimited by: Rice, Soap\n")
+    expect output.contains("""
+      Purchases to supply 1 household
+        Buy   Amount  Unit
+        Rice       5  lb
+        Soap       2  each
+      """)
+  })
+}
+
 test "a mistake in a file exits with 1, and prints no count" with scenarios {
   with_depot(() => {
     write_file("d/packs.csv", "item,pack,quantity,unit\nRice,sack,0,kg\n")

@@ -1,5 +1,6 @@
 // Works out what to buy.
 import ./allocation { can_fill }
+import ./bottlenecks
 import ./fraction { Fraction }
 import ./kit { ItemId, Line }
 
@@ -45,24 +46,34 @@ fn list_for_group(
   offers: [Offer],
   households: Int,
 ) -> List<Purchase> {
-  var list = List<Purchase>(), shortfalls = List<Fraction>()
-  for line in lines {
-    offer = offers.first_where(offer => offer.item == line.item) else continue
-    need = line.need_for(households)
-    list.push(Purchase { offer, packs: need.over(offer.pack_size).ceil() })
-    missing = need.minus(stock[line.item])
-    shortfalls.push(
-      if missing.is_positive() { missing.over(offer.pack_size).ceil() } else { Fraction(0) }
-    )
-  }
+  var list = outright(lines, offers, households)
 
   // Cutting straight to nothing would buy extra pasta to stand in for rice, where rice would do.
-  for at, shortfall in shortfalls { cut_back(edit list, at, shortfall, lines, stock, households) }
+  for line in lines {
+    at = list.find_where(purchase => purchase.offer.item == line.item) else continue
+    missing = line.need_for(households).minus(stock[line.item])
+    shortfall = if missing.is_positive() {
+      missing.over(list[at].offer.pack_size).ceil()
+    } else {
+      Fraction(0)
+    }
+
+    cut_back(edit list, at, shortfall, lines, stock, households)
+  }
+
   for at in 0..list.size {
     cut_back(edit list, at, Fraction(0), lines, stock, households)
   }
 
   list.filter(purchase => purchase.packs.is_positive())
+}
+
+// Buys the whole need of each line that's on offer.
+fn outright(lines: [Line], offers: [Offer], households: Int) -> List<Purchase> {
+  lines.filter_map(line => {
+    offer = try offers.first_where(offer => offer.item == line.item)
+    Purchase { offer, packs: line.need_for(households).over(offer.pack_size).ceil() }
+  })
 }
 
 // Lowers list[at] to the fewest packs that are enough, but not below `least`.
@@ -87,4 +98,68 @@ fn cut_back(
   }
 
   list[at].packs = enough
+}
+
+// Each step's list is complete, and doesn't add to the one before it.
+pub data Step { households: Int, list: List<Purchase> }
+
+// Buying one item only helps until another runs out. So each step buys the items that limit the
+// step before it, up to the count at which the next one runs out. The steps end when every item
+// would have to be bought. `offers` has every line's item, and `current` is the count as it is.
+pub fn steps(
+  lines: [Line],
+  stock: [Fraction],
+  offers: [Offer],
+  current: Int,
+  max_steps: Int,
+) -> List<Step> {
+  claim if succeeds {
+    every step in result {
+      can_fill(lines, stock_after(step.list, stock), step.households)
+    }
+  }
+
+  var found = List<Step>(), unbought = copy lines, households = current
+  while found.size < max_steps {
+    unbought =
+      allocation.groups(unbought).flat_map(group => fillable_part(group, stock, households + 1))
+    if unbought.is_empty() { break }
+
+    // The count is only the lower of the two if its search gave up.
+    households = max(allocation.count(unbought, stock).plan.households, households + 1)
+
+    // If the solver can't confirm that the limiting items are enough, any item may be bought.
+    var chosen = offers.filter(offer => not unbought.any(line => line.item == offer.item))
+    if not can_fill(lines, stock_after(outright(lines, chosen, households), stock), households) {
+      chosen = copy offers
+    }
+
+    found.push(Step { households, list: shopping_list(lines, stock, chosen, households) })
+  }
+
+  found
+}
+
+// Leaves out limiting lines until the rest can be filled. Of lines that compete, it leaves out the
+// one that lets the rest go furthest, or in a tie the one with the least stock of its own.
+fn fillable_part(lines: [Line], stock: [Fraction], households: Int) -> List<Line> {
+  var rest = copy lines
+  while not can_fill(rest, stock, households) {
+    if rest.size == 1 { return [] }
+    limiting = bottlenecks.limiting(rest, stock, households)
+    var candidates = rest.filter(line => limiting.has(line.item))
+    candidates.sort_with((a, b) => stock[a.item].over(a.need).is_below(stock[b.item].over(b.need)))
+
+    var best = candidates[0].item, furthest = households - 1
+    for candidate in candidates {
+      others = rest.filter(line => line.item != candidate.item)
+      if not can_fill(others, stock, furthest + 1) { continue }
+      best = candidate.item
+      furthest = allocation.count(others, stock).plan.households
+    }
+
+    rest.retain(line => line.item != best)
+  }
+
+  rest
 }

@@ -45,3 +45,32 @@ test "donated substitutes are used, but none is bought" {
   expect packs(shopping_list(lines, amounts([0, 16]), offers([5, 1]), 10)) == [(0, 2)]
   expect shopping_list(lines, amounts([0, 30]), offers([1, 1]), 10).is_empty()
 }
+
+test "each step is reached, and the first goes as far as buying any one line could" (
+  sample: Sample,
+  pack_sizes: [PackSize; 3],
+) {
+  set_time_limit(120s)
+  sizes = pack_sizes.map(size => Int(size))
+  current = sample.most([0, 1, 2], sample.held())
+  found = steps(sample.lines(), sample.stock(), offers(sizes), current, 9)
+
+  var reached = current
+  for step in found {
+    expect step.households > reached
+    expect_just_enough(sample, sizes, step.list, step.households)
+    reached = step.households
+  }
+
+  best = [(1, 2), (0, 2), (0, 1)].map(((a, b)) => sample.most([a, b], sample.held())).max()
+  if best is some(households) and households > current {
+    expect found[0].households == households and found[0].list.size == 1
+  }
+}
+
+test "items that tie are bought together, until the next one runs out" {
+  lines = List.filled_by(4, item => Line(item, :count, Fraction(2)))
+  found = steps(lines, amounts([20, 8, 9, 30]), offers([1, 1, 5, 1]), 4, 9)
+  expect found.map(step => (step.households, packs(step.list)))
+    == [(10, [(1, 12), (2, 3)]), (15, [(0, 10), (1, 22), (2, 5)])]
+}

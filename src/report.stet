@@ -9,6 +9,8 @@ import ./fraction { Fraction }
 import ./lots { Days }
 import ./purchases { Offer, Purchase }
 
+const steps_shown = 5
+
 pub type Months = Int where it >= 0
 pub type Target = Int where it >= 1
 pub data Request { day: time.Date, min_days: Days, months: Months, target: Target? = none }
@@ -21,7 +23,11 @@ pub fn write(depot: Depot, request: Request) -> Text {
   sections: List<Text> = [
     headline(request.day, count) + "Limited by: {limiting_text(depot, stock, count)}\n",
     projection_section(depot, request),
-    if request.target is some(target) { target_section(depot, stock, target) } else { "" },
+    if request.target is some(target) {
+      target_section(depot, stock, target)
+    } else {
+      steps_section(depot, stock, count)
+    },
     kit_section(depot, stock),
     substitutes_section(depot, count),
     stock_section(depot, request),
@@ -84,6 +90,32 @@ fn projection_section(depot: Depot, request: Request) -> Text {
 
 fn offers(depot: Depot) -> List<Offer> {
   depot.lines.map(line => Offer { item: line.item, pack_size: depot.buying_units[line.item].size })
+}
+
+fn steps_section(depot: Depot, stock: [Fraction], count: Count) -> Text {
+  current = count.plan.households
+  steps = purchases.steps(depot.lines, stock, offers(depot), current, steps_shown)
+  hint = "For any other number of households, use --target.\n"
+
+  // If every item runs out at once, no purchase stands out.
+  if steps.is_empty() { return target_section(depot, stock, current + 1) + hint }
+
+  var rows = List<List<Text>>()
+  for step in steps {
+    var goal =
+      cells([step.households.with_commas(), "+{(step.households - current).with_commas()}"])
+    for purchase in step.list {
+      rows.push(goal + purchase_cells(depot, purchase))
+      goal = ["", ""]
+    }
+  }
+
+  section(
+    "Purchases that raise the count most (pick one list; each goes until the next item runs out)",
+    ["Households", "Gain", "Buy", "Amount", "Unit"],
+    [:right, :right, :left, :right, :left],
+    rows,
+  ) + hint
 }
 
 fn target_section(depot: Depot, stock: [Fraction], target: Target) -> Text {
