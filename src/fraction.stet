@@ -32,11 +32,19 @@ fn reduced(take numerator: Integer, take denominator: Integer) -> Fraction {
   claim result.equals((old numerator).value(), (old denominator).value())
 
   if denominator.to_int() == 1 { return Fraction { numerator, denominator } }
-  common = numerator.magnitude.gcd(denominator.magnitude).to_integer()
+  common = common_divisor(numerator.magnitude, denominator.magnitude)
+  if common.to_u64() == 1 { return Fraction { numerator, denominator } }
+  divisor = common.to_integer()
   Fraction {
-    numerator: divide_exactly(numerator, common),
-    denominator: divide_exactly(denominator, common),
+    numerator: divide_exactly(numerator, divisor),
+    denominator: divide_exactly(denominator, divisor),
   }
+}
+
+// Most numbers fit a machine word, where this is much quicker.
+fn common_divisor(a: big.Nat, b: big.Nat) -> big.Nat {
+  if a.to_u64() is some(x) and b.to_u64() is some(y) { return big.Nat.from_u64(x.gcd(y)) }
+  a.gcd(b)
 }
 
 fn divide_exactly(number: Integer, divisor: Integer) -> Integer {

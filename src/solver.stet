@@ -18,8 +18,11 @@ data Tableau {
   columns: List<Int>,
   costs: List<Fraction>,
   rows: List<Row>,
-  branched_on: List<Int> = [],
+  bounds: List<Bound> = [],
 }
+
+// A branch rounds an unknown up or down, by an inequality whose slack is the variable `slack`.
+data Bound { unknown: Int, is_up: Bool, slack: Int }
 
 // A search that only goes deeper can creep along an edge one unit at a time, far from any solution.
 // So after this many branches, it takes up the oldest one that's pending.
@@ -37,22 +40,18 @@ pub fn solve(unknowns: [Unknown], inequalities: [Inequality], max_branches: Int)
 
     // The unknowns take turns, for the same reason.
     unsettled = tableau.rows.filter(row => is_unsettled(row, unknowns))
-    row = unsettled.min_by(row => tableau.branched_on.count(past => past == row.variable))
+    row = unsettled.min_by(row => tableau.bounds.count(bound => bound.unknown == row.variable))
       else return :solved(tableau.solution())
     if branches == max_branches { return :undecided }
     branches += 1
-    tableau.branched_on.push(row.variable)
-
-    pending.push_back(tableau.with_row(row.value.floor().minus(row.value), negated(row.weights)))
-    pending.push_back(tableau.with_row(row.value.minus(row.value.ceil()), row.weights))
+    pending.push_back(tableau.branch(row, is_up: false))
+    pending.push_back(tableau.branch(row, is_up: true))
   }
 }
 
 fn is_unsettled(row: Row, unknowns: [Unknown]) -> Bool {
   row.variable < unknowns.size and unknowns[row.variable].is_whole and not row.value.is_whole()
 }
-
-fn negated(weights: [Fraction]) -> List<Fraction> { weights.map(weight => weight.negated()) }
 
 fn Tableau.new(unknowns: [Unknown], inequalities: [Inequality]) -> Tableau {
   Tableau {
@@ -66,9 +65,29 @@ fn Tableau.new(unknowns: [Unknown], inequalities: [Inequality]) -> Tableau {
   }
 }
 
-fn Tableau.with_row(self, value: Fraction, weights: [Fraction]) -> Tableau {
-  row = Row { variable: @columns.size + @rows.size, value, weights }
-  Tableau { ..self, rows: @rows + [row] }
+fn Tableau.branch(self, row: Row, is_up: Bool) -> Tableau {
+  slack = if @bounds.last() is some(last) { last.slack + 1 } else { @columns.size + @rows.size }
+
+  // The new bound is tighter than these. Keeping their rows would slow a deep search.
+  looser = Set.of(
+    @bounds
+      .filter(bound => bound.unknown == row.variable and bound.is_up == is_up)
+      .map(bound => bound.slack)
+  )
+  var rows = @rows.filter(kept => not looser.has(kept.variable))
+  if is_up {
+    rows.push(Row {
+      variable: slack,
+      value: row.value.minus(row.value.ceil()),
+      weights: row.weights,
+    })
+  } else {
+    weights = row.weights.map(weight => weight.negated())
+    rows.push(Row { variable: slack, value: row.value.floor().minus(row.value), weights })
+  }
+
+  bounds = @bounds + [Bound { unknown: row.variable, is_up, slack }]
+  Tableau { columns: @columns, costs: @costs, rows, bounds }
 }
 
 fn Tableau.solution(self) -> List<Fraction> {
