@@ -57,7 +57,22 @@ fn Line.source_for(self, item: ItemId, measure: Measure, rate: Fraction) -> Sour
   }
 
   // In smaller steps, one piece could end up shared between two households.
-  Source { item, takes: @need.times(rate).ceil(), gives: @need, has_whole_steps: true }
+  exact = @need.times(rate)
+  pieces = exact.ceil()
+  proof rounding_up_covers(
+    pieces.top(),
+    exact.top(),
+    exact.bottom(),
+    @need.top() * rate.top(),
+    @need.bottom() * rate.bottom(),
+  )
+  Source { item, takes: pieces, gives: @need, has_whole_steps: true }
+}
+
+// If pieces >= a / b, and a / b is c / d, then pieces >= c / d.
+proof fn rounding_up_covers(pieces: Int, a: Int, b: Int, c: Int, d: Int) {
+  require b > 0, d > 0, a <= pieces * b, a * d == c * b
+  claim c <= pieces * d
 }
 
 pub fn Line.need_for(self, households: Int) -> Fraction { @need.times(Fraction(households)) }
