@@ -140,15 +140,17 @@ pub fn steps(
   found
 }
 
-// Leaves out limiting lines until the rest can be filled. Of lines that compete, it leaves out the
-// one that lets the rest go furthest, or in a tie the one with the least stock of its own.
+// Leaves out lines until the rest can be filled. Only a line that's short of its own item is a
+// candidate, or the advice could be to buy pasta so that the donated pasta can stand in for rice.
+// It picks the one that lets the rest go furthest, or else a limiting one with the least stock.
 fn fillable_part(lines: [Line], stock: [Fraction], households: Int) -> List<Line> {
   var rest = copy lines
   while not can_fill(rest, stock, households) {
     if rest.size == 1 { return [] }
     limiting = bottlenecks.limiting(rest, stock, households)
-    var candidates = rest.filter(line => limiting.has(line.item))
+    var candidates = rest.filter(line => stock[line.item].is_below(line.need_for(households)))
     candidates.sort_with((a, b) => stock[a.item].over(a.need).is_below(stock[b.item].over(b.need)))
+    candidates.sort_by(line => not limiting.has(line.item))
 
     var best = candidates[0].item, furthest = households - 1
     for candidate in candidates {

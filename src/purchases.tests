@@ -46,7 +46,7 @@ test "donated substitutes are used, but none is bought" {
   expect shopping_list(lines, amounts([0, 30]), offers([1, 1]), 10).is_empty()
 }
 
-test "each step is reached, and the first goes as far as buying any one line could" (
+test "each step is reached, and the first goes as far as buying any one short line could" (
   sample: Sample,
   pack_sizes: [PackSize; 3],
 ) {
@@ -62,7 +62,8 @@ test "each step is reached, and the first goes as far as buying any one line cou
     reached = step.households
   }
 
-  best = [(1, 2), (0, 2), (0, 1)].map(((a, b)) => sample.most([a, b], sample.held())).max()
+  short = [0, 1, 2].filter(line => sample.pieces[line] < sample.needs[line] * (current + 1))
+  best = short.map(line => sample.most([(line + 1) % 3, (line + 2) % 3], sample.held())).max()
   if best is some(households) and households > current {
     expect found[0].households == households and found[0].list.size == 1
   }
@@ -73,4 +74,11 @@ test "items that tie are bought together, until the next one runs out" {
   found = steps(lines, amounts([20, 8, 9, 30]), offers([1, 1, 5, 1]), 4, 9)
   expect found.map(step => (step.households, packs(step.list)))
     == [(10, [(1, 12), (2, 3)]), (15, [(0, 10), (1, 22), (2, 5)])]
+}
+
+test "the item that's short is bought, and not the one that stands in for it" {
+  var lines = List.filled_by(2, item => Line(item, :weight, Fraction(1)))
+  lines[0].allow(1, :weight, Fraction(3, 2))
+  found = steps(lines, amounts([50, 100]), offers([1, 1]), 70, 9)
+  expect found.map(step => (step.households, packs(step.list))) == [(100, [(0, 50)])]
 }
