@@ -7,10 +7,10 @@ SPEC.md is a short brief. These are the choices that the coordinator should conf
   changes that for the whole depot.
 - **May packs be opened?** Yes. What's weighed or measured can be repacked in any amount, and what's
   counted stays in whole pieces. A sealed can or bottle that mustn't be opened has to be counted.
-- **May one household get part of a line as a substitute?** Yes, unless a piece of the substitute
-  would then have to be shared, as when one large jerrycan replaces two small ones. A household that
-  gets such a substitute gets its whole line from it, rounded up to whole pieces. The count can then
-  be lower than a cleverer mix would reach, but never higher.
+- **May one household get part of a line as a substitute?** Yes, if the substitute is weighed or
+  measured, or if a whole number of its pieces replaces one piece (3 sheets for a blanket). Any other
+  counted substitute (3 cans for 2, or a can for 400 g) fills a household's whole line, rounded up to
+  whole pieces, so that no piece is shared. A cleverer mix could then sometimes supply more.
 - **Does the projection expect any stock to arrive or leave?** No. Each month shows how many
   households could be supplied if the emergency came on that day, so only expiry changes the count.
 - **"Raise it most" for how much money?** The brief gives no prices, so purchases are ranked by
@@ -21,6 +21,26 @@ SPEC.md is a short brief. These are the choices that the coordinator should conf
 2. Every household that I'm told about gets a whole kit.
 3. Reserved, damaged or too nearly expired stock never counts as available.
 4. A substitute counts only in the direction and ratio that I allowed.
-5. I'm never told that a count is the most I can supply when the stock could supply more.
+5. Unless it says "at least", the count is the most that the stock can supply by these rules.
 6. If I buy what the report lists, I reach the count that it promised.
 7. A row that the program can't understand stops the report. It's never guessed at.
+
+## Other rules
+- A month alone, as an expiry date, means its first day.
+- A lot's reserved and damaged packs are taken to be different ones, as far as the lot goes. Either
+  may be as large as the lot, but not larger.
+- These are refused as likely mistakes: the same lot of the same item on two rows, an item that's in
+  the kit twice, a repeated pack or substitute, a substitute for an item that isn't in the kit, part
+  of a counted piece, and a row with more or fewer cells than the header.
+- An item is weighed, measured by volume or counted, and never converted from one to another. It's
+  reported in the unit that kit.csv gives it, or else its first row in substitutes.csv.
+- Numbers have a decimal point, up to 6 places and no thousands separator. Stock is shown rounded
+  down to 2 places.
+- A stock row whose item is neither in the kit nor a substitute is listed by name, and the rest of
+  that row isn't read.
+- The projection uses the same day of each month, or the last day of a shorter one.
+- Items that compete for the same stock are named as limiting together.
+- The plan leans toward each line's own item, but may use more substitutes than it strictly has to.
+- Up to five purchase lists are shown. Each stands alone, is in whole `buy_in` units (or the kit's
+  units), and is for the report's day: it takes what's bought to be fresh. If every item runs out at
+  once, the list is for one more household.
