@@ -7,11 +7,23 @@ type Tenths = Int where 10 <= it <= 30
 
 fn amounts(numbers: [Int]) -> List<Fraction> { numbers.map(number => Fraction(number)) }
 
-test "the count matches packing the kits one by one" (sample: Sample) {
+test "the count matches packing the kits one by one" (drawn: Sample) {
   set_time_limit(120s)
+  sample = each(drawn, drawn.all_counted())
   counted = count(sample.lines(), sample.stock())
   expect counted.plan.households == sample.most([0, 1, 2], sample.held())
   expect counted.is_most
+}
+
+test "a can for 400 g fills a household's whole line, and 400 g for a can may be mixed" {
+  var beans = Line(0, :weight, Fraction(1000)), tuna = Line(0, :count, Fraction(3))
+  beans.allow(1, :count, Fraction(1, 400))
+  expect count([beans], amounts([1999, 8])).plan.households == 3
+  expect count([beans], amounts([2000, 9])).plan.households == 5
+
+  tuna.allow(1, :weight, Fraction(400))
+  expect count([tuna], amounts([4, 799])).plan.households == 1
+  expect count([tuna], amounts([4, 800])).plan.households == 2
 }
 
 test "two foods that stand in for each other share their surplus" (

@@ -17,10 +17,11 @@ test "lines that compete are all named, but not one that has another source" {
   expect limiting(lines, amounts([4, 0, 4, 4, 1, 99]), 5) == [0, 2, 3]
 }
 
-test "the named lines do limit the count, and the others don't" (sample: Sample) {
+test "the named lines do limit the count, and the others don't" (drawn: Sample) {
   set_time_limit(120s)
-  pieces = sample.held()
-  most = sample.most([0, 1, 2], pieces)
+  sample = each(drawn, drawn.all_counted())
+  held = sample.held()
+  most = sample.most([0, 1, 2], held)
   named = limiting(sample.lines(), sample.stock(), most + 1)
   expect not named.is_empty()
 
@@ -28,8 +29,8 @@ test "the named lines do limit the count, and the others don't" (sample: Sample)
     (a, b) = ((line + 1) % 3, (line + 2) % 3)
     sets: List<List<Int>> = [[], [a], [b], [a, b]]
     spoils = sets.map(others => {
-      (others.is_empty() or sample.most(others, pieces) > most)
-        and sample.most(others + [line], pieces) == most
+      (others.is_empty() or sample.most(others, held) > most)
+        and sample.most(others + [line], held) == most
     })
 
     if named.has(line) { expect spoils.has(true) }
@@ -39,5 +40,5 @@ test "the named lines do limit the count, and the others don't" (sample: Sample)
   }
 
   rest = [0, 1, 2].filter(line => not named.has(line))
-  expect rest.is_empty() or sample.most(rest, pieces) > most
+  expect rest.is_empty() or sample.most(rest, held) > most
 }

@@ -1,10 +1,19 @@
 // Small depots to generate, and a slow model that packs their kits one household at a time. The
 // model is written from the rules in NOTES.md, and calls none of the program's code.
+import arrays
 import ./fraction { Fraction }
-import ./kit { Line }
+import ./kit { Line, Measure }
 
-pub type Pieces = Int where 0 <= it <= 6
+pub type Portions = Int where 0 <= it <= 6
 pub type Need = Int where 1 <= it <= 2
+
+// The model's amounts are in portions, so one for one can be a can for 400 g. A milliliter is there
+// for ratios such as 2 cans to 1 ml, which are whole numbers though the line has no pieces.
+pub table Kind | measure: Measure | portion: Int {
+  can          | :count           | 1
+  grain        | :weight          | 400
+  liquid       | :volume          | 1
+}
 
 pub table Ratio | uses: Int | replaces: Int {
   one_for_one   | 1         | 1
@@ -13,18 +22,43 @@ pub table Ratio | uses: Int | replaces: Int {
   three_for_two | 3         | 2
 }
 
-// Four counted items, of which the first three are in the kit. ratios[line][item] is set if the
-// item may stand in for the line's own.
-pub data Sample { pieces: [Pieces; 4], needs: [Need; 3], ratios: [[Ratio?; 4]; 3] }
+// Four items, of which the first three are in the kit. ratios[line][item] is set if the item may
+// stand in for the line's own.
+pub data Sample {
+  kinds: [Kind; 4],
+  portions: [Portions; 4],
+  needs: [Need; 3],
+  ratios: [[Ratio?; 4]; 3],
+}
 
-pub fn Sample.stock(self) -> List<Fraction> { @pieces.map(pieces => Fraction(pieces)) }
+// Whole pieces make the search branch, and few samples are drawn with nothing else.
+pub fn Sample.all_counted(self) -> Sample { Sample { ..self, kinds: [Kind.can; 4] } }
+
+pub fn Sample.held(self) -> List<Int> { @portions.map(portions => Int(portions)) }
+
+pub fn Sample.is_counted(self, item: Int) -> Bool { @kinds[item] == :can }
+
+// The ratio at which an item fills a line, if it may.
+pub fn Sample.ratio(self, line: Int, item: Int) -> Ratio? {
+  if item == line { Ratio.one_for_one } else { @ratios[line][item] }
+}
+
+// Converts portions to the item's common unit.
+pub fn Sample.amount(self, item: Int, portions: Int) -> Fraction {
+  Fraction(portions * @kinds[item].portion)
+}
+
+pub fn Sample.stock(self) -> List<Fraction> {
+  List.filled_by(4, item => @amount(item, @portions[item]))
+}
 
 pub fn Sample.lines(self) -> List<Line> {
   List.filled_by(3, own => {
-    var line = Line(own, :count, Fraction(@needs[own]))
+    var line = Line(own, @kinds[own].measure, @amount(own, @needs[own]))
     for item, allowed in @ratios[own] {
       if item != own and allowed is some(ratio) {
-        line.allow(item, :count, Fraction(ratio.uses, ratio.replaces))
+        rate = @amount(item, ratio.uses).over(@amount(own, ratio.replaces))
+        line.allow(item, @kinds[item].measure, rate)
       }
     }
 
@@ -32,48 +66,128 @@ pub fn Sample.lines(self) -> List<Line> {
   })
 }
 
-// The most households for which these lines can be packed from `pieces`.
-pub fn Sample.most(self, lines: [Int], pieces: [Int]) -> Int {
+// Pieces are taken off the shelf as each kit is packed. What a kit is to get from goods that are
+// weighed or measured is only noted in `owed`, for each line, since those can be split in any way.
+data Packing { shelf: [Int; 4], owed: [Int; 3] }
+
+// Every way that the kits so far could have been packed.
+data Packer { held: [Int; 4], packings: Set<Packing>, is_covered: Map<[Int; 3], Bool> = Map() }
+
+fn Packer.new(held: [Int]) -> Packer {
+  shelf = [held[0], held[1], held[2], held[3]]
+  Packer { held: shelf, packings: Set.of([Packing { shelf, owed: [0; 3] }]) }
+}
+
+fn Packer.pack(edit self, sample: Sample, line: Int) {
+  var kept = Set<Packing>()
+  for packing in sample.after_packing(line, @packings) {
+    if @is_covered.get_or_insert_by(packing.owed, () => sample.can_pour(packing.owed, @held)) {
+      kept.add(packing)
+    }
+  }
+
+  @packings = kept
+}
+
+// The most households for which these lines can be packed from `held`.
+pub fn Sample.most(self, lines: [Int], held: [Int]) -> Int {
   require not lines.is_empty()
 
-  var shelves = Set<List<Int>>(), households = 0  // every way that the shelves could be left
-  shelves.add(copy pieces)
+  var packer = Packer(held), households = 0
   loop {
-    for line in lines { shelves = @after_packing(line, shelves) }
-    if shelves.is_empty() { return households }
+    for line in lines { packer.pack(self, line) }
+    if packer.packings.is_empty() { return households }
     households += 1
   }
 }
 
-pub fn Sample.held(self) -> List<Int> { @pieces.map(pieces => Int(pieces)) }
+// Whether the whole kit can be packed for this many households.
+pub fn Sample.can_pack(self, held: [Int], households: Int) -> Bool {
+  var packer = Packer(held)
+  for line in 0..3 {
+    for _ in 0..households { packer.pack(self, line) }
+  }
 
-fn Sample.after_packing(self, line: Int, shelves: Set<List<Int>>) -> Set<List<Int>> {
-  var by_piece: List<(Int, Int)> = [(line, 1)], by_line = List<(Int, Int)>()
-  for item, allowed in @ratios[line] {
-    if item == line { continue }
-    ratio = allowed else continue
-    if ratio.replaces == 1 {
+  not packer.packings.is_empty()
+}
+
+// Every way to add one household's line to one of these packings.
+fn Sample.after_packing(self, line: Int, packings: Set<Packing>) -> Set<Packing> {
+  var by_piece = List<(Int, Int)>(), by_line = List<(Int, Int)>(), may_owe = false
+  for item in 0..4 {
+    ratio = @ratio(line, item) else continue
+    if not @is_counted(item) {
+      may_owe = true
+    } else if @is_counted(line) and ratio.replaces == 1 {
       by_piece.push((item, ratio.uses))
     } else {
       by_line.push((item, (@needs[line] * ratio.uses).ceil_div(ratio.replaces)))
     }
   }
 
-  var after = copy shelves
-  for _ in 0..@needs[line] { after = after_taking_one_of(by_piece, after) }
-  after.union(after_taking_one_of(by_line, shelves))
+  var after = copy packings
+  for _ in 0..@needs[line] {
+    owing = if may_owe { after_owing(line, after) } else { Set<Packing>() }
+    after = after_taking_one_of(by_piece, after).union(owing)
+  }
+
+  after.union(after_taking_one_of(by_line, packings))
 }
 
-fn after_taking_one_of(choices: [(Int, Int)], shelves: Set<List<Int>>) -> Set<List<Int>> {
-  var after = Set<List<Int>>()
-  for shelf in shelves {
+fn after_taking_one_of(choices: [(Int, Int)], packings: Set<Packing>) -> Set<Packing> {
+  var after = Set<Packing>()
+  for packing in packings {
     for (item, pieces) in choices {
-      if shelf[item] < pieces { continue }
-      var left = copy shelf
-      left[item] -= pieces
-      after.add(left)
+      if packing.shelf[item] < pieces { continue }
+      var next = copy packing
+      next.shelf[item] -= pieces
+      after.add(next)
     }
   }
 
   after
+}
+
+fn after_owing(line: Int, packings: Set<Packing>) -> Set<Packing> {
+  var after = Set<Packing>()
+  for packing in packings {
+    var next = copy packing
+    next.owed[line] += 1
+    after.add(next)
+  }
+
+  after
+}
+
+// There are at most six pours, and each divides by 2 or 3, so nothing below is rounded.
+const crumbs_per_portion = 6.pow(6)
+
+// Pours an item into a line until one is empty or the other is full, and tries every order of such
+// pours. That finds a way if there's one: where lines share items in a ring, goods can be shifted
+// around it at no loss until the ring breaks, and what's left can be poured from its ends inward.
+fn Sample.can_pour(self, owed: [Int; 3], held: [Int; 4]) -> Bool {
+  var seen = Set<Packing>()
+  var pending: List<Packing> = [
+    Packing {
+      shelf: arrays.map(held, portions => portions * crumbs_per_portion),
+      owed: arrays.map(owed, portions => portions * crumbs_per_portion),
+    },
+  ]
+  while pending.pop() is some(packing) {
+    if packing.owed.sum() == 0 { return true }
+    for line in 0..3 {
+      for item in 0..4 {
+        ratio = @ratio(line, item) else continue
+        if @is_counted(item) { continue }
+        filled = min(packing.owed[line], packing.shelf[item] * ratio.replaces / ratio.uses)
+        if filled == 0 { continue }
+        var next = copy packing
+        next.owed[line] -= filled
+        next.shelf[item] -= filled * ratio.uses / ratio.replaces
+        if seen.add(next) { pending.push(next) }
+      }
+    }
+  }
+
+  false
 }

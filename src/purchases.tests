@@ -9,31 +9,36 @@ fn offers(sizes: [Int]) -> List<Offer> {
   List.filled_by(sizes.size, item => Offer { item, pack_size: Fraction(sizes[item]) })
 }
 
+fn offers_in_portions(sample: Sample, sizes: [Int]) -> List<Offer> {
+  List.filled_by(sizes.size, item => Offer { item, pack_size: sample.amount(item, sizes[item]) })
+}
+
 fn packs(list: [Purchase]) -> List<(Int, Int)> {
   list.map(purchase => (Int(purchase.offer.item), purchase.packs.to_int() else panic("it's whole")))
 }
 
 // By the model, the list reaches the count, and wouldn't with any one pack left out.
 fn expect_just_enough(sample: Sample, sizes: [Int], list: [Purchase], households: Int) {
-  var pieces = sample.held()
-  for (item, count) in packs(list) { pieces[item] += count * sizes[item] }
-  expect sample.most([0, 1, 2], pieces) >= households
+  var held = sample.held()
+  for (item, count) in packs(list) { held[item] += count * sizes[item] }
+  expect sample.can_pack(held, households)
 
   for (item, count) in packs(list) {
-    var fewer = copy pieces
+    var fewer = copy held
     fewer[item] -= sizes[item]
-    expect count > 0 and sample.most([0, 1, 2], fewer) < households
+    expect count > 0 and not sample.can_pack(fewer, households)
   }
 }
 
 test "a list reaches its target with no pack to spare" (
-  sample: Sample,
+  drawn: Sample,
   pack_sizes: [PackSize; 3],
   target: Target,
 ) {
   set_time_limit(120s)
+  sample = each(drawn, drawn.all_counted())
   sizes = pack_sizes.map(size => Int(size))
-  list = shopping_list(sample.lines(), sample.stock(), offers(sizes), target)
+  list = shopping_list(sample.lines(), sample.stock(), offers_in_portions(sample, sizes), target)
   expect_just_enough(sample, sizes, list, target)
 }
 
@@ -47,13 +52,14 @@ test "donated substitutes are used, but none is bought" {
 }
 
 test "each step is reached, and the first goes as far as buying any one short line could" (
-  sample: Sample,
+  drawn: Sample,
   pack_sizes: [PackSize; 3],
 ) {
   set_time_limit(120s)
+  sample = each(drawn, drawn.all_counted())
   sizes = pack_sizes.map(size => Int(size))
   current = sample.most([0, 1, 2], sample.held())
-  found = steps(sample.lines(), sample.stock(), offers(sizes), current, 9)
+  found = steps(sample.lines(), sample.stock(), offers_in_portions(sample, sizes), current, 9)
 
   var reached = current
   for step in found {
@@ -62,7 +68,7 @@ test "each step is reached, and the first goes as far as buying any one short li
     reached = step.households
   }
 
-  short = [0, 1, 2].filter(line => sample.pieces[line] < sample.needs[line] * (current + 1))
+  short = [0, 1, 2].filter(line => sample.portions[line] < sample.needs[line] * (current + 1))
   best = short.map(line => sample.most([(line + 1) % 3, (line + 2) % 3], sample.held())).max()
   if best is some(households) and households > current {
     expect found[0].households == households and found[0].list.size == 1
