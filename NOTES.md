@@ -40,6 +40,10 @@ SPEC.md is a short brief. These are the choices that the coordinator should conf
   that row isn't read.
 - The projection uses the same day of each month, or the last day of a shorter one.
 - Items that compete for the same stock are named as limiting together.
+- If the search gives up on the limiting items or on a purchase list, the report says that the
+  substitutes are too tangled to be sure. It may then name an item that doesn't limit, miss one that
+  does, or list more than is needed. The items that it doesn't name can still be supplied, and each
+  list is still enough.
 - The plan leans toward each line's own item, but may use more substitutes than it strictly has to.
 - Up to five purchase lists are shown. Each stands alone, is in whole `buy_in` units (or the kit's
   units), and is for the report's day: it takes what's bought to be fresh. If every item runs out at

@@ -6,7 +6,7 @@ import ./kit { Line }
 import ./plan { Draw, Plan }
 import ./solver { Inequality, Unknown }
 
-const default_max_branches = 2000
+pub const default_max_branches = 2000
 
 pub type Filling = filled(Plan) | short | undecided
 
@@ -61,11 +61,25 @@ fn ceiling(lines: [Line], stock: [Fraction]) -> Int {
   lowest
 }
 
-pub fn can_fill(lines: [Line], stock: [Fraction], households: Int) -> Bool {
-  fill(lines, stock, households, default_max_branches) is :filled(_)
+// Answers the many questions behind the limiting items and the purchases. A question that the
+// solver can't decide is taken as short, which is safe but may be wrong, so that's remembered.
+pub type Search { pub readonly max_branches: Int, pub readonly has_given_up: Bool = false }
+
+pub fn Search.new(max_branches: Int = default_max_branches) -> Search { Search { max_branches } }
+
+pub fn Search.can_fill(edit self, lines: [Line], stock: [Fraction], households: Int) -> Bool {
+  filling = fill(lines, stock, households, @max_branches)
+  if filling is :undecided { @has_given_up = true }
+  filling is :filled(_)
 }
 
-fn fill(lines: [Line], stock: [Fraction], households: Int, max_branches: Int) -> Filling {
+pub fn Search.most(edit self, lines: [Line], stock: [Fraction]) -> Int {
+  counted = count(lines, stock, @max_branches)
+  if not counted.is_most { @has_given_up = true }
+  counted.plan.households
+}
+
+pub fn fill(lines: [Line], stock: [Fraction], households: Int, max_branches: Int) -> Filling {
   claim if result is :filled(plan) {
     plan.households == households and plan.is_sound(lines, stock)
   }

@@ -1,5 +1,5 @@
 // Names the kit lines that keep the count from being higher.
-import ./allocation { can_fill }
+import ./allocation { Search }
 import ./fraction { Fraction }
 import ./kit { ItemId, Line }
 
@@ -8,17 +8,29 @@ import ./kit { ItemId, Line }
 // item limit the count together.
 //
 // Trying every set would take too long, so a line that limits only in an unusual combination may be
-// missed. But the lines that aren't named can always be filled.
-pub fn limiting(lines: [Line], stock: [Fraction], households: Int) -> List<ItemId> {
+// missed. But the lines that aren't named can always be filled, even if the search gives up.
+pub fn limiting(
+  lines: [Line],
+  stock: [Fraction],
+  households: Int,
+  edit search: Search,
+) -> List<ItemId> {
   var named = Set<ItemId>()
   for group in allocation.groups(lines) {
-    if can_fill(group, stock, households) { continue }
+    if search.can_fill(group, stock, households) { continue }
 
     // Each line has a turn at going last, when the others have taken all that they can.
     for at, last in group {
       if named.has(last.item) { continue }
       var admitted = List<Line>()
-      admit(group[at + 1..] + group[..at + 1], stock, households, edit admitted, edit named)
+      admit(
+        group[at + 1..] + group[..at + 1],
+        stock,
+        households,
+        edit search,
+        edit admitted,
+        edit named,
+      )
     }
   }
 
@@ -31,16 +43,17 @@ fn admit(
   candidates: [Line],
   stock: [Fraction],
   households: Int,
+  edit search: Search,
   edit admitted: List<Line>,
   edit refused: Set<ItemId>,
 ) {
-  if can_fill(admitted + candidates, stock, households) {
+  if search.can_fill(admitted + candidates, stock, households) {
     admitted.extend(candidates)
   } else if candidates.size == 1 {
     refused.add(candidates[0].item)
   } else {
     half = candidates.size / 2
-    admit(candidates[..half], stock, households, edit admitted, edit refused)
-    admit(candidates[half..], stock, households, edit admitted, edit refused)
+    admit(candidates[..half], stock, households, edit search, edit admitted, edit refused)
+    admit(candidates[half..], stock, households, edit search, edit admitted, edit refused)
   }
 }

@@ -1,5 +1,5 @@
 // Works out what to buy.
-import ./allocation { can_fill }
+import ./allocation { Search, fill }
 import ./bottlenecks
 import ./fraction { Fraction }
 import ./kit { ItemId, Line }
@@ -17,25 +17,29 @@ pub fn stock_after(purchases: [Purchase], stock: [Fraction]) -> List<Fraction> {
   after
 }
 
-// Lists purchases that complete `households` kits, with no pack to spare. The lines that aren't on
-// offer have to be fillable as they are.
+// Lists purchases that complete `households` kits, with no pack to spare unless the search gives
+// up. The lines that aren't on offer have to be fillable as they are.
 pub fn shopping_list(
   lines: [Line],
   stock: [Fraction],
   offers: [Offer],
   households: Int,
+  edit search: Search,
 ) -> List<Purchase> {
-  claim can_fill(lines, stock_after(result, stock), households)
+  claim fill(lines, stock_after(result, stock), households, search.max_branches) is :filled(_)
 
   var list = List<Purchase>()
   for group in allocation.groups(lines) {
-    if not can_fill(group, stock, households) {
-      list.extend(list_for_group(group, stock, offers, households))
+    if not search.can_fill(group, stock, households) {
+      list.extend(list_for_group(group, stock, offers, households, edit search))
     }
   }
 
   list.sort_by(purchase => purchase.offer.item)
-  if not can_fill(lines, stock_after(list, stock), households) { panic("the list is enough") }
+  if not search.can_fill(lines, stock_after(list, stock), households) {
+    panic("the list is enough")
+  }
+
   list
 }
 
@@ -45,6 +49,7 @@ fn list_for_group(
   stock: [Fraction],
   offers: [Offer],
   households: Int,
+  edit search: Search,
 ) -> List<Purchase> {
   var list = outright(lines, offers, households)
 
@@ -58,11 +63,11 @@ fn list_for_group(
       Fraction(0)
     }
 
-    cut_back(edit list, at, shortfall, lines, stock, households)
+    cut_back(edit list, at, shortfall, lines, stock, households, edit search)
   }
 
   for at in 0..list.size {
-    cut_back(edit list, at, Fraction(0), lines, stock, households)
+    cut_back(edit list, at, Fraction(0), lines, stock, households, edit search)
   }
 
   list.filter(purchase => purchase.packs.is_positive())
@@ -84,11 +89,12 @@ fn cut_back(
   lines: [Line],
   stock: [Fraction],
   households: Int,
+  edit search: Search,
 ) {
   var enough = list[at].packs, too_few = least.minus(Fraction(1)), attempt = copy least
   while too_few.is_below(attempt) and attempt.is_below(enough) {
     list[at].packs = attempt
-    if can_fill(lines, stock_after(list, stock), households) {
+    if search.can_fill(lines, stock_after(list, stock), households) {
       enough = attempt
     } else {
       too_few = attempt
@@ -112,29 +118,30 @@ pub fn steps(
   offers: [Offer],
   current: Int,
   max_steps: Int,
+  edit search: Search,
 ) -> List<Step> {
   claim if succeeds {
     every step in result {
-      can_fill(lines, stock_after(step.list, stock), step.households)
+      fill(lines, stock_after(step.list, stock), step.households, search.max_branches) is :filled(_)
     }
   }
 
   var found = List<Step>(), unbought = copy lines, households = current
   while found.size < max_steps {
-    unbought =
-      allocation.groups(unbought).flat_map(group => fillable_part(group, stock, households + 1))
+    unbought = allocation.groups(unbought)
+      .flat_map(group => fillable_part(group, stock, households + 1, edit search))
     if unbought.is_empty() { break }
 
     // The count is only the lower of the two if its search gave up.
-    households = max(allocation.count(unbought, stock).plan.households, households + 1)
+    households = max(search.most(unbought, stock), households + 1)
 
     // If the solver can't confirm that the limiting items are enough, any item may be bought.
     var chosen = offers.filter(offer => not unbought.any(line => line.item == offer.item))
-    if not can_fill(lines, stock_after(outright(lines, chosen, households), stock), households) {
-      chosen = copy offers
-    }
+    restocked = stock_after(outright(lines, chosen, households), stock)
+    if not search.can_fill(lines, restocked, households) { chosen = copy offers }
 
-    found.push(Step { households, list: shopping_list(lines, stock, chosen, households) })
+    list = shopping_list(lines, stock, chosen, households, edit search)
+    found.push(Step { households, list })
   }
 
   found
@@ -143,11 +150,16 @@ pub fn steps(
 // Leaves out lines until the rest can be filled. Only a line that's short of its own item is a
 // candidate, or the advice could be to buy pasta so that the donated pasta can stand in for rice.
 // It picks the one that lets the rest go furthest, or else a limiting one with the least stock.
-fn fillable_part(lines: [Line], stock: [Fraction], households: Int) -> List<Line> {
+fn fillable_part(
+  lines: [Line],
+  stock: [Fraction],
+  households: Int,
+  edit search: Search,
+) -> List<Line> {
   var rest = copy lines
-  while not can_fill(rest, stock, households) {
+  while not search.can_fill(rest, stock, households) {
     if rest.size == 1 { return [] }
-    limiting = bottlenecks.limiting(rest, stock, households)
+    limiting = bottlenecks.limiting(rest, stock, households, edit search)
     var candidates = rest.filter(line => stock[line.item].is_below(line.need_for(households)))
     candidates.sort_with((a, b) => stock[a.item].over(a.need).is_below(stock[b.item].over(b.need)))
     candidates.sort_by(line => not limiting.has(line.item))
@@ -155,9 +167,9 @@ fn fillable_part(lines: [Line], stock: [Fraction], households: Int) -> List<Line
     var best = candidates[0].item, furthest = households - 1
     for candidate in candidates {
       others = rest.filter(line => line.item != candidate.item)
-      if not can_fill(others, stock, furthest + 1) { continue }
+      if not search.can_fill(others, stock, furthest + 1) { continue }
       best = candidate.item
-      furthest = allocation.count(others, stock).plan.households
+      furthest = search.most(others, stock)
     }
 
     rest.retain(line => line.item != best)

@@ -17,10 +17,40 @@ fn packs(list: [Purchase]) -> List<(Int, Int)> {
   list.map(purchase => (Int(purchase.offer.item), purchase.packs.to_int() else panic("it's whole")))
 }
 
-// By the model, the list reaches the count, and wouldn't with any one pack left out.
-fn expect_just_enough(sample: Sample, sizes: [Int], list: [Purchase], households: Int) {
+fn list_in_full(
+  lines: [Line],
+  stock: [Fraction],
+  on_offer: [Offer],
+  households: Int,
+) -> List<Purchase> {
+  var search = Search()
+  list = shopping_list(lines, stock, on_offer, households, edit search)
+  expect not search.has_given_up
+  list
+}
+
+fn steps_in_full(
+  lines: [Line],
+  stock: [Fraction],
+  on_offer: [Offer],
+  current: Int,
+  max_steps: Int,
+) -> List<Step> {
+  var search = Search()
+  found = steps(lines, stock, on_offer, current, max_steps, edit search)
+  expect not search.has_given_up
+  found
+}
+
+fn held_after(sample: Sample, sizes: [Int], list: [Purchase]) -> List<Int> {
   var held = sample.held()
   for (item, count) in packs(list) { held[item] += count * sizes[item] }
+  held
+}
+
+// By the model, the list reaches the count, and wouldn't with any one pack left out.
+fn expect_just_enough(sample: Sample, sizes: [Int], list: [Purchase], households: Int) {
+  held = held_after(sample, sizes, list)
   expect sample.can_pack(held, households)
 
   for (item, count) in packs(list) {
@@ -38,17 +68,17 @@ test "a list reaches its target with no pack to spare" (
   set_time_limit(120s)
   sample = each(drawn, drawn.all_counted())
   sizes = pack_sizes.map(size => Int(size))
-  list = shopping_list(sample.lines(), sample.stock(), offers_in_portions(sample, sizes), target)
+  list = list_in_full(sample.lines(), sample.stock(), offers_in_portions(sample, sizes), target)
   expect_just_enough(sample, sizes, list, target)
 }
 
 test "donated substitutes are used, but none is bought" {
   var lines = List.filled_by(2, item => Line(item, :weight, Fraction(1)))
   lines[0].allow(1, :weight, Fraction(2))
-  expect packs(shopping_list(lines, amounts([0, 0]), offers([1, 1]), 10)) == [(0, 10), (1, 10)]
-  expect packs(shopping_list(lines, amounts([0, 16]), offers([1, 1]), 10)) == [(0, 7)]
-  expect packs(shopping_list(lines, amounts([0, 16]), offers([5, 1]), 10)) == [(0, 2)]
-  expect shopping_list(lines, amounts([0, 30]), offers([1, 1]), 10).is_empty()
+  expect packs(list_in_full(lines, amounts([0, 0]), offers([1, 1]), 10)) == [(0, 10), (1, 10)]
+  expect packs(list_in_full(lines, amounts([0, 16]), offers([1, 1]), 10)) == [(0, 7)]
+  expect packs(list_in_full(lines, amounts([0, 16]), offers([5, 1]), 10)) == [(0, 2)]
+  expect list_in_full(lines, amounts([0, 30]), offers([1, 1]), 10).is_empty()
 }
 
 test "each step is reached, and the first goes as far as buying any one short line could" (
@@ -59,7 +89,8 @@ test "each step is reached, and the first goes as far as buying any one short li
   sample = each(drawn, drawn.all_counted())
   sizes = pack_sizes.map(size => Int(size))
   current = sample.most([0, 1, 2], sample.held())
-  found = steps(sample.lines(), sample.stock(), offers_in_portions(sample, sizes), current, 9)
+  found =
+    steps_in_full(sample.lines(), sample.stock(), offers_in_portions(sample, sizes), current, 9)
 
   var reached = current
   for step in found {
@@ -77,7 +108,7 @@ test "each step is reached, and the first goes as far as buying any one short li
 
 test "items that tie are bought together, until the next one runs out" {
   lines = List.filled_by(4, item => Line(item, :count, Fraction(2)))
-  found = steps(lines, amounts([20, 8, 9, 30]), offers([1, 1, 5, 1]), 4, 9)
+  found = steps_in_full(lines, amounts([20, 8, 9, 30]), offers([1, 1, 5, 1]), 4, 9)
   expect found.map(step => (step.households, packs(step.list)))
     == [(10, [(1, 12), (2, 3)]), (15, [(0, 10), (1, 22), (2, 5)])]
 }
@@ -85,6 +116,66 @@ test "items that tie are bought together, until the next one runs out" {
 test "the item that's short is bought, and not the one that stands in for it" {
   var lines = List.filled_by(2, item => Line(item, :weight, Fraction(1)))
   lines[0].allow(1, :weight, Fraction(3, 2))
-  found = steps(lines, amounts([50, 100]), offers([1, 1]), 70, 9)
+  found = steps_in_full(lines, amounts([50, 100]), offers([1, 1]), 70, 9)
   expect found.map(step => (step.households, packs(step.list))) == [(100, [(0, 50)])]
+}
+
+test "a search that gives up says so, and its list is still enough" (
+  drawn: Sample,
+  pack_sizes: [PackSize; 3],
+  target: Target,
+) {
+  set_time_limit(120s)
+  sample = each(drawn, drawn.all_counted())
+  sizes = pack_sizes.map(size => Int(size))
+  on_offer = offers_in_portions(sample, sizes)
+  var search = Search(max_branches: each(0, 1))
+  list = shopping_list(sample.lines(), sample.stock(), on_offer, target, edit search)
+
+  expect sample.can_pack(held_after(sample, sizes, list), target)
+  expect search.has_given_up
+    or list == list_in_full(sample.lines(), sample.stock(), on_offer, target)
+}
+
+test "a search that gives up says so, and each step is still reached" (
+  drawn: Sample,
+  pack_sizes: [PackSize; 3],
+) {
+  set_time_limit(120s)
+  sample = each(drawn, drawn.all_counted())
+  sizes = pack_sizes.map(size => Int(size))
+  on_offer = offers_in_portions(sample, sizes)
+  var search = Search(max_branches: each(0, 1))
+  current = search.most(sample.lines(), sample.stock())
+  found = steps(sample.lines(), sample.stock(), on_offer, current, 9, edit search)
+
+  var reached = current
+  for step in found {
+    expect step.households > reached
+    expect sample.can_pack(held_after(sample, sizes, step.list), step.households)
+    reached = step.households
+  }
+
+  expect search.has_given_up
+    or found == steps_in_full(sample.lines(), sample.stock(), on_offer, current, 9)
+}
+
+// Two lines that could each take 2 of either substitute. Odd pieces of those make the search
+// branch.
+fn tangled_lines() -> List<Line> {
+  var lines = List.filled_by(2, item => Line(item, :count, Fraction(1)))
+  for edit line in lines {
+    for item in [2, 3] { line.allow(item, :count, Fraction(2)) }
+  }
+
+  lines
+}
+
+test "a search that gives up may buy what isn't needed" {
+  stock = amounts([0, 0, 3, 7])
+  var hasty = Search(max_branches: 0)
+  expect list_in_full(tangled_lines(), stock, offers([1, 1]), 2).is_empty()
+  expect packs(shopping_list(tangled_lines(), stock, offers([1, 1]), 2, edit hasty))
+    == [(0, 1), (1, 2)]
+  expect hasty.has_given_up
 }

@@ -2,7 +2,7 @@
 import printf
 import time
 import unicode
-import ./allocation { Count }
+import ./allocation { Count, Search }
 import ./bottlenecks
 import ./depot { Depot, Item }
 import ./fraction { Fraction }
@@ -13,21 +13,31 @@ const steps_shown = 5
 
 pub type Months = Int where it >= 0
 pub type Target = Int where it >= 1
-pub data Request { day: time.Date, min_days: Days, months: Months, target: Target? = none }
+
+pub data Request {
+  day: time.Date,
+  min_days: Days,
+  months: Months,
+  target: Target? = none,
+  max_branches: Int = allocation.default_max_branches,
+}
 
 pub type PastTheCalendar {}
 
 pub fn write(depot: Depot, request: Request) -> Text {
   stock = depot.usable(request.day, request.min_days)
-  count = allocation.count(depot.lines, stock)
+  count = allocation.count(depot.lines, stock, request.max_branches)
+  var search = Search(request.max_branches)
   sections: List<Text> = [
-    headline(request.day, count) + "Limited by: {limiting_text(depot, stock, count)}\n",
-    projection_section(depot, request),
+    headline(request.day, count)
+      + "Limited by: {limiting_text(depot, stock, count, edit search)}\n",
+    projection_section(depot, request, edit search),
     if request.target is some(target) {
-      target_section(depot, stock, target)
+      target_section(depot, stock, count, target, edit search)
     } else {
-      steps_section(depot, stock, count)
+      steps_section(depot, stock, count, edit search)
     },
+    doubt_section(search),
     kit_section(depot, stock),
     substitutes_section(depot, count),
     stock_section(depot, request),
@@ -52,12 +62,12 @@ fn count_text(count: Count) -> Text {
   "{if count.is_most { "" } else { "at least " }}{count.plan.households.with_commas()}"
 }
 
-fn limiting_text(depot: Depot, stock: [Fraction], count: Count) -> Text {
-  items = bottlenecks.limiting(depot.lines, stock, count.plan.households + 1)
+fn limiting_text(depot: Depot, stock: [Fraction], count: Count, edit search: Search) -> Text {
+  items = bottlenecks.limiting(depot.lines, stock, count.plan.households + 1, edit search)
   name_list(items.map(item => depot.items[item].name))
 }
 
-fn projection_section(depot: Depot, request: Request) -> Text {
+fn projection_section(depot: Depot, request: Request, edit search: Search) -> Text {
   if request.months == 0 { return "" }
   if request.day.plus_months(request.months) is none { fail PastTheCalendar {} }
 
@@ -67,8 +77,8 @@ fn projection_section(depot: Depot, request: Request) -> Text {
     day = request.day.plus_months(month) else panic("the last month is in the calendar")
     stock = depot.usable(day, request.min_days)
     if stock != previous {
-      count = allocation.count(depot.lines, stock)
-      outcome = [count_text(count), limiting_text(depot, stock, count)]
+      count = allocation.count(depot.lines, stock, request.max_branches)
+      outcome = [count_text(count), limiting_text(depot, stock, count, edit search)]
     }
 
     var lost = List<Text>()
@@ -92,13 +102,15 @@ fn offers(depot: Depot) -> List<Offer> {
   depot.lines.map(line => Offer { item: line.item, pack_size: depot.buying_units[line.item].size })
 }
 
-fn steps_section(depot: Depot, stock: [Fraction], count: Count) -> Text {
+fn steps_section(depot: Depot, stock: [Fraction], count: Count, edit search: Search) -> Text {
   current = count.plan.households
-  steps = purchases.steps(depot.lines, stock, offers(depot), current, steps_shown)
+  steps = purchases.steps(depot.lines, stock, offers(depot), current, steps_shown, edit search)
   hint = "For any other number of households, use --target.\n"
 
   // If every item runs out at once, no purchase stands out.
-  if steps.is_empty() { return target_section(depot, stock, current + 1) + hint }
+  if steps.is_empty() {
+    return target_section(depot, stock, count, current + 1, edit search) + hint
+  }
 
   var rows = List<List<Text>>()
   for step in steps {
@@ -118,10 +130,21 @@ fn steps_section(depot: Depot, stock: [Fraction], count: Count) -> Text {
   ) + hint
 }
 
-fn target_section(depot: Depot, stock: [Fraction], target: Target) -> Text {
-  list = purchases.shopping_list(depot.lines, stock, offers(depot), target)
+fn target_section(
+  depot: Depot,
+  stock: [Fraction],
+  count: Count,
+  target: Target,
+  edit search: Search,
+) -> Text {
   goal = households_text(target)
-  if list.is_empty() { return "Nothing has to be bought to supply {goal}.\n" }
+  nothing = "Nothing has to be bought to supply {goal}.\n"
+
+  // A search for fewer households than were counted can still give up.
+  if target <= count.plan.households { return nothing }
+
+  list = purchases.shopping_list(depot.lines, stock, offers(depot), target, edit search)
+  if list.is_empty() { return nothing }
   section(
     "Purchases to supply {goal}",
     ["Buy", "Amount", "Unit"],
@@ -133,6 +156,12 @@ fn target_section(depot: Depot, stock: [Fraction], target: Target) -> Text {
 fn purchase_cells(depot: Depot, purchase: Purchase) -> List<Text> {
   item = purchase.offer.item
   [depot.items[item].name, purchase.packs.rounded_down(0), depot.buying_units[item].name]
+}
+
+fn doubt_section(search: Search) -> Text {
+  if not search.has_given_up { return "" }
+  "The substitutes are too tangled to be sure of the limiting items.\n"
+    + "Each purchase list is enough, but a smaller one might do.\n"
 }
 
 fn kit_section(depot: Depot, stock: [Fraction]) -> Text {
@@ -178,7 +207,7 @@ fn substitutes_section(depot: Depot, count: Count) -> Text {
 }
 
 fn stock_section(depot: Depot, request: Request) -> Text {
-  Request { day, min_days, months: _, target: _ } = request
+  Request { day, min_days, months: _, target: _, max_branches: _ } = request
   columns = [
     depot.usable(day, min_days),
     depot.totals(day, min_days, lot => lot.reserved),

@@ -27,7 +27,8 @@ test "the example depot's report" {
 }
 
 test "each month's count is the one that a report on that day gives" {
-  rows = projection_section(example_depot(), request())
+  var search = Search()
+  rows = projection_section(example_depot(), request(), edit search)
     .lines()[2..]
     .map(line => line.words().list().map(word => Text(word)))
   expect rows.size == 13
@@ -40,7 +41,8 @@ test "each month's count is the one that a report on that day gives" {
 
 test "a projection from the 31st keeps to the ends of months" {
   day = time.Date.of(2028, 1, 31) else panic("that's a date")
-  text = projection_section(example_depot(), Request { ..request(), day, months: 2 })
+  var search = Search()
+  text = projection_section(example_depot(), Request { ..request(), day, months: 2 }, edit search)
   expect text.contains("2028-02-29") and text.contains("2028-03-31")
 }
 
@@ -50,6 +52,76 @@ test "a count that may not be the most says so" {
     "On 2027-01-08 the depot can fully supply at least 1 household.",
     "The substitutes are too tangled to rule out a higher count.",
   ]
+}
+
+// A depot of counted items, with one lot of each.
+fn counted_depot(kit: Str, held: [(Str, Int)], substitutes: [Str]) -> Depot {
+  lots = held.map(((item, pieces)) => "A,{item},{pieces},each,,,\n")
+  Depot(depot.Files {
+    kit: "item,quantity,unit\n{kit}",
+    stock: "lot,item,quantity,unit,expires,reserved,damaged\n{lots.join("")}",
+    substitutes: "item,quantity,unit,substitute,substitute_quantity,substitute_unit\n"
+      + substitutes.join("\n"),
+  })
+}
+
+// Odd numbers of sheets and tarps make the search branch.
+fn tangled_depot(sheets: Int, tarps: Int, pots: Int) -> Depot {
+  counted_depot(
+    "Blanket,1,each\nMat,1,each\nPot,1,each",
+    [("Sheet", sheets), ("Tarp", tarps), ("Pot", pots)],
+    [
+      "Blanket,1,each,Sheet,2,each",
+      "Blanket,1,each,Tarp,2,each",
+      "Mat,1,each,Sheet,2,each",
+      "Mat,1,each,Tarp,2,each",
+    ],
+  )
+}
+
+const doubt = "The substitutes are too tangled to be sure of the limiting items."
+
+test "a count that's certain doesn't hide a doubt about what limits it" {
+  hasty = write(tangled_depot(3, 7, 0), Request { ..request(), max_branches: 0 })
+  expect hasty.starts_with(
+    "On 2027-01-08 the depot can fully supply 0 households.\nLimited by: Blanket, Mat, Pot\n"
+  )
+  expect hasty.contains(doubt)
+
+  full = write(tangled_depot(3, 7, 0), request())
+  expect full.contains("Limited by: Pot\n") and not full.contains("tangled")
+}
+
+test "each month's count says so if the search gave up" {
+  hasty = write(tangled_depot(5, 7, 9), Request { ..request(), months: 1, max_branches: 0 })
+  expect hasty.contains("2027-02-08  at least 1  Blanket, Mat\n") and hasty.contains(doubt)
+}
+
+test "nothing is bought for fewer households than were counted, though their search gives up" {
+  depot = counted_depot(
+    "Cup,2,each\nPot,1,each\nBowl,1,each",
+    [("Cup", 5), ("Pot", 6), ("Bowl", 3), ("Jug", 5)],
+    ["Cup,2,each,Jug,1,each", "Bowl,2,each,Cup,1,each"],
+  )
+
+  var search = Search(max_branches: 0)
+  expect not search.can_fill(depot.lines, depot.usable(request().day, 30), 3)
+
+  hasty = write(depot, Request { ..request(), target: 3, max_branches: 0 })
+  expect hasty.contains("fully supply 6 households.")
+  expect hasty.contains("Nothing has to be bought to supply 3 households.")
+}
+
+test "nothing is bought for a target that the stock meets, though the count gave up below it" {
+  depot = counted_depot(
+    "Cup,2,each\nPot,1,each\nJug,1,each",
+    [("Cup", 3), ("Pot", 4), ("Jug", 4), ("Glass", 6)],
+    ["Cup,2,each,Jug,1,each", "Cup,1,each,Glass,2,each"],
+  )
+
+  hasty = write(depot, Request { ..request(), target: 3, max_branches: 0 })
+  expect hasty.contains("fully supply at least 1 household.")
+  expect hasty.contains("Nothing has to be bought to supply 3 households.")
 }
 
 test "a name can't send commands to the terminal" {
