@@ -30,24 +30,7 @@ test "the named lines do limit the count, and the others don't" (drawn: Sample) 
   held = sample.held()
   most = sample.most([0, 1, 2], held)
   named = limiting_in_full(sample.lines(), sample.stock(), most + 1)
-  expect not named.is_empty()
-
-  for line in 0..3 {
-    (a, b) = ((line + 1) % 3, (line + 2) % 3)
-    sets: List<List<Int>> = [[], [a], [b], [a, b]]
-    spoils = sets.map(others => {
-      (others.is_empty() or sample.most(others, held) > most)
-        and sample.most(others + [line], held) == most
-    })
-
-    if named.has(line) { expect spoils.has(true) }
-
-    // A line that's short by itself, or whose purchase alone would help, is never missed.
-    if spoils[0] or spoils[3] { expect named.has(line) }
-  }
-
-  rest = [0, 1, 2].filter(line => not named.has(line))
-  expect rest.is_empty() or sample.most(rest, held) > most
+  sample.expect_limiting(held, named.map(line => Int(line)))
 }
 
 test "a search that gives up says so, and the lines that it doesn't name can be filled" (

@@ -191,3 +191,49 @@ fn Sample.can_pour(self, owed: [Int; 3], held: [Int; 4]) -> Bool {
 
   false
 }
+
+// The named lines do limit the count, and the others don't.
+pub fn Sample.expect_limiting(self, held: [Int], named: [Int]) {
+  most = @most([0, 1, 2], held)
+  expect not named.is_empty()
+
+  for line in 0..3 {
+    (a, b) = ((line + 1) % 3, (line + 2) % 3)
+    sets: List<List<Int>> = [[], [a], [b], [a, b]]
+    spoils = sets.map(others => {
+      (others.is_empty() or @most(others, held) > most) and @most(others + [line], held) == most
+    })
+
+    if named.has(line) { expect spoils.has(true) }
+
+    // A line that's short by itself, or whose purchase alone would help, is never missed.
+    if spoils[0] or spoils[3] { expect named.has(line) }
+  }
+
+  rest = [0, 1, 2].filter(line => not named.has(line))
+  expect rest.is_empty() or @most(rest, held) > most
+}
+
+// `list` has each item that's bought and its number of packs, and `sizes` has the portions in a
+// pack.
+pub fn held_after(held: [Int], sizes: [Int], list: [(Int, Int)]) -> List<Int> {
+  var after = copy held
+  for (item, count) in list { after[item] += count * sizes[item] }
+  after
+}
+
+// The list reaches the count, and wouldn't with any one pack left out.
+pub fn Sample.expect_just_enough(
+  self,
+  held: [Int],
+  sizes: [Int],
+  list: [(Int, Int)],
+  households: Int,
+) {
+  after = held_after(held, sizes, list)
+  expect @can_pack(after, households)
+
+  for (item, count) in list {
+    expect count > 0 and not @can_pack(held_after(after, sizes, [(item, -1)]), households)
+  }
+}

@@ -42,24 +42,6 @@ fn steps_in_full(
   found
 }
 
-fn held_after(sample: Sample, sizes: [Int], list: [Purchase]) -> List<Int> {
-  var held = sample.held()
-  for (item, count) in packs(list) { held[item] += count * sizes[item] }
-  held
-}
-
-// By the model, the list reaches the count, and wouldn't with any one pack left out.
-fn expect_just_enough(sample: Sample, sizes: [Int], list: [Purchase], households: Int) {
-  held = held_after(sample, sizes, list)
-  expect sample.can_pack(held, households)
-
-  for (item, count) in packs(list) {
-    var fewer = copy held
-    fewer[item] -= sizes[item]
-    expect count > 0 and not sample.can_pack(fewer, households)
-  }
-}
-
 test "a list reaches its target with no pack to spare" (
   drawn: Sample,
   pack_sizes: [PackSize; 3],
@@ -69,7 +51,7 @@ test "a list reaches its target with no pack to spare" (
   sample = each(drawn, drawn.all_counted())
   sizes = pack_sizes.map(size => Int(size))
   list = list_in_full(sample.lines(), sample.stock(), offers_in_portions(sample, sizes), target)
-  expect_just_enough(sample, sizes, list, target)
+  sample.expect_just_enough(sample.held(), sizes, packs(list), target)
 }
 
 test "donated substitutes are used, but none is bought" {
@@ -95,7 +77,7 @@ test "each step is reached, and the first goes as far as buying any one short li
   var reached = current
   for step in found {
     expect step.households > reached
-    expect_just_enough(sample, sizes, step.list, step.households)
+    sample.expect_just_enough(sample.held(), sizes, packs(step.list), step.households)
     reached = step.households
   }
 
@@ -132,7 +114,7 @@ test "a search that gives up says so, and its list is still enough" (
   var search = Search(max_branches: each(0, 1))
   list = shopping_list(sample.lines(), sample.stock(), on_offer, target, edit search)
 
-  expect sample.can_pack(held_after(sample, sizes, list), target)
+  expect sample.can_pack(model.held_after(sample.held(), sizes, packs(list)), target)
   expect search.has_given_up
     or list == list_in_full(sample.lines(), sample.stock(), on_offer, target)
 }
@@ -152,7 +134,10 @@ test "a search that gives up says so, and each step is still reached" (
   var reached = current
   for step in found {
     expect step.households > reached
-    expect sample.can_pack(held_after(sample, sizes, step.list), step.households)
+    expect sample.can_pack(
+      model.held_after(sample.held(), sizes, packs(step.list)),
+      step.households,
+    )
     reached = step.households
   }
 

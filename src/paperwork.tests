@@ -1,0 +1,161 @@
+// Writes a sample depot out as a coordinator would: in lots, packs and assorted units. What the
+// report should say is worked out here in portions, with none of the program's code.
+import ./model { Kind, Sample }
+
+pub const item_names: List<Text> = ["Ash", "Birch", "Cedar", "Elm"]
+
+// A bag is one portion, and the size of a case differs from item to item.
+pub type UnitChoice = first | second | third | bag | case
+
+pub table CaseSize | bags: Int {
+  single           | 1
+  pair             | 2
+  four             | 4
+}
+
+// `per_portion` is in millionths of the unit.
+pub data Unit { name: Text, per_portion: Int }
+
+// A portion is a piece, 200 lb or 1,000 gal here, since those can be written exactly in each unit.
+table standard_unit(kind: Kind, choice: UnitChoice) -> (Str, Int) {
+  :can    | :first  => ("each", 1_000_000)
+  :can    | :second => ("unit", 1_000_000)
+  :can    | _       => ("Unidad", 1_000_000)
+  :grain  | :first  => ("lb", 200_000_000)
+  :grain  | :second => ("kg", 90_718_474)
+  :grain  | _       => ("oz", 3_200_000_000)
+  :liquid | :first  => ("gal", 1_000_000_000)
+  :liquid | :second => ("L", 3_785_411_784)
+  :liquid | _       => ("ml", 3_785_411_784_000)
+}
+
+// With 30 days to spare, a lot counts on this many of the days in `report_days`.
+pub const report_days: List<Text> = ["2027-01-08", "2027-02-08", "2027-03-08"]
+
+pub table Expiry | cell: Str    | months_good: Int {
+  not_ever       | "never"      | 3
+  far_off        | "9999-12-31" | 3
+  in_april       | "2027-04"    | 2
+  just_in_time   | "2027-02-07" | 1
+  a_day_short    | "2027-02-06" | 0
+  long_past      | "2019-06"    | 0
+}
+
+pub type Few = Int where 0 <= it <= 2
+
+// The portions that are reserved and damaged come on top of the sample's own.
+pub data LotRow { unit: UnitChoice, reserved: Few, damaged: Few, expiry: Expiry }
+pub data KitRow { unit: UnitChoice, is_bought_by_case: Bool }
+pub data SubstituteRow { unit: UnitChoice, substitute_unit: UnitChoice }
+
+pub data Paperwork {
+  sample: Sample,
+  case_sizes: [CaseSize; 4],
+  kit: [KitRow; 3],
+  substitutes: [[SubstituteRow; 4]; 3],
+  lots: [[LotRow; 2]; 4],
+}
+
+fn Paperwork.unit(self, item: Int, choice: UnitChoice) -> Unit {
+  if choice == :bag { return Unit { name: "bag", per_portion: 1_000_000 } }
+  if choice == :case {
+    return Unit { name: "case", per_portion: 1_000_000 / @case_sizes[item].bags }
+  }
+
+  (name, per_portion) = standard_unit(@sample.kinds[item], choice)
+  Unit { name, per_portion }
+}
+
+// The unit that the report should use. It's none for an item that no line can use.
+pub fn Paperwork.report_unit(self, item: Int) -> Unit? {
+  if item < 3 { return @unit(item, @kit[item].unit) }
+  line = try [0, 1, 2].first_where(line => @sample.ratios[line][item] is not none)
+  @unit(item, @substitutes[line][item].substitute_unit)
+}
+
+pub fn Paperwork.buying_unit(self, item: Int) -> Text {
+  if @kit[item].is_bought_by_case { "case" } else { "bag" }
+}
+
+// The portions in each line's buying unit.
+pub fn Paperwork.pack_sizes(self) -> List<Int> {
+  List.filled_by(3, item => if @kit[item].is_bought_by_case { @case_sizes[item].bags } else { 1 })
+}
+
+// The portions of a lot that are neither reserved nor damaged.
+fn Paperwork.free(self, item: Int, lot: Int) -> Int { (@sample.portions[item] + lot) / 2 }
+
+// The portions of each item that count on one of the report's days.
+pub fn Paperwork.held(self, month: Int) -> List<Int> {
+  List.filled_by(4, item => {
+    [0, 1].filter(lot => month < @lots[item][lot].expiry.months_good).sum(lot => @free(item, lot))
+  })
+}
+
+fn Unit.cell(self, portions: Int) -> Text {
+  millionths = portions * @per_portion
+  "{millionths / 1_000_000}.{(millionths % 1_000_000).zero_pad(6)}"
+}
+
+fn Unit.cells(self, portions: Int) -> Text { "{@cell(portions)},{@name}" }
+
+// The name and text of each file in the depot's folder, d.
+pub fn Paperwork.files(self) -> List<(Text, Text)> {
+  [
+    ("d/kit.csv", @kit_file()),
+    ("d/packs.csv", @packs_file()),
+    ("d/substitutes.csv", @substitutes_file()),
+    ("d/stock.csv", @stock_file()),
+  ]
+}
+
+fn Paperwork.kit_file(self) -> Text {
+  var text = "item,quantity,unit,buy_in\n"
+  for item, row in @kit {
+    unit = @unit(item, row.unit)
+    buy_in = if unit.name == @buying_unit(item) { "" } else { @buying_unit(item) }
+    text.add("{item_names[item]},{unit.cells(@sample.needs[item])},{buy_in}\n")
+  }
+
+  text
+}
+
+fn Paperwork.packs_file(self) -> Text {
+  var text = "item,pack,quantity,unit\n"
+  for item, name in item_names {
+    text.add("{name},case,{@case_sizes[item].bags},bag\n")
+    text.add("{name},bag,{@unit(item, :second).cells(1)}\n")
+  }
+
+  text
+}
+
+fn Paperwork.substitutes_file(self) -> Text {
+  var text = "item,quantity,unit,substitute,substitute_quantity,substitute_unit\n"
+  for line in 0..3 {
+    for item, row in @substitutes[line] {
+      if item == line { continue }
+      ratio = @sample.ratios[line][item] else continue
+      replaced = @unit(line, row.unit).cells(ratio.replaces)
+      used = @unit(item, row.substitute_unit).cells(ratio.uses)
+      text.add("{item_names[line]},{replaced},{item_names[item]},{used}\n")
+    }
+  }
+
+  text
+}
+
+fn Paperwork.stock_file(self) -> Text {
+  var text = "lot,item,quantity,unit,expires,reserved,damaged\n"
+  for lot in 0..2 {
+    for item in reverse 0..4 {
+      row = @lots[item][lot]
+      unit = @unit(item, row.unit)
+      quantity = unit.cells(@free(item, lot) + row.reserved + row.damaged)
+      set_apart = "{unit.cell(row.reserved)},{unit.cell(row.damaged)}"
+      text.add("{lot},{item_names[item]},{quantity},{row.expiry.cell},{set_apart}\n")
+    }
+  }
+
+  text
+}
