@@ -30,7 +30,7 @@ pub fn groups(lines: [Line]) -> List<List<Line>> {
 // item.
 pub fn count(lines: [Line], stock: [Fraction], max_branches: Int = default_max_branches) -> Count {
   require not lines.is_empty()
-  claim if succeeds { result.plan.is_sound(lines, stock) }
+  claim if succeeds { result.plan.keeps_the_rules(lines, stock) }
 
   var best = Plan { households: 0, draws: [] }, is_most = true
   var too_many = ceiling(lines, stock) + 1
@@ -81,7 +81,7 @@ pub fn Search.most(edit self, lines: [Line], stock: [Fraction]) -> Int {
 
 pub fn fill(lines: [Line], stock: [Fraction], households: Int, max_branches: Int) -> Filling {
   claim if result is :filled(plan) {
-    plan.households == households and plan.is_sound(lines, stock)
+    plan.households == households and plan.keeps_the_rules(lines, stock)
   }
 
   if lines.any(line => line.reach(stock).is_below(Fraction(households))) { return :short }

@@ -1,6 +1,7 @@
 // Exact fractions of any size. Pounds, gallons and substitution ratios don't divide evenly, and a
 // rounding error there would gain or lose a whole household.
 import big { Integer }
+import ./rational { Rational }
 
 // A fraction is kept in lowest terms, so `==` compares values.
 pub type Fraction { numerator: Integer, denominator: Integer }
@@ -10,6 +11,7 @@ pub Fraction is Equal
 
 pub spec fn Fraction.top(self) -> Int { @numerator.value() }
 pub spec fn Fraction.bottom(self) -> Int { @denominator.value() }
+pub spec fn Fraction.value(self) -> Rational { Rational { top: @top(), bottom: @bottom() } }
 
 // Whether this fraction has the value top / bottom.
 pub spec fn Fraction.equals(self, top: Int, bottom: Int) -> Bool {
@@ -19,6 +21,7 @@ pub spec fn Fraction.equals(self, top: Int, bottom: Int) -> Bool {
 pub fn Fraction.new(numerator: Int, denominator: Int = 1) -> Fraction {
   require denominator > 0
   claim result.equals(numerator, denominator)
+  claim if denominator == 1 { result.value() == rational.whole(numerator) }
 
   reduced(Integer.from_int(numerator), Integer.from_int(denominator))
 }
@@ -30,6 +33,9 @@ fn whole(take number: Integer) -> Fraction {
 fn reduced(take numerator: Integer, take denominator: Integer) -> Fraction {
   proved require denominator.value() > 0
   claim result.equals((old numerator).value(), (old denominator).value())
+  claim if (old denominator).value() == 1 {
+    result.value() == rational.whole((old numerator).value())
+  }
 
   if denominator.to_int() == 1 { return Fraction { numerator, denominator } }
   common = common_divisor(numerator.magnitude, denominator.magnitude)
@@ -57,6 +63,7 @@ fn divide_exactly(number: Integer, divisor: Integer) -> Integer {
 
 pub fn Fraction.plus(self, other: Fraction) -> Fraction {
   claim result.equals(@top() * other.bottom() + other.top() * @bottom(), @bottom() * other.bottom())
+  claim result.value().equals(@value().plus(other.value()))
 
   reduced(
     @numerator.mul(other.denominator).add(other.numerator.mul(@denominator)),
@@ -76,6 +83,7 @@ pub fn Fraction.negated(self) -> Fraction {
 
 pub fn Fraction.times(self, other: Fraction) -> Fraction {
   claim result.equals(@top() * other.top(), @bottom() * other.bottom())
+  claim result.value().equals(@value().times(other.value()))
 
   reduced(@numerator.mul(other.numerator), @denominator.mul(other.denominator))
 }
@@ -92,14 +100,35 @@ pub fn Fraction.over(self, divisor: Fraction) -> Fraction {
 
 pub fn Fraction.is_below(self, other: Fraction) -> Bool {
   claim result == (@top() * other.bottom() < other.top() * @bottom())
+  claim result == not other.value().is_at_most(@value())
 
   @numerator.mul(other.denominator).compare(other.numerator.mul(@denominator)) < 0
 }
 
-pub fn Fraction.is_zero(self) -> Bool { @numerator.is_zero() }
-pub fn Fraction.is_negative(self) -> Bool { @numerator.negative }
-pub fn Fraction.is_positive(self) -> Bool { not @is_negative() and not @is_zero() }
-pub fn Fraction.is_whole(self) -> Bool { @denominator.to_int() == 1 }
+pub fn Fraction.is_zero(self) -> Bool {
+  claim result == (@top() == 0)
+
+  @numerator.is_zero()
+}
+
+pub fn Fraction.is_negative(self) -> Bool {
+  claim result == (@top() < 0)
+
+  prove @numerator.is_zero() == (@numerator.magnitude.limbs.size == 0)
+  @numerator.negative
+}
+
+pub fn Fraction.is_positive(self) -> Bool {
+  claim result == (@top() > 0)
+
+  not @is_negative() and not @is_zero()
+}
+
+pub fn Fraction.is_whole(self) -> Bool {
+  claim result == @value().is_whole()
+
+  @denominator.to_int() == 1
+}
 
 pub fn Fraction.floor(self) -> Fraction {
   claim result.bottom() == 1

@@ -1,6 +1,7 @@
 // What a household needs, and which items may stand in for it. Every amount is in its item's
 // common unit, which is the gram, the milliliter or the piece.
 import ./fraction { Fraction }
+import ./rational
 
 pub type ItemId = Size
 
@@ -75,7 +76,11 @@ proof fn rounding_up_covers(pieces: Int, a: Int, b: Int, c: Int, d: Int) {
   claim c <= pieces * d
 }
 
-pub fn Line.need_for(self, households: Int) -> Fraction { @need.times(Fraction(households)) }
+pub fn Line.need_for(self, households: Int) -> Fraction {
+  claim result.value().equals(@need.value().times(rational.whole(households)))
+
+  @need.times(Fraction(households))
+}
 
 // How many households the line could serve if no other line wanted any of its sources. `stock` has
 // the usable amount of each item.

@@ -50,3 +50,10 @@ test "half a pot can't be drawn, and a negative draw can't make stock" {
   negative.draws.extend([draw(rice, 0, -1), draw(rice, 1, 1)])
   expect not passes(halved, [99, 99, 99]) and not passes(negative, [6, 99, 99])
 }
+
+test "one draw can't fill two lines that have the same item" {
+  plan = Plan { households: 2, draws: [draw(pots, 0, 2)] }
+  line = kit_lines()[pots]
+  stock = [Fraction(0), Fraction(0), Fraction(2)]
+  expect plan.is_sound([line], stock) and not plan.is_sound([line, line], stock)
+}
