@@ -3,7 +3,7 @@
 import graph
 import ./fraction { Fraction }
 import ./kit { Line }
-import ./plan { Draw, Plan }
+import ./plan { Draw, Plan, can_supply }
 import ./solver { Inequality, Unknown }
 
 pub const default_max_branches = 2000
@@ -68,6 +68,8 @@ pub type Search { pub readonly max_branches: Int, pub readonly has_given_up: Boo
 pub fn Search.new(max_branches: Int = default_max_branches) -> Search { Search { max_branches } }
 
 pub fn Search.can_fill(edit self, lines: [Line], stock: [Fraction], households: Int) -> Bool {
+  claim if result { can_supply(lines, stock, households) }
+
   filling = fill(lines, stock, households, @max_branches)
   if filling is :undecided { @has_given_up = true }
   filling is :filled(_)
@@ -79,7 +81,7 @@ pub fn Search.most(edit self, lines: [Line], stock: [Fraction]) -> Int {
   counted.plan.households
 }
 
-pub fn fill(lines: [Line], stock: [Fraction], households: Int, max_branches: Int) -> Filling {
+fn fill(lines: [Line], stock: [Fraction], households: Int, max_branches: Int) -> Filling {
   claim if result is :filled(plan) {
     plan.households == households and plan.keeps_the_rules(lines, stock)
   }

@@ -17,6 +17,12 @@ pub spec fn Plan.keeps_the_rules(self, lines: [Line], stock: [Fraction]) -> Bool
     and @draws_only_what_is_allowed(lines)
 }
 
+pub spec fn can_supply(lines: [Line], stock: [Fraction], households: Int) -> Bool {
+  any plan: Plan {
+    plan.households == households and plan.keeps_the_rules(lines, stock)
+  }
+}
+
 // Each draw goes to just one line, and all the draws of an item together take no more than there
 // is.
 pub spec fn Plan.uses_no_stock_twice(self, lines: [Line], stock: [Fraction]) -> Bool {

@@ -1,17 +1,54 @@
 // Works out what to buy.
-import ./allocation { Search, fill }
+import ./allocation { Search }
 import ./bottlenecks
 import ./fraction { Fraction }
 import ./kit { ItemId, Line }
+import ./plan { can_supply }
+import ./rational { Rational }
 
 // A kit item that may be bought, in whole packs.
 pub data Offer { item: ItemId, pack_size: Fraction }
-pub data Purchase { offer: Offer, packs: Fraction }
 
-pub fn stock_after(purchases: [Purchase], stock: [Fraction]) -> List<Fraction> {
+pub type Purchase { pub readonly offer: Offer, pub readonly packs: Fraction }
+  // The report prints no decimals here, so part of a pack would go unbought.
+  claim @packs.value().is_whole()
+
+// Buying the list lets these households be supplied.
+pub spec fn is_enough(list: [Purchase], lines: [Line], stock: [Fraction], households: Int) -> Bool {
+  (every purchase in list { purchase.packs.top() > 0 }) and any after: List<Fraction> {
+    is_stock_after(after, list, stock) and can_supply(lines, after, households)
+  }
+}
+
+pub spec fn is_stock_after(after: [Fraction], list: [Purchase], stock: [Fraction]) -> Bool {
+  after.size == stock.size
+    and every item, held in stock { after[item].value().equals(amount_after(list, item, held)) }
+}
+
+pub spec fn amount_after(list: [Purchase], item: Int, held: Fraction) -> Rational {
+  last = list.last() else return held.value()
+  before = amount_after(list[..list.size - 1], item, held)
+  if last.offer.item != item { return before }
+  before.plus(last.packs.value().times(last.offer.pack_size.value()))
+}
+
+fn stock_after(list: [Purchase], stock: [Fraction]) -> List<Fraction> {
+  claim is_stock_after(result, list, stock)
+
   var after = copy stock
-  for Purchase { offer, packs } in purchases {
-    after[offer.item] = after[offer.item].plus(packs.times(offer.pack_size))
+  for at, Purchase { offer, packs } in list {
+    invariant is_stock_after(after, list[..at], stock)
+
+    bought = packs.times(offer.pack_size)
+    total = after[offer.item].plus(bought)
+    proof rational.total_stays_right(
+      after[offer.item].value(),
+      bought.value(),
+      total.value(),
+      amount_after(list[..at], offer.item, stock[offer.item]),
+      packs.value().times(offer.pack_size.value()),
+    )
+    after[offer.item] = total
   }
 
   after
@@ -26,7 +63,7 @@ pub fn shopping_list(
   households: Int,
   edit search: Search,
 ) -> List<Purchase> {
-  claim fill(lines, stock_after(result, stock), households, search.max_branches) is :filled(_)
+  claim is_enough(result, lines, stock, households)
 
   var list = List<Purchase>()
   for group in allocation.groups(lines) {
@@ -51,6 +88,8 @@ fn list_for_group(
   households: Int,
   edit search: Search,
 ) -> List<Purchase> {
+  claim every purchase in result { purchase.packs.top() > 0 }
+
   var list = outright(lines, offers, households)
 
   // Cutting straight to nothing would buy extra pasta to stand in for rice, where rice would do.
@@ -91,6 +130,8 @@ fn cut_back(
   households: Int,
   edit search: Search,
 ) {
+  proved require least.value().is_whole()
+
   var enough = list[at].packs, too_few = least.minus(Fraction(1)), attempt = copy least
   while too_few.is_below(attempt) and attempt.is_below(enough) {
     list[at].packs = attempt
@@ -122,7 +163,7 @@ pub fn steps(
 ) -> List<Step> {
   claim if succeeds {
     every step in result {
-      fill(lines, stock_after(step.list, stock), step.households, search.max_branches) is :filled(_)
+      step.households > current and is_enough(step.list, lines, stock, step.households)
     }
   }
 
