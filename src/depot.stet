@@ -3,6 +3,7 @@ import time
 import ./fraction { Fraction }
 import ./kit { ItemId, Line }
 import ./lots { Days, Lot, Quantity }
+import ./rational { Rational, whole }
 import ./sheet { Row }
 import ./units { Packs, Unit }
 
@@ -33,12 +34,57 @@ pub fn Depot.new(files: Files) -> Depot {
   depot
 }
 
-// The usable amount of each item on that day.
-pub fn Depot.usable(self, day: time.Date, min_days: Days) -> List<Fraction> {
-  @totals(day, min_days, breakdown => breakdown.usable)
+// Whether `stock` has, for each item, just the good parts of that item's lots.
+pub spec fn Depot.is_good_stock(self, stock: [Fraction], day: time.Date, min_days: Days) -> Bool {
+  stock.size == @items.size and every item, amount in stock {
+    amount.value().equals(good_total(@holdings, item, day, min_days))
+  }
 }
 
-// Adds up one part of every lot, for each item.
+spec fn good_total(holdings: [Holding], item: Int, day: time.Date, min_days: Days) -> Rational {
+  last = holdings.last() else return whole(0)
+  before = good_total(holdings[..holdings.size - 1], item, day, min_days)
+  if last.item == item { before.plus(last.good_amount(day, min_days)) } else { before }
+}
+
+spec fn Holding.good_amount(self, day: time.Date, min_days: Days) -> Rational {
+  lots.value_of(@lot.good_part(day, min_days)).times(@unit_size.value())
+}
+
+// Converts part of the lot to its item's common unit.
+fn Holding.amount(self, part: Quantity) -> Fraction {
+  claim result.value().equals(lots.value_of(part).times(@unit_size.value()))
+
+  sheet.exactly(part).times(@unit_size)
+}
+
+// The usable amount of each item on that day.
+pub fn Depot.usable(self, day: time.Date, min_days: Days) -> List<Fraction> {
+  claim @is_good_stock(result, day, min_days)
+
+  var stock = List.filled(@items.size, Fraction(0))
+  for at, holding in @holdings {
+    invariant stock.size == @items.size
+    invariant every item, amount in stock {
+      amount.value().equals(good_total(@holdings[..at], item, day, min_days))
+    }
+
+    more = holding.amount(holding.lot.breakdown(day, min_days).usable)
+    total = stock[holding.item].plus(more)
+    proof rational.total_stays_right(
+      stock[holding.item].value(),
+      more.value(),
+      total.value(),
+      good_total(@holdings[..at], holding.item, day, min_days),
+      holding.good_amount(day, min_days),
+    )
+    stock[holding.item] = total
+  }
+
+  stock
+}
+
+// Adds up one part of every lot, for each item. This is only for showing what doesn't count.
 pub fn Depot.totals(
   self,
   day: time.Date,
@@ -47,7 +93,7 @@ pub fn Depot.totals(
 ) -> List<Fraction> {
   var totals = List.filled(@items.size, Fraction(0))
   for holding in @holdings {
-    amount = sheet.exactly(part(holding.lot.breakdown(day, min_days))).times(holding.unit_size)
+    amount = holding.amount(part(holding.lot.breakdown(day, min_days)))
     totals[holding.item] = totals[holding.item].plus(amount)
   }
 
@@ -156,12 +202,12 @@ fn read_lot(row: Row, unit: Unit) -> Lot {
   }
 }
 
-fn read_part(row: Row, column: Str, whole: Quantity, unit: Unit) -> Quantity {
+fn read_part(row: Row, column: Str, all: Quantity, unit: Unit) -> Quantity {
   cell = row.cell(column)
   if cell.is_empty() { return 0 }
-  if cell.equals_no_case_ascii("all") { return whole }
+  if cell.equals_no_case_ascii("all") { return all }
   part = read_pieces(row, column, unit)
-  if part > whole { fail row.mistake("{column} is more than the lot's quantity") }
+  if part > all { fail row.mistake("{column} is more than the lot's quantity") }
   part
 }
 

@@ -1,10 +1,15 @@
 // Decides how much of a lot counts as available on a given day.
 import time
+import ./rational { Rational }
 
 // A number as the coordinator writes it.
 pub type Number = Decimal(6)
 pub type Quantity = Number where it >= 0
 pub type Days = Int where it >= 0
+
+pub spec fn value_of(number: Number) -> Rational {
+  Rational { top: number.units, bottom: 10.power(Number.places) }
+}
 
 // The three quantities are in the lot's own unit, such as sacks.
 pub data Lot {
@@ -16,10 +21,17 @@ pub data Lot {
 
 pub data Breakdown { usable: Quantity, reserved: Quantity, damaged: Quantity, expiring: Quantity }
 
+// What's neither reserved, damaged nor too nearly expired.
+pub spec fn Lot.good_part(self, day: time.Date, min_days: Days) -> Number {
+  if @expires is some(expires) and time.days_between(day, expires) < min_days { return 0 }
+  if @reserved + @damaged >= @quantity { 0 } else { @quantity - @reserved - @damaged }
+}
+
 // Accounts for all of the lot. Nothing says whether the damaged packs are the reserved ones, so
 // they're taken to be different packs, as far as the lot goes.
 pub fn Lot.breakdown(self, day: time.Date, min_days: Days) -> Breakdown {
   claim result.usable + result.reserved + result.damaged + result.expiring == @quantity
+  claim result.usable == @good_part(day, min_days)
 
   // Reserved, damaged or too nearly expired stock never counts.
   claim result.usable == 0 or result.usable + @reserved + @damaged <= @quantity

@@ -7,6 +7,7 @@ import ./bottlenecks
 import ./depot { Depot, Item }
 import ./fraction { Fraction }
 import ./lots { Days }
+import ./plan { Plan }
 import ./purchases { Offer, Purchase }
 
 const steps_shown = 5
@@ -24,7 +25,22 @@ pub data Request {
 
 pub type PastTheCalendar {}
 
+// The plan keeps the rules, with nothing but the stock that's good on that day.
+spec fn is_backed(plan: Plan, depot: Depot, day: time.Date, min_days: Days) -> Bool {
+  any stock: List<Fraction> {
+    depot.is_good_stock(stock, day, min_days) and plan.keeps_the_rules(depot.lines, stock)
+  }
+}
+
 pub fn write(depot: Depot, request: Request) -> Text {
+  claim before headline(day, shown) {
+    day == request.day and is_backed(shown.plan, depot, day, request.min_days)
+  }
+
+  claim before purchases.shopping_list(lines, held, _, _, _) {
+    lines == depot.lines and depot.is_good_stock(held, request.day, request.min_days)
+  }
+
   stock = depot.usable(request.day, request.min_days)
   count = allocation.count(depot.lines, stock, request.max_branches)
   var search = Search(request.max_branches)
@@ -68,17 +84,22 @@ fn limiting_text(depot: Depot, stock: [Fraction], count: Count, edit search: Sea
 }
 
 fn projection_section(depot: Depot, request: Request, edit search: Search) -> Text {
+  claim before month_cells(day, shown) { is_backed(shown.plan, depot, day, request.min_days) }
+
   if request.months == 0 { return "" }
   if request.day.plus_months(request.months) is none { fail PastTheCalendar {} }
 
-  var rows = List<List<Text>>(), previous = List<Fraction>(), outcome = List<Text>()
+  var rows = List<List<Text>>(), previous = List<Fraction>(), limits = ""
+  var count = Count { plan: Plan { households: 0, draws: [] }, is_most: true }
   for month in 0..=request.months {
+    invariant month == 0 or count.plan.keeps_the_rules(depot.lines, previous)
+
     // Counting from the first day keeps the 31st from drifting to the 28th after February.
     day = request.day.plus_months(month) else panic("the last month is in the calendar")
     stock = depot.usable(day, request.min_days)
-    if stock != previous {
+    if month == 0 or stock != previous {
       count = allocation.count(depot.lines, stock, request.max_branches)
-      outcome = [count_text(count), limiting_text(depot, stock, count, edit search)]
+      limits = limiting_text(depot, stock, count, edit search)
     }
 
     var lost = List<Text>()
@@ -86,7 +107,7 @@ fn projection_section(depot: Depot, request: Request, edit search: Search) -> Te
       if stock[id].is_below(before) { lost.push(depot.items[id].name) }
     }
 
-    rows.push(cells(["{day}"]) + outcome + [name_list(lost)])
+    rows.push(month_cells(day, count) + [limits, name_list(lost)])
     previous = stock
   }
 
@@ -97,6 +118,8 @@ fn projection_section(depot: Depot, request: Request, edit search: Search) -> Te
     rows,
   )
 }
+
+fn month_cells(day: time.Date, count: Count) -> List<Text> { ["{day}", count_text(count)] }
 
 fn offers(depot: Depot) -> List<Offer> {
   depot.lines.map(line => Offer { item: line.item, pack_size: depot.buying_units[line.item].size })

@@ -91,4 +91,8 @@ pub fn Row.positive(self, column: Str) -> Fraction {
   exactly(quantity)
 }
 
-pub fn exactly(number: Number) -> Fraction { Fraction(number.units, 1_000_000) }
+pub fn exactly(number: Number) -> Fraction {
+  claim result.value().equals(lots.value_of(number))
+
+  Fraction(number.units, 1_000_000)
+}
