@@ -1,10 +1,11 @@
 // Reads a depot's files into one value, with every amount in its item's common unit.
 import time
 import ./fraction { Fraction }
-import ./kit { ItemId, Line }
+import ./kit { ItemId, Line, Source }
 import ./lots { Days, Lot, Quantity }
 import ./rational { Rational, whole }
 import ./sheet { Row }
+import ./substitution { Substitution }
 import ./units { Packs, Unit }
 
 // The text of each file. A depot with no packs or no substitutes leaves that one empty.
@@ -15,7 +16,6 @@ pub data Item { name: Text, unit: Unit }
 
 data Holding { item: ItemId, lot: Lot, unit_size: Fraction }
 
-// The kit's items come first, so lines[id].item is id.
 pub type Depot {
   pub readonly items: List<Item> = [],
   pub readonly lines: List<Line> = [],
@@ -23,13 +23,66 @@ pub type Depot {
   pub readonly unused: Map<Text, Text> = Map(),  // names in stock.csv that no line can use, by key
   ids: Map<Text, ItemId> = Map(),
   holdings: List<Holding> = [],
+  substitutions: List<Substitution> = [],  // one for each row of substitutes.csv
+}
+  // No two names are the same item.
+  claim every _, id in @ids { id < @items.size }
+  claim every key, id in @ids {
+    every other_key, other_id in @ids { id != other_id or key == other_key }
+  }
+
+  // The kit's items come first, and no two lines have the same one.
+  claim every id, line in @lines { line.item == id }
+
+  // An item is drawn in whole pieces if it's counted, whichever line it fills.
+  claim every line in @lines {
+    every source in line.sources {
+      source.item < @items.size
+        and source.has_whole_steps == @items[source.item].unit.measure.is_counted
+    }
+  }
+
+  // A substitute counts only in the direction and ratio of a row.
+  claim every line in @lines {
+    every at in 1..line.sources.size {
+      any allowed in @substitutions { allows(allowed, @ids, line.item, line.sources[at]) }
+    }
+  }
+
+spec fn allows(
+  allowed: Substitution,
+  ids: Map<Text, ItemId>,
+  line: ItemId,
+  source: Source,
+) -> Bool {
+  ids.get(allowed.item) == line
+    and ids.get(allowed.substitute) == source.item
+    and allowed.covers(source)
 }
 
 pub fn Depot.new(files: Files) -> Depot {
+  // Each substitution is what a row of substitutes.csv says.
+  claim if succeeds {
+    listed = substitute_rows(files.substitutes)
+    sizes = Packs(files.packs)
+    result.substitutions.size == listed.size and every at, row in listed {
+      Substitution(row, sizes) returns said and said == result.substitutions[at]
+    }
+  }
+
   packs = Packs(files.packs)
   var depot = Depot {}
   depot.read_kit(files.kit, packs)
-  depot.read_substitutes(files.substitutes, packs)
+  rows = substitute_rows(files.substitutes)
+  for at, row in rows {
+    invariant depot.substitutions.size == at
+    invariant every done in 0..at {
+      Substitution(rows[done], packs) returns said and said == depot.substitutions[done]
+    }
+
+    depot.read_substitute(row, packs)
+  }
+
   depot.read_stock(files.stock, packs)
   depot
 }
@@ -101,7 +154,12 @@ pub fn Depot.totals(
 }
 
 fn Depot.read_kit(edit self, text: Str, packs: Packs) {
+  proved require @items.size == @lines.size
+  claim @substitutions == old @substitutions
+
   for row in sheet.rows("kit.csv", text, ["item", "quantity", "unit"]) {
+    invariant @items.size == @lines.size
+
     if @ids.has(row.key("item")) { fail row.mistake("{row.cell("item")} is already in the kit") }
     (item, unit) = @item_and_unit(row, "item", "unit", packs)
     need = row.positive("quantity").times(unit.size)
@@ -118,25 +176,45 @@ fn Depot.read_kit(edit self, text: Str, packs: Packs) {
   }
 }
 
-fn Depot.read_substitutes(edit self, text: Str, packs: Packs) {
-  if text.is_blank() { return }
+fn substitute_rows(text: Str) -> List<Row> {
+  if text.is_blank() { return [] }
   columns = ["item", "quantity", "unit", "substitute", "substitute_quantity", "substitute_unit"]
-  for row in sheet.rows("substitutes.csv", text, columns) {
-    (item, unit) = @item_and_unit(row, "item", "unit", packs)
-    if item >= @lines.size { fail row.mistake("{row.cell("item")} isn't in the kit") }
+  sheet.rows("substitutes.csv", text, columns)
+}
 
-    (substitute, substitute_unit) = @item_and_unit(row, "substitute", "substitute_unit", packs)
-    if @lines[item].sources.any(source => source.item == substitute) {
-      fail row.mistake("{row.cell("substitute")} already counts as {row.cell("item")}")
-    }
-
-    replaced = row.positive("quantity").times(unit.size)
-    used = row.positive("substitute_quantity").times(substitute_unit.size)
-    @lines[item].allow(substitute, substitute_unit.measure, used.over(replaced))
+fn Depot.read_substitute(edit self, row: Row, packs: Packs) {
+  claim if succeeds {
+    @substitutions == old @substitutions + [Substitution(row, packs)]
   }
+
+  (item, _) = @item_and_unit(row, "item", "unit", packs)
+  if item >= @lines.size { fail row.mistake("{row.cell("item")} isn't in the kit") }
+
+  (substitute, unit) = @item_and_unit(row, "substitute", "substitute_unit", packs)
+  if @lines[item].sources.any(source => source.item == substitute) {
+    fail row.mistake("{row.cell("substitute")} already counts as {row.cell("item")}")
+  }
+
+  allowed = Substitution(row, packs)
+  rate = allowed.rate()
+  @substitutions.push(allowed)
+  @lines[item].allow(substitute, unit.measure, rate)
+
+  spec added = @lines[item].sources[@lines[item].sources.size - 1]
+  spec newest = @substitutions[@substitutions.size - 1]
+  proof rational.cross_multiply(
+    added.gives.value(),
+    added.takes.value(),
+    rate.value(),
+    newest.used.value(),
+    newest.replaced.value(),
+  )
+  prove allows(newest, @ids, item, added)
 }
 
 fn Depot.read_stock(edit self, text: Str, packs: Packs) {
+  claim @substitutions == old @substitutions
+
   // Every column is required, since a misspelled "reserved" would make that stock count.
   columns = ["lot", "item", "quantity", "unit", "expires", "reserved", "damaged"]
   var first_lines = Map<(Text, ItemId), Int>()
@@ -178,6 +256,21 @@ fn Depot.item_and_unit(
   unit_column: Str,
   packs: Packs,
 ) -> (ItemId, Unit) {
+  claim if succeeds {
+    @ids.get(row.key(item_column)) == result.0 and @items[result.0].unit.measure == result.1.measure
+  }
+
+  claim if succeeds {
+    if (old @ids).has(row.key(item_column)) {
+      @items.size == old @items.size
+    } else {
+      result.0 == old @items.size and @items.size == old @items.size + 1
+    }
+  }
+
+  claim every key, id in old @ids { @ids.get(key) == id }
+  claim @lines == old @lines and @substitutions == old @substitutions
+
   unit = packs.unit(row, item_column, unit_column)
   id = @ids.get_or_insert(row.key(item_column), @items.size)
   if id == @items.size { @items.push(Item { name: row.cell(item_column), unit }) }

@@ -48,6 +48,19 @@ test "a substitute is allowed in the direction and ratio of its row" {
   expect rates == [[(2, Fraction(6, 5))], [(0, Fraction(100))]]
 }
 
+test "a row's ratio is kept across packs and measures, and a counted substitute stays whole" {
+  depot = load(substitutes: "rice,400,g,Can,1,each\nsoap,1,box,Gel,0.5,l\nsoap,1,each,Wipe,1,dozen")
+  steps = depot.lines.flat_map(line => {
+    line.sources[1..].map(source => (source.takes, source.gives, source.has_whole_steps))
+  })
+
+  expect steps == [
+    (Fraction(13), Fraction(5000), true),
+    (Fraction(100), Fraction(1), false),
+    (Fraction(12), Fraction(1), true),
+  ]
+}
+
 test "a donation that the kit can't use is named, and needs no pack size" {
   expect load("A,Toys,some,crates,,,\nB,toys,1,bag,,,").unused.values() == ["Toys"]
 }

@@ -86,6 +86,10 @@ pub fn Row.quantity(self, column: Str) -> Quantity {
 }
 
 pub fn Row.positive(self, column: Str) -> Fraction {
+  claim if succeeds {
+    result.top() > 0 and result.value().equals(lots.value_of(@quantity(column)))
+  }
+
   quantity = @quantity(column)
   if quantity == 0 { fail @mistake("{column} must be more than 0") }
   exactly(quantity)

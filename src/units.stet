@@ -51,6 +51,8 @@ pub fn Packs.new(text: Str) -> Packs {
 
 // Reads the unit that a row gives for an item. A pack may hold other packs of the same item.
 pub fn Packs.unit(self, row: Row, item_column: Str, unit_column: Str) -> Unit {
+  claim if succeeds { result.size.top() > 0 }
+
   item = row.key(item_column)
   var key = row.key(unit_column), size = Fraction(1), opened = Set<Text>()
   var place = copy row, column = unit_column

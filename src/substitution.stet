@@ -1,0 +1,55 @@
+// What a row of substitutes.csv allows.
+import ./fraction { Fraction }
+import ./kit { Source }
+import ./lots { value_of }
+import ./sheet { Row }
+import ./units { Packs }
+
+// `used` of the substitute may stand in for `replaced` of the item. The names are keys, and the
+// amounts are in common units.
+pub type Substitution {
+  pub readonly item: Text,
+  pub readonly replaced: Fraction,
+  pub readonly substitute: Text,
+  pub readonly used: Fraction,
+}
+  claim @replaced.top() > 0 and @used.top() > 0
+
+pub fn Substitution.new(row: Row, packs: Packs) -> Substitution {
+  claim if succeeds {
+    result.item == row.key("item")
+      and result.replaced.value().equals(
+        value_of(row.quantity("quantity")).times(packs.unit(row, "item", "unit").size.value())
+      )
+  }
+
+  claim if succeeds {
+    result.substitute == row.key("substitute")
+      and result.used.value().equals(
+        value_of(row.quantity("substitute_quantity"))
+          .times(packs.unit(row, "substitute", "substitute_unit").size.value())
+      )
+  }
+
+  Substitution {
+    item: row.key("item"),
+    replaced: row.positive("quantity").times(packs.unit(row, "item", "unit").size),
+    substitute: row.key("substitute"),
+    used: row.positive("substitute_quantity")
+      .times(packs.unit(row, "substitute", "substitute_unit").size),
+  }
+}
+
+// How much of the substitute stands in for each common unit of the item.
+pub fn Substitution.rate(self) -> Fraction {
+  claim result.top() > 0 and result.value().times(@replaced.value()).equals(@used.value())
+
+  @used.over(@replaced)
+}
+
+// A step of the source uses at least as much, for what it replaces, as the row does.
+pub spec fn Substitution.covers(self, source: Source) -> Bool {
+  source.gives.value()
+    .times(@used.value())
+    .is_at_most(source.takes.value().times(@replaced.value()))
+}
