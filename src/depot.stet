@@ -76,6 +76,8 @@ pub fn Depot.new(files: Files) -> Depot {
   rows = substitute_rows(files.substitutes)
   for at, row in rows {
     invariant depot.substitutions.size == at
+
+    // Each row so far has added its own substitution.
     invariant every done in 0..at {
       Substitution(rows[done], packs) returns said and said == depot.substitutions[done]
     }

@@ -35,7 +35,6 @@ pub proof fn total_stays_right(
 ) {
   require total.equals(true_total), term.equals(true_term), sum.equals(total.plus(term))
   claim sum.equals(true_total.plus(true_term))
-  prove total.plus(term).equals(true_total.plus(true_term))
 }
 
 // If a * rate <= b, and rate is top / bottom, then a * top <= b * bottom.
@@ -48,18 +47,11 @@ pub proof fn cross_multiply(
 ) {
   require a.times(rate).is_at_most(b), rate.times(bottom).equals(top), bottom.top > 0
   claim a.times(top).is_at_most(b.times(bottom))
-  prove a.times(top).equals(a.times(rate).times(bottom))
 
   scale(a.times(rate), b, bottom)
-  chain(a.times(top), a.times(rate).times(bottom), b.times(bottom))
 }
 
 proof fn scale(a: Rational, b: Rational, factor: Rational) {
   require a.is_at_most(b), factor.top > 0
   claim a.times(factor).is_at_most(b.times(factor))
-}
-
-proof fn chain(a: Rational, b: Rational, c: Rational) {
-  require a.equals(b), b.is_at_most(c)
-  claim a.is_at_most(c)
 }
