@@ -15,3 +15,11 @@ code=0
 "$PROGRAM" missing 2> err || code=$?
 test "$code" = 2
 grep -q 'no such file or folder' err
+
+# A report that couldn't be written doesn't pass for one that was.
+if [ -w /dev/full ]; then
+  code=0
+  "$PROGRAM" "$example" > /dev/full 2> err || code=$?
+  test "$code" = 3
+  grep -q 'the report is incomplete' err
+fi
