@@ -1,6 +1,5 @@
 // Small depots to generate, and a slow model that packs their kits one household at a time. The
 // model is written from the rules in NOTES.md, and calls none of the program's code.
-import arrays
 import ./fraction { Fraction }
 import ./kit { Line, Measure }
 
@@ -166,13 +165,11 @@ const crumbs_per_portion = 6.pow(6)
 // pours. That finds a way if there's one: where lines share items in a ring, goods can be shifted
 // around it at no loss until the ring breaks, and what's left can be poured from its ends inward.
 fn Sample.can_pour(self, owed: [Int; 3], held: [Int; 4]) -> Bool {
-  var seen = Set<Packing>()
-  var pending: List<Packing> = [
-    Packing {
-      shelf: arrays.map(held, portions => portions * crumbs_per_portion),
-      owed: arrays.map(owed, portions => portions * crumbs_per_portion),
-    },
-  ]
+  var start = Packing { shelf: held, owed }
+  for edit amount in start.shelf { amount *= crumbs_per_portion }
+  for edit amount in start.owed { amount *= crumbs_per_portion }
+
+  var pending: List<Packing> = [start], seen = Set<Packing>()
   while pending.pop() is some(packing) {
     if packing.owed.sum() == 0 { return true }
     for line in 0..3 {
