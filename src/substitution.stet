@@ -3,7 +3,7 @@ import ./fraction { Fraction }
 import ./kit { Source }
 import ./lots { value_of }
 import ./sheet { Row }
-import ./units { Packs }
+import ./units { Packs, Unit }
 
 // `used` of the substitute may stand in for `replaced` of the item. The names are keys, and the
 // amounts are in common units.
@@ -33,11 +33,20 @@ pub fn Substitution.new(row: Row, packs: Packs) -> Substitution {
 
   Substitution {
     item: row.key("item"),
-    replaced: row.positive("quantity").times(packs.unit(row, "item", "unit").size),
+    replaced: amount(row, "quantity", packs.unit(row, "item", "unit")),
     substitute: row.key("substitute"),
-    used: row.positive("substitute_quantity")
-      .times(packs.unit(row, "substitute", "substitute_unit").size),
+    used: amount(row, "substitute_quantity", packs.unit(row, "substitute", "substitute_unit")),
   }
+}
+
+fn amount(row: Row, column: Str, unit: Unit) -> Fraction {
+  proved require unit.size.top() > 0
+  claim if succeeds {
+    result.top() > 0
+      and result.value().equals(value_of(row.quantity(column)).times(unit.size.value()))
+  }
+
+  row.positive(column).times(unit.size)
 }
 
 // How much of the substitute stands in for each common unit of the item.
