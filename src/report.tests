@@ -65,6 +65,28 @@ fn counted_depot(kit: Str, held: [(Str, Int)], substitutes: [Str]) -> Depot {
   })
 }
 
+test "an item that competes is named, whatever the order of the kit" {
+  kit = each(
+    "Blanket,1,each\nTowel,1,each\nMat,1,each\nTarp,1,each",
+    "Towel,1,each\nBlanket,1,each\nMat,1,each\nTarp,1,each",
+  )
+
+  depot = counted_depot(
+    kit,
+    [("Blanket", 100), ("Towel", 100), ("Mat", 100), ("Tarp", 100), ("Sheet", 1)],
+    [
+      "Blanket,1,each,Sheet,1,each",
+      "Towel,1,each,Blanket,1,each",
+      "Mat,1,each,Sheet,1,each",
+      "Tarp,1,each,Sheet,1,each",
+    ],
+  )
+
+  text = write(depot, request())
+  named = text.lines()[1].trim_prefix("Limited by: ").split_text(", ").list()
+  expect named.sorted() == ["Blanket", "Mat", "Tarp", "Towel"] and not text.contains("tangled")
+}
+
 // Odd numbers of sheets and tarps make the search branch.
 fn tangled_depot(sheets: Int, tarps: Int, pots: Int) -> Depot {
   counted_depot(
