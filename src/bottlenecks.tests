@@ -1,3 +1,4 @@
+import random
 import ./model { Sample }
 
 fn amounts(numbers: [Int]) -> List<Fraction> { numbers.map(number => Fraction(number)) }
@@ -31,6 +32,69 @@ test "the named lines do limit the count, and the others don't" (drawn: Sample) 
   most = sample.most([0, 1, 2], held)
   named = limiting_in_full(sample.lines(), sample.stock(), most + 1)
   sample.expect_limiting(held, named.map(line => Int(line)))
+}
+
+// A larger kit than the model's. Each of a line's `sources` fills it one for one, so a set of lines
+// can be filled just when no part of it needs more than that part's sources hold.
+data Web { needs: List<Int>, sources: List<List<Int>>, held: List<Int> }
+
+fn Web.drawn(edit rng: random.Rng) -> Web {
+  size = 4 + rng.below(4)
+  items = List.filled_by(size + 1 + rng.below(3), item => item)
+  Web {
+    needs: List.filled_by(size, _ => 1 + rng.below(2)),
+    sources: List.filled_by(size, line => {
+      items.filter(item => item == line or rng.below(if item < size { 8 } else { 2 }) == 0)
+    }),
+    held: items.map(_ => 1 + rng.below(4)),
+  }
+}
+
+fn Web.lines(self) -> List<Line> {
+  List.filled_by(@needs.size, own => {
+    var line = Line(own, :count, Fraction(@needs[own]))
+    for item in @sources[own] {
+      if item != own { line.allow(item, :count, Fraction(1)) }
+    }
+
+    line
+  })
+}
+
+// Every set of lines that needs more than its sources hold.
+fn Web.short_sets(self, households: Int) -> List<Set<Int>> {
+  var sets: List<List<Int>> = [[]]
+  for line in 0..@needs.size { sets += sets.map(set => set + [line]) }
+  short = sets.filter(set => {
+    items = Set.of(set.flat_map(line => @sources[line])).keys()
+    items.sum(item => @held[item]) < set.sum(line => @needs[line] * households)
+  })
+
+  short.map(set => Set.of(set))
+}
+
+fn Web.first_count_out_of_reach(self) -> Int {
+  var households = 1
+  while @short_sets(households).is_empty() { households += 1 }
+  households
+}
+
+// The lines of every short set that has no smaller one inside it.
+fn Web.limiting(self, households: Int) -> List<Int> {
+  short = @short_sets(households)
+  least = short.filter(set => not short.any(part => part.size < set.size and set.has_all(part)))
+  Set.of(least.flat_map(set => set.keys())).keys().sorted()
+}
+
+test "the named lines are just those that trying every set of lines finds" (seed: u64) {
+  set_time_limit(120s)
+  var rng = random.new(seed)
+  for _ in 0..5 {
+    web = Web.drawn(edit rng)
+    households = web.first_count_out_of_reach()
+    named = limiting_in_full(web.lines(), amounts(web.held), households)
+    expect named.map(line => Int(line)) == web.limiting(households)
+  }
 }
 
 test "a search that gives up says so, and the lines that it doesn't name can be filled" (

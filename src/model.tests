@@ -201,10 +201,7 @@ pub fn Sample.expect_limiting(self, held: [Int], named: [Int]) {
       (others.is_empty() or @most(others, held) > most) and @most(others + [line], held) == most
     })
 
-    if named.has(line) { expect spoils.has(true) }
-
-    // A line that's short by itself, or whose purchase alone would help, is never missed.
-    if spoils[0] or spoils[3] { expect named.has(line) }
+    expect named.has(line) == spoils.has(true)
   }
 
   rest = [0, 1, 2].filter(line => not named.has(line))
