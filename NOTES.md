@@ -39,7 +39,8 @@ SPEC.md is a short brief. These are the choices that the coordinator should conf
 - A stock row whose item is neither in the kit nor a substitute is listed by name, and the rest of
   that row isn't read.
 - The projection uses the same day of each month, or the last day of a shorter one.
-- Items that compete for the same stock are named as limiting together.
+- Items that compete for the same stock are named as limiting together: every item is named that's
+  in a set which can't all be supplied to one more household, but could without any one of them.
 - If the search gives up on the limiting items or on a purchase list, the report says that the
   substitutes are too tangled to be sure. It may then name an item that doesn't limit, miss one that
   does, or list more than is needed. The items that it doesn't name can still be supplied, and each

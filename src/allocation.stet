@@ -67,17 +67,19 @@ pub type Search { pub readonly max_branches: Int, pub readonly has_given_up: Boo
 
 pub fn Search.new(max_branches: Int = default_max_branches) -> Search { Search { max_branches } }
 
+pub fn Search.give_up(edit self) { @has_given_up = true }
+
 pub fn Search.can_fill(edit self, lines: [Line], stock: [Fraction], households: Int) -> Bool {
   claim if result { can_supply(lines, stock, households) }
 
   filling = fill(lines, stock, households, @max_branches)
-  if filling is :undecided { @has_given_up = true }
+  if filling is :undecided { @give_up() }
   filling is :filled(_)
 }
 
 pub fn Search.most(edit self, lines: [Line], stock: [Fraction]) -> Int {
   counted = count(lines, stock, @max_branches)
-  if not counted.is_most { @has_given_up = true }
+  if not counted.is_most { @give_up() }
   counted.plan.households
 }
 

@@ -97,6 +97,26 @@ test "the named lines are just those that trying every set of lines finds" (seed
   }
 }
 
+test "a search that stops at too many conflicts says so, and the rest can be filled" (seed: u64) {
+  set_time_limit(120s)
+  var rng = random.new(seed), search = Search()
+  web = Web.drawn(edit rng)
+  households = web.first_count_out_of_reach()
+  named = limiting(web.lines(), amounts(web.held), households, edit search, each(0, 1))
+    .map(line => Int(line))
+
+  all = web.limiting(households)
+  expect named.all(line => all.has(line)) and (search.has_given_up or named == all)
+  expect web.short_sets(households).all(set => set.any(line => named.has(line)))
+}
+
+test "thirty lines that tie for one substitute are named, and ten that don't need it aren't" {
+  var lines = plain_lines(40)
+  for edit line in lines { line.allow(40, :count, Fraction(1)) }
+  held = List.filled(30, 100) + List.filled(10, 200) + [15]
+  expect limiting_in_full(lines, amounts(held), 101) == List.filled_by(30, item => Size(item))
+}
+
 test "a search that gives up says so, and the lines that it doesn't name can be filled" (
   drawn: Sample,
 ) {
@@ -121,5 +141,5 @@ test "a line that the search gave up on is named, though it may not limit" {
 
   stock = amounts([0, 0, 1, 3, 7])
   expect limiting_in_full(lines, stock, 2) == [2]
-  expect limiting(lines, stock, 2, edit hasty) == [0, 1, 2] and hasty.has_given_up
+  expect limiting(lines, stock, 2, edit hasty) == [1, 2] and hasty.has_given_up
 }
