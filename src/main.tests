@@ -41,6 +41,34 @@ test "a target is met in whole packs" with scenarios {
   })
 }
 
+test "a substitute isn't rounded away in a large pack" with scenarios {
+  with_depot(() => {
+    write_file("d/kit.csv", "item,quantity,unit\nWater,20,l\nSoap,1,each\nPot,1,each\n")
+    write_file("d/packs.csv", "item,pack,quantity,unit\nBottled,pallet,1000,l\nBar,box,144,each\n")
+    write_file(
+      "d/substitutes.csv",
+      """
+        item,quantity,unit,substitute,substitute_quantity,substitute_unit
+        Water,1000,l,Bottled,1,pallet
+        Soap,144,each,Bar,1,box
+        """,
+    )
+    write_file(
+      "d/stock.csv",
+      """
+        {stock_header}
+        A,Water,191,l,,,
+        B,Bottled,2,pallet,,,
+        C,Soap,9,each,,,
+        D,Bar,1,box,,,
+        E,Pot,10,each,,,
+        """,
+    )
+    expect table_rows(run_command("d").stdout, "Substitutes that")
+      == [["Bottled", "9", "l", "Water", "9", "l"], ["Bar", "1", "each", "Soap", "1", "each"]]
+  })
+}
+
 test "an empty depot is told what one kit takes" with scenarios {
   with_depot(() => {
     write_file("d/stock.csv", stock_header)
