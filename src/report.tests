@@ -146,6 +146,61 @@ test "nothing is bought for a target that the stock meets, though the count gave
   expect hasty.contains("Nothing has to be bought to supply 3 households.")
 }
 
+type Small = Int where 1 <= it <= 30
+type Crate = Int where 1 <= it <= 2_000_000
+
+// Reads an amount back, in hundredths of a gram, a milliliter or a piece.
+fn hundredths_in(amount: Str, unit: Str, crate: Int) -> Int {
+  size = match unit {
+    "crate" => crate
+    "kg" | "l" => 1000
+    "g" | "ml" | "each" => 1
+    else => panic("{unit} isn't a unit")
+  }
+
+  (units, decimals) = amount.cut('.')
+  digits = "{units.replace(",", "")}{(decimals else "").pad_end(2, '0')}"
+  size * (digits.to_int() else panic("{amount} isn't a number"))
+}
+
+test "the substitutes as printed make up the shortfall, whatever the size of their packs" (
+  thousands: Small,
+  thousandths: Small,
+  crate: Crate,
+  uses: Small,
+  households: Small,
+  lacking: Crate,
+) {
+  // The kit asks for a small part of a crate of its own item, and the pots set the count.
+  unit = each("g", "ml", "each")
+  need = thousands * thousandths
+  shortfall = 1 + lacking % (need * households)
+  text = write(
+    Depot(depot.Files {
+      kit: "item,quantity,unit\nOwn,0.{thousandths.zero_pad(3)},crate\nPot,1,each",
+      packs: "item,pack,quantity,unit\nOwn,crate,{thousands}000,{unit}\nOther,crate,{crate},{unit}",
+      substitutes: "item,quantity,unit,substitute,substitute_quantity,substitute_unit\n"
+        + "Own,{crate},{unit},Other,{uses},crate",
+      stock: "lot,item,quantity,unit,expires,reserved,damaged\nA,Pot,{households},each,,,\n"
+        + "A,Own,{need * households - shortfall},{unit},,,\nA,Other,1000000,crate,,,",
+    }),
+    Request { ..request(), months: 0 },
+  )
+
+  row = text.lines().first_where(line => line.starts_with("  Other ")) else panic("it's listed")
+  [_, given, given_unit, "Own", replaced, replaced_unit] =
+    row.words().list() else panic("its first row is among the substitutes")
+
+  // No piece is left out, nor as much as a hundredth of what one household gets.
+  for (printed, rate) in [
+    (hundredths_in(given, given_unit, crate), Int(uses)),
+    (hundredths_in(replaced, replaced_unit, thousands * 1000), 1),
+  ] {
+    left_out = shortfall * rate * 100 - printed
+    expect 0 <= left_out < (if unit == "each" { 1 } else { need * rate })
+  }
+}
+
 test "a name can't send commands to the terminal" {
   files = example_files().map(file => file.replace("Co", "\u{1b}[2J").replace("co", "\u{1b}[2J"))
   expect not write(depot_of(files), request()).contains("\u{1b}")
