@@ -36,6 +36,9 @@ SPEC.md is a short brief. These are the choices that the coordinator should conf
   reported in the unit that kit.csv gives it, or else its first row in substitutes.csv.
 - Numbers have a decimal point, up to 6 places and no thousands separator. Stock is shown rounded
   down to 2 places.
+- The substitutes to give are rounded down to 2 places too. If that would hide a hundredth of a
+  piece, or of one household's share, the amount is shown in pieces or a metric unit instead: 9 l,
+  and not 0 pallets.
 - A stock row whose item is neither in the kit nor a substitute is listed by name, and the rest of
   that row isn't read.
 - The projection uses the same day of each month, or the last day of a shorter one.

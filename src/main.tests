@@ -255,6 +255,14 @@ fn portions_in(cell: Str, unit: Unit) -> Span {
   Span { low: (amount - 1e-6) / per_portion, high: (amount + 0.01) / per_portion }
 }
 
+// An amount is in its item's unit, unless that's a pack and too large to show it in.
+fn handout_unit(papers: Paperwork, item: Int, name: Str) -> Unit {
+  usual = unit_of(papers, item)
+  if name == usual.name { return usual }
+  expect usual.name is "bag" | "case" and name == papers.metric_unit(item).name
+  papers.metric_unit(item)
+}
+
 // Handing out the substitutes as listed keeps to their ratios, and leaves enough of each line's
 // own.
 fn expect_substitutes(papers: Paperwork, report: Str, most: Int) {
@@ -262,9 +270,8 @@ fn expect_substitutes(papers: Paperwork, report: Str, most: Int) {
   var owed = papers.sample.needs.map(need => F64(need * most))
   for row in table_rows(report, "Substitutes that") {
     (item, line) = (item_called(row[0]), item_called(row[3]))
-    expect row[2] == unit_of(papers, item).name and row[5] == unit_of(papers, line).name
-    given = portions_in(row[1], unit_of(papers, item))
-    replaced = portions_in(row[4], unit_of(papers, line))
+    given = portions_in(row[1], handout_unit(papers, item, row[2]))
+    replaced = portions_in(row[4], handout_unit(papers, line, row[5]))
     ratio = papers.sample.ratios[line][item] else panic("{row[0]} may not replace {row[3]}")
     expect given.high * F64(ratio.replaces) >= replaced.low * F64(ratio.uses)
     left[item] -= given.low

@@ -73,6 +73,12 @@ pub fn Paperwork.report_unit(self, item: Int) -> Unit? {
   @unit(item, @substitutes[line][item].substitute_unit)
 }
 
+// The unit that's shown in place of a pack that's too large.
+pub fn Paperwork.metric_unit(self, item: Int) -> Unit {
+  unit = @unit(item, if @sample.is_counted(item) { :first } else { :second })
+  Unit { ..unit, name: unit.name.lower_ascii() }
+}
+
 pub fn Paperwork.buying_unit(self, item: Int) -> Text {
   if @kit[item].is_bought_by_case { "case" } else { "bag" }
 }

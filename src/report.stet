@@ -9,6 +9,7 @@ import ./fraction { Fraction }
 import ./lots { Days }
 import ./plan { Plan }
 import ./purchases { Offer, Purchase }
+import ./units
 
 const steps_shown = 5
 
@@ -209,16 +210,10 @@ fn kit_section(depot: Depot, stock: [Fraction]) -> Text {
 
 fn substitutes_section(depot: Depot, count: Count) -> Text {
   rows = count.plan.draws.filter(draw => draw.source.item != draw.line).map(draw => {
-    used = depot.items[draw.source.item]
-    replaced = depot.items[draw.line]
-    cells([
-      used.name,
-      amount_text(draw.taken(), used),
-      used.unit.name,
-      replaced.name,
-      amount_text(draw.filled(), replaced),
-      replaced.unit.name,
-    ])
+    need = depot.lines[draw.line].need
+    share = need.times(draw.source.takes).over(draw.source.gives)
+    handout_cells(depot.items[draw.source.item], draw.taken(), share)
+      + handout_cells(depot.items[draw.line], draw.filled(), need)
   })
 
   section(
@@ -227,6 +222,20 @@ fn substitutes_section(depot: Depot, count: Count) -> Text {
     [:left, :right, :left, :left, :right, :left],
     rows,
   )
+}
+
+// Kits are packed by these amounts, and a hundredth of a pallet could be several households' worth.
+// So the unit has to be one where rounding hides under a hundredth of a piece, or of the `share`
+// that one household gets.
+fn handout_cells(item: Item, amount: Fraction, share: Fraction) -> List<Text> {
+  tolerance = (if item.unit.measure.is_counted { Fraction(1) } else { share }).over(Fraction(100))
+  choices = [item.unit] + units.metric(item.unit.measure)
+  unit = choices.first_where(unit => {
+    hundredth = unit.size.over(Fraction(100))
+    amount.minus(amount.over(hundredth).floor().times(hundredth)).is_below(tolerance)
+  }) else choices[choices.size - 1]
+
+  [item.name, amount.over(unit.size).rounded_down(2), unit.name]
 }
 
 fn stock_section(depot: Depot, request: Request) -> Text {

@@ -25,6 +25,20 @@ fn standard(key: Str) -> Standard? {
   Standard.all.first_where(unit => unit.name == key or unit.names.split(',').has(key))
 }
 
+fn Standard.size(self) -> Fraction { Fraction(@billionths, 1_000_000_000) }
+
+// The units to fall back on when a pack is too large to show an amount in, from largest to
+// smallest.
+pub fn metric(measure: Measure) -> List<Unit> {
+  units: List<Standard> = match measure {
+    :weight => [:kilogram, :gram, :milligram]
+    :volume => [:liter, :milliliter]
+    :count => [:piece]
+  }
+
+  units.map(unit => Unit { name: unit.names.cut(',').0, measure, size: unit.size() })
+}
+
 // The rows of packs.csv, by the keys of their item and pack.
 pub type Packs { rows: Map<(Text, Text), Row> }
 
@@ -67,9 +81,5 @@ pub fn Packs.unit(self, row: Row, item_column: Str, unit_column: Str) -> Unit {
   base = standard(key) else fail place.mistake(
     "\"{place.cell(column)}\" is neither a standard unit nor a pack of {row.cell(item_column)} in packs.csv"
   )
-  Unit {
-    name: row.cell(unit_column),
-    measure: base.measure,
-    size: size.times(Fraction(base.billionths, 1_000_000_000)),
-  }
+  Unit { name: row.cell(unit_column), measure: base.measure, size: size.times(base.size()) }
 }
