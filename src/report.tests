@@ -201,6 +201,42 @@ test "the substitutes as printed make up the shortfall, whatever the size of the
   }
 }
 
+test "a tangled depot isn't told to buy for households that it can plainly supply" {
+  set_time_limit(120s)
+  depot = Depot(depot.Files {
+    kit: "item,quantity,unit\nRice,3,kg\nTuna,3,each\nBeans,3,kg",
+    stock: """
+      lot,item,quantity,unit,expires,reserved,damaged
+      A,Rice,36600,kg,,,
+      A,Tuna,36773,each,,,
+      A,Beans,1687,kg,,,
+      A,Soup,14813,each,,,
+      A,Stew,10786,each,,,
+      A,Ham,7697,each,,,
+      """,
+    substitutes: """
+      item,quantity,unit,substitute,substitute_quantity,substitute_unit
+      Rice,1,kg,Beans,1.25,kg
+      Rice,1,kg,Soup,3,each
+      Rice,1,kg,Stew,2,each
+      Rice,1,kg,Ham,2,each
+      Tuna,1,each,Beans,1.5,kg
+      Tuna,1,each,Soup,2,each
+      Tuna,2,each,Stew,1,each
+      Tuna,1,each,Ham,1,each
+      Beans,0.5,kg,Rice,1,kg
+      Beans,0.4,kg,Tuna,2,each
+      Beans,1,kg,Soup,2,each
+      Beans,0.4,kg,Stew,2,each
+      Beans,0.4,kg,Ham,1,each
+      """,
+  })
+
+  // The stock is enough for 8,012.
+  expect write(depot, Request { ..request(), months: 0, target: 8000 })
+    .contains("Nothing has to be bought to supply 8,000 households.")
+}
+
 test "a name can't send commands to the terminal" {
   files = example_files().map(file => file.replace("Co", "\u{1b}[2J").replace("co", "\u{1b}[2J"))
   expect not write(depot_of(files), request()).contains("\u{1b}")
