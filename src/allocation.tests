@@ -78,6 +78,23 @@ test "a search that gives up doesn't call its count the most" {
   expect counted.is_most and counted.plan.households == 2
 }
 
+test "a search that gives up loses at most a household for each counted source of a line" (
+  drawn: Sample,
+  portions: [Grams; 4],
+) {
+  set_time_limit(120s)
+  sample = each(drawn, drawn.all_counted())
+  stock = List.filled_by(4, item => sample.amount(item, portions[item]))
+  counted_sources = [0, 1, 2].map(line => {
+    [0, 1, 2, 3].count(item => sample.is_counted(item) and sample.ratio(line, item) is not none)
+  })
+
+  // The longer search's plan has passed the check, so at least that many can be supplied.
+  reachable = count(sample.lines(), stock, max_branches: 200).plan.households
+  hasty = count(sample.lines(), stock, max_branches: each(0, 1)).plan.households
+  expect counted_sources.any(sources => reachable - hasty <= sources)
+}
+
 test "eight tangled lines and thousands of pieces are settled" {
   set_time_limit(120s)
   var rng = random.new(u64(each(0..20)))
