@@ -21,7 +21,8 @@ SPEC.md is a short brief. These are the choices that the coordinator should conf
 2. Every household that I'm told about gets a whole kit.
 3. Reserved, damaged or too nearly expired stock never counts as available.
 4. A substitute counts only in the direction and ratio that I allowed.
-5. Unless it says "at least", the count is the most that the stock can supply by these rules.
+5. Unless it says "at least", the count is the most that the stock can supply by these rules. If it
+   does, it's short by no more households than there are counted items that may fill any one line.
 6. If I buy what the report lists, I reach the count that it promised.
 7. A row that the program can't understand stops the report. It's never guessed at.
 

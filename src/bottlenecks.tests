@@ -141,5 +141,5 @@ test "a line that the search gave up on is named, though it may not limit" {
 
   stock = amounts([0, 0, 1, 3, 7])
   expect limiting_in_full(lines, stock, 2) == [2]
-  expect limiting(lines, stock, 2, edit hasty) == [1, 2] and hasty.has_given_up
+  expect limiting(lines, stock, 2, edit hasty) == [0, 1, 2] and hasty.has_given_up
 }

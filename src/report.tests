@@ -121,24 +121,24 @@ test "each month's count says so if the search gave up" {
 
 test "nothing is bought for fewer households than were counted, though their search gives up" {
   depot = counted_depot(
-    "Cup,2,each\nPot,1,each\nBowl,1,each",
-    [("Cup", 5), ("Pot", 6), ("Bowl", 3), ("Jug", 5)],
-    ["Cup,2,each,Jug,1,each", "Bowl,2,each,Cup,1,each"],
+    "Cup,1,each\nPot,1,each\nBowl,2,each",
+    [("Cup", 9), ("Pot", 5), ("Bowl", 7)],
+    ["Bowl,2,each,Cup,1,each", "Pot,2,each,Bowl,1,each"],
   )
 
   var search = Search(max_branches: 0)
-  expect not search.can_fill(depot.lines, depot.usable(request().day, 30), 3)
+  expect not search.can_fill(depot.lines, depot.usable(request().day, 30), 5)
 
-  hasty = write(depot, Request { ..request(), target: 3, max_branches: 0 })
+  hasty = write(depot, Request { ..request(), target: 5, max_branches: 0 })
   expect hasty.contains("fully supply 6 households.")
-  expect hasty.contains("Nothing has to be bought to supply 3 households.")
+  expect hasty.contains("Nothing has to be bought to supply 5 households.")
 }
 
 test "nothing is bought for a target that the stock meets, though the count gave up below it" {
   depot = counted_depot(
-    "Cup,2,each\nPot,1,each\nJug,1,each",
-    [("Cup", 3), ("Pot", 4), ("Jug", 4), ("Glass", 6)],
-    ["Cup,2,each,Jug,1,each", "Cup,1,each,Glass,2,each"],
+    "Cup,2,each\nPot,1,each\nBowl,1,each",
+    [("Cup", 1), ("Pot", 7), ("Bowl", 5)],
+    ["Cup,2,each,Bowl,1,each", "Cup,1,each,Pot,3,each"],
   )
 
   hasty = write(depot, Request { ..request(), target: 3, max_branches: 0 })

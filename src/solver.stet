@@ -29,7 +29,7 @@ data Bound { unknown: Int, is_up: Bool, slack: Int }
 const dive_length = 32
 
 // Whole numbers can make the search exponential, so it gives up after `max_branches`. It always
-// decides a problem that has no whole unknowns.
+// decides a problem that has no whole unknowns, or that has room to round them.
 pub fn solve(unknowns: [Unknown], inequalities: [Inequality], max_branches: Int) -> Outcome {
   var pending = Deque<Tableau>(), branches = 0
   pending.push_back(Tableau(unknowns, inequalities))
@@ -42,11 +42,33 @@ pub fn solve(unknowns: [Unknown], inequalities: [Inequality], max_branches: Int)
     unsettled = tableau.rows.filter(row => is_unsettled(row, unknowns))
     row = unsettled.min_by(row => tableau.bounds.count(bound => bound.unknown == row.variable))
       else return :solved(tableau.solution())
-    if branches == max_branches { return :undecided }
+    if branches == max_branches { return solve_by_rounding(unknowns, inequalities) }
     branches += 1
     pending.push_back(tableau.branch(row, is_up: false))
     pending.push_back(tableau.branch(row, is_up: true))
   }
+}
+
+// Solves in fractions, leaving each inequality enough room for the whole unknowns to be rounded
+// down. That misses tight solutions, but the branching can lose its way even where there are many.
+fn solve_by_rounding(unknowns: [Unknown], inequalities: [Inequality]) -> Outcome {
+  var tighter = copy inequalities
+  for edit inequality in tighter {
+    for at, weight in inequality.weights {
+      if unknowns[at].is_whole and weight.is_negative() {
+        inequality.limit = inequality.limit.plus(weight)
+      }
+    }
+  }
+
+  var tableau = Tableau(unknowns, tighter)
+  if not tableau.make_feasible() { return :undecided }
+  var values = tableau.solution()
+  for at, edit value in values {
+    if unknowns[at].is_whole { value = value.floor() }
+  }
+
+  :solved(values)
 }
 
 fn is_unsettled(row: Row, unknowns: [Unknown]) -> Bool {
