@@ -10,7 +10,17 @@ SPEC.md is a short brief. These are the choices that the coordinator should conf
 - **May one household get part of a line as a substitute?** Yes, if the substitute is weighed or
   measured, or if a whole number of its pieces replaces one piece (3 sheets for a blanket). Any other
   counted substitute (3 cans for 2, or a can for 400 g) fills a household's whole line, rounded up to
-  whole pieces, so that no piece is shared. A cleverer mix could then sometimes supply more.
+  whole pieces, so that no piece is shared. **That can undercount by a lot, with no warning.** If a kit
+  has 1 lb of beans and a can may replace 400 g, then 100 cans and 12 lb count as 62 households, and
+  the report says to buy 38 lb to reach 100. Giving each a can and 54 g would supply all 100. Should
+  such mixed lines count? They'd be more work to pack.
+- **May a blank expiry date mean "never"?** Yes, if no lot of that item has a date. So a single lot of
+  milk whose date was forgotten counts for ever. Requiring `never` would catch that, but it would have
+  to be written for every blanket too.
+- **Should a file that's valid CSV, but looks damaged, be refused?** It isn't. If stock.csv is cut off
+  just after a row's last comma, that cell is blank, so damaged stock counts. A lone `"` typed as a
+  ditto mark in a text editor hides the rows up to the next one, even an item of the kit. Refusing
+  these would also refuse files with no final line break, and notes of several lines.
 - **Does the projection expect any stock to arrive or leave?** No. Each month shows how many
   households could be supplied if the emergency came on that day, so only expiry changes the count.
 - **"Raise it most" for how much money?** The brief gives no prices, so purchases are ranked by
@@ -32,7 +42,7 @@ SPEC.md is a short brief. These are the choices that the coordinator should conf
   may be as large as the lot, but not larger.
 - These are refused as likely mistakes: the same lot of the same item on two rows, an item that's in
   the kit twice, a repeated pack or substitute, a substitute for an item that isn't in the kit, part
-  of a counted piece, and a row with more or fewer cells than the header.
+  of a counted piece in a kit or a lot, and a row with more or fewer cells than the header.
 - An item is weighed, measured by volume or counted, and never converted from one to another. It's
   reported in the unit that kit.csv gives it, or else its first row in substitutes.csv.
 - Numbers have a decimal point, up to 6 places and no thousands separator. Stock is shown rounded
@@ -41,7 +51,7 @@ SPEC.md is a short brief. These are the choices that the coordinator should conf
   piece, or of one household's share, the amount is shown in pieces or a metric unit instead: 9 l,
   and not 0 pallets.
 - A stock row whose item is neither in the kit nor a substitute is listed by name, and the rest of
-  that row isn't read.
+  that row isn't read. That includes a name that differs only in its accents or inner spaces.
 - The projection uses the same day of each month, or the last day of a shorter one.
 - Items that compete for the same stock are named as limiting together: every item is named that's
   in a set which can't all be supplied to one more household, but could without any one of them.
