@@ -93,6 +93,17 @@ test "a mistake in a file exits with 1, and prints no count" with scenarios {
   })
 }
 
+test "a forgotten date is refused, though the item has no other lot" with scenarios {
+  with_depot(() => {
+    write_file("d/kit.csv", "item,quantity,unit\nMilk,1,l\n")
+    write_file("d/stock.csv", "{stock_header}\nA,Milk,50,l,,,\n")
+    expect run_command("d --date {each("2027-01-08", "2035-01-08")} --months 0") == CommandResult {
+      exit_code: 1,
+      stderr: "readiness: stock.csv, line 2: expires is blank, so give a date or write never\n",
+    }
+  })
+}
+
 test "absurd stock is refused" with scenarios {
   with_depot(() => {
     write_file("d/kit.csv", "item,quantity,unit\nSalt,0.000001,mg\n")
