@@ -288,6 +288,11 @@ fn Depot.item_and_unit(
 }
 
 fn read_lot(row: Row, unit: Unit) -> Lot {
+  // A lot never expires just where its row says so.
+  claim if succeeds {
+    (result.expires is none) == row.cell("expires").equals_no_case_ascii("never")
+  }
+
   quantity = read_pieces(row, "quantity", unit)
   Lot {
     quantity,

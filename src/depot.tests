@@ -82,6 +82,43 @@ test "a lot that's in doubt is refused" {
   expect problem(bad.rows).starts_with("stock.csv, {bad.message}")
 }
 
+table Stocked | cell: Str | is_read: Bool {
+  kit_item    | "rice"    | true
+  substitute  | "pasta"   | true
+  unused      | "toys"    | false
+}
+
+table Written | cell: Str    | is_blank: Bool | lasts: Bool {
+  word        | "never"      | false          | true
+  capitals    | " NEVER "    | false          | true
+  day         | "2028-01-31" | false          | false
+  month       | "2028-01"    | false          | false
+  empty       | ""           | true           | false
+  spaces      | "  "         | true           | false
+  quotes      | "\"\""       | true           | false
+}
+
+test "stock outlasts every date just where its row says never, and a blank is refused" (
+  rows: List<(Stocked, Written, Bool)>,
+) {
+  var stock = ""
+  for lot, (item, expires, is_damaged) in rows {
+    stock.add("{lot},{item.cell},1,g,{expires.cell},,{if is_damaged { "all" } else { "" }}\n")
+  }
+
+  substitutes = "rice,1,g,pasta,1,g"
+  if rows.find_where(((item, expires, _)) => item.is_read and expires.is_blank) is some(at) {
+    expect problem(stock, substitutes)
+      == "stock.csv, line {at + 2}: expires is blank, so give a date or write never"
+    return
+  }
+
+  last_day = time.Date.of(9999, 12, 31) else panic("that's a date")
+  lasting =
+    rows.count(((item, expires, is_damaged)) => item.is_read and expires.lasts and not is_damaged)
+  expect fraction.total(load(stock, substitutes).usable(last_day, 0)) == Fraction(lasting)
+}
+
 test "a misspelled reserved column is refused" {
   files = Files { kit: "item,quantity,unit\nrice,1,g", stock: stock_header.replace("ved", "vd") }
   expect Depot(files) fails sheet.Mistake { line: 1, .. }
