@@ -14,9 +14,6 @@ SPEC.md is a short brief. These are the choices that the coordinator should conf
   has 1 lb of beans and a can may replace 400 g, then 100 cans and 12 lb count as 62 households, and
   the report says to buy 38 lb to reach 100. Giving each a can and 54 g would supply all 100. Should
   such mixed lines count? They'd be more work to pack.
-- **May a blank expiry date mean "never"?** Yes, if no lot of that item has a date. So a single lot of
-  milk whose date was forgotten counts for ever. Requiring `never` would catch that, but it would have
-  to be written for every blanket too.
 - **Should a file that's valid CSV, but looks damaged, be refused?** It isn't. If stock.csv is cut off
   just after a row's last comma, that cell is blank, so damaged stock counts. A lone `"` typed as a
   ditto mark in a text editor hides the rows up to the next one, even an item of the kit. Refusing
@@ -35,6 +32,7 @@ SPEC.md is a short brief. These are the choices that the coordinator should conf
    does, it's short by no more households than there are counted items that may fill any one line.
 6. If I buy what the report lists, I reach the count that it promised.
 7. A row that the program can't understand stops the report. It's never guessed at.
+8. Stock counts as never expiring only where I wrote `never`.
 
 ## Other rules
 - A month alone, as an expiry date, means its first day.

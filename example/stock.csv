@@ -11,8 +11,8 @@ B-04,Tuna,30,case,2029-03-31,,
 B-05,Sardines,600,each,2027-09-30,,
 C-01,Water,9,pallet,2028-01-31,1,
 C-02,Water,500,gal,2027-07-01,,
-D-01,Soap,25,box,,,
-D-02,Blanket,20,bale,,2,
-D-03,Blanket,4,bale,,,all
-D-04,Sheet,320,each,,,
+D-01,Soap,25,box,never,,
+D-02,Blanket,20,bale,never,2,
+D-03,Blanket,4,bale,never,,all
+D-04,Sheet,320,each,never,,
 E-01,Winter coats,12,box,,,

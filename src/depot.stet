@@ -220,8 +220,6 @@ fn Depot.read_stock(edit self, text: Str, packs: Packs) {
   // Every column is required, since a misspelled "reserved" would make that stock count.
   columns = ["lot", "item", "quantity", "unit", "expires", "reserved", "damaged"]
   var first_lines = Map<(Text, ItemId), Int>()
-  var dated = Set<ItemId>()
-  var undated = List<(ItemId, Row)>()
   for row in sheet.rows("stock.csv", text, columns) {
     if not @ids.has(row.key("item")) {
       _ = @unused.get_or_insert(row.key("item"), row.cell("item"))
@@ -236,17 +234,7 @@ fn Depot.read_stock(edit self, text: Str, packs: Packs) {
       )
     }
 
-    lot = read_lot(row, unit)
-    if lot.expires is not none { dated.add(item) }
-    if row.cell("expires").is_empty() { undated.push((item, row)) }
-    @holdings.push(Holding { item, lot, unit_size: unit.size })
-  }
-
-  // A forgotten date would make food count for ever.
-  for (item, row) in undated {
-    if dated.has(item) {
-      fail row.mistake("other lots of {row.cell("item")} expire, so give a date or write never")
-    }
+    @holdings.push(Holding { item, lot: read_lot(row, unit), unit_size: unit.size })
   }
 }
 
@@ -326,7 +314,11 @@ fn check_whole_pieces(row: Row, column: Str, amount: Fraction, unit: Unit) {
 // A label that gives only a month is taken at its first day, which is the safe reading.
 fn read_expiry(row: Row) -> time.Date? {
   cell = row.cell("expires")
-  if cell.is_empty() or cell.equals_no_case_ascii("never") { return none }
+  if cell.is_empty() {
+    fail row.mistake("expires is blank, so give a date or write never")
+  }
+
+  if cell.equals_no_case_ascii("never") { return none }
   if time.Date.parse(cell) is some(date) { return date }
   month = time.YearMonth.parse(cell)
     else fail row.mistake("expires is \"{cell}\", but must be like 2027-03-31, 2027-03 or never")

@@ -25,9 +25,9 @@ test "lots in different units add up, less what doesn't count" {
     A,rice,10,sack,2027-12-31,2,0.5
     B,RICE,500,g,never,,
     C,rice,99,kg,2027-02-05,,
-    A,soap,3,box,,,0.2
-    D,soap,99,box,,ALL,
-    E,soap,99,box,,1,all
+    A,soap,3,box,never,,0.2
+    D,soap,99,box,never,ALL,
+    E,soap,99,box,never,1,all
     """
   expect usable_on("2027-01-06", stock) == [287_000, 14]
   expect usable_on("2027-01-07", stock) == [188_000, 14]
@@ -65,16 +65,16 @@ test "a donation that the kit can't use is named, and needs no pack size" {
   expect load("A,Toys,some,crates,,,\nB,toys,1,bag,,,").unused.values() == ["Toys"]
 }
 
-table BadLot  | rows: Str                               | message: Str {
-  twice       | "A,rice,1,kg,,,\na,Rice,1,kg,,,"        | "line 3: lot a of Rice is already on line 2"
-  nameless    | ",rice,1,kg,,,"                         | "line 2: lot is blank"
-  by_volume   | "A,rice,1,l,,,"                         | "line 2: Rice is weighed, so it can't be given in \"l\""
-  half_a_bar  | "A,soap,0.5,box,,,"                     | "line 2: quantity doesn't come to a whole number of pieces"
-  overbooked  | "A,rice,1,kg,,2,"                       | "line 2: reserved is more than the lot's quantity"
-  flagged     | "A,rice,1,kg,,,yes"                     | "line 2: damaged is \"yes\", but must be 0 or more"
-  local_date  | "A,rice,1,kg,3/4/2027,,"                | "line 2: expires is \"3/4/2027\", but must be like"
-  no_such_day | "A,rice,1,kg,2027-02-29,,"              | "line 2: expires is \"2027-02-29\", but must be like"
-  no_date     | "A,rice,1,kg,,,\nB,rice,1,kg,2027-05,," | "line 2: other lots of rice expire"
+table BadLot  | rows: Str                                  | message: Str {
+  twice       | "A,rice,1,kg,never,,\na,Rice,1,kg,never,," | "line 3: lot a of Rice is already on line 2"
+  nameless    | ",rice,1,kg,never,,"                       | "line 2: lot is blank"
+  by_volume   | "A,rice,1,l,never,,"                       | "line 2: Rice is weighed, so it can't be given in \"l\""
+  half_a_bar  | "A,soap,0.5,box,never,,"                   | "line 2: quantity doesn't come to a whole number of pieces"
+  overbooked  | "A,rice,1,kg,never,2,"                     | "line 2: reserved is more than the lot's quantity"
+  flagged     | "A,rice,1,kg,never,,yes"                   | "line 2: damaged is \"yes\", but must be 0 or more"
+  local_date  | "A,rice,1,kg,3/4/2027,,"                   | "line 2: expires is \"3/4/2027\", but must be like"
+  no_such_day | "A,rice,1,kg,2027-02-29,,"                 | "line 2: expires is \"2027-02-29\", but must be like"
+  no_date     | "A,rice,1,kg,,,\nB,rice,1,kg,2027-05,,"    | "line 2: expires is blank, so give a date or write never"
 }
 
 test "a lot that's in doubt is refused" {

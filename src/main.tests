@@ -7,7 +7,7 @@ const stock_header = "lot,item,quantity,unit,expires,reserved,damaged"
 // Runs a test's commands on a machine that has a small depot in the folder d.
 fn with_depot(scene: fn()) {
   kit = "item,quantity,unit\nRice,5,lb\nSoap,2,each\n"
-  stock = "{stock_header}\nA,Rice,50,lb,2027-04-01,,\nB,Soap,30,each,,4,2\n"
+  stock = "{stock_header}\nA,Rice,50,lb,2027-04-01,,\nB,Soap,30,each,never,4,2\n"
   scenarios.run(main, autostart: false, files: [("d/kit.csv", kit), ("d/stock.csv", stock)], scene)
 }
 
@@ -57,11 +57,11 @@ test "a substitute isn't rounded away in a large pack" with scenarios {
       "d/stock.csv",
       """
         {stock_header}
-        A,Water,191,l,,,
-        B,Bottled,2,pallet,,,
-        C,Soap,9,each,,,
-        D,Bar,1,box,,,
-        E,Pot,10,each,,,
+        A,Water,191,l,never,,
+        B,Bottled,2,pallet,never,,
+        C,Soap,9,each,never,,
+        D,Bar,1,box,never,,
+        E,Pot,10,each,never,,
         """,
     )
     expect table_rows(run_command("d").stdout, "Substitutes that")
@@ -107,7 +107,7 @@ test "a forgotten date is refused, though the item has no other lot" with scenar
 test "absurd stock is refused" with scenarios {
   with_depot(() => {
     write_file("d/kit.csv", "item,quantity,unit\nSalt,0.000001,mg\n")
-    write_file("d/stock.csv", "{stock_header}\nA,Salt,9000000000000,kg,,,\n")
+    write_file("d/stock.csv", "{stock_header}\nA,Salt,9000000000000,kg,never,,\n")
     expect run_command("d") == CommandResult {
       exit_code: 1,
       stderr: "readiness: there are too many kits to count; check the units\n",

@@ -56,7 +56,7 @@ test "a count that may not be the most says so" {
 
 // A depot of counted items, with one lot of each.
 fn counted_depot(kit: Str, held: [(Str, Int)], substitutes: [Str]) -> Depot {
-  lots = held.map(((item, pieces)) => "A,{item},{pieces},each,,,\n")
+  lots = held.map(((item, pieces)) => "A,{item},{pieces},each,never,,\n")
   Depot(depot.Files {
     kit: "item,quantity,unit\n{kit}",
     stock: "lot,item,quantity,unit,expires,reserved,damaged\n{lots.join("")}",
@@ -181,8 +181,8 @@ test "the substitutes as printed make up the shortfall, whatever the size of the
       packs: "item,pack,quantity,unit\nOwn,crate,{thousands}000,{unit}\nOther,crate,{crate},{unit}",
       substitutes: "item,quantity,unit,substitute,substitute_quantity,substitute_unit\n"
         + "Own,{crate},{unit},Other,{uses},crate",
-      stock: "lot,item,quantity,unit,expires,reserved,damaged\nA,Pot,{households},each,,,\n"
-        + "A,Own,{need * households - shortfall},{unit},,,\nA,Other,1000000,crate,,,",
+      stock: "lot,item,quantity,unit,expires,reserved,damaged\nA,Pot,{households},each,never,,\n"
+        + "A,Own,{need * households - shortfall},{unit},never,,\nA,Other,1000000,crate,never,,",
     }),
     Request { ..request(), months: 0 },
   )
@@ -207,12 +207,12 @@ test "a tangled depot isn't told to buy for households that it can plainly suppl
     kit: "item,quantity,unit\nRice,3,kg\nTuna,3,each\nBeans,3,kg",
     stock: """
       lot,item,quantity,unit,expires,reserved,damaged
-      A,Rice,36600,kg,,,
-      A,Tuna,36773,each,,,
-      A,Beans,1687,kg,,,
-      A,Soup,14813,each,,,
-      A,Stew,10786,each,,,
-      A,Ham,7697,each,,,
+      A,Rice,36600,kg,never,,
+      A,Tuna,36773,each,never,,
+      A,Beans,1687,kg,never,,
+      A,Soup,14813,each,never,,
+      A,Stew,10786,each,never,,
+      A,Ham,7697,each,never,,
       """,
     substitutes: """
       item,quantity,unit,substitute,substitute_quantity,substitute_unit
