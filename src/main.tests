@@ -1,4 +1,5 @@
 // These tests run the real main on a simulated machine.
+import random
 import server/scenarios { CommandResult, run_command, start_command, write_file }
 import ./paperwork { Paperwork, Unit, item_names, report_days }
 
@@ -38,6 +39,64 @@ test "a target is met in whole packs" with scenarios {
       .contains("Nothing has to be bought to supply 10 households.")
     expect run_command("d --target {Int.max_value()}").stdout.contains("18,446,744,073,709,551,590")
     expect run_command("d --target 0").exit_code == 2
+  })
+}
+
+test "a list that gains just one household comes first" with scenarios {
+  with_depot(() => {
+    write_file("d/kit.csv", "item,quantity,unit\nRice,2,kg\nOil,1,l\nSoap,1,each\n")
+    write_file(
+      "d/stock.csv",
+      """
+        {stock_header}
+        A,Rice,20,kg,2028-01-31,,
+        B,Oil,11,l,2028-01-31,,
+        C,Soap,20,each,never,,
+        """,
+    )
+    expect run_command("d --date 2027-01-08 --months 0").stdout == """
+      On 2027-01-08 the depot can fully supply 10 households.
+      Limited by: Rice
+
+      Purchases that raise the count most (pick one list; each goes until the next item runs out)
+        Households  Gain  Buy   Amount  Unit
+                11    +1  Rice       2  kg
+                20   +10  Rice      20  kg
+                          Oil        9  l
+      For any other number of households, use --target.
+
+      Households that each kit item could serve, taken alone
+        Item  Per kit  Unit  Own stock  With substitutes
+        Rice        2  kg           10                10
+        Oil         1  l            11                11
+        Soap        1  each         20                20
+
+      Stock (Expiring means expired, or with under 30 days left)
+        Item  Unit  Usable  Reserved  Damaged  Expiring
+        Rice  kg        20         0        0         0
+        Oil   l         11         0        0         0
+        Soap  each      20         0        0         0
+
+      """
+  })
+}
+
+test "there's a ranked list for each count at which an item runs out, up to five" (seed: u64)
+    with scenarios {
+  set_time_limit(120s)
+  var rng = random.new(seed)
+  held = List.filled_by(2 + rng.below(9), _ => rng.below(10))
+  with_depot(() => {
+    var kit = "item,quantity,unit\n", stock = "{stock_header}\n"
+    for item, pieces in held {
+      kit.add("Item{item},1,each\n")
+      stock.add("A,Item{item},{pieces},each,never,,\n")
+    }
+
+    write_file("d/kit.csv", kit)
+    write_file("d/stock.csv", stock)
+    counts = Set.of(held).keys().sorted()
+    expect ranked_goals(run_command("d --months 0").stdout) == counts[1..].first_items(5)
   })
 }
 
@@ -182,6 +241,13 @@ fn table_rows(report: Str, title: Str) -> List<List<Text>> {
   })
 }
 
+// The households that each ranked list is for.
+fn ranked_goals(report: Str) -> List<Int> {
+  table_rows(report, "Purchases that raise")
+    .filter(row => row.size == 5)
+    .map(row => number_in(row[0]))
+}
+
 fn item_called(name: Str) -> Int { item_names.find(name) else panic("no item is called {name}") }
 
 fn items_in(names: Str) -> List<Int> { names.split_text(", ").map(name => item_called(name)) }
@@ -215,6 +281,10 @@ fn expect_projection(papers: Paperwork, report: Str) {
 }
 
 fn expect_purchases(papers: Paperwork, report: Str, most: Int, target: Int?) {
+  if target is none {
+    papers.sample.expect_no_list_skipped(papers.held(0), ranked_goals(report))
+  }
+
   // With no target and no ranked lists, there's a list for one more household.
   var lists = List<(Int, List<(Int, Int)>)>()
   var rows = table_rows(report, "Purchases that raise")

@@ -208,6 +208,38 @@ pub fn Sample.expect_limiting(self, held: [Int], named: [Int]) {
   expect rest.is_empty() or @most(rest, held) > most
 }
 
+// `goals` has the households that each ranked list is for.
+pub fn Sample.expect_no_list_skipped(self, held: [Int], goals: [Int]) {
+  expect @rankings([0, 1, 2], held).any(ranking => ranking == goals)
+}
+
+// Each list buys a line that's short of its own item, whichever lets the `unbought` go furthest. If
+// no one line helps, it buys two. A tie may go either way, so this gives every ranking that's
+// right.
+fn Sample.rankings(self, unbought: [Int], held: [Int]) -> List<List<Int>> {
+  if unbought.size == 1 { return [[]] }
+  current = @most(unbought, held)
+  short = unbought.filter(line => held[line] < @needs[line] * (current + 1))
+  rests = short.map(bought => unbought.filter(line => line != bought))
+  furthest = rests.map(rest => @most(rest, held)).max() else panic("some line is short")
+
+  var rankings = List<List<Int>>()
+  if furthest > current {
+    for rest in rests.filter(rest => @most(rest, held) == furthest) {
+      for later in @rankings(rest, held) { rankings.push([furthest] + later) }
+    }
+  } else {
+    for last in unbought {
+      alone = @most([last], held)
+      if alone > current and unbought.all(line => line == last or short.has(line)) {
+        rankings.push([alone])
+      }
+    }
+  }
+
+  if rankings.is_empty() { [[]] } else { rankings }
+}
+
 // `list` has each item that's bought and its number of packs, and `sizes` has the portions in a
 // pack.
 pub fn held_after(held: [Int], sizes: [Int], list: [(Int, Int)]) -> List<Int> {

@@ -63,7 +63,7 @@ test "donated substitutes are used, but none is bought" {
   expect list_in_full(lines, amounts([0, 30]), offers([1, 1]), 10).is_empty()
 }
 
-test "each step is reached, and the first goes as far as buying any one short line could" (
+test "each step is reached, none is skipped, and the first goes as far as one short line could" (
   drawn: Sample,
   pack_sizes: [PackSize; 3],
 ) {
@@ -81,6 +81,7 @@ test "each step is reached, and the first goes as far as buying any one short li
     reached = step.households
   }
 
+  sample.expect_no_list_skipped(sample.held(), found.map(step => step.households))
   short = [0, 1, 2].filter(line => sample.portions[line] < sample.needs[line] * (current + 1))
   best = short.map(line => sample.most([(line + 1) % 3, (line + 2) % 3], sample.held())).max()
   if best is some(households) and households > current {

@@ -42,6 +42,15 @@ pub fn write(depot: Depot, request: Request) -> Text {
     lines == depot.lines and depot.is_good_stock(held, request.day, request.min_days)
   }
 
+  // The ranked lists start from the count that the report gave, and from the same stock.
+  claim before purchases.steps(lines, held, _, current, _, _) {
+    lines == depot.lines
+      and depot.is_good_stock(held, request.day, request.min_days)
+      and any shown: Count {
+        headline(count: shown) called and shown.plan.households == current
+      }
+  }
+
   stock = depot.usable(request.day, request.min_days)
   count = allocation.count(depot.lines, stock, request.max_branches)
   var search = Search(request.max_branches)
