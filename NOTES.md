@@ -1,12 +1,6 @@
 # Notes
 
 ## Open questions
-SPEC.md is a short brief. These are the choices that the coordinator should confirm.
-
-- **How near is "too nearly expired"?** A lot needs 30 days left, whatever the item. `--min-days`
-  changes that for the whole depot.
-- **May packs be opened?** Yes. What's weighed or measured can be repacked in any amount, and what's
-  counted stays in whole pieces. A sealed can or bottle that mustn't be opened has to be counted.
 - **May one household get part of a line as a substitute?** Yes, if the substitute is weighed or
   measured, or if a whole number of its pieces replaces one piece (3 sheets for a blanket). Any other
   counted substitute (3 cans for 2, or a can for 400 g) fills a household's whole line, rounded up to
@@ -14,14 +8,6 @@ SPEC.md is a short brief. These are the choices that the coordinator should conf
   has 1 lb of beans and a can may replace 400 g, then 100 cans and 12 lb count as 62 households, and
   the report says to buy 38 lb to reach 100. Giving each a can and 54 g would supply all 100. Should
   such mixed lines count? They'd be more work to pack.
-- **Should a file that's valid CSV, but looks damaged, be refused?** It isn't. If stock.csv is cut off
-  just after a row's last comma, that cell is blank, so damaged stock counts. A lone `"` typed as a
-  ditto mark in a text editor hides the rows up to the next one, even an item of the kit. Refusing
-  these would also refuse files with no final line break, and notes of several lines.
-- **Does the projection expect any stock to arrive or leave?** No. Each month shows how many
-  households could be supplied if the emergency came on that day, so only expiry changes the count.
-- **"Raise it most" for how much money?** The brief gives no prices, so purchases are ranked by
-  households gained. Only the kit's own items are bought, and never one that's only a substitute.
 
 ## Rules that must always hold
 1. No unit of stock serves two kit requirements, or two households.
@@ -35,6 +21,10 @@ SPEC.md is a short brief. These are the choices that the coordinator should conf
 8. Stock counts as never expiring only where I wrote `never`.
 
 ## Other rules
+- One expiry margin holds for all items.
+- What's weighed or measured may be repacked in any amount, and what's counted stays in whole pieces.
+  A sealed can or bottle that mustn't be opened has to be counted.
+- A file that's valid CSV is read as it stands, even if it was cut short or has lone quotes.
 - A month alone, as an expiry date, means its first day.
 - A lot's reserved and damaged packs are taken to be different ones, as far as the lot goes. Either
   may be as large as the lot, but not larger.
@@ -50,6 +40,7 @@ SPEC.md is a short brief. These are the choices that the coordinator should conf
   and not 0 pallets.
 - A stock row whose item is neither in the kit nor a substitute is listed by name, and the rest of
   that row isn't read. That includes a name that differs only in its accents or inner spaces.
+- The projection expects no stock to arrive or leave, so only expiry changes the count.
 - The projection uses the same day of each month, or the last day of a shorter one.
 - Items that compete for the same stock are named as limiting together: every item is named that's
   in a set which can't all be supplied to one more household, but could without any one of them.
@@ -58,6 +49,8 @@ SPEC.md is a short brief. These are the choices that the coordinator should conf
   does, or list more than is needed. The items that it doesn't name can still be supplied, and each
   list is still enough.
 - The plan leans toward each line's own item, but may use more substitutes than it strictly has to.
+- Purchases are ranked by households gained. Only the kit's own items are bought, and never one
+  that's only a substitute.
 - Up to five purchase lists are shown. Each stands alone, is in whole `buy_in` units (or the kit's
   units), and is for the report's day: it takes what's bought to be fresh. If every item runs out at
   once, the list is for one more household.
