@@ -3,14 +3,30 @@
 import big { Integer }
 import ./rational { Rational }
 
-// A fraction is kept in lowest terms, so `==` compares values.
-pub type Fraction { numerator: Integer, denominator: Integer }
-  claim @denominator.value() > 0
+// The searches spend their time on small numbers, where an Int is many times quicker.
+type Word = Int where it > Int.min_value()
+type Terms = small(Word, Word) | large(Integer, Integer)
+
+// A fraction is kept in lowest terms, which are small if both fit, so `==` compares values.
+pub type Fraction { terms: Terms }
+  claim @bottom() > 0
 
 pub Fraction is Equal
 
-pub spec fn Fraction.top(self) -> Int { @numerator.value() }
-pub spec fn Fraction.bottom(self) -> Int { @denominator.value() }
+pub spec fn Fraction.top(self) -> Int {
+  match @terms {
+    :small(top, _) => top
+    :large(top, _) => top.value()
+  }
+}
+
+pub spec fn Fraction.bottom(self) -> Int {
+  match @terms {
+    :small(_, bottom) => bottom
+    :large(_, bottom) => bottom.value()
+  }
+}
+
 pub spec fn Fraction.value(self) -> Rational { Rational { top: @top(), bottom: @bottom() } }
 
 // Whether this fraction has the value top / bottom.
@@ -23,12 +39,45 @@ pub fn Fraction.new(numerator: Int, denominator: Int = 1) -> Fraction {
   claim result.equals(numerator, denominator)
   claim if denominator == 1 { result.value() == rational.whole(numerator) }
 
-  reduced(Integer.from_int(numerator), Integer.from_int(denominator))
+  top = Word.of(numerator)
+    else return reduced(Integer.from_int(numerator), Integer.from_int(denominator))
+  if denominator == 1 { return Fraction { terms: :small(top, 1) } }
+  common = top.gcd(denominator)
+  Fraction { terms: :small(top / common, denominator / common) }
 }
 
-fn whole(take number: Integer) -> Fraction {
-  Fraction { numerator: number, denominator: Integer.from_int(1) }
+fn Fraction.numerator(self) -> Integer {
+  claim result.value() == @top()
+
+  match @terms {
+    :small(top, _) => Integer.from_int(top)
+    :large(top, _) => top
+  }
 }
+
+fn Fraction.denominator(self) -> Integer {
+  claim result.value() == @bottom()
+
+  match @terms {
+    :small(_, bottom) => Integer.from_int(bottom)
+    :large(_, bottom) => bottom
+  }
+}
+
+fn from_terms(take numerator: Integer, take denominator: Integer) -> Fraction {
+  proved require denominator.value() > 0
+  claim result.top() == (old numerator).value() and result.bottom() == (old denominator).value()
+
+  if word(numerator) is some(top) and word(denominator) is some(bottom) {
+    return Fraction { terms: :small(top, bottom) }
+  }
+
+  Fraction { terms: :large(numerator, denominator) }
+}
+
+fn word(number: Integer) -> Word? { Word.of(try number.to_int()) }
+
+fn whole(take number: Integer) -> Fraction { from_terms(number, Integer.from_int(1)) }
 
 fn reduced(take numerator: Integer, take denominator: Integer) -> Fraction {
   proved require denominator.value() > 0
@@ -37,14 +86,11 @@ fn reduced(take numerator: Integer, take denominator: Integer) -> Fraction {
     result.value() == rational.whole((old numerator).value())
   }
 
-  if denominator.to_int() == 1 { return Fraction { numerator, denominator } }
+  if denominator.to_int() == 1 { return from_terms(numerator, denominator) }
   common = common_divisor(numerator.magnitude, denominator.magnitude)
-  if common.to_u64() == 1 { return Fraction { numerator, denominator } }
+  if common.to_u64() == 1 { return from_terms(numerator, denominator) }
   divisor = common.to_integer()
-  Fraction {
-    numerator: divide_exactly(numerator, divisor),
-    denominator: divide_exactly(denominator, divisor),
-  }
+  from_terms(divide_exactly(numerator, divisor), divide_exactly(denominator, divisor))
 }
 
 // Most numbers fit a machine word, where this is much quicker.
@@ -65,9 +111,18 @@ pub fn Fraction.plus(self, other: Fraction) -> Fraction {
   claim result.equals(@top() * other.bottom() + other.top() * @bottom(), @bottom() * other.bottom())
   claim result.value().equals(@value().plus(other.value()))
 
+  if @terms is :small(a, b)
+      and other.terms is :small(c, d)
+      and a.checked_mul(d) is some(left)
+      and c.checked_mul(b) is some(right)
+      and left.checked_add(right) is some(top)
+      and b.checked_mul(d) is some(bottom) {
+    return Fraction(top, bottom)
+  }
+
   reduced(
-    @numerator.mul(other.denominator).add(other.numerator.mul(@denominator)),
-    @denominator.mul(other.denominator),
+    @numerator().mul(other.denominator()).add(other.numerator().mul(@denominator())),
+    @denominator().mul(other.denominator()),
   )
 }
 
@@ -78,22 +133,39 @@ pub fn Fraction.minus(self, other: Fraction) -> Fraction {
 }
 
 pub fn Fraction.negated(self) -> Fraction {
-  Fraction { numerator: @numerator.neg(), denominator: @denominator }
+  claim result.top() == -@top() and result.bottom() == @bottom()
+
+  if @terms is :small(top, bottom) { return Fraction { terms: :small(-top, bottom) } }
+  from_terms(@numerator().neg(), @denominator())
 }
 
 pub fn Fraction.times(self, other: Fraction) -> Fraction {
   claim result.equals(@top() * other.top(), @bottom() * other.bottom())
   claim result.value().equals(@value().times(other.value()))
 
-  reduced(@numerator.mul(other.numerator), @denominator.mul(other.denominator))
+  if @terms is :small(a, b)
+      and other.terms is :small(c, d)
+      and a.checked_mul(c) is some(top)
+      and b.checked_mul(d) is some(bottom) {
+    return Fraction(top, bottom)
+  }
+
+  reduced(@numerator().mul(other.numerator()), @denominator().mul(other.denominator()))
 }
 
 pub fn Fraction.over(self, divisor: Fraction) -> Fraction {
   require not divisor.is_zero()
   claim result.equals(@top() * divisor.bottom(), @bottom() * divisor.top())
 
-  numerator = @numerator.mul(divisor.denominator)
-  denominator = @denominator.mul(divisor.numerator)
+  if @terms is :small(a, b)
+      and divisor.terms is :small(c, d)
+      and a.checked_mul(d * c.sign()) is some(top)
+      and b.checked_mul(c.abs()) is some(bottom) {
+    return Fraction(top, bottom)
+  }
+
+  numerator = @numerator().mul(divisor.denominator())
+  denominator = @denominator().mul(divisor.numerator())
   if divisor.is_negative() { return reduced(numerator.neg(), denominator.neg()) }
   reduced(numerator, denominator)
 }
@@ -102,20 +174,26 @@ pub fn Fraction.is_below(self, other: Fraction) -> Bool {
   claim result == (@top() * other.bottom() < other.top() * @bottom())
   claim result == not other.value().is_at_most(@value())
 
-  @numerator.mul(other.denominator).compare(other.numerator.mul(@denominator)) < 0
+  if @terms is :small(a, b) and other.terms is :small(c, d) { return i128(a) * d < i128(c) * b }
+  @numerator().mul(other.denominator()).compare(other.numerator().mul(@denominator())) < 0
 }
 
 pub fn Fraction.is_zero(self) -> Bool {
   claim result == (@top() == 0)
 
-  @numerator.is_zero()
+  match @terms {
+    :small(top, _) => top == 0
+    :large(top, _) => top.is_zero()
+  }
 }
 
 pub fn Fraction.is_negative(self) -> Bool {
   claim result == (@top() < 0)
 
-  prove @numerator.is_zero() == (@numerator.magnitude.limbs.size == 0)
-  @numerator.negative
+  match @terms {
+    :small(top, _) => top < 0
+    :large(top, _) => top.sign() < 0
+  }
 }
 
 pub fn Fraction.is_positive(self) -> Bool {
@@ -127,14 +205,18 @@ pub fn Fraction.is_positive(self) -> Bool {
 pub fn Fraction.is_whole(self) -> Bool {
   claim result == @value().is_whole()
 
-  @denominator.to_int() == 1
+  match @terms {
+    :small(_, bottom) => bottom == 1
+    :large(_, bottom) => bottom.to_int() == 1
+  }
 }
 
 pub fn Fraction.floor(self) -> Fraction {
   claim result.bottom() == 1
   claim result.top() * @bottom() <= @top() < (result.top() + 1) * @bottom()
 
-  division = @numerator.div_rem_floor(@denominator) else panic("a denominator isn't zero")
+  if @terms is :small(top, bottom) { return Fraction(top.floor_div(bottom)) }
+  division = @numerator().div_rem_floor(@denominator()) else panic("a denominator isn't zero")
   whole(division.quotient)
 }
 
@@ -147,7 +229,7 @@ pub fn Fraction.ceil(self) -> Fraction {
 
 // Returns none if this isn't a whole number that fits an Int.
 pub fn Fraction.to_int(self) -> Int? {
-  if @is_whole() { @numerator.to_int() } else { none }
+  if @is_whole() { @numerator().to_int() } else { none }
 }
 
 // Writes the number for people, as in 1,234.5, and drops any digits after `places`.
@@ -155,7 +237,7 @@ pub fn Fraction.rounded_down(self, places: Size) -> Text {
   require not @is_negative()
 
   scaled = @times(whole(Integer.from_int(10).pow(places))).floor()
-  var text = "{scaled.numerator}".pad_start(places + 1, '0')
+  var text = "{scaled.numerator()}".pad_start(places + 1, '0')
   point = text.size - places
   decimals = Text(text[point..])
   text.truncate(point)

@@ -29,3 +29,14 @@ test "a number is shown with commas, and never as more than it is" {
   expect Fraction(2_469_135, 2).rounded_down(2) == "1,234,567.5"
   expect Fraction(999_999, 2).rounded_down(0) == "499,999"
 }
+
+// Each operation has a quick way for terms that fit an Int, and its result may or may not fit one.
+test "a number is the same whether or not it passed through larger ones" (a: Int, b: Int, c: Int) {
+  edge = each(a, Int.max_value(), Int.min_value(), Int.min_value() + 1)
+  x = Fraction(edge, each(1, 6, Int.max_value()))
+  y = Fraction(b).plus(Fraction(c, 7))
+  expect x.plus(y).minus(y) == x and x.negated().negated() == x
+  expect y.is_zero() or x.times(y).over(y) == x
+  expect x.is_below(y) == x.minus(y).is_negative()
+  expect x.floor().plus(Fraction(b)) == x.plus(Fraction(b)).floor()
+}
