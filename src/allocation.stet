@@ -3,12 +3,10 @@
 import graph
 import ./fraction { Fraction }
 import ./kit { Line }
-import ./plan { Draw, Plan, can_supply }
-import ./solver { Inequality, Unknown }
+import ./plan { Batch, Filling, Plan, Portion, can_supply }
+import ./unmixed
 
 pub const default_max_branches = 2000
-
-pub type Filling = filled(Plan) | short | undecided
 
 // `is_most` is false if the search gave up before it had ruled out one more household.
 pub data Count { plan: Plan, is_most: Bool }
@@ -32,7 +30,7 @@ pub fn count(lines: [Line], stock: [Fraction], max_branches: Int = default_max_b
   require not lines.is_empty()
   claim if succeeds { result.plan.keeps_the_rules(lines, stock) }
 
-  var best = Plan { households: 0, draws: [] }, is_most = true
+  var best = Plan { households: 0, batches: [] }, is_most = true
   var too_many = ceiling(lines, stock) + 1
   var attempt = too_many - 1  // This is the answer unless lines compete.
   while attempt > best.households {
@@ -56,7 +54,8 @@ pub fn count(lines: [Line], stock: [Fraction], max_branches: Int = default_max_b
 }
 
 fn ceiling(lines: [Line], stock: [Fraction]) -> Int {
-  lowest = lines.filter_map(line => line.reach(stock).to_int()).min() else fail TooManyHouseholds {}
+  lowest = lines.filter_map(line => unmixed.reach(line, stock).to_int()).min()
+    else fail TooManyHouseholds {}
   if lowest == Int.max_value() { fail TooManyHouseholds {} }
   lowest
 }
@@ -88,78 +87,33 @@ fn fill(lines: [Line], stock: [Fraction], households: Int, max_branches: Int) ->
     plan.households == households and plan.keeps_the_rules(lines, stock)
   }
 
-  if lines.any(line => line.reach(stock).is_below(Fraction(households))) { return :short }
+  if lines.any(line => unmixed.reach(line, stock).is_below(Fraction(households))) { return :short }
 
-  var draws = List<Draw>(), is_decided = true
+  var batches = List<Batch>(), is_decided = true
   for group in groups(lines) {
     match fill_group(group, stock, households, max_branches) {
-      :filled(part) => draws.extend(part.draws)
+      :filled(part) => batches.extend(part.batches)
       :short => return :short
       :undecided => is_decided = false
     }
   }
 
   if not is_decided { return :undecided }
-  plan = Plan { households, draws }
+  plan = Plan { households, batches }
   if not plan.is_sound(lines, stock) { panic("the solver's plan is sound") }
   :filled(plan)
 }
 
 fn fill_group(lines: [Line], stock: [Fraction], households: Int, max_branches: Int) -> Filling {
   if lines.all(line => not stock[line.item].is_below(line.need_for(households))) {
-    own = lines.map(line => Draw {
+    own = lines.map(line => Batch {
       line: line.item,
-      source: line.sources[0],
-      steps: line.need_for(households),
+      households,
+      portions: [Portion { source: line.sources[0], amount: line.need, fills: line.need }],
     })
 
-    return :filled(Plan { households, draws: own })
+    return :filled(Plan { households, batches: own })
   }
 
-  // There's one unknown for each source of each line: how many steps to draw from it.
-  var draws = List<Draw>(), unknowns = List<Unknown>()
-  for line in lines {
-    for source in line.sources {
-      draws.push(Draw { line: line.item, source, steps: Fraction(0) })
-
-      // A substitute costs double, so that households get the kit's own item where they can.
-      penalty = Fraction(if source.item == line.item { 1 } else { 2 })
-      cost = source.gives.over(line.need).times(penalty)
-      unknowns.push(Unknown { cost, is_whole: source.has_whole_steps })
-    }
-  }
-
-  items = Set.of(draws.map(draw => draw.source.item))
-  inequalities = lines.map(line => line_is_filled(line, households, draws))
-    + items.map(item => item_is_not_overdrawn(item, stock[item], draws))
-  match solver.solve(unknowns, inequalities, max_branches) {
-    :solved(steps) => {
-      for at, edit draw in draws { draw.steps = steps[at] }
-      :filled(Plan { households, draws: draws.filter(draw => draw.steps.is_positive()) })
-    }
-    :impossible => :short
-    :undecided => :undecided
-  }
-}
-
-fn line_is_filled(line: Line, households: Int, draws: [Draw]) -> Inequality {
-  Inequality {
-    weights: draws.map(draw => if draw.line == line.item {
-      draw.source.gives.negated()
-    } else {
-      Fraction(0)
-    }),
-    limit: line.need_for(households).negated(),
-  }
-}
-
-fn item_is_not_overdrawn(item: kit.ItemId, held: Fraction, draws: [Draw]) -> Inequality {
-  Inequality {
-    weights: draws.map(draw => if draw.source.item == item {
-      draw.source.takes
-    } else {
-      Fraction(0)
-    }),
-    limit: held,
-  }
+  unmixed.fill(lines, stock, households, max_branches)
 }

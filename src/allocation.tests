@@ -2,7 +2,7 @@ import random
 import ./model { Sample }
 
 type Grams = Int where 0 <= it <= 100_000
-type Portion = Int where 1 <= it <= 500
+type Need = Int where 1 <= it <= 500
 type Tenths = Int where 10 <= it <= 30
 
 fn amounts(numbers: [Int]) -> List<Fraction> { numbers.map(number => Fraction(number)) }
@@ -28,7 +28,7 @@ test "a can for 400 g fills a household's whole line, and 400 g for a can may be
 
 test "two foods that stand in for each other share their surplus" (
   held: [Grams; 2],
-  needs: [Portion; 2],
+  needs: [Need; 2],
   rates: [Tenths; 2],
 ) {
   var lines = List.filled_by(2, item => Line(item, :weight, Fraction(needs[item])))

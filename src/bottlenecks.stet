@@ -2,6 +2,7 @@
 import ./allocation { Search }
 import ./fraction { Fraction }
 import ./kit { ItemId, Line }
+import ./unmixed
 
 const default_max_conflicts = 100
 
@@ -18,7 +19,7 @@ pub fn limiting(
   edit search: Search,
   max_conflicts: Int = default_max_conflicts,
 ) -> List<ItemId> {
-  short = lines.filter(line => line.reach(stock).is_below(Fraction(households)))
+  short = lines.filter(line => unmixed.reach(line, stock).is_below(Fraction(households)))
   var findings = Findings { named: Set.of(items_of(short)), conflicts_left: max_conflicts }
   rest = lines.filter(line => not findings.named.has(line.item))
   findings.explore(rest, stock, households, edit search)
@@ -85,13 +86,13 @@ fn contested(lines: [Line], stock: [Fraction], households: Int) -> List<Line> {
     for other in lines {
       if other.item == line.item { continue }
       for source in other.sources {
-        most = other.need_for(households).over(source.gives).ceil().times(source.takes)
+        most = other.full_share(source).times(Fraction(households))
         left = spare[source.item].minus(most)
         spare[source.item] = if left.is_negative() { Fraction(0) } else { left }
       }
     }
 
-    line.reach(spare).is_below(Fraction(households))
+    unmixed.reach(line, spare).is_below(Fraction(households))
   })
 }
 

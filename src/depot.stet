@@ -37,8 +37,7 @@ pub type Depot {
   // An item is drawn in whole pieces if it's counted, whichever line it fills.
   claim every line in @lines {
     every source in line.sources {
-      source.item < @items.size
-        and source.has_whole_steps == @items[source.item].unit.measure.is_counted
+      source.item < @items.size and source.is_counted == @items[source.item].unit.measure.is_counted
     }
   }
 
@@ -204,13 +203,6 @@ fn Depot.read_substitute(edit self, row: Row, packs: Packs) {
 
   spec added = @lines[item].sources[@lines[item].sources.size - 1]
   spec newest = @substitutions[@substitutions.size - 1]
-  proof rational.cross_multiply(
-    added.gives.value(),
-    added.takes.value(),
-    rate.value(),
-    newest.used.value(),
-    newest.replaced.value(),
-  )
   prove allows(newest, @ids, item, added)
 }
 

@@ -41,24 +41,18 @@ test "a month alone expires on its first day" {
 test "a substitute is allowed in the direction and ratio of its row" {
   depot = load(substitutes: "rice,1,sack,Pasta,30,kg\nsoap,1,each,rice,100,g")
   expect depot.items.map(item => item.name) == ["Rice", "Soap", "Pasta"]
-  rates = depot.lines.map(line => {
-    line.sources[1..].map(source => (source.item, source.takes.over(source.gives)))
-  })
+  rates = depot.lines.map(line => { line.sources[1..].map(source => (source.item, source.rate)) })
 
   expect rates == [[(2, Fraction(6, 5))], [(0, Fraction(100))]]
 }
 
 test "a row's ratio is kept across packs and measures, and a counted substitute stays whole" {
   depot = load(substitutes: "rice,400,g,Can,1,each\nsoap,1,box,Gel,0.5,l\nsoap,1,each,Wipe,1,dozen")
-  steps = depot.lines.flat_map(line => {
-    line.sources[1..].map(source => (source.takes, source.gives, source.has_whole_steps))
+  rates = depot.lines.flat_map(line => {
+    line.sources[1..].map(source => (source.rate, source.is_counted))
   })
 
-  expect steps == [
-    (Fraction(13), Fraction(5000), true),
-    (Fraction(100), Fraction(1), false),
-    (Fraction(12), Fraction(1), true),
-  ]
+  expect rates == [(Fraction(1, 400), true), (Fraction(100), false), (Fraction(12), true)]
 }
 
 test "a donation that the kit can't use is named, and needs no pack size" {

@@ -178,6 +178,10 @@ pub fn Fraction.is_below(self, other: Fraction) -> Bool {
   @numerator().mul(other.denominator()).compare(other.numerator().mul(@denominator())) < 0
 }
 
+pub fn Fraction.min(self, other: Fraction) -> Fraction {
+  if other.is_below(self) { other } else { self }
+}
+
 pub fn Fraction.is_zero(self) -> Bool {
   claim result == (@top() == 0)
 

@@ -1,20 +1,54 @@
-// A plan says where each line's goods come from. The check here is all that a count rests on: it
-// knows nothing of how the plan was found, and it's proved to accept just the plans that keep the
-// rules below.
+// A plan says what each household is handed. The check here is all that a count rests on: it knows
+// nothing of how the plan was found, and it's proved to accept just the plans that keep the rules
+// below.
 import ./fraction { Fraction }
 import ./kit { ItemId, Line, Source }
 import ./rational { Rational, whole }
 
-// Stock that's set aside for the line whose item is `line`.
-pub data Draw { line: ItemId, source: Source, steps: Fraction }
+// One household is handed `amount` of the source, which stands for `fills` of its line.
+pub data Portion { source: Source, amount: Fraction, fills: Fraction }
 
-pub data Plan { households: Int, draws: List<Draw> }
+// Households that are each handed the same portions, for the line whose item is `line`.
+pub data Batch { line: ItemId, households: Int, portions: List<Portion> }
+
+pub data Plan { households: Int, batches: List<Batch> }
+
+// What a search for a plan comes to.
+pub type Filling = filled(Plan) | short | undecided
+
+// `amounts` has what each household is handed of each of the line's sources. Any surplus is left
+// out of what the last of them fills, so the line's own item counts in full.
+pub fn Batch.new(line: Line, households: Int, amounts: [Fraction]) -> Batch {
+  var portions = List<Portion>(), missing = copy line.need
+  for at, source in line.sources {
+    fills = amounts[at].over(source.rate).min(missing)
+    missing = missing.minus(fills)
+    if fills.is_positive() {
+      portions.push(Portion { source, amount: amounts[at], fills })
+    }
+  }
+
+  Batch { line: line.item, households, portions }
+}
+
+// What all the households together are handed of the source, for that line.
+pub fn Plan.total(self, line: ItemId, source: Source) -> Portion {
+  var total = Portion { source, amount: Fraction(0), fills: Fraction(0) }
+  for batch in @batches {
+    if batch.line != line { continue }
+    portion = batch.portions.first_where(portion => portion.source == source) else continue
+    total.amount = total.amount.plus(portion.amount.times(Fraction(batch.households)))
+    total.fills = total.fills.plus(portion.fills.times(Fraction(batch.households)))
+  }
+
+  total
+}
 
 pub spec fn Plan.keeps_the_rules(self, lines: [Line], stock: [Fraction]) -> Bool {
   @households >= 0
     and @uses_no_stock_twice(lines, stock)
     and @completes_every_kit(lines)
-    and @draws_only_what_is_allowed(lines)
+    and @hands_out_only_what_is_allowed(lines)
 }
 
 pub spec fn can_supply(lines: [Line], stock: [Fraction], households: Int) -> Bool {
@@ -23,115 +57,162 @@ pub spec fn can_supply(lines: [Line], stock: [Fraction], households: Int) -> Boo
   }
 }
 
-// Each draw goes to just one line, and all the draws of an item together take no more than there
+// Each batch is for just one line, and all the portions of an item together take no more than there
 // is.
 pub spec fn Plan.uses_no_stock_twice(self, lines: [Line], stock: [Fraction]) -> Bool {
-  every draw in @draws {
-    lines.count(line => line.item == draw.line) == 1
-      and draw.source.item < stock.size
-      and total_taken(@draws, draw.source.item).is_at_most(stock[draw.source.item].value())
+  every batch in @batches {
+    lines.count(line => line.item == batch.line) == 1 and every portion in batch.portions {
+      portion.source.item < stock.size
+        and total_taken(@batches, portion.source.item)
+          .is_at_most(stock[portion.source.item].value())
+    }
   }
 }
 
-// Every line gets all that the households need of it.
+// A line's batches take in every household, and each one's own portions make up its need.
 pub spec fn Plan.completes_every_kit(self, lines: [Line]) -> Bool {
   every line in lines {
-    line.need.value().times(whole(@households)).is_at_most(total_filled(@draws, line.item))
+    served(@batches, line.item) == @households and every batch in @batches {
+      batch.line != line.item or filled_by(batch.portions).equals(line.need.value())
+    }
   }
 }
 
-// Each draw is from one of its own line's sources, isn't negative and splits no piece.
-pub spec fn Plan.draws_only_what_is_allowed(self, lines: [Line]) -> Bool {
-  every draw in @draws { draw.is_allowed_by(lines) }
+pub spec fn Plan.hands_out_only_what_is_allowed(self, lines: [Line]) -> Bool {
+  every batch in @batches {
+    batch.households >= 0
+      and every portion in batch.portions { portion.is_allowed_by(lines, batch.line) }
+  }
 }
 
-pub spec fn Draw.is_allowed_by(self, lines: [Line]) -> Bool {
-  (any line in lines { line.item == @line and line.sources.has(@source) })
-    and @steps.top() >= 0
-    and (@steps.value().is_whole() or not @source.has_whole_steps)
+// It's from one of its own line's sources, fills something, betters no ratio and splits no piece.
+pub spec fn Portion.is_allowed_by(self, lines: [Line], item: ItemId) -> Bool {
+  (any line in lines { line.item == item and line.sources.has(@source) })
+    and @fills.top() > 0
+    and @fills.value().times(@source.rate.value()).is_at_most(@amount.value())
+    and (@amount.value().is_whole() or not @source.is_counted)
 }
 
-pub spec fn total_taken(draws: [Draw], item: ItemId) -> Rational {
-  last = draws.last() else return whole(0)
-  before = total_taken(draws[..draws.size - 1], item)
-  if last.source.item != item { return before }
-  before.plus(last.exactly_taken())
+pub spec fn served(batches: [Batch], line: ItemId) -> Int {
+  batches.sum(batch => if batch.line == line { batch.households } else { 0 })
 }
 
-pub spec fn total_filled(draws: [Draw], line: ItemId) -> Rational {
-  last = draws.last() else return whole(0)
-  before = total_filled(draws[..draws.size - 1], line)
-  if last.line != line { return before }
-  before.plus(last.exactly_filled())
+pub spec fn filled_by(portions: [Portion]) -> Rational {
+  last = portions.last() else return whole(0)
+  filled_by(portions[..portions.size - 1]).plus(last.fills.value())
 }
 
-pub spec fn Draw.exactly_taken(self) -> Rational { @source.takes.value().times(@steps.value()) }
-pub spec fn Draw.exactly_filled(self) -> Rational { @source.gives.value().times(@steps.value()) }
+pub spec fn total_taken(batches: [Batch], item: ItemId) -> Rational {
+  last = batches.last() else return whole(0)
+  total_taken(batches[..batches.size - 1], item)
+    .plus(taken_by(last.portions, item).times(whole(last.households)))
+}
 
-pub fn Draw.taken(self) -> Fraction { @source.takes.times(@steps) }
-pub fn Draw.filled(self) -> Fraction { @source.gives.times(@steps) }
+pub spec fn taken_by(portions: [Portion], item: ItemId) -> Rational {
+  last = portions.last() else return whole(0)
+  before = taken_by(portions[..portions.size - 1], item)
+  if last.source.item == item { before.plus(last.amount.value()) } else { before }
+}
 
 pub fn Plan.is_sound(self, lines: [Line], stock: [Fraction]) -> Bool {
   claim result == @keeps_the_rules(lines, stock)
 
   @households >= 0
-    and @draws.all(draw => is_allowed(draw, lines))
-    and @draws.all(draw => lines.count(line => line.item == draw.line) == 1)
-    and @draws.all(draw => @is_within(stock, draw.source.item))
+    and @batches.all(batch => batch.is_allowed(lines))
+    and @batches.all(batch => lines.count(line => line.item == batch.line) == 1)
+    and @batches.all(batch => batch.portions.all(portion => @is_within(stock, portion.source.item)))
     and lines.all(line => @completes(line))
 }
 
-fn is_allowed(draw: Draw, lines: [Line]) -> Bool {
-  claim result == draw.is_allowed_by(lines)
+fn Batch.is_allowed(self, lines: [Line]) -> Bool {
+  claim result
+    == (@households >= 0 and every portion in @portions { portion.is_allowed_by(lines, @line) })
 
-  lines.any(line => line.item == draw.line and line.sources.has(draw.source))
-    and not draw.steps.is_negative()
-    and (draw.steps.is_whole() or not draw.source.has_whole_steps)
+  @households >= 0 and @portions.all(portion => portion.is_allowed(lines, @line))
+}
+
+fn Portion.is_allowed(self, lines: [Line], item: ItemId) -> Bool {
+  claim result == @is_allowed_by(lines, item)
+
+  lines.any(line => line.item == item and line.sources.has(@source))
+    and @fills.is_positive()
+    and not @amount.is_below(@fills.times(@source.rate))
+    and (@amount.is_whole() or not @source.is_counted)
 }
 
 fn Plan.is_within(self, stock: [Fraction], item: ItemId) -> Bool {
-  claim result == (item < stock.size and total_taken(@draws, item).is_at_most(stock[item].value()))
+  claim result
+    == (item < stock.size and total_taken(@batches, item).is_at_most(stock[item].value()))
 
   var taken = Fraction(0)
-  for at, draw in @draws {
-    invariant taken.value().equals(total_taken(@draws[..at], item))
+  for at, batch in @batches {
+    invariant taken.value().equals(total_taken(@batches[..at], item))
 
-    if draw.source.item != item { continue }
-    more = draw.taken()
+    more = batch.taken(item)
     spec before = taken
     taken = taken.plus(more)
     proof rational.total_stays_right(
       before.value(),
       more.value(),
       taken.value(),
-      total_taken(@draws[..at], item),
-      draw.exactly_taken(),
+      total_taken(@batches[..at], item),
+      taken_by(batch.portions, item).times(whole(batch.households)),
     )
   }
 
   item < stock.size and not stock[item].is_below(taken)
 }
 
-fn Plan.completes(self, line: Line) -> Bool {
-  claim result
-    == line.need.value().times(whole(@households)).is_at_most(total_filled(@draws, line.item))
+// How much of the item the batch's households take between them.
+fn Batch.taken(self, item: ItemId) -> Fraction {
+  claim result.value().equals(taken_by(@portions, item).times(whole(@households)))
 
-  var filled = Fraction(0)
-  for at, draw in @draws {
-    invariant filled.value().equals(total_filled(@draws[..at], line.item))
+  var each = Fraction(0)
+  for at, portion in @portions {
+    invariant each.value().equals(taken_by(@portions[..at], item))
 
-    if draw.line != line.item { continue }
-    more = draw.filled()
-    spec before = filled
-    filled = filled.plus(more)
+    if portion.source.item != item { continue }
+    spec before = each
+    each = each.plus(portion.amount)
     proof rational.total_stays_right(
       before.value(),
-      more.value(),
-      filled.value(),
-      total_filled(@draws[..at], line.item),
-      draw.exactly_filled(),
+      portion.amount.value(),
+      each.value(),
+      taken_by(@portions[..at], item),
+      portion.amount.value(),
     )
   }
 
-  not filled.is_below(line.need_for(@households))
+  each.times(Fraction(@households))
+}
+
+fn Plan.completes(self, line: Line) -> Bool {
+  claim result
+    == (served(@batches, line.item) == @households and every batch in @batches {
+      batch.line != line.item or filled_by(batch.portions).equals(line.need.value())
+    })
+
+  @batches.sum(batch => if batch.line == line.item { batch.households } else { 0 }) == @households
+    and @batches.all(batch => batch.line != line.item or batch.makes_up(line.need))
+}
+
+fn Batch.makes_up(self, need: Fraction) -> Bool {
+  claim result == filled_by(@portions).equals(need.value())
+
+  var filled = Fraction(0)
+  for at, portion in @portions {
+    invariant filled.value().equals(filled_by(@portions[..at]))
+
+    spec before = filled
+    filled = filled.plus(portion.fills)
+    proof rational.total_stays_right(
+      before.value(),
+      portion.fills.value(),
+      filled.value(),
+      filled_by(@portions[..at]),
+      portion.fills.value(),
+    )
+  }
+
+  not filled.is_below(need) and not need.is_below(filled)
 }

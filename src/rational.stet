@@ -36,22 +36,3 @@ pub proof fn total_stays_right(
   require total.equals(true_total), term.equals(true_term), sum.equals(total.plus(term))
   claim sum.equals(true_total.plus(true_term))
 }
-
-// If a * rate <= b, and rate is top / bottom, then a * top <= b * bottom.
-pub proof fn cross_multiply(
-  a: Rational,
-  b: Rational,
-  rate: Rational,
-  top: Rational,
-  bottom: Rational,
-) {
-  require a.times(rate).is_at_most(b), rate.times(bottom).equals(top), bottom.top > 0
-  claim a.times(top).is_at_most(b.times(bottom))
-
-  scale(a.times(rate), b, bottom)
-}
-
-proof fn scale(a: Rational, b: Rational, factor: Rational) {
-  require a.is_at_most(b), factor.top > 0
-  claim a.times(factor).is_at_most(b.times(factor))
-}

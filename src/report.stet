@@ -10,6 +10,7 @@ import ./lots { Days }
 import ./plan { Plan }
 import ./purchases { Offer, Purchase }
 import ./units
+import ./unmixed
 
 const steps_shown = 5
 
@@ -100,7 +101,7 @@ fn projection_section(depot: Depot, request: Request, edit search: Search) -> Te
   if request.day.plus_months(request.months) is none { fail PastTheCalendar {} }
 
   var rows = List<List<Text>>(), previous = List<Fraction>(), limits = ""
-  var count = Count { plan: Plan { households: 0, draws: [] }, is_most: true }
+  var count = Count { plan: Plan { households: 0, batches: [] }, is_most: true }
   for month in 0..=request.months {
     invariant month == 0 or count.plan.keeps_the_rules(depot.lines, previous)
 
@@ -205,7 +206,7 @@ fn kit_section(depot: Depot, stock: [Fraction]) -> Text {
       line.need.over(item.unit.size).rounded_down(6),
       item.unit.name,
       stock[line.item].over(line.need).rounded_down(0),
-      line.reach(stock).rounded_down(0),
+      unmixed.reach(line, stock).rounded_down(0),
     ])
   })
 
@@ -218,12 +219,18 @@ fn kit_section(depot: Depot, stock: [Fraction]) -> Text {
 }
 
 fn substitutes_section(depot: Depot, count: Count) -> Text {
-  rows = count.plan.draws.filter(draw => draw.source.item != draw.line).map(draw => {
-    need = depot.lines[draw.line].need
-    share = need.times(draw.source.takes).over(draw.source.gives)
-    handout_cells(depot.items[draw.source.item], draw.taken(), share)
-      + handout_cells(depot.items[draw.line], draw.filled(), need)
-  })
+  // Lines that share stock are listed together.
+  var rows = List<List<Text>>()
+  for line in allocation.groups(depot.lines).flat_map(group => group) {
+    for source in line.sources[1..] {
+      total = count.plan.total(line.item, source)
+      if total.amount.is_zero() { continue }
+      rows.push(
+        handout_cells(depot.items[source.item], total.amount, line.full_share(source))
+          + handout_cells(depot.items[line.item], total.fills, line.need)
+      )
+    }
+  }
 
   section(
     "Substitutes that the count relies on",

@@ -47,7 +47,7 @@ test "a projection from the 31st keeps to the ends of months" {
 }
 
 test "a count that may not be the most says so" {
-  count = Count { plan: plan.Plan { households: 1, draws: [] }, is_most: false }
+  count = Count { plan: plan.Plan { households: 1, batches: [] }, is_most: false }
   expect headline(request().day, count).lines() == [
     "On 2027-01-08 the depot can fully supply at least 1 household.",
     "The substitutes are too tangled to rule out a higher count.",
@@ -85,6 +85,20 @@ test "an item that competes is named, whatever the order of the kit" {
   text = write(depot, request())
   named = text.lines()[1].trim_prefix("Limited by: ").split_text(", ").list()
   expect named.sorted() == ["Blanket", "Mat", "Tarp", "Towel"] and not text.contains("tangled")
+}
+
+test "the substitutes of lines that share stock are listed together" {
+  depot = counted_depot(
+    "Blanket,1,each\nPot,1,each\nMat,1,each",
+    [("Sheet", 2), ("Pan", 1)],
+    ["Blanket,1,each,Sheet,1,each", "Pot,1,each,Pan,1,each", "Mat,1,each,Sheet,1,each"],
+  )
+
+  rows = write(depot, request())
+    .lines()
+    .map(line => line.words().list())
+    .filter(row => row is [_, "1", "each", _, "1", "each"])
+  expect rows.map(row => row[3]) == ["Blanket", "Mat", "Pot"]
 }
 
 // Odd numbers of sheets and tarps make the search branch.

@@ -56,9 +56,7 @@ pub fn Substitution.rate(self) -> Fraction {
   @used.over(@replaced)
 }
 
-// A step of the source uses at least as much, for what it replaces, as the row does.
+// The source uses at least as much, for what it replaces, as the row does.
 pub spec fn Substitution.covers(self, source: Source) -> Bool {
-  source.gives.value()
-    .times(@used.value())
-    .is_at_most(source.takes.value().times(@replaced.value()))
+  @used.value().is_at_most(source.rate.value().times(@replaced.value()))
 }

@@ -1,28 +1,0 @@
-fn amounts(numbers: [Int]) -> List<Fraction> { numbers.map(number => Fraction(number)) }
-
-test "a line reaches only whole households" {
-  expect Line(0, :weight, Fraction(5)).reach(amounts([14])) == Fraction(2)
-}
-
-test "a household may get part of a line as a substitute" {
-  var rice = Line(0, :weight, Fraction(10))
-  rice.allow(1, :weight, Fraction(6, 5))
-  expect rice.reach(amounts([5, 6])) == Fraction(1)
-  expect rice.reach(amounts([5, 5])) == Fraction(0)
-}
-
-test "two odd sheets and an odd towel don't make a blanket" {
-  var blankets = Line(0, :count, Fraction(2))
-  blankets.allow(1, :count, Fraction(3))
-  blankets.allow(2, :count, Fraction(3))
-  expect blankets.reach(amounts([1, 2, 1])) == Fraction(0)
-  expect blankets.reach(amounts([1, 3, 0])) == Fraction(1)
-}
-
-test "a large jerrycan isn't shared between households" {
-  for (need, households) in [(1, 6), (2, 6), (3, 3)] {
-    var small = Line(0, :count, Fraction(need))
-    small.allow(1, :count, Fraction(1, 2))
-    expect small.reach(amounts([0, 6])) == Fraction(households)
-  }
-}
