@@ -182,6 +182,10 @@ pub fn Fraction.min(self, other: Fraction) -> Fraction {
   if other.is_below(self) { other } else { self }
 }
 
+pub fn Fraction.max(self, other: Fraction) -> Fraction {
+  if @is_below(other) { other } else { self }
+}
+
 pub fn Fraction.is_zero(self) -> Bool {
   claim result == (@top() == 0)
 

@@ -10,11 +10,14 @@ pub data Inequality { weights: List<Fraction>, limit: Fraction }
 
 pub type Outcome = solved(List<Fraction>) | impossible | undecided
 
-// A row's variable equals `value`, less each weight times its column's variable. Variables are
-// numbered with the unknowns first, and then the slack of each inequality.
+// A row's variable equals `value`, less each weight times its column's variable.
 data Row { variable: Int, value: Fraction, weights: List<Fraction> }
 
-data Tableau {
+// Variables are numbered with the first unknowns first, then the slack of each inequality, and then
+// any that are added later.
+pub type Tableau {
+  slacks: List<Int>,
+  next_variable: Int,
   columns: List<Int>,
   costs: List<Fraction>,
   rows: List<Row>,
@@ -28,24 +31,25 @@ data Bound { unknown: Int, is_up: Bool, slack: Int }
 // So after this many branches, it takes up the oldest one that's pending.
 const dive_length = 32
 
+pub fn next_branch<T>(edit pending: Deque<T>, branches: Int) -> T? {
+  if branches % dive_length == 0 { pending.pop_front() } else { pending.pop_back() }
+}
+
 // Whole numbers can make the search exponential, so it gives up after `max_branches`. It always
 // decides a problem that has no whole unknowns, or that has room to round them.
 pub fn solve(unknowns: [Unknown], inequalities: [Inequality], max_branches: Int) -> Outcome {
+  whole = List.filled_by(unknowns.size, at => at).filter(at => unknowns[at].is_whole)
   var pending = Deque<Tableau>(), branches = 0
   pending.push_back(Tableau(unknowns, inequalities))
   loop {
-    next = if branches % dive_length == 0 { pending.pop_front() } else { pending.pop_back() }
-    var tableau = next else return :impossible
+    var tableau = next_branch(edit pending, branches) else return :impossible
     if not tableau.make_feasible() { continue }
 
-    // The unknowns take turns, for the same reason.
-    unsettled = tableau.rows.filter(row => is_unsettled(row, unknowns))
-    row = unsettled.min_by(row => tableau.bounds.count(bound => bound.unknown == row.variable))
-      else return :solved(tableau.solution())
+    unknown = tableau.unsettled(whole) else return :solved(tableau.solution())
     if branches == max_branches { return solve_by_rounding(unknowns, inequalities) }
     branches += 1
-    pending.push_back(tableau.branch(row, is_up: false))
-    pending.push_back(tableau.branch(row, is_up: true))
+    pending.push_back(tableau.branch(unknown, is_up: false))
+    pending.push_back(tableau.branch(unknown, is_up: true))
   }
 }
 
@@ -71,12 +75,10 @@ fn solve_by_rounding(unknowns: [Unknown], inequalities: [Inequality]) -> Outcome
   :solved(values)
 }
 
-fn is_unsettled(row: Row, unknowns: [Unknown]) -> Bool {
-  row.variable < unknowns.size and unknowns[row.variable].is_whole and not row.value.is_whole()
-}
-
-fn Tableau.new(unknowns: [Unknown], inequalities: [Inequality]) -> Tableau {
+pub fn Tableau.new(unknowns: [Unknown], inequalities: [Inequality]) -> Tableau {
   Tableau {
+    slacks: List.filled_by(inequalities.size, at => unknowns.size + at),
+    next_variable: unknowns.size + inequalities.size,
     columns: List.filled_by(unknowns.size, at => at),
     costs: unknowns.map(unknown => unknown.cost),
     rows: List.filled_by(inequalities.size, at => Row {
@@ -87,13 +89,26 @@ fn Tableau.new(unknowns: [Unknown], inequalities: [Inequality]) -> Tableau {
   }
 }
 
-fn Tableau.branch(self, row: Row, is_up: Bool) -> Tableau {
-  slack = if @bounds.last() is some(last) { last.slack + 1 } else { @columns.size + @rows.size }
+pub fn Tableau.value_of(self, unknown: Int) -> Fraction {
+  @rows.first_where(row => row.variable == unknown)?.value else Fraction(0)
+}
+
+// Picks one of these unknowns that isn't whole. They take turns, so that the search doesn't creep.
+pub fn Tableau.unsettled(self, unknowns: [Int]) -> Int? {
+  @rows
+    .filter_map(row => if row.value.is_whole() { none } else { row.variable })
+    .filter(variable => unknowns.has(variable))
+    .min_by(unknown => @bounds.count(bound => bound.unknown == unknown))
+}
+
+pub fn Tableau.branch(self, unknown: Int, is_up: Bool) -> Tableau {
+  row = @rows.first_where(row => row.variable == unknown) else panic("what isn't whole has a row")
+  slack = @next_variable
 
   // The new bound is tighter than these. Keeping their rows would slow a deep search.
   looser = Set.of(
     @bounds
-      .filter(bound => bound.unknown == row.variable and bound.is_up == is_up)
+      .filter(bound => bound.unknown == unknown and bound.is_up == is_up)
       .map(bound => bound.slack)
   )
   var rows = @rows.filter(kept => not looser.has(kept.variable))
@@ -108,8 +123,15 @@ fn Tableau.branch(self, row: Row, is_up: Bool) -> Tableau {
     rows.push(Row { variable: slack, value: row.value.floor().minus(row.value), weights })
   }
 
-  bounds = @bounds + [Bound { unknown: row.variable, is_up, slack }]
-  Tableau { columns: @columns, costs: @costs, rows, bounds }
+  bounds = @bounds + [Bound { unknown, is_up, slack }]
+  Tableau {
+    slacks: @slacks,
+    next_variable: slack + 1,
+    columns: @columns,
+    costs: @costs,
+    rows,
+    bounds,
+  }
 }
 
 fn Tableau.solution(self) -> List<Fraction> {
@@ -123,13 +145,55 @@ fn Tableau.solution(self) -> List<Fraction> {
 
 // Returns false if not even fractions can meet the inequalities. Both choices go to the lowest
 // variable (Bland's rule), which keeps the pivots from cycling.
-fn Tableau.make_feasible(edit self) -> Bool {
+pub fn Tableau.make_feasible(edit self) -> Bool {
   loop {
-    row = @rows.find_min_by(row => (not row.value.is_negative(), row.variable)) else return true
-    if not @rows[row].value.is_negative() { return true }
+    row = @negative_row() else return true
     column = @entering_column(@rows[row]) else return false
     @pivot(row, column)
   }
+}
+
+fn Tableau.negative_row(self) -> Int? {
+  row = try @rows.find_min_by(row => (not row.value.is_negative(), row.variable))
+  if @rows[row].value.is_negative() { row } else { none }
+}
+
+// Says why make_feasible returned false, by a price for each inequality. A new unknown can only
+// help if its weights, at these prices, add up to less than 0.
+pub fn Tableau.prices(self) -> List<Fraction> {
+  row = @rows[@negative_row() else panic("it isn't feasible")]
+  @slacks.map(slack => if @columns.find(slack) is some(column) {
+    row.weights[column]
+  } else {
+    Fraction(if slack == row.variable { 1 } else { 0 })
+  })
+}
+
+// Adds an unknown that has these weights in the inequalities, and returns its number.
+pub fn Tableau.add_unknown(edit self, weights: [Fraction]) -> Int {
+  var cost = Fraction(0), added = List.filled(@rows.size, Fraction(0))
+  for inequality, weight in weights {
+    if weight.is_zero() { continue }
+    slack = @slacks[inequality]
+    if @columns.find(slack) is some(column) {
+      cost = cost.plus(@costs[column].times(weight))
+      for at, row in @rows {
+        added[at] = added[at].plus(row.weights[column].times(weight))
+      }
+    } else {
+      at = @rows.find_where(row => row.variable == slack)
+        else panic("a slack has a row or a column")
+      added[at] = added[at].plus(weight)
+    }
+  }
+
+  for at, edit row in @rows { row.weights.push(added[at]) }
+
+  // The method allows no negative cost. Raising one changes only which solution it leans toward.
+  @costs.push(cost.max(Fraction(0)))
+  @columns.push(@next_variable)
+  @next_variable += 1
+  @next_variable - 1
 }
 
 // Finds the column that raises the row at the least cost.

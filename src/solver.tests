@@ -40,3 +40,28 @@ test "agrees with trying every point" (rows: [(Weight, Weight, Weight, Limit); 3
     expect outcome == :impossible and fits.is_empty()
   }
 }
+
+test "an unknown that's added late does as well as one that was there from the start" (
+  rows: [(Weight, Weight, Weight, Limit); 3],
+) {
+  early = rows.map(((a, b, _, limit)) => inequality([a, b], limit))
+  var tableau = Tableau(unknowns([1, 2], false), early)
+  if tableau.make_feasible() { return }
+
+  weights = rows.map(row => Fraction(row.2))
+  prices = tableau.prices()
+  price = fraction.total(List.filled_by(3, at => prices[at].times(weights[at])))
+  late = tableau.add_unknown(weights)
+  is_feasible = tableau.make_feasible()
+
+  all = rows.map(((a, b, c, limit)) => inequality([a, b, c], limit))
+  expect is_feasible == (solve(unknowns([1, 2, 0], false), all, 0) is :solved(_))
+  if not is_feasible { return }
+
+  expect price.is_negative()
+  values = [0, 1, late].map(unknown => tableau.value_of(unknown))
+  for rule in all {
+    sum = fraction.total(List.filled_by(3, at => rule.weights[at].times(values[at])))
+    expect not rule.limit.is_below(sum)
+  }
+}
