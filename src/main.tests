@@ -4,6 +4,7 @@ import server/scenarios { CommandResult, run_command, start_command, write_file 
 import ./paperwork { Paperwork, Unit, item_names, report_days }
 
 const stock_header = "lot,item,quantity,unit,expires,reserved,damaged"
+const substitutes_header = "item,quantity,unit,substitute,substitute_quantity,substitute_unit"
 
 // Runs a test's commands on a machine that has a small depot in the folder d.
 fn with_depot(scene: fn()) {
@@ -125,6 +126,228 @@ test "a substitute isn't rounded away in a large pack" with scenarios {
     )
     expect table_rows(run_command("d").stdout, "Substitutes that")
       == [["Bottled", "9", "l", "Water", "9", "l"], ["Bar", "1", "each", "Soap", "1", "each"]]
+  })
+}
+
+// Reports on a depot whose files have these rows.
+fn report_on(options: Str, kit: Str, stock: [Str], substitutes: [Str]) -> Text {
+  write_file("d/kit.csv", "item,quantity,unit\n{kit}\n")
+  write_file("d/stock.csv", "{stock_header}\n{stock.join("\n")}\n")
+  write_file("d/substitutes.csv", "{substitutes_header}\n{substitutes.join("\n")}\n")
+  ran = run_command("d --date 2027-01-08 {options}")
+  expect ran.exit_code == 0 and ran.stderr == ""
+  ran.stdout
+}
+
+test "a can and loose beans make up one household's line" with scenarios {
+  with_depot(() => {
+    report = report_on(
+      "--months 0 --target 100",
+      "Beans,500,g",
+      ["A,Beans,10,kg,2028-01-31,,", "B,Canned beans,100,each,2029-01-31,,"],
+      ["Beans,400,g,Canned beans,1,each"],
+    )
+    expect report == """
+      On 2027-01-08 the depot can fully supply 100 households.
+      Limited by: Beans
+
+      Nothing has to be bought to supply 100 households.
+
+      Households that each kit item could serve, taken alone
+        Item   Per kit  Unit  Own stock  With substitutes
+        Beans      500  g            20               100
+
+      Substitutes that the count relies on
+        Give          Amount  Unit  In place of  Amount  Unit
+        Canned beans     100  each  Beans        40,000  g
+
+      Stock (Expiring means expired, or with under 30 days left)
+        Item          Unit  Usable  Reserved  Damaged  Expiring
+        Beans         g     10,000         0        0         0
+        Canned beans  each     100         0        0         0
+
+      """
+  })
+}
+
+test "a tuna and two pork make up five tuna" with scenarios {
+  with_depot(() => {
+    report = report_on(
+      "--months 0 --target 110",
+      "Tuna,5,each",
+      ["A,Tuna,100,each,2029-01-31,,", "B,Pork,200,each,2029-01-31,,"],
+      ["Tuna,2,each,Pork,1,each"],
+    )
+    expect report == """
+      On 2027-01-08 the depot can fully supply 100 households.
+      Limited by: Tuna
+
+      Purchases to supply 110 households
+        Buy   Amount  Unit
+        Tuna      50  each
+
+      Households that each kit item could serve, taken alone
+        Item  Per kit  Unit  Own stock  With substitutes
+        Tuna        5  each         20               100
+
+      Substitutes that the count relies on
+        Give  Amount  Unit  In place of  Amount  Unit
+        Pork     200  each  Tuna            400  each
+
+      Stock (Expiring means expired, or with under 30 days left)
+        Item  Unit  Usable  Reserved  Damaged  Expiring
+        Tuna  each     100         0        0         0
+        Pork  each     200         0        0         0
+
+      """
+  })
+}
+
+test "what a piece gives beyond one household's need helps nobody else" with scenarios {
+  with_depot(() => {
+    report = report_on(
+      "--months 0",
+      "Tuna,5,each\nSoap,1,each",
+      [
+        "A,Tuna,10,each,2029-01-31,,",
+        "B,Pork,230,each,2029-01-31,20,10",
+        "C,Soap,90,each,never,,",
+        "D,Winter coats,12,box,,,",
+      ],
+      ["Tuna,2,each,Pork,1,each"],
+    )
+    expect report == """
+      On 2027-01-08 the depot can fully supply 70 households.
+      Limited by: Tuna
+
+      Purchases that raise the count most (pick one list; each goes until the next item runs out)
+        Households  Gain  Buy   Amount  Unit
+                90   +20  Tuna      60  each
+      For any other number of households, use --target.
+
+      Households that each kit item could serve, taken alone
+        Item  Per kit  Unit  Own stock  With substitutes
+        Tuna        5  each          2                70
+        Soap        1  each         90                90
+
+      Substitutes that the count relies on
+        Give  Amount  Unit  In place of  Amount  Unit
+        Pork     200  each  Tuna            340  each
+
+      Stock (Expiring means expired, or with under 30 days left)
+        Item  Unit  Usable  Reserved  Damaged  Expiring
+        Tuna  each      10         0        0         0
+        Soap  each      90         0        0         0
+        Pork  each     200        20       10         0
+
+      In stock, but neither in the kit nor a substitute: Winter coats
+
+      """
+  })
+}
+
+test "two substitutes make up a line between them" with scenarios {
+  with_depot(() => {
+    report = report_on(
+      "--months 0 --target 10",
+      "Tuna,5,each",
+      ["A,Pork,20,each,2029-01-31,,", "B,Sardines,20,each,2029-01-31,,"],
+      ["Tuna,2,each,Pork,1,each", "Tuna,1,each,Sardines,2,each"],
+    )
+    expect report == """
+      On 2027-01-08 the depot can fully supply 10 households.
+      Limited by: Tuna
+
+      Nothing has to be bought to supply 10 households.
+
+      Households that each kit item could serve, taken alone
+        Item  Per kit  Unit  Own stock  With substitutes
+        Tuna        5  each          0                10
+
+      Substitutes that the count relies on
+        Give      Amount  Unit  In place of  Amount  Unit
+        Pork          20  each  Tuna             40  each
+        Sardines      20  each  Tuna             10  each
+
+      Stock (Expiring means expired, or with under 30 days left)
+        Item      Unit  Usable  Reserved  Damaged  Expiring
+        Tuna      each       0         0        0         0
+        Pork      each      20         0        0         0
+        Sardines  each      20         0        0         0
+
+      """
+  })
+}
+
+test "lines that share a substitute are both mixed, month by month" with scenarios {
+  with_depot(() => {
+    report = report_on(
+      "--months 1 --target 10",
+      "Tuna,5,each\nBeans,500,g",
+      ["A,Tuna,10,each,2029-01-31,,", "B,Beans,1,kg,2027-02-28,,", "C,Pork,30,each,2029-01-31,,"],
+      ["Tuna,2,each,Pork,1,each", "Beans,400,g,Pork,1,each"],
+    )
+    expect report == """
+      On 2027-01-08 the depot can fully supply 10 households.
+      Limited by: Tuna, Beans
+
+      Month by month, if no stock arrives or leaves
+        Date        Households  Limited by   Lots newly too near expiry
+        2027-01-08          10  Tuna, Beans
+        2027-02-08           7  Tuna, Beans  Beans
+
+      Nothing has to be bought to supply 10 households.
+
+      Households that each kit item could serve, taken alone
+        Item   Per kit  Unit  Own stock  With substitutes
+        Tuna         5  each          2                13
+        Beans      500  g             2                20
+
+      Substitutes that the count relies on
+        Give  Amount  Unit  In place of  Amount  Unit
+        Pork      20  each  Tuna             40  each
+        Pork      10  each  Beans         4,000  g
+
+      Stock (Expiring means expired, or with under 30 days left)
+        Item   Unit  Usable  Reserved  Damaged  Expiring
+        Tuna   each      10         0        0         0
+        Beans  g      1,000         0        0         0
+        Pork   each      30         0        0         0
+
+      """
+  })
+}
+
+test "small pieces and a liquid make up one piece" with scenarios {
+  with_depot(() => {
+    report = report_on(
+      "--months 0 --target 2",
+      "Soap,1,each",
+      ["A,Hotel soap,7,each,never,,", "B,Liquid soap,50,ml,never,,"],
+      ["Soap,1,each,Hotel soap,4,each", "Soap,1,each,Liquid soap,200,ml"],
+    )
+    expect report == """
+      On 2027-01-08 the depot can fully supply 2 households.
+      Limited by: Soap
+
+      Nothing has to be bought to supply 2 households.
+
+      Households that each kit item could serve, taken alone
+        Item  Per kit  Unit  Own stock  With substitutes
+        Soap        1  each          0                 2
+
+      Substitutes that the count relies on
+        Give         Amount  Unit  In place of  Amount  Unit
+        Hotel soap        7  each  Soap           1.75  each
+        Liquid soap      50  ml    Soap           0.25  each
+
+      Stock (Expiring means expired, or with under 30 days left)
+        Item         Unit  Usable  Reserved  Damaged  Expiring
+        Soap         each       0         0        0         0
+        Hotel soap   each       7         0        0         0
+        Liquid soap  ml        50         0        0         0
+
+      """
   })
 }
 
