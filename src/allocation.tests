@@ -15,6 +15,82 @@ test "the count matches packing the kits one by one" (drawn: Sample) {
   expect counted.is_most
 }
 
+type Pieces = Int where 0 <= it <= 7
+type Piece = Int where 2 <= it <= 40
+type LineNeed = Int where 10 <= it <= 60
+type Loose = Int where 0 <= it <= 60
+
+// A line of loose goods, for which a piece of each other item replaces that many grams.
+fn line_with_pieces(need: Int, grams: [Int]) -> Line {
+  var line = Line(0, :weight, Fraction(need))
+  for at, replaced in grams { line.allow(at + 1, :count, Fraction(1, replaced)) }
+  line
+}
+
+// Packs households one by one, and keeps the most loose goods that can be left beside each number
+// of pieces.
+fn most_by_packing(need: Int, loose: Int, grams: [Int], held: [Int]) -> Int {
+  var shelves = Map.of_pairs([((held[0], held[1], held[2]), loose)]), households = 0
+  loop {
+    var next = Map<(Int, Int, Int), Int>()
+    for (a, b, c), before in shelves {
+      for n in 0..(a + 1) * (b + 1) * (c + 1) {
+        (x, y, z) = (n % (a + 1), n / (a + 1) % (b + 1), n / (a + 1) / (b + 1))
+        left = before - max(need - x * grams[0] - y * grams[1] - z * grams[2], 0)
+        if left < 0 { continue }
+        edit best = next.get_or_insert((a - x, b - y, c - z), left)
+        best = max(best, left)
+      }
+    }
+
+    if next.is_empty() { return households }
+    shelves = next
+    households += 1
+  }
+}
+
+test "a line with three sizes of piece matches trying every mix for every household" (
+  need: LineNeed,
+  loose: Loose,
+  sizes: [Piece; 3],
+  pieces: [Pieces; 3],
+) {
+  set_time_limit(120s)
+  (grams, held) = (sizes.map(size => Int(size)), pieces.map(count => Int(count)))
+  counted = count([line_with_pieces(need, grams)], amounts([Int(loose)] + held))
+  expect counted.plan.households == most_by_packing(need, loose, grams, held) and counted.is_most
+}
+
+test "thousands of households whose kits were put back on the shelf are all counted" (seed: u64) {
+  set_time_limit(120s)
+  var rng = random.new(seed), lines = List<Line>(), held = List.filled(5, 0)
+  households = 1 + rng.below(5000)
+
+  // Two lines share three counted substitutes, and each is packed in three ways.
+  for own in 0..2 {
+    need = 500 + rng.below(2000)
+    grams = List.filled_by(3, _ => 80 + rng.below(700))
+    var line = Line(own, :weight, Fraction(need)), waiting = households
+    for at in 0..3 { line.allow(2 + at, :count, Fraction(1, grams[at])) }
+    lines.push(line)
+
+    for way in 0..3 {
+      alike = if way == 2 { waiting } else { rng.below(waiting + 1) }
+      var missing = need
+      for at in 0..3 {
+        pieces = rng.below(missing.ceil_div(grams[at]) + 1)
+        held[2 + at] += pieces * alike
+        missing = max(missing - pieces * grams[at], 0)
+      }
+
+      held[own] += missing * alike
+      waiting -= alike
+    }
+  }
+
+  expect count(lines, amounts(held)).plan.households >= households
+}
+
 test "a can for 400 g fills a household's whole line, and 400 g for a can may be mixed" {
   var beans = Line(0, :weight, Fraction(1000)), tuna = Line(0, :count, Fraction(3))
   beans.allow(1, :count, Fraction(1, 400))

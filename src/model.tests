@@ -4,7 +4,7 @@ import ./fraction { Fraction }
 import ./kit { Line, Measure }
 
 pub type Portions = Int where 0 <= it <= 6
-pub type Need = Int where 1 <= it <= 2
+pub type Need = Int where 1 <= it <= 3
 
 // The model's amounts are in portions, so one for one can be a can for 400 g. A milliliter is there
 // for ratios such as 2 cans to 1 ml, which are whole numbers though the line has no pieces.
@@ -65,8 +65,12 @@ pub fn Sample.lines(self) -> List<Line> {
   })
 }
 
+// What a piece gives, at any of the ratios, is a whole number of these.
+const sixths_per_portion = 6
+
 // Pieces are taken off the shelf as each kit is packed. What a kit is to get from goods that are
-// weighed or measured is only noted in `owed`, for each line, since those can be split in any way.
+// weighed or measured is only noted in `owed`, in sixths for each line, since those can be split in
+// any way.
 data Packing { shelf: [Int; 4], owed: [Int; 3] }
 
 // Every way that the kits so far could have been packed.
@@ -110,64 +114,44 @@ pub fn Sample.can_pack(self, held: [Int], households: Int) -> Bool {
   not packer.packings.is_empty()
 }
 
-// Every way to add one household's line to one of these packings.
+// Every way to add one household's line to one of these packings. It's handed any pieces, one at a
+// time, until they add up to its need, or else it's owed the rest. What's beyond its need is lost.
 fn Sample.after_packing(self, line: Int, packings: Set<Packing>) -> Set<Packing> {
-  var by_piece = List<(Int, Int)>(), by_line = List<(Int, Int)>(), may_owe = false
-  for item in 0..4 {
-    ratio = @ratio(line, item) else continue
-    if not @is_counted(item) {
-      may_owe = true
-    } else if @is_counted(line) and ratio.replaces == 1 {
-      by_piece.push((item, ratio.uses))
-    } else {
-      by_line.push((item, (@needs[line] * ratio.uses).ceil_div(ratio.replaces)))
+  allowed = [0, 1, 2, 3].filter(item => @ratio(line, item) is not none)
+  var after = Set<Packing>(), seen = Set<(Packing, Int)>()
+  var pending = packings.map(packing => (packing, @needs[line] * sixths_per_portion))
+  while pending.pop() is some((packing, missing)) {
+    if not seen.add((packing, missing)) { continue }
+    if missing <= 0 {
+      after.add(packing)
+      continue
     }
-  }
 
-  var after = copy packings
-  for _ in 0..@needs[line] {
-    owing = if may_owe { after_owing(line, after) } else { Set<Packing>() }
-    after = after_taking_one_of(by_piece, after).union(owing)
-  }
-
-  after.union(after_taking_one_of(by_line, packings))
-}
-
-fn after_taking_one_of(choices: [(Int, Int)], packings: Set<Packing>) -> Set<Packing> {
-  var after = Set<Packing>()
-  for packing in packings {
-    for (item, pieces) in choices {
-      if packing.shelf[item] < pieces { continue }
+    for item in allowed {
       var next = copy packing
-      next.shelf[item] -= pieces
-      after.add(next)
+      if not @is_counted(item) {
+        next.owed[line] += missing
+        after.add(next)
+      } else if packing.shelf[item] > 0 and @ratio(line, item) is some(ratio) {
+        next.shelf[item] -= 1
+        pending.push((next, missing - sixths_per_portion * ratio.replaces / ratio.uses))
+      }
     }
-  }
-
-  after
-}
-
-fn after_owing(line: Int, packings: Set<Packing>) -> Set<Packing> {
-  var after = Set<Packing>()
-  for packing in packings {
-    var next = copy packing
-    next.owed[line] += 1
-    after.add(next)
   }
 
   after
 }
 
 // There are at most six pours, and each divides by 2 or 3, so nothing below is rounded.
-const crumbs_per_portion = 6.pow(6)
+const crumbs_per_sixth = 6.pow(6)
 
 // Pours an item into a line until one is empty or the other is full, and tries every order of such
 // pours. That finds a way if there's one: where lines share items in a ring, goods can be shifted
 // around it at no loss until the ring breaks, and what's left can be poured from its ends inward.
 fn Sample.can_pour(self, owed: [Int; 3], held: [Int; 4]) -> Bool {
   var start = Packing { shelf: held, owed }
-  for edit amount in start.shelf { amount *= crumbs_per_portion }
-  for edit amount in start.owed { amount *= crumbs_per_portion }
+  for edit amount in start.shelf { amount *= sixths_per_portion * crumbs_per_sixth }
+  for edit amount in start.owed { amount *= crumbs_per_sixth }
 
   var pending: List<Packing> = [start], seen = Set<Packing>()
   while pending.pop() is some(packing) {
