@@ -1,12 +1,16 @@
 // Shares the stock among the kit's lines. Lines can compete for an item, so filling them one after
-// another would undercount. The solver proposes a plan, and the plan's own check decides.
+// another would undercount. A search proposes a plan, and the plan's own check decides.
 import graph
 import ./fraction { Fraction }
 import ./kit { Line }
+import ./mixing
 import ./plan { Batch, Filling, Plan, Portion, can_supply }
 import ./unmixed
 
 pub const default_max_branches = 2000
+
+// How long to look for an unmixed plan before trying mixes.
+const branches_before_mixing = 32
 
 // `is_most` is false if the search gave up before it had ruled out one more household.
 pub data Count { plan: Plan, is_most: Bool }
@@ -32,7 +36,7 @@ pub fn count(lines: [Line], stock: [Fraction], max_branches: Int = default_max_b
 
   var best = Plan { households: 0, batches: [] }, is_most = true
   var too_many = ceiling(lines, stock) + 1
-  var attempt = too_many - 1  // This is the answer unless lines compete.
+  var attempt = too_many - 1  // This is the answer unless lines compete, or pieces leave a surplus.
   while attempt > best.households {
     match fill(lines, stock, attempt, max_branches) {
       :filled(plan) => best = plan
@@ -54,7 +58,7 @@ pub fn count(lines: [Line], stock: [Fraction], max_branches: Int = default_max_b
 }
 
 fn ceiling(lines: [Line], stock: [Fraction]) -> Int {
-  lowest = lines.filter_map(line => unmixed.reach(line, stock).to_int()).min()
+  lowest = lines.filter_map(line => line.ceiling(stock).to_int()).min()
     else fail TooManyHouseholds {}
   if lowest == Int.max_value() { fail TooManyHouseholds {} }
   lowest
@@ -87,7 +91,7 @@ fn fill(lines: [Line], stock: [Fraction], households: Int, max_branches: Int) ->
     plan.households == households and plan.keeps_the_rules(lines, stock)
   }
 
-  if lines.any(line => unmixed.reach(line, stock).is_below(Fraction(households))) { return :short }
+  if lines.any(line => line.ceiling(stock).is_below(Fraction(households))) { return :short }
 
   var batches = List<Batch>(), is_decided = true
   for group in groups(lines) {
@@ -115,5 +119,12 @@ fn fill_group(lines: [Line], stock: [Fraction], households: Int, max_branches: I
     return :filled(Plan { households, batches: own })
   }
 
-  unmixed.fill(lines, stock, households, max_branches)
+  if lines.all(line => unmixed.is_exact(line)) {
+    return unmixed.fill(lines, stock, households, max_branches)
+  }
+
+  // Mixed lines are more work to pack, so an unmixed plan is taken if there plainly is one.
+  simple = unmixed.fill(lines, stock, households, min(max_branches, branches_before_mixing))
+  if simple is :filled(_) { return simple }
+  mixing.fill(lines, stock, households, max_branches)
 }

@@ -91,10 +91,11 @@ test "thousands of households whose kits were put back on the shelf are all coun
   expect count(lines, amounts(held)).plan.households >= households
 }
 
-test "a can for 400 g fills a household's whole line, and 400 g for a can may be mixed" {
+test "a can for 400 g may be mixed into a line, and so may 400 g for a can" {
   var beans = Line(0, :weight, Fraction(1000)), tuna = Line(0, :count, Fraction(3))
   beans.allow(1, :count, Fraction(1, 400))
-  expect count([beans], amounts([1999, 8])).plan.households == 3
+  expect count([beans], amounts([1799, 8])).plan.households == 4
+  expect count([beans], amounts([1999, 8])).plan.households == 5
   expect count([beans], amounts([2000, 9])).plan.households == 5
 
   tuna.allow(1, :weight, Fraction(400))
@@ -144,14 +145,30 @@ test "generous ratios in both directions don't multiply each other" {
 }
 
 test "a search that gives up doesn't call its count the most" {
-  var lines = List.filled_by(2, item => Line(item, :count, Fraction(1)))
+  var lines = List.filled_by(2, item => Line(item, :count, Fraction(2)))
   for edit line in lines {
-    for item in [2, 3] { line.allow(item, :count, Fraction(2)) }
+    line.allow(2, :count, Fraction(1))
+    line.allow(3, :count, Fraction(1, 2))
   }
 
-  expect not count(lines, amounts([0, 0, 5, 7]), max_branches: 0).is_most
-  counted = count(lines, amounts([0, 0, 5, 7]))
+  expect not count(lines, amounts([0, 0, 1, 4]), max_branches: 0).is_most
+  counted = count(lines, amounts([0, 0, 1, 4]))
   expect counted.is_most and counted.plan.households == 2
+}
+
+test "nor does a search among mixes" {
+  lines = [line_with_pieces(19, [15, 7])]
+  expect not count(lines, amounts([7, 6, 3]), max_branches: 0).is_most
+  counted = count(lines, amounts([7, 6, 3]))
+  expect counted.is_most and counted.plan.households == 5
+}
+
+test "a line with enough of its own gets no substitute, though the one beside it is mixed" {
+  var lines = List.filled_by(2, item => Line(item, :weight, Fraction(500)))
+  for edit line in lines { line.allow(2, :count, Fraction(1, 400)) }
+  pots = Line(3, :count, Fraction(1))
+  plan = count(lines + [pots], amounts([10_000, 50_000, 150, 100])).plan
+  expect plan.households == 100 and plan.total(1, lines[1].sources[1]).amount.is_zero()
 }
 
 test "a search that gives up loses at most a household for each counted source of a line" (

@@ -19,7 +19,7 @@ pub fn limiting(
   edit search: Search,
   max_conflicts: Int = default_max_conflicts,
 ) -> List<ItemId> {
-  short = lines.filter(line => unmixed.reach(line, stock).is_below(Fraction(households)))
+  short = lines.filter(line => not search.can_fill([line], stock, households))
   var findings = Findings { named: Set.of(items_of(short)), conflicts_left: max_conflicts }
   rest = lines.filter(line => not findings.named.has(line.item))
   findings.explore(rest, stock, households, edit search)

@@ -133,13 +133,16 @@ test "a search that gives up says so, and the lines that it doesn't name can be 
 }
 
 test "a line that the search gave up on is named, though it may not limit" {
-  // Either line could take 2 of either substitute, and the odd pieces make the search branch.
+  // Either line could take 2 of one substitute or 1 of the other, and an odd piece makes the search
+  // branch.
   var lines = plain_lines(3), hasty = Search(max_branches: 0)
   for at in 0..2 {
-    for item in [3, 4] { lines[at].allow(item, :count, Fraction(2)) }
+    lines[at] = Line(at, :count, Fraction(2))
+    lines[at].allow(3, :count, Fraction(1))
+    lines[at].allow(4, :count, Fraction(1, 2))
   }
 
-  stock = amounts([0, 0, 1, 3, 7])
+  stock = amounts([0, 0, 1, 1, 4])
   expect limiting_in_full(lines, stock, 2) == [2]
   expect limiting(lines, stock, 2, edit hasty) == [0, 1, 2] and hasty.has_given_up
 }

@@ -77,3 +77,16 @@ pub fn Line.full_share(self, source: Source) -> Fraction {
 pub fn Line.cost(self, source: Source, part: Fraction) -> Fraction {
   part.over(@need).times(Fraction(if source.item == @item { 1 } else { 2 }))
 }
+
+// The line can't serve more households than this, even if no other line wants any of its sources.
+// `stock` has the usable amount of each item.
+pub fn Line.ceiling(self, stock: [Fraction]) -> Fraction {
+  served = @sources.map(source => {
+    share = @need.times(source.rate)
+
+    // A piece serves one household at most, however large it is.
+    stock[source.item].over(if source.is_counted { share.max(Fraction(1)) } else { share })
+  })
+
+  fraction.total(served).floor()
+}

@@ -7,6 +7,13 @@ import ./kit { Line }
 // `gap` of the need to be poured from loose goods, which are those that are weighed or measured.
 pub data Mix { pieces: List<Fraction>, gap: Fraction }
 
+pub fn of_own_item(line: Line) -> Mix {
+  var pieces = List.filled(line.sources.size, Fraction(0))
+  if not line.measure.is_counted { return Mix { pieces, gap: line.need } }
+  pieces[0] = line.need
+  Mix { pieces, gap: Fraction(0) }
+}
+
 // What a piece of each source costs, and a common unit of the gap. None is negative.
 pub data Prices { pieces: List<Fraction>, gap: Fraction }
 

@@ -33,6 +33,13 @@ pub data Sample {
 // Whole pieces make the search branch, and few samples are drawn with nothing else.
 pub fn Sample.all_counted(self) -> Sample { Sample { ..self, kinds: [Kind.can; 4] } }
 
+// A ranked list can be for dozens of households, which take the model too long with needs of 3.
+pub fn Sample.with_small_needs(self) -> Sample {
+  var small = copy self
+  for edit need in small.needs { need = min(need, 2) }
+  small
+}
+
 pub fn Sample.held(self) -> List<Int> { @portions.map(portions => Int(portions)) }
 
 pub fn Sample.is_counted(self, item: Int) -> Bool { @kinds[item] == :can }
@@ -82,14 +89,30 @@ fn Packer.new(held: [Int]) -> Packer {
 }
 
 fn Packer.pack(edit self, sample: Sample, line: Int) {
-  var kept = Set<Packing>()
-  for packing in sample.after_packing(line, @packings) {
+  var kept = Set<Packing>(), debts = Map<[Int; 4], List<[Int; 3]>>()
+  after = sample.after_packing(line, @packings).keys()
+  for packing in after.sorted_by(packing => packing.owed.sum() - packing.shelf.sum()) {
+    if packing.is_bettered(debts) { continue }
+    debts.get_or_insert(packing.shelf, []).push(packing.owed)
     if @is_covered.get_or_insert_by(packing.owed, () => sample.can_pour(packing.owed, @held)) {
       kept.add(packing)
     }
   }
 
   @packings = kept
+}
+
+// Whether an earlier packing owes no line more, and has the same shelf or one more piece on it.
+// `debts` has what's owed beside each shelf. Dropping such packings only saves time.
+fn Packing.is_bettered(self, debts: Map<[Int; 4], List<[Int; 3]>>) -> Bool {
+  for extra in 0..=4 {
+    var shelf = @shelf
+    if extra < 4 { shelf[extra] += 1 }
+    rivals = debts.get(shelf) else continue
+    if rivals.any(owed => [0, 1, 2].all(line => owed[line] <= @owed[line])) { return true }
+  }
+
+  false
 }
 
 // The most households for which these lines can be packed from `held`.

@@ -68,7 +68,7 @@ test "each step is reached, none is skipped, and the first goes as far as one sh
   pack_sizes: [PackSize; 3],
 ) {
   set_time_limit(120s)
-  sample = each(drawn, drawn.all_counted())
+  sample = each(drawn, drawn.all_counted()).with_small_needs()
   sizes = pack_sizes.map(size => Int(size))
   current = sample.most([0, 1, 2], sample.held())
   found =
@@ -125,7 +125,7 @@ test "a search that gives up says so, and each step is still reached" (
   pack_sizes: [PackSize; 3],
 ) {
   set_time_limit(120s)
-  sample = each(drawn, drawn.all_counted())
+  sample = each(drawn, drawn.all_counted()).with_small_needs()
   sizes = pack_sizes.map(size => Int(size))
   on_offer = offers_in_portions(sample, sizes)
   var search = Search(max_branches: each(0, 1))
@@ -146,22 +146,23 @@ test "a search that gives up says so, and each step is still reached" (
     or found == steps_in_full(sample.lines(), sample.stock(), on_offer, current, 9)
 }
 
-// Two lines that could each take 2 of either substitute. Odd pieces of those make the search
-// branch.
+// Two lines that could each take 2 of one substitute or 1 of the other. An odd piece makes the
+// search branch.
 fn tangled_lines() -> List<Line> {
-  var lines = List.filled_by(2, item => Line(item, :count, Fraction(1)))
+  var lines = List.filled_by(2, item => Line(item, :count, Fraction(2)))
   for edit line in lines {
-    for item in [2, 3] { line.allow(item, :count, Fraction(2)) }
+    line.allow(2, :count, Fraction(1))
+    line.allow(3, :count, Fraction(1, 2))
   }
 
   lines
 }
 
 test "a search that gives up may buy what isn't needed" {
-  stock = amounts([0, 0, 3, 7])
+  stock = amounts([0, 0, 1, 4])
   var hasty = Search(max_branches: 0)
   expect list_in_full(tangled_lines(), stock, offers([1, 1]), 2).is_empty()
   expect packs(shopping_list(tangled_lines(), stock, offers([1, 1]), 2, edit hasty))
-    == [(0, 1), (1, 2)]
+    == [(0, 3), (1, 4)]
   expect hasty.has_given_up
 }

@@ -6,6 +6,7 @@ import ./allocation { Count, Search }
 import ./bottlenecks
 import ./depot { Depot, Item }
 import ./fraction { Fraction }
+import ./kit { Line }
 import ./lots { Days }
 import ./plan { Plan }
 import ./purchases { Offer, Purchase }
@@ -65,7 +66,7 @@ pub fn write(depot: Depot, request: Request) -> Text {
       steps_section(depot, stock, count, edit search)
     },
     doubt_section(search),
-    kit_section(depot, stock),
+    kit_section(depot, stock, request.max_branches),
     substitutes_section(depot, count),
     stock_section(depot, request),
     unused_section(depot),
@@ -198,7 +199,7 @@ fn doubt_section(search: Search) -> Text {
     + "Each purchase list is enough, but a smaller one might do.\n"
 }
 
-fn kit_section(depot: Depot, stock: [Fraction]) -> Text {
+fn kit_section(depot: Depot, stock: [Fraction], max_branches: Int) -> Text {
   rows = depot.lines.map(line => {
     item = depot.items[line.item]
     cells([
@@ -206,7 +207,7 @@ fn kit_section(depot: Depot, stock: [Fraction]) -> Text {
       line.need.over(item.unit.size).rounded_down(6),
       item.unit.name,
       stock[line.item].over(line.need).rounded_down(0),
-      unmixed.reach(line, stock).rounded_down(0),
+      alone_text(line, stock, max_branches),
     ])
   })
 
@@ -216,6 +217,15 @@ fn kit_section(depot: Depot, stock: [Fraction]) -> Text {
     [:left, :right, :left, :right, :right],
     rows,
   )
+}
+
+// One line may have stock for more households than an Int holds, though the whole kit doesn't.
+fn alone_text(line: Line, stock: [Fraction], max_branches: Int) -> Text {
+  reach = unmixed.reach(line, stock)
+  if reach == line.ceiling(stock) { return reach.rounded_down(0) }
+  count_text(allocation.count([line], stock, max_branches)) catch allocation.TooManyHouseholds(_) {
+    "at least {reach.rounded_down(0)}"
+  }
 }
 
 fn substitutes_section(depot: Depot, count: Count) -> Text {

@@ -101,16 +101,16 @@ test "the substitutes of lines that share stock are listed together" {
   expect rows.map(row => row[3]) == ["Blanket", "Mat", "Pot"]
 }
 
-// Odd numbers of sheets and tarps make the search branch.
+// An odd number of sheets makes the search branch.
 fn tangled_depot(sheets: Int, tarps: Int, pots: Int) -> Depot {
   counted_depot(
-    "Blanket,1,each\nMat,1,each\nPot,1,each",
+    "Blanket,2,each\nMat,2,each\nPot,1,each",
     [("Sheet", sheets), ("Tarp", tarps), ("Pot", pots)],
     [
-      "Blanket,1,each,Sheet,2,each",
-      "Blanket,1,each,Tarp,2,each",
-      "Mat,1,each,Sheet,2,each",
-      "Mat,1,each,Tarp,2,each",
+      "Blanket,1,each,Sheet,1,each",
+      "Blanket,2,each,Tarp,1,each",
+      "Mat,1,each,Sheet,1,each",
+      "Mat,2,each,Tarp,1,each",
     ],
   )
 }
@@ -118,18 +118,18 @@ fn tangled_depot(sheets: Int, tarps: Int, pots: Int) -> Depot {
 const doubt = "The substitutes are too tangled to be sure of the limiting items."
 
 test "a count that's certain doesn't hide a doubt about what limits it" {
-  hasty = write(tangled_depot(3, 7, 0), Request { ..request(), max_branches: 0 })
+  hasty = write(tangled_depot(1, 2, 0), Request { ..request(), max_branches: 0 })
   expect hasty.starts_with(
     "On 2027-01-08 the depot can fully supply 0 households.\nLimited by: Blanket, Mat, Pot\n"
   )
   expect hasty.contains(doubt)
 
-  full = write(tangled_depot(3, 7, 0), request())
+  full = write(tangled_depot(1, 2, 0), request())
   expect full.contains("Limited by: Pot\n") and not full.contains("tangled")
 }
 
 test "each month's count says so if the search gave up" {
-  hasty = write(tangled_depot(5, 7, 9), Request { ..request(), months: 1, max_branches: 0 })
+  hasty = write(tangled_depot(1, 6, 9), Request { ..request(), months: 1, max_branches: 0 })
   expect hasty.contains("2027-02-08  at least 1  Blanket, Mat\n") and hasty.contains(doubt)
 }
 
@@ -150,14 +150,48 @@ test "nothing is bought for fewer households than were counted, though their sea
 
 test "nothing is bought for a target that the stock meets, though the count gave up below it" {
   depot = counted_depot(
-    "Cup,2,each\nPot,1,each\nBowl,1,each",
-    [("Cup", 1), ("Pot", 7), ("Bowl", 5)],
-    ["Cup,2,each,Bowl,1,each", "Cup,1,each,Pot,3,each"],
+    "Cup,1,each\nPot,2,each\nBowl,2,each",
+    [("Cup", 5), ("Pot", 4), ("Bowl", 2)],
+    ["Pot,2,each,Cup,1,each", "Bowl,3,each,Pot,1,each"],
   )
 
   hasty = write(depot, Request { ..request(), target: 3, max_branches: 0 })
   expect hasty.contains("fully supply at least 1 household.")
   expect hasty.contains("Nothing has to be bought to supply 3 households.")
+}
+
+// What the table of kit items says that the first could serve with its substitutes.
+fn first_alone(text: Str) -> Text {
+  table_lines = text.split_text("With substitutes\n").list()[1].lines()
+  table_lines[0].split_text("  ").last()?.trim() else panic("the row has cells")
+}
+
+test "what a line could serve alone says so if the search gave up" {
+  depot = counted_depot(
+    "Cup,19,each",
+    [("Cup", 7), ("Jug", 6), ("Bowl", 3)],
+    ["Cup,15,each,Jug,1,each", "Cup,7,each,Bowl,1,each"],
+  )
+
+  expect first_alone(write(depot, Request { ..request(), max_branches: 0 })) == "at least 4"
+  expect first_alone(write(depot, request())) == "5"
+}
+
+test "one line may have stock for more households than can be counted" {
+  for (replaced, alone) in [
+    (5000, "20,000,000,000,000,000,000"),
+    (4000, "at least 10,000,000,000,000,000,000"),
+  ] {
+    depot = Depot(depot.Files {
+      kit: "item,quantity,unit\nSalt,5000,g\nPot,1,each",
+      packs: "item,pack,quantity,unit\nCan,ship,20000000000,each",
+      stock: "lot,item,quantity,unit,expires,reserved,damaged\nA,Can,1000000000,ship,never,,\nA,Pot,3,each,never,,",
+      substitutes: "item,quantity,unit,substitute,substitute_quantity,substitute_unit\nSalt,{replaced},g,Can,1,each",
+    })
+
+    text = write(depot, Request { ..request(), target: 3 })
+    expect text.contains("fully supply 3 households") and first_alone(text) == alone
+  }
 }
 
 type Small = Int where 1 <= it <= 30

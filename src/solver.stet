@@ -169,7 +169,8 @@ pub fn Tableau.prices(self) -> List<Fraction> {
   })
 }
 
-// Adds an unknown that has these weights in the inequalities, and returns its number.
+// Adds an unknown that has these weights in the first inequalities, and none in the rest. Returns
+// its number.
 pub fn Tableau.add_unknown(edit self, weights: [Fraction]) -> Int {
   var cost = Fraction(0), added = List.filled(@rows.size, Fraction(0))
   for inequality, weight in weights {

@@ -17,8 +17,13 @@ fn Step.new(line: Line, source: Source) -> Step {
   Step { line: line.item, source, takes: line.full_share(source), gives: line.need }
 }
 
-// The line can serve this many households if no other line wants any of its sources. `stock` has
-// the usable amount of each item.
+// Whether mixing could add nothing, since no step takes more than one piece.
+pub fn is_exact(line: Line) -> Bool {
+  line.sources.all(source => not source.is_counted or Step(line, source).takes == Fraction(1))
+}
+
+// Without mixing, the line can serve this many households if no other line wants any of its
+// sources. `stock` has the usable amount of each item.
 pub fn reach(line: Line, stock: [Fraction]) -> Fraction {
   filled = line.sources.map(source => {
     step = Step(line, source)
@@ -30,6 +35,8 @@ pub fn reach(line: Line, stock: [Fraction]) -> Fraction {
 }
 
 pub fn fill(lines: [Line], stock: [Fraction], households: Int, max_branches: Int) -> Filling {
+  if lines.any(line => reach(line, stock).is_below(Fraction(households))) { return :short }
+
   // There's one unknown for each source of each line: how many steps to take from it.
   var steps = List<Step>(), unknowns = List<Unknown>()
   for line in lines {

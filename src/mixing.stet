@@ -1,0 +1,214 @@
+// Fills lines with any mix of their sources, by asking how many households get each mix. It starts
+// with each line's own item, and adds only the mixes that the solver's prices say could help. The
+// answer is in fractions of households, so it's rounded down, and the last few are packed from
+// what's left. If they can't be, the search branches.
+import ./fraction { Fraction }
+import ./kit { Line, Source }
+import ./mix { Budget, Mix, Prices }
+import ./plan { Batch, Filling, Plan }
+import ./solver { Inequality, Tableau, Unknown }
+
+// For all the mixes of one search. An ordinary depot's take a few hundred tries.
+const max_tries = 100_000
+
+// The unknown is how many households get the mix.
+data Column { unknown: Int, mix: Mix }
+
+// A line's part of the problem. It has an unknown for the total that it takes of each source,
+// starting at `first_total`. Its inequalities, starting at `first_rule`, say that:
+// - its mixes serve every household
+// - their gaps come to no more than its loose totals fill
+// - their pieces come to no more than the total, for each source
+data Part { line: Line, first_total: Int, first_rule: Int, columns: List<Column> = [] }
+
+data Node { tableau: Tableau, parts: List<Part> }
+
+type Dealing = dealt(List<Batch>) | stuck(part: Int)
+
+pub fn fill(lines: [Line], stock: [Fraction], households: Int, max_branches: Int) -> Filling {
+  shared = shared_counted_totals(lines)
+  var pending = Deque<Node>(), branches = 0, budget = Budget { tries: max_tries }
+  pending.push_back(Node(lines, stock, lines.map(_ => Fraction(households))))
+  while not budget.is_spent() {
+    var node = solver.next_branch(edit pending, branches) else return :short
+    if not node.make_feasible(stock, edit budget) { continue }
+
+    stuck = match node.deal(stock, households, edit budget) {
+      :dealt(batches) => return :filled(Plan { households, batches })
+      :stuck(part) => node.parts[part]
+    }
+
+    if branches == max_branches { break }
+    branches += 1
+
+    // Sharing the pieces among the lines comes first, since many mixes have the same totals.
+    unknown = node.tableau.unsettled(shared)
+      else node.tableau.unsettled(stuck.columns.map(column => column.unknown))
+      else panic("a line whose mixes are whole can be dealt")
+    for is_up in [false, true] {
+      pending.push_back(Node { tableau: node.tableau.branch(unknown, is_up), parts: node.parts })
+    }
+  }
+
+  fill_by_rounding(lines, stock, households)
+}
+
+// Rounding costs a line no more than one household for each of its counted sources, so this asks
+// for that many more. It misses tight plans, but the branching can lose its way where there are
+// many.
+fn fill_by_rounding(lines: [Line], stock: [Fraction], households: Int) -> Filling {
+  with_room = lines.map(line => {
+    Fraction(households).plus(Fraction(line.sources.count(source => source.is_counted)))
+  })
+
+  var node = Node(lines, stock, with_room), budget = Budget { tries: max_tries }
+  if not node.make_feasible(stock, edit budget) { return :undecided }
+  :dealt(batches) = node.deal(stock, households, edit budget) else return :undecided
+  :filled(Plan { households, batches })
+}
+
+fn all_sources(lines: [Line]) -> List<Source> { lines.flat_map(line => line.sources) }
+
+fn shared_counted_totals(lines: [Line]) -> List<Int> {
+  sources = all_sources(lines)
+  List.filled_by(sources.size, at => at).filter(at => {
+    sources[at].is_counted and sources.count(other => other.item == sources[at].item) > 1
+  })
+}
+
+// `households` has a number for each line.
+fn Node.new(lines: [Line], stock: [Fraction], households: [Fraction]) -> Node {
+  sources = all_sources(lines)
+  blank = Inequality { weights: sources.map(_ => Fraction(0)), limit: Fraction(0) }
+  var unknowns = List<Unknown>(), rules = List<Inequality>(), parts = List<Part>()
+  for at, line in lines {
+    part = Part { line, first_total: unknowns.size, first_rule: rules.size }
+    rules.grow_by(2 + line.sources.size, blank)
+    rules[part.first_rule].limit = households[at].negated()
+    for index, source in line.sources {
+      fills = Fraction(1).over(source.rate)
+      unknowns.push(Unknown { cost: line.cost(source, fills), is_whole: source.is_counted })
+      if source.is_counted {
+        rules[part.first_rule + 2 + index].weights[part.first_total + index] = Fraction(-1)
+      } else {
+        rules[part.first_rule + 1].weights[part.first_total + index] = fills.negated()
+      }
+    }
+
+    parts.push(part)
+  }
+
+  for item in Set.of(sources.map(source => source.item)) {
+    weights = sources.map(source => Fraction(if source.item == item { 1 } else { 0 }))
+    rules.push(Inequality { weights, limit: stock[item] })
+  }
+
+  var node = Node { tableau: Tableau(unknowns, rules), parts }
+  for at, line in lines { node.add(at, mix.of_own_item(line)) }
+  node
+}
+
+fn Node.add(edit self, part: Int, added: Mix) {
+  weights =
+    List.filled(@parts[part].first_rule, Fraction(0)) + [Fraction(-1), added.gap] + added.pieces
+  @parts[part].columns.push(Column { unknown: @tableau.add_unknown(weights), mix: added })
+}
+
+// Adds mixes until fractions of households could be served. Returns false if no mix is left that
+// could help, or if the budget is spent.
+fn Node.make_feasible(edit self, stock: [Fraction], edit budget: Budget) -> Bool {
+  while not @tableau.make_feasible() {
+    prices = @tableau.prices()
+    var has_grown = false
+    for at in 0..@parts.size {
+      @add(at, @parts[at].helpful_mix(prices, stock, edit budget) else continue)
+      has_grown = true
+    }
+
+    if not has_grown { return false }
+  }
+
+  true
+}
+
+// Finds a new mix that costs less than serving a household is worth. `prices` has one for each
+// inequality.
+fn Part.helpful_mix(self, prices: [Fraction], stock: [Fraction], edit budget: Budget) -> Mix? {
+  worth = prices[@first_rule]
+  if worth.is_zero() { return none }
+  own_prices = Prices {
+    gap: prices[@first_rule + 1],
+    pieces: prices[@first_rule + 2..].first_items(@line.sources.size),
+  }
+
+  mix.find(@line, stock, own_prices, edit budget, worth, @columns.map(column => column.mix))
+}
+
+// Each line packs from its own totals, and from any stock that no later line has a claim on.
+fn Node.deal(self, stock: [Fraction], households: Int, edit budget: Budget) -> Dealing {
+  sources = @parts.flat_map(part => part.line.sources)
+  totals = List.filled_by(sources.size, at => {
+    total = @tableau.value_of(at)
+    if sources[at].is_counted { total.floor() } else { total }
+  })
+
+  var shelf = copy stock, batches = List<Batch>()
+  for at, source in sources { shelf[source.item] = shelf[source.item].minus(totals[at]) }
+  for at, part in @parts {
+    for index, source in part.line.sources {
+      shelf[source.item] = shelf[source.item].plus(totals[part.first_total + index])
+    }
+
+    packed = part.pack(@tableau, households, edit shelf, edit budget) else return :stuck(at)
+    batches.extend(packed)
+  }
+
+  :dealt(batches)
+}
+
+fn Part.pack(
+  self,
+  tableau: Tableau,
+  households: Int,
+  edit shelf: [Fraction],
+  edit budget: Budget,
+) -> List<Batch>? {
+  var batches = List<Batch>(), waiting = households
+  for column in @columns {
+    served = tableau.value_of(column.unknown).floor().min(Fraction(waiting)).to_int()
+      else panic("it's no more than are waiting")
+    if served > 0 {
+      batches.push(hand_out(@line, column.mix, served, edit shelf))
+    }
+
+    waiting -= served
+  }
+
+  // If everything is priced by what it fills, the cheapest mix is the one with the least surplus.
+  by_worth = Prices {
+    pieces: @line.sources.map(source => Fraction(1).over(source.rate)),
+    gap: Fraction(1),
+  }
+
+  for _ in 0..waiting {
+    leanest = try mix.find(@line, shelf, by_worth, edit budget)
+    batches.push(hand_out(@line, leanest, 1, edit shelf))
+  }
+
+  batches
+}
+
+// Takes the mix off the shelf for each household. Its gap is poured from the line's own item first.
+fn hand_out(line: Line, chosen: Mix, households: Int, edit shelf: [Fraction]) -> Batch {
+  var amounts = copy chosen.pieces, gap = copy chosen.gap
+  for at, source in line.sources {
+    if not source.is_counted {
+      amounts[at] = gap.times(source.rate).min(shelf[source.item].over(Fraction(households)))
+      gap = gap.minus(amounts[at].over(source.rate))
+    }
+
+    shelf[source.item] = shelf[source.item].minus(amounts[at].times(Fraction(households)))
+  }
+
+  Batch(line, households, amounts)
+}
