@@ -34,11 +34,24 @@ pub fn count(lines: [Line], stock: [Fraction], max_branches: Int = default_max_b
   require not lines.is_empty()
   claim if succeeds { result.plan.keeps_the_rules(lines, stock) }
 
+  var counted = bisect(lines, stock, max_branches, may_mix: true)
+
+  // A search that gives up may have done so below what can be supplied without mixing.
+  if not counted.is_most {
+    simple = bisect(lines, stock, max_branches, may_mix: false).plan
+    if simple.households > counted.plan.households { counted.plan = simple }
+  }
+
+  if not counted.plan.is_sound(lines, stock) { panic("the count's plan is sound") }
+  counted
+}
+
+fn bisect(lines: [Line], stock: [Fraction], max_branches: Int, may_mix: Bool) -> Count {
   var best = Plan { households: 0, batches: [] }, is_most = true
-  var too_many = ceiling(lines, stock) + 1
+  var too_many = ceiling(lines, stock, may_mix) + 1
   var attempt = too_many - 1  // This is the answer unless lines compete, or pieces leave a surplus.
   while attempt > best.households {
-    match fill(lines, stock, attempt, max_branches) {
+    match fill(lines, stock, attempt, max_branches, may_mix) {
       :filled(plan) => best = plan
       :short => {
         too_many = attempt
@@ -53,13 +66,12 @@ pub fn count(lines: [Line], stock: [Fraction], max_branches: Int = default_max_b
     attempt = best.households + (too_many - best.households) / 2
   }
 
-  if not best.is_sound(lines, stock) { panic("the count's plan is sound") }
   Count { plan: best, is_most }
 }
 
-fn ceiling(lines: [Line], stock: [Fraction]) -> Int {
-  lowest = lines.filter_map(line => line.ceiling(stock).to_int()).min()
-    else fail TooManyHouseholds {}
+fn ceiling(lines: [Line], stock: [Fraction], may_mix: Bool) -> Int {
+  alone = lines.map(line => if may_mix { line.ceiling(stock) } else { unmixed.reach(line, stock) })
+  lowest = alone.filter_map(households => households.to_int()).min() else fail TooManyHouseholds {}
   if lowest == Int.max_value() { fail TooManyHouseholds {} }
   lowest
 }
@@ -75,7 +87,7 @@ pub fn Search.give_up(edit self) { @has_given_up = true }
 pub fn Search.can_fill(edit self, lines: [Line], stock: [Fraction], households: Int) -> Bool {
   claim if result { can_supply(lines, stock, households) }
 
-  filling = fill(lines, stock, households, @max_branches)
+  filling = fill(lines, stock, households, @max_branches, may_mix: true)
   if filling is :undecided { @give_up() }
   filling is :filled(_)
 }
@@ -86,7 +98,13 @@ pub fn Search.most(edit self, lines: [Line], stock: [Fraction]) -> Int {
   counted.plan.households
 }
 
-fn fill(lines: [Line], stock: [Fraction], households: Int, max_branches: Int) -> Filling {
+fn fill(
+  lines: [Line],
+  stock: [Fraction],
+  households: Int,
+  max_branches: Int,
+  may_mix: Bool,
+) -> Filling {
   claim if result is :filled(plan) {
     plan.households == households and plan.keeps_the_rules(lines, stock)
   }
@@ -95,7 +113,7 @@ fn fill(lines: [Line], stock: [Fraction], households: Int, max_branches: Int) ->
 
   var batches = List<Batch>(), is_decided = true
   for group in groups(lines) {
-    match fill_group(group, stock, households, max_branches) {
+    match fill_group(group, stock, households, max_branches, may_mix) {
       :filled(part) => batches.extend(part.batches)
       :short => return :short
       :undecided => is_decided = false
@@ -108,7 +126,13 @@ fn fill(lines: [Line], stock: [Fraction], households: Int, max_branches: Int) ->
   :filled(plan)
 }
 
-fn fill_group(lines: [Line], stock: [Fraction], households: Int, max_branches: Int) -> Filling {
+fn fill_group(
+  lines: [Line],
+  stock: [Fraction],
+  households: Int,
+  max_branches: Int,
+  may_mix: Bool,
+) -> Filling {
   if lines.all(line => not stock[line.item].is_below(line.need_for(households))) {
     own = lines.map(line => Batch {
       line: line.item,
@@ -119,12 +143,17 @@ fn fill_group(lines: [Line], stock: [Fraction], households: Int, max_branches: I
     return :filled(Plan { households, batches: own })
   }
 
-  if lines.all(line => unmixed.is_exact(line)) {
+  if not may_mix or lines.all(line => unmixed.is_exact(line)) {
     return unmixed.fill(lines, stock, households, max_branches)
   }
 
   // Mixed lines are more work to pack, so an unmixed plan is taken if there plainly is one.
   simple = unmixed.fill(lines, stock, households, min(max_branches, branches_before_mixing))
   if simple is :filled(_) { return simple }
-  mixing.fill(lines, stock, households, max_branches)
+  mixed = mixing.fill(lines, stock, households, max_branches)
+  if mixed is not :undecided { return mixed }
+
+  // That no unmixed plan exists says nothing about mixed ones.
+  longer = unmixed.fill(lines, stock, households, max_branches)
+  if longer is :filled(_) { longer } else { :undecided }
 }

@@ -163,6 +163,17 @@ test "nor does a search among mixes" {
   expect counted.is_most and counted.plan.households == 5
 }
 
+test "a search that gives up counts no fewer than it would without mixing" {
+  var lines = List.filled_by(3, item => Line(item, :count, Fraction([5, 3, 2][item])))
+  lines[0].allow(1, :count, Fraction(2, 3))
+  lines[1].allow(0, :count, Fraction(1, 3))
+  lines[2].allow(3, :count, Fraction(1, 3))
+  stock = amounts([4, 16, 3, 18])
+  expect bisect(lines, stock, 0, may_mix: true).plan.households == 2
+  counted = count(lines, stock, max_branches: 0)
+  expect counted.plan.households == 4 and not counted.is_most
+}
+
 test "a line with enough of its own gets no substitute, though the one beside it is mixed" {
   var lines = List.filled_by(2, item => Line(item, :weight, Fraction(500)))
   for edit line in lines { line.allow(2, :count, Fraction(1, 400)) }

@@ -223,9 +223,12 @@ fn kit_section(depot: Depot, stock: [Fraction], max_branches: Int) -> Text {
 fn alone_text(line: Line, stock: [Fraction], max_branches: Int) -> Text {
   reach = unmixed.reach(line, stock)
   if reach == line.ceiling(stock) { return reach.rounded_down(0) }
-  count_text(allocation.count([line], stock, max_branches)) catch allocation.TooManyHouseholds(_) {
-    "at least {reach.rounded_down(0)}"
+  unmixed_text = "at least {reach.rounded_down(0)}"
+  count = allocation.count([line], stock, max_branches) catch allocation.TooManyHouseholds(_) {
+    return unmixed_text
   }
+
+  if Fraction(count.plan.households).is_below(reach) { unmixed_text } else { count_text(count) }
 }
 
 fn substitutes_section(depot: Depot, count: Count) -> Text {
