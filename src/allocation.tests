@@ -212,6 +212,19 @@ test "eight tangled lines and thousands of pieces are settled" {
   expect count(lines, List.filled_by(12, _ => Fraction(rng.below(5000)))).is_most
 }
 
+test "lines that share cans of one size are settled" {
+  set_time_limit(120s)
+  var rng = random.new(u64(each(0..40)))
+  var lines = List.filled_by(3, item => Line(item, :weight, Fraction(500 + 500 * rng.below(4))))
+  for edit line in lines {
+    grams = [240, 300, 400, 425][rng.below(4)]
+    for item in 3..6 { line.allow(item, :count, Fraction(1, grams)) }
+  }
+
+  held = List.filled_by(6, item => rng.below(if item < 3 { 100_000 } else { 2000 }))
+  expect count(lines, amounts(held)).is_most
+}
+
 test "a count that doesn't fit an Int is refused" {
   lines = [Line(0, :weight, Fraction(1))]
   expect count(lines, amounts([Int.max_value() - 1])).plan.households == Int.max_value() - 1

@@ -21,7 +21,9 @@ data Column { unknown: Int, mix: Mix }
 // - their pieces come to no more than the total, for each source
 data Part { line: Line, first_total: Int, first_rule: Int, columns: List<Column> = [] }
 
-data Node { tableau: Tableau, parts: List<Part> }
+// `size_totals` has a variable for each line and size of piece that another line may want too: how
+// many pieces of that size the line takes, from all of its sources.
+data Node { tableau: Tableau, parts: List<Part>, size_totals: List<Int> }
 
 type Dealing = dealt(List<Batch>) | stuck(part: Int)
 
@@ -41,12 +43,18 @@ pub fn fill(lines: [Line], stock: [Fraction], households: Int, max_branches: Int
     if branches == max_branches { break }
     branches += 1
 
-    // Sharing the pieces among the lines comes first, since many mixes have the same totals.
-    unknown = node.tableau.unsettled(shared)
+    // The broadest choice comes first. Otherwise the solver dodges each bound, by swapping one can
+    // for another of its size, or one mix for others with the same totals.
+    unknown = node.tableau.unsettled(node.size_totals)
+      else node.tableau.unsettled(shared)
       else node.tableau.unsettled(stuck.columns.map(column => column.unknown))
       else panic("a line whose mixes are whole can be dealt")
     for is_up in [false, true] {
-      pending.push_back(Node { tableau: node.tableau.branch(unknown, is_up), parts: node.parts })
+      pending.push_back(Node {
+        tableau: node.tableau.branch(unknown, is_up),
+        parts: node.parts,
+        size_totals: node.size_totals,
+      })
     }
   }
 
@@ -76,6 +84,24 @@ fn shared_counted_totals(lines: [Line]) -> List<Int> {
   })
 }
 
+// Groups each line's counted totals by the size of their pieces, and keeps the groups that have one
+// that's shared.
+fn shared_sizes(lines: [Line]) -> List<List<Int>> {
+  var groups = List<List<Int>>(), first_total = 0
+  for line in lines {
+    counted = List.filled_by(line.sources.size, at => at).filter(at => line.sources[at].is_counted)
+    for at in counted {
+      alike = counted.filter(other => line.sources[other].rate == line.sources[at].rate)
+      if alike[0] == at { groups.push(alike.map(other => first_total + other)) }
+    }
+
+    first_total += line.sources.size
+  }
+
+  shared = shared_counted_totals(lines)
+  groups.filter(alike => alike.any(total => shared.has(total)))
+}
+
 // `households` has a number for each line.
 fn Node.new(lines: [Line], stock: [Fraction], households: [Fraction]) -> Node {
   sources = all_sources(lines)
@@ -103,7 +129,15 @@ fn Node.new(lines: [Line], stock: [Fraction], households: [Fraction]) -> Node {
     rules.push(Inequality { weights, limit: stock[item] })
   }
 
-  var node = Node { tableau: Tableau(unknowns, rules), parts }
+  // These always hold. They're there for their slack, which is the sum of the totals.
+  var size_totals = List<Int>()
+  for alike in shared_sizes(lines) {
+    size_totals.push(unknowns.size + rules.size)
+    rules.push(blank)
+    for total in alike { rules[rules.size - 1].weights[total] = Fraction(-1) }
+  }
+
+  var node = Node { tableau: Tableau(unknowns, rules), parts, size_totals }
   for at, line in lines { node.add(at, mix.of_own_item(line)) }
   node
 }
