@@ -1,26 +1,32 @@
 # Notes
 
 ## Open questions
-- **May one household get part of a line as a substitute?** Yes, if the substitute is weighed or
-  measured, or if a whole number of its pieces replaces one piece (3 sheets for a blanket). Any other
-  counted substitute (3 cans for 2, or a can for 400 g) fills a household's whole line, rounded up to
-  whole pieces, so that no piece is shared. **That can undercount by a lot, with no warning.** If a kit
-  has 1 lb of beans and a can may replace 400 g, then 100 cans and 12 lb count as 62 households, and
-  the report says to buy 38 lb to reach 100. Giving each a can and 54 g would supply all 100. Should
-  such mixed lines count? They'd be more work to pack.
+None.
 
 ## Rules that must always hold
 1. No unit of stock serves two kit requirements, or two households.
-2. Every household that I'm told about gets a whole kit.
+2. Every household that I'm told about can be handed a whole kit, with no piece shared.
 3. Reserved, damaged or too nearly expired stock never counts as available.
 4. A substitute counts only in the direction and ratio that I allowed.
-5. Unless it says "at least", the count is the most that the stock can supply by these rules. If it
-   does, it's short by no more households than there are counted items that may fill any one line.
+5. Unless it says "at least", no way of packing the stock supplies more households. If it does, the
+   count is no lower than it would be without mixing. It's also short by no more households than there
+   are counted items that may fill any one line, unless there are too many mixes to try.
 6. If I buy what the report lists, I reach the count that it promised.
 7. A row that the program can't understand stops the report. It's never guessed at.
 8. Stock counts as never expiring only where I wrote `never`.
 
 ## Other rules
+- A household's line may be filled by any mix of its own item and its allowed substitutes. It's
+  complete when what that household gets, each at its row's ratio, adds up to at least the need.
+- A counted piece goes whole to one line of one household. What it gives beyond the need helps nobody
+  else.
+- Those two rules hold for the count, the months, the limiting items, the purchases and the column
+  "With substitutes". That column says "at least" if its own search gives up, and is then no lower than
+  without mixing.
+- Without mixing, a counted substitute fills a household's whole line, rounded up to whole pieces,
+  unless a whole number of its pieces replaces one piece (3 sheets for a blanket).
+- An ordinary depot, of 14 kit items, 15 substitute rows and 600 lots, gets a certain answer in about
+  a second at most.
 - One expiry margin holds for all items.
 - What's weighed or measured may be repacked in any amount, and what's counted stays in whole pieces.
   A sealed can or bottle that mustn't be opened has to be counted.
@@ -35,6 +41,9 @@
   reported in the unit that kit.csv gives it, or else its first row in substitutes.csv.
 - Numbers have a decimal point, up to 6 places and no thousands separator. Stock is shown rounded
   down to 2 places.
+- The table of substitutes has one row for each substitute and line, with its total for all
+  households. "In place of" leaves out any surplus. The line's own item counts in full, and a
+  household's surplus comes off the last of its substitutes in substitutes.csv.
 - The substitutes to give are rounded down to 2 places too. If that would hide a hundredth of a
   piece, or of one household's share, the amount is shown in pieces or a metric unit instead: 9 l,
   and not 0 pallets.
@@ -48,7 +57,8 @@
   substitutes are too tangled to be sure. It may then name an item that doesn't limit, miss one that
   does, or list more than is needed. The items that it doesn't name can still be supplied, and each
   list is still enough.
-- The plan leans toward each line's own item, but may use more substitutes than it strictly has to.
+- The plan leans toward each line's own item, and toward not mixing. So it may use more substitutes
+  than it strictly has to.
 - Purchases are ranked by households gained. Only the kit's own items are bought, and never one
   that's only a substitute.
 - Up to five purchase lists are shown. Each stands alone, is in whole `buy_in` units (or the kit's
