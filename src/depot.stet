@@ -118,7 +118,6 @@ pub fn Depot.usable(self, day: time.Date, min_days: Days) -> List<Fraction> {
 
   var stock = List.filled(@items.size, Fraction(0))
   for at, holding in @holdings {
-    invariant stock.size == @items.size
     invariant every item, amount in stock {
       amount.value().equals(good_total(@holdings[..at], item, day, min_days))
     }

@@ -37,6 +37,7 @@ fn stock_after(list: [Purchase], stock: [Fraction]) -> List<Fraction> {
 
   var after = copy stock
   for at, Purchase { offer, packs } in list {
+    // The purchases so far have been added.
     invariant is_stock_after(after, list[..at], stock)
 
     bought = packs.times(offer.pack_size)
