@@ -56,7 +56,7 @@ pub fn Substitution.rate(self) -> Fraction {
   @used.over(@replaced)
 }
 
-// The source uses at least as much, for what it replaces, as the row does.
+// The source uses just as much, for what it replaces, as the row does.
 pub spec fn Substitution.covers(self, source: Source) -> Bool {
-  @used.value().is_at_most(source.rate.value().times(@replaced.value()))
+  @used.value().equals(source.rate.value().times(@replaced.value()))
 }
