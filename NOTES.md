@@ -1,7 +1,11 @@
 # Notes
 
 ## Open questions
-None.
+- **May an opened unit be saved in another unit, where rounding it costs a household?** Five cases of
+  48 oz supply 48 kits of 5 oz. After one kit, the opened case has 43 oz, which 6 places of a gram can't
+  hold. Rounded down as you asked, the saved file supplies 46, though the shelf supplies 47 (rule 9).
+  For now the file is rounded, the order says 47, and a warning gives the file's count. Writing `43,oz`
+  would mend this case, but not one where a substitute's ratio leaves a third of a gram.
 
 ## Rules that must always hold
 1. No unit of stock serves two kit requirements, or two households.
@@ -14,6 +18,13 @@ None.
 6. If I buy what the report lists, I reach the count that it promised.
 7. A row that the program can't understand stops the report. It's never guessed at.
 8. Stock counts as never expiring only where I wrote `never`.
+9. Packing N households lowers a certain count by just N.
+10. What's pulled is exactly what goes into the kits. Every kit is whole, and no lot gives more than its
+    usable stock.
+11. The saved stock plus what's pulled is the stock that I had, but for the rounding of an opened unit.
+    What was reserved, damaged or too near its date stays so.
+12. The program can always read the stock that it saved, and it never replaces a file. A run that's
+    refused, or can't save, prints no order and saves nothing.
 
 ## Other rules
 - A household's line may be filled by any mix of its own item and its allowed substitutes. It's
@@ -64,3 +75,33 @@ None.
 - Up to five purchase lists are shown. Each stands alone, is in whole `buy_in` units (or the kit's
   units), and is for the report's day: it takes what's bought to be fresh. If every item runs out at
   once, the list is for one more household.
+
+### The packing order
+- What's left must still supply the rest of the count. Within that, an order has no substitute if the
+  kit's own items can fill all of it, unless the search gives up on that question.
+- Otherwise it leans toward them. Each line in turn gets as many kits of just its own item as a short
+  search allows. Its other kits get the mixes with most of it, and any of it that's spare.
+- An item's usable lots go soonest to expire first, with `never` last, and ties in stock.csv's order.
+  Each is emptied of usable stock before the next is touched. Items are in the Stock table's order.
+- If a lot's unit is in packs.csv, "Take" gives whole packs, and then the rest in the item's unit,
+  leaving out a part that shows as zero. Otherwise, as with a dozen, it's all in the item's unit.
+- Each different mix of a line has one row. It names the line's own item, and then substitutes in
+  substitutes.csv's order. The mix with most of the own item is first, and each substitute in turn
+  settles ties.
+- Amounts are rounded, and change unit, as in the table of substitutes. If an item is pulled for several
+  lines, the smallest of their shares decides its unit.
+- If the count says "at least", an order for more is still refused. What's left is then counted afresh,
+  and that count is never below the old one less the order.
+- An ordinary depot's order takes about a second at most.
+
+### The saved stock
+- Each lot's quantity falls by what's pulled, and a row that the order brings to zero is dropped. The
+  rest of the file stays as it was written.
+- If what's left can't be written exactly in the row's unit, the row keeps its whole usable units and
+  what's reserved or damaged. The usable rest moves to a new row just above, in each, g or ml, rounded
+  down to 6 places. That copies the other cells, but has nothing reserved or damaged.
+- If those whole units would split a counted piece, as packs of 1.5 can, they move to the new row too.
+- The new row is named like `T1 open`. If the saved file has another lot of that item by that name, it's
+  `T1 open 2`, and so on. A rest that rounds down to nothing gets no row, and one that's too large for a
+  cell can't be saved.
+- The file is saved before the order is printed. If printing then fails, the file stays.
