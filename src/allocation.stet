@@ -4,7 +4,7 @@ import graph
 import ./fraction { Fraction }
 import ./kit { Line }
 import ./mixing
-import ./plan { Batch, Filling, Plan, Portion, can_supply }
+import ./plan { Batch, Demand, Filling, Plan, Portion, can_supply, same_demand }
 import ./unmixed
 
 pub const default_max_branches = 2000
@@ -52,7 +52,7 @@ fn bisect(lines: [Line], stock: [Fraction], max_branches: Int, may_mix: Bool) ->
   var attempt = too_many - 1  // This is the answer unless lines compete, or pieces leave a surplus.
   while attempt > best.households {
     match fill(lines, stock, attempt, max_branches, may_mix) {
-      :filled(plan) => best = plan
+      :filled(batches) => best = Plan { households: attempt, batches }
       :short => {
         too_many = attempt
         is_most = true
@@ -105,55 +105,66 @@ fn fill(
   max_branches: Int,
   may_mix: Bool,
 ) -> Filling {
-  claim if result is :filled(plan) {
-    plan.households == households and plan.keeps_the_rules(lines, stock)
+  claim if result is :filled(batches) { Plan { households, batches }.keeps_the_rules(lines, stock) }
+
+  filling = meet(lines, stock, same_demand(lines, households), max_branches, may_mix)
+  if filling is :filled(batches) and not (Plan { households, batches }).is_sound(lines, stock) {
+    panic("the solver's plan is sound")
   }
 
-  if lines.any(line => line.ceiling(stock).is_below(Fraction(households))) { return :short }
+  filling
+}
+
+// Proposes batches, which the caller has to check once they're part of a plan.
+pub fn meet(
+  lines: [Line],
+  stock: [Fraction],
+  demand: Demand,
+  max_branches: Int,
+  may_mix: Bool = true,
+) -> Filling {
+  if lines.any(line => line.ceiling(stock).is_below(Fraction(demand[line.item]))) { return :short }
 
   var batches = List<Batch>(), is_decided = true
   for group in groups(lines) {
-    match fill_group(group, stock, households, max_branches, may_mix) {
-      :filled(part) => batches.extend(part.batches)
+    match fill_group(group, stock, demand, max_branches, may_mix) {
+      :filled(part) => batches.extend(part)
       :short => return :short
       :undecided => is_decided = false
     }
   }
 
-  if not is_decided { return :undecided }
-  plan = Plan { households, batches }
-  if not plan.is_sound(lines, stock) { panic("the solver's plan is sound") }
-  :filled(plan)
+  if is_decided { :filled(batches) } else { :undecided }
 }
 
 fn fill_group(
   lines: [Line],
   stock: [Fraction],
-  households: Int,
+  demand: Demand,
   max_branches: Int,
   may_mix: Bool,
 ) -> Filling {
-  if lines.all(line => not stock[line.item].is_below(line.need_for(households))) {
+  if lines.all(line => not stock[line.item].is_below(line.need_for(demand[line.item]))) {
     own = lines.map(line => Batch {
       line: line.item,
-      households,
+      households: demand[line.item],
       portions: [Portion { source: line.sources[0], amount: line.need, fills: line.need }],
     })
 
-    return :filled(Plan { households, batches: own })
+    return :filled(own)
   }
 
   if not may_mix or lines.all(line => unmixed.is_exact(line)) {
-    return unmixed.fill(lines, stock, households, max_branches)
+    return unmixed.fill(lines, stock, demand, max_branches)
   }
 
   // Mixed lines are more work to pack, so an unmixed plan is taken if there plainly is one.
-  simple = unmixed.fill(lines, stock, households, min(max_branches, branches_before_mixing))
+  simple = unmixed.fill(lines, stock, demand, min(max_branches, branches_before_mixing))
   if simple is :filled(_) { return simple }
-  mixed = mixing.fill(lines, stock, households, max_branches)
+  mixed = mixing.fill(lines, stock, demand, max_branches)
   if mixed is not :undecided { return mixed }
 
   // That no unmixed plan exists says nothing about mixed ones.
-  longer = unmixed.fill(lines, stock, households, max_branches)
+  longer = unmixed.fill(lines, stock, demand, max_branches)
   if longer is :filled(_) { longer } else { :undecided }
 }

@@ -15,6 +15,21 @@ test "the count matches packing the kits one by one" (drawn: Sample) {
   expect counted.is_most
 }
 
+type Few = Int where 0 <= it <= 3
+
+test "each line can be filled for its own number of households" (drawn: Sample, wanted: [Few; 3]) {
+  set_time_limit(120s)
+  sample = each(drawn, drawn.all_counted())
+  demand = Map.of(sample.lines(), line => (line.item, Int(wanted[line.item])))
+  filling = meet(sample.lines(), sample.stock(), demand, default_max_branches)
+  expect (filling is :filled(_)) == sample.can_pack_lines(sample.held(), demand.values())
+
+  :filled(batches) = filling else return
+  for line, households in demand {
+    expect batches.filter(batch => batch.line == line).sum(batch => batch.households) == households
+  }
+}
+
 type Pieces = Int where 0 <= it <= 7
 type Piece = Int where 2 <= it <= 40
 type LineNeed = Int where 10 <= it <= 60

@@ -5,7 +5,7 @@
 import ./fraction { Fraction }
 import ./kit { Line, Source }
 import ./mix { Budget, Mix, Prices }
-import ./plan { Batch, Filling, Plan }
+import ./plan { Batch, Demand, Filling }
 import ./solver { Inequality, Tableau, Unknown }
 
 // For all the mixes of one search. An ordinary depot's take a few hundred tries.
@@ -27,16 +27,16 @@ data Node { tableau: Tableau, parts: List<Part>, size_totals: List<Int> }
 
 type Dealing = dealt(List<Batch>) | stuck(part: Int)
 
-pub fn fill(lines: [Line], stock: [Fraction], households: Int, max_branches: Int) -> Filling {
+pub fn fill(lines: [Line], stock: [Fraction], demand: Demand, max_branches: Int) -> Filling {
   shared = shared_counted_totals(lines)
   var pending = Deque<Node>(), branches = 0, budget = Budget { tries: max_tries }
-  pending.push_back(Node(lines, stock, lines.map(_ => Fraction(households))))
+  pending.push_back(Node(lines, stock, lines.map(line => Fraction(demand[line.item]))))
   while not budget.is_spent() {
     var node = solver.next_branch(edit pending, branches) else return :short
     if not node.make_feasible(stock, edit budget) { continue }
 
-    stuck = match node.deal(stock, households, edit budget) {
-      :dealt(batches) => return :filled(Plan { households, batches })
+    stuck = match node.deal(stock, demand, edit budget) {
+      :dealt(batches) => return :filled(batches)
       :stuck(part) => node.parts[part]
     }
 
@@ -58,21 +58,21 @@ pub fn fill(lines: [Line], stock: [Fraction], households: Int, max_branches: Int
     }
   }
 
-  fill_by_rounding(lines, stock, households)
+  fill_by_rounding(lines, stock, demand)
 }
 
 // Rounding costs a line no more than one household for each of its counted sources, so this asks
 // for that many more. It misses tight plans, but the branching can lose its way where there are
 // many.
-fn fill_by_rounding(lines: [Line], stock: [Fraction], households: Int) -> Filling {
+fn fill_by_rounding(lines: [Line], stock: [Fraction], demand: Demand) -> Filling {
   with_room = lines.map(line => {
-    Fraction(households).plus(Fraction(line.sources.count(source => source.is_counted)))
+    Fraction(demand[line.item]).plus(Fraction(line.sources.count(source => source.is_counted)))
   })
 
   var node = Node(lines, stock, with_room), budget = Budget { tries: max_tries }
   if not node.make_feasible(stock, edit budget) { return :undecided }
-  :dealt(batches) = node.deal(stock, households, edit budget) else return :undecided
-  :filled(Plan { households, batches })
+  :dealt(batches) = node.deal(stock, demand, edit budget) else return :undecided
+  :filled(batches)
 }
 
 fn all_sources(lines: [Line]) -> List<Source> { lines.flat_map(line => line.sources) }
@@ -179,7 +179,7 @@ fn Part.helpful_mix(self, prices: [Fraction], stock: [Fraction], edit budget: Bu
 }
 
 // Each line packs from its own totals, and from any stock that no later line has a claim on.
-fn Node.deal(self, stock: [Fraction], households: Int, edit budget: Budget) -> Dealing {
+fn Node.deal(self, stock: [Fraction], demand: Demand, edit budget: Budget) -> Dealing {
   sources = @parts.flat_map(part => part.line.sources)
   totals = List.filled_by(sources.size, at => {
     total = @tableau.value_of(at)
@@ -193,7 +193,8 @@ fn Node.deal(self, stock: [Fraction], households: Int, edit budget: Budget) -> D
       shelf[source.item] = shelf[source.item].plus(totals[part.first_total + index])
     }
 
-    packed = part.pack(@tableau, households, edit shelf, edit budget) else return :stuck(at)
+    packed =
+      part.pack(@tableau, demand[part.line.item], edit shelf, edit budget) else return :stuck(at)
     batches.extend(packed)
   }
 

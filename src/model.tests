@@ -129,9 +129,14 @@ pub fn Sample.most(self, lines: [Int], held: [Int]) -> Int {
 
 // Whether the whole kit can be packed for this many households.
 pub fn Sample.can_pack(self, held: [Int], households: Int) -> Bool {
+  @can_pack_lines(held, [households; 3])
+}
+
+// The same, with a number of households for each line.
+pub fn Sample.can_pack_lines(self, held: [Int], households: [Int]) -> Bool {
   var packer = Packer(held)
   for line in 0..3 {
-    for _ in 0..households { packer.pack(self, line) }
+    for _ in 0..households[line] { packer.pack(self, line) }
   }
 
   not packer.packings.is_empty()

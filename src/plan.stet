@@ -13,8 +13,15 @@ pub data Batch { line: ItemId, households: Int, portions: List<Portion> }
 
 pub data Plan { households: Int, batches: List<Batch> }
 
-// What a search for a plan comes to.
-pub type Filling = filled(Plan) | short | undecided
+// How many households each line is to serve, by the line's item.
+pub type Demand = Map<ItemId, Int>
+
+pub fn same_demand(lines: [Line], households: Int) -> Demand {
+  Map.of(lines, line => (line.item, households))
+}
+
+// What a search for batches that meet a demand comes to.
+pub type Filling = filled(List<Batch>) | short | undecided
 
 // `amounts` has what each household is handed of each of the line's sources. Any surplus is left
 // out of what the last of them fills, so the line's own item counts in full.

@@ -2,7 +2,7 @@
 // source's total matters, which makes for a small search and few kinds of kit to pack.
 import ./fraction { Fraction }
 import ./kit { ItemId, Line, Source }
-import ./plan { Batch, Filling, Plan }
+import ./plan { Batch, Demand, Filling }
 import ./solver { Inequality, Unknown }
 
 // A step takes `takes` of a source, and fills `gives` of a line.
@@ -34,8 +34,8 @@ pub fn reach(line: Line, stock: [Fraction]) -> Fraction {
   fraction.total(filled).over(line.need).floor()
 }
 
-pub fn fill(lines: [Line], stock: [Fraction], households: Int, max_branches: Int) -> Filling {
-  if lines.any(line => reach(line, stock).is_below(Fraction(households))) { return :short }
+pub fn fill(lines: [Line], stock: [Fraction], demand: Demand, max_branches: Int) -> Filling {
+  if lines.any(line => reach(line, stock).is_below(Fraction(demand[line.item]))) { return :short }
 
   // There's one unknown for each source of each line: how many steps to take from it.
   var steps = List<Step>(), unknowns = List<Unknown>()
@@ -48,17 +48,17 @@ pub fn fill(lines: [Line], stock: [Fraction], households: Int, max_branches: Int
   }
 
   items = Set.of(steps.map(step => step.source.item))
-  inequalities = lines.map(line => line_is_filled(line, households, steps))
+  inequalities = lines.map(line => line_is_filled(line, demand[line.item], steps))
     + items.map(item => item_is_not_overdrawn(item, stock[item], steps))
   match solver.solve(unknowns, inequalities, max_branches) {
     :solved(counts) => {
       var batches = List<Batch>(), first = 0
       for line in lines {
-        batches.extend(deal(line, counts[first..first + line.sources.size], households))
+        batches.extend(deal(line, counts[first..first + line.sources.size], demand[line.item]))
         first += line.sources.size
       }
 
-      :filled(Plan { households, batches })
+      :filled(batches)
     }
     :impossible => :short
     :undecided => :undecided

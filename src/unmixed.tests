@@ -1,3 +1,5 @@
+import ./plan
+
 fn amounts(numbers: [Int]) -> List<Fraction> { numbers.map(number => Fraction(number)) }
 
 test "a line reaches only whole households" {
@@ -31,8 +33,9 @@ test "the totals are dealt out household by household" {
   var blankets = Line(0, :count, Fraction(2))
   blankets.allow(1, :count, Fraction(3))
   blankets.allow(2, :count, Fraction(1, 3))
-  :filled(plan) = fill([blankets], amounts([5, 9, 4]), 8, 0) else panic("there's just enough")
-  handed = plan.batches.map(batch => {
+  :filled(batches) = fill([blankets], amounts([5, 9, 4]), plan.same_demand([blankets], 8), 0)
+    else panic("there's just enough")
+  handed = batches.map(batch => {
     (
       batch.households,
       batch.portions.map(
