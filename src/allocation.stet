@@ -4,7 +4,7 @@ import graph
 import ./fraction { Fraction }
 import ./kit { Line }
 import ./mixing
-import ./plan { Batch, Demand, Filling, Plan, Portion, can_supply, same_demand }
+import ./plan { Batch, Demand, Filling, Plan, can_supply, same_demand }
 import ./unmixed
 
 pub const default_max_branches = 2000
@@ -145,13 +145,7 @@ fn fill_group(
   may_mix: Bool,
 ) -> Filling {
   if lines.all(line => not stock[line.item].is_below(line.need_for(demand[line.item]))) {
-    own = lines.map(line => Batch {
-      line: line.item,
-      households: demand[line.item],
-      portions: [Portion { source: line.sources[0], amount: line.need, fills: line.need }],
-    })
-
-    return :filled(own)
+    return :filled(lines.map(line => Batch.of_own_item(line, demand[line.item])))
   }
 
   if not may_mix or lines.all(line => unmixed.is_exact(line)) {

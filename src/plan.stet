@@ -38,6 +38,18 @@ pub fn Batch.new(line: Line, households: Int, amounts: [Fraction]) -> Batch {
   Batch { line: line.item, households, portions }
 }
 
+pub fn Batch.of_own_item(line: Line, households: Int) -> Batch {
+  own = Portion { source: line.sources[0], amount: line.need, fills: line.need }
+  Batch { line: line.item, households, portions: [own] }
+}
+
+// What each household is handed of each of the line's sources.
+pub fn Batch.amounts(self, line: Line) -> List<Fraction> {
+  line.sources.map(source => {
+    @portions.first_where(portion => portion.source == source)?.amount else Fraction(0)
+  })
+}
+
 // What all the households together are handed of the source, for that line.
 pub fn Plan.total(self, line: ItemId, source: Source) -> Portion {
   var total = Portion { source, amount: Fraction(0), fills: Fraction(0) }
@@ -151,6 +163,13 @@ fn Plan.is_within(self, stock: [Fraction], item: ItemId) -> Bool {
   claim result
     == (item < stock.size and total_taken(@batches, item).is_at_most(stock[item].value()))
 
+  item < stock.size and not stock[item].is_below(@taken(item))
+}
+
+// How much of the item all the households take between them.
+pub fn Plan.taken(self, item: ItemId) -> Fraction {
+  claim result.value().equals(total_taken(@batches, item))
+
   var taken = Fraction(0)
   for at, batch in @batches {
     invariant taken.value().equals(total_taken(@batches[..at], item))
@@ -167,7 +186,7 @@ fn Plan.is_within(self, stock: [Fraction], item: ItemId) -> Bool {
     )
   }
 
-  item < stock.size and not stock[item].is_below(taken)
+  taken
 }
 
 // How much of the item the batch's households take between them.

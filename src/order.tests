@@ -1,0 +1,90 @@
+import ./model { Sample }
+
+fn amounts(numbers: [Int]) -> List<Fraction> { numbers.map(number => Fraction(number)) }
+
+// A line of loose goods, for which a piece of each other item replaces that many grams.
+fn line_with_pieces(need: Int, grams: [Int]) -> Line {
+  var line = Line(0, :weight, Fraction(need))
+  for at, replaced in grams { line.allow(at + 1, :count, Fraction(1, replaced)) }
+  line
+}
+
+fn order_for(lines: [Line], held: [Int], households: Int) -> Order {
+  choose(lines, amounts(held), allocation.count(lines, amounts(held)).plan, households)
+}
+
+// Each mix of the first line, as its number of kits and then the amount of each source.
+fn first_mixes(lines: [Line], batches: [Batch]) -> List<List<Int>> {
+  batches.filter(batch => batch.line == 0).map(batch => {
+    given = batch.amounts(lines[0]).map(amount => amount.to_int() else panic("it's whole"))
+    [batch.households] + given
+  })
+}
+
+fn mixes(lines: [Line], held: [Int], households: Int) -> List<List<Int>> {
+  first_mixes(lines, order_for(lines, held, households).packed.batches)
+}
+
+fn pots(item: Int) -> Line { Line(item, :count, Fraction(1)) }
+
+test "loose beans are kept for the cans that they complete" {
+  lines = [line_with_pieces(500, [400])]
+  expect mixes(lines, [10_000, 100], 10) == [[10, 100, 1]]
+  expect order_for(lines, [10_000, 100], 10).left == amounts([9000, 90])
+}
+
+test "an order has no substitute if the rest can do without its own items" {
+  lines = [line_with_pieces(500, [400]), pots(2)]
+  expect mixes(lines, [10_000, 100, 90], 6) == [[6, 500, 0]]
+}
+
+test "like mixes are listed once, by their own item and then by each substitute" {
+  line = line_with_pieces(500, [400, 100])
+  given = [[0, 0, 5], [100, 0, 4], [0, 1, 1], [500, 0, 0], [100, 1, 0], [100, 0, 4]]
+  batches = given.map(mix => Batch(line, 2, amounts(mix))) + [Batch(line, 0, amounts([0, 2, 0]))]
+  expect first_mixes([line], listed(line, batches))
+    == [[2, 500, 0, 0], [2, 100, 1, 0], [4, 100, 0, 4], [2, 0, 1, 1], [2, 0, 0, 5]]
+}
+
+// How many of the order's kits have just the line's own item, for each line.
+fn own_kits(order: Order) -> List<Int> {
+  List.filled_by(3, line => {
+    order.packed.batches
+      .filter(batch => batch.line == line)
+      .filter(batch => batch.portions.all(portion => portion.source.item == line))
+      .sum(batch => batch.households)
+  })
+}
+
+// Whether the model can pack each line for `most` households, with that many kits of its own item.
+fn Sample.allows_own(self, kits: [Int], most: Int) -> Bool {
+  var held = @held()
+  for line, own in kits { held[line] -= own * @needs[line] }
+  held.all(portions => portions >= 0) and @can_pack_lines(held, kits.map(own => most - own))
+}
+
+test "an order lowers the count by its size, and has a substitute only if it must" (drawn: Sample) {
+  set_time_limit(120s)
+  sample = each(drawn, drawn.all_counted())
+  (lines, stock) = (sample.lines(), sample.stock())
+  most = sample.most([0, 1, 2], sample.held())
+  counted = allocation.count(lines, stock).plan
+  for households in 1..=most {
+    order = choose(lines, stock, counted, households)
+    expect allocation.count(lines, order.left).plan.households == most - households
+
+    all_own = List.filled(3, households)
+    expect (own_kits(order) == all_own) == sample.allows_own(all_own, most)
+  }
+}
+
+test "an order is still made if every search gives up" (drawn: Sample, portions: [u16; 4]) {
+  set_time_limit(120s)
+  sample = each(drawn, drawn.all_counted())
+  stock = List.filled_by(4, item => sample.amount(item, portions[item]))
+  counted = allocation.count(sample.lines(), stock, max_branches: 0).plan
+  if counted.households == 0 { return }
+  households = each(1, counted.households.ceil_div(2), counted.households)
+  order = choose(sample.lines(), stock, counted, households, max_branches: 0)
+  expect order.packed.households == households
+}
