@@ -5,6 +5,9 @@ import ./fraction { Fraction }
 import ./kit { Line }
 import ./plan { Batch, Demand, Plan, same_demand, total_taken }
 
+// Leaning takes many searches, and one that gives up only costs the order a few more substitutes.
+const branches_to_lean = 32
+
 // `packed` has a batch for each different mix of each line, in the order that they're listed in.
 // `left` has the usable amount of each item afterwards, from which `rest` can be packed.
 pub data Order { packed: Plan, left: List<Fraction>, rest: Plan }
@@ -110,18 +113,31 @@ fn split_group(
     rest: lines.flat_map(line => listed(line, counted.batches)),
   }
 
-  own = lines.map(line => Batch.of_own_item(line, households))
-  if split.try_to_pack(own, max_branches) { return split }
-  for line in lines { split.take_from_rest(line) }
+  // The first two steps go for kits that have just their own item.
+  for line in lines { split.take_from_rest(line, is_own_only: true) }
+  own = lines.map(line => Batch.of_own_item(line, split.waiting[line.item]))
+  if own.all(batch => batch.households == 0) or split.try_to_pack(own, max_branches) {
+    return split
+  }
+
+  for line in lines {
+    split.pack_most_own(line, min(max_branches, branches_to_lean))
+  }
+
+  for line in lines { split.take_from_rest(line, is_own_only: false) }
+  split.use_spare_stock()
   split
 }
 
-fn Split.pack(edit self, batch: Batch) {
+fn take_off(edit shelf: [Fraction], batch: Batch) {
   for portion in batch.portions {
-    edit held = @shelf[portion.source.item]
+    edit held = shelf[portion.source.item]
     held = held.minus(portion.amount.times(Fraction(batch.households)))
   }
+}
 
+fn Split.pack(edit self, batch: Batch) {
+  take_off(edit @shelf, batch)
   @waiting[batch.line] -= batch.households
   @packed.push(batch)
 }
@@ -139,12 +155,77 @@ fn Split.try_to_pack(edit self, batches: [Batch], max_branches: Int) -> Bool {
   true
 }
 
+// Gives as many of the line's waiting kits as it can just their own item.
+fn Split.pack_most_own(edit self, line: Line, max_branches: Int) {
+  var most = @shelf[line.item].over(line.need).floor().min(Fraction(@waiting[line.item])).to_int()
+    else panic("it's no more than are waiting")
+  var attempt = most
+  while attempt > 0 {
+    is_packed = @try_to_pack([Batch.of_own_item(line, attempt)], max_branches)
+    most = if is_packed { most - attempt } else { attempt - 1 }
+    attempt = most.ceil_div(2)
+  }
+}
+
 // Gives the line's waiting kits the first of the mixes that the rest would have had.
-fn Split.take_from_rest(edit self, line: Line) {
+fn Split.take_from_rest(edit self, line: Line, is_own_only: Bool) {
   for at in 0..@rest.size {
     if @rest[at].line != line.item { continue }
+    if is_own_only and @rest[at].portions.any(portion => portion.source.item != line.item) {
+      return
+    }
+
     households = min(@rest[at].households, @waiting[line.item])
     @rest[at].households -= households
     @pack(Batch { ..@rest[at], households })
   }
+}
+
+// Puts what neither the order nor the rest needs of a line's own item in place of its substitutes.
+fn Split.use_spare_stock(edit self) {
+  var spare = copy @shelf, improved = List<Batch>()
+  for batch in @rest { take_off(edit spare, batch) }
+  for line in @lines {
+    for batch in listed(line, @packed) {
+      before = batch.amounts(line)
+      var unchanged = batch.households
+      while unchanged > 0 {
+        after = with_more_own(line, before, spare[line.item])
+        extra = after[0].minus(before[0])
+        if not extra.is_positive() { break }
+
+        alike = spare[line.item].over(extra).floor().min(Fraction(unchanged))
+        for at, source in line.sources {
+          spare[source.item] = spare[source.item].minus(after[at].minus(before[at]).times(alike))
+        }
+
+        households = alike.to_int() else panic("it's no more than are unchanged")
+        improved.push(Batch(line, households, after))
+        unchanged -= households
+      }
+
+      improved.push(Batch { ..batch, households: unchanged })
+    }
+  }
+
+  @packed = improved
+}
+
+// Leaves out of a mix the substitutes that up to `spare` more of its own item can replace, from the
+// last to the first. `amounts` has one for each of the line's sources.
+fn with_more_own(line: Line, amounts: [Fraction], spare: Fraction) -> List<Fraction> {
+  var mix = copy amounts
+  mix[0] = mix[0].plus(spare)
+  filled = fraction.total(List.filled_by(mix.size, at => mix[at].over(line.sources[at].rate)))
+
+  // The line's own item comes first, so it's the last to give anything back.
+  var surplus = filled.minus(line.need)
+  for at, source in reverse line.sources {
+    unneeded = surplus.times(source.rate).min(mix[at])
+    removed = if source.is_counted { unneeded.floor() } else { unneeded }
+    mix[at] = mix[at].minus(removed)
+    surplus = surplus.minus(removed.over(source.rate))
+  }
+
+  mix
 }

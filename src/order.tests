@@ -38,6 +38,20 @@ test "an order has no substitute if the rest can do without its own items" {
   expect mixes(lines, [10_000, 100, 90], 6) == [[6, 500, 0]]
 }
 
+test "a larger order still has as many kits of its own item as the rest allows" {
+  lines = [line_with_pieces(500, [400]), pots(2)]
+  expect mixes(lines, [10_000, 100, 90], 10) == [[6, 500, 0], [4, 100, 1]]
+}
+
+test "what's too little for a whole kit still goes in before a substitute" {
+  expect mixes([line_with_pieces(500, [400]), pots(2)], [250, 100, 9], 3)
+    == [[2, 100, 1], [1, 0, 2]]
+
+  var tuna = Line(0, :count, Fraction(5))
+  tuna.allow(1, :count, Fraction(1, 2))
+  expect mixes([tuna, pots(2)], [9, 100, 9], 4) == [[1, 5, 0], [1, 3, 1], [1, 1, 2], [1, 0, 3]]
+}
+
 test "like mixes are listed once, by their own item and then by each substitute" {
   line = line_with_pieces(500, [400, 100])
   given = [[0, 0, 5], [100, 0, 4], [0, 1, 1], [500, 0, 0], [100, 1, 0], [100, 0, 4]]
@@ -63,6 +77,19 @@ fn Sample.allows_own(self, kits: [Int], most: Int) -> Bool {
   held.all(portions => portions >= 0) and @can_pack_lines(held, kits.map(own => most - own))
 }
 
+// A kit is handed no piece that it could do without, and no more loose goods than it needs.
+fn expect_nothing_to_spare(line: Line, batch: Batch) {
+  given = fraction.total(batch.portions.map(portion => portion.amount.over(portion.source.rate)))
+  surplus = given.minus(line.need)
+  for portion in batch.portions {
+    expect if portion.source.is_counted {
+      surplus.times(portion.source.rate).is_below(Fraction(1))
+    } else {
+      surplus.is_zero()
+    }
+  }
+}
+
 test "an order lowers the count by its size, and has a substitute only if it must" (drawn: Sample) {
   set_time_limit(120s)
   sample = each(drawn, drawn.all_counted())
@@ -74,7 +101,17 @@ test "an order lowers the count by its size, and has a substitute only if it mus
     expect allocation.count(lines, order.left).plan.households == most - households
 
     all_own = List.filled(3, households)
-    expect (own_kits(order) == all_own) == sample.allows_own(all_own, most)
+    own = own_kits(order)
+    expect (own == all_own) == sample.allows_own(all_own, most)
+
+    // Nor could any line have had one more kit of just its own item.
+    for line in 0..3 {
+      var more = copy own
+      more[line] += 1
+      expect own[line] == households or not sample.allows_own(more, most)
+    }
+
+    for batch in order.packed.batches { expect_nothing_to_spare(lines[batch.line], batch) }
   }
 }
 
