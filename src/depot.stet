@@ -14,15 +14,16 @@ pub data Files { kit: Text, stock: Text, packs: Text = "", substitutes: Text = "
 // A kit item or a substitute. It's reported in `unit`, which is the one it was first named with.
 pub data Item { name: Text, unit: Unit }
 
-data Holding { item: ItemId, lot: Lot, unit_size: Fraction }
+// A row of stock.csv, which starts on that `line`. `name` is the lot's.
+pub data Holding { item: ItemId, name: Text, line: Int, lot: Lot, unit: Unit }
 
 pub type Depot {
   pub readonly items: List<Item> = [],
   pub readonly lines: List<Line> = [],
   pub readonly buying_units: List<Unit> = [],    // for each line
   pub readonly unused: Map<Text, Text> = Map(),  // names in stock.csv that no line can use, by key
+  pub readonly holdings: List<Holding> = [],
   ids: Map<Text, ItemId> = Map(),
-  holdings: List<Holding> = [],
   substitutions: List<Substitution> = [],  // one for each row of substitutes.csv
 }
   // No two names are the same item.
@@ -101,15 +102,21 @@ spec fn good_total(holdings: [Holding], item: Int, day: time.Date, min_days: Day
   if last.item == item { before.plus(last.good_amount(day, min_days)) } else { before }
 }
 
-spec fn Holding.good_amount(self, day: time.Date, min_days: Days) -> Rational {
-  lots.value_of(@lot.good_part(day, min_days)).times(@unit_size.value())
+pub spec fn Holding.good_amount(self, day: time.Date, min_days: Days) -> Rational {
+  lots.value_of(@lot.good_part(day, min_days)).times(@unit.size.value())
 }
 
 // Converts part of the lot to its item's common unit.
 fn Holding.amount(self, part: Quantity) -> Fraction {
-  claim result.value().equals(lots.value_of(part).times(@unit_size.value()))
+  claim result.value().equals(lots.value_of(part).times(@unit.size.value()))
 
-  sheet.exactly(part).times(@unit_size)
+  sheet.exactly(part).times(@unit.size)
+}
+
+pub fn Holding.usable(self, day: time.Date, min_days: Days) -> Fraction {
+  claim result.value().equals(@good_amount(day, min_days))
+
+  @amount(@lot.breakdown(day, min_days).usable)
 }
 
 // The usable amount of each item on that day.
@@ -122,7 +129,7 @@ pub fn Depot.usable(self, day: time.Date, min_days: Days) -> List<Fraction> {
       amount.value().equals(good_total(@holdings[..at], item, day, min_days))
     }
 
-    more = holding.amount(holding.lot.breakdown(day, min_days).usable)
+    more = holding.usable(day, min_days)
     total = stock[holding.item].plus(more)
     proof rational.total_stays_right(
       stock[holding.item].value(),
@@ -225,7 +232,8 @@ fn Depot.read_stock(edit self, text: Str, packs: Packs) {
       )
     }
 
-    @holdings.push(Holding { item, lot: read_lot(row, unit), unit_size: unit.size })
+    lot = read_lot(row, unit)
+    @holdings.push(Holding { item, name: row.cell("lot"), line: row.line, lot, unit })
   }
 }
 

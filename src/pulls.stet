@@ -1,0 +1,68 @@
+// Decides which lots an order is taken from.
+import time
+import ./depot { Holding }
+import ./fraction { Fraction }
+import ./kit { ItemId }
+import ./lots { Days }
+import ./rational { Rational, whole }
+
+// `amount` is taken from the lot at this position among the depot's holdings.
+pub data Pull { at: Size, amount: Fraction }
+
+// The pulls come to just what's wanted. Each is from a different lot of the item, and takes no more
+// than is neither reserved, damaged nor too near its date.
+pub spec fn are_backed(
+  pulls: [Pull],
+  holdings: [Holding],
+  item: ItemId,
+  wanted: Rational,
+  day: time.Date,
+  min_days: Days,
+) -> Bool {
+  pulled(pulls).equals(wanted) and every index, pull in pulls {
+    pull.at < holdings.size
+      and holdings[pull.at].item == item
+      and pull.amount.top() > 0
+      and pull.amount.value().is_at_most(holdings[pull.at].good_amount(day, min_days))
+      and every earlier in 0..index { pulls[earlier].at != pull.at }
+  }
+}
+
+spec fn pulled(pulls: [Pull]) -> Rational {
+  last = pulls.last() else return whole(0)
+  pulled(pulls[..pulls.size - 1]).plus(last.amount.value())
+}
+
+// Takes `wanted` of the item, which the usable stock has to cover. The lots that expire soonest are
+// emptied first.
+pub fn draw(
+  holdings: [Holding],
+  item: ItemId,
+  wanted: Fraction,
+  day: time.Date,
+  min_days: Days,
+) -> List<Pull> {
+  claim are_backed(result, holdings, item, wanted.value(), day, min_days)
+
+  var pulls = List<Pull>(), missing = copy wanted
+  for at in in_order_of_use(holdings, item, day) {
+    if missing.is_zero() { break }
+    amount = holdings[at].usable(day, min_days).min(missing)
+    if not amount.is_positive() { continue }
+    pulls.push(Pull { at, amount })
+    missing = missing.minus(amount)
+  }
+
+  if not missing.is_zero() { panic("the item's lots cover what's wanted") }
+  pulls
+}
+
+// The sort is stable, so a tie keeps stock.csv's order.
+fn in_order_of_use(holdings: [Holding], item: ItemId, day: time.Date) -> List<Size> {
+  var positions = List<Size>()
+  for at, holding in holdings {
+    if holding.item == item { positions.push(at) }
+  }
+
+  positions.sorted_by(at => (holdings[at].lot.expires is none, holdings[at].lot.expires else day))
+}
