@@ -1,16 +1,15 @@
 // Writes the report, a section at a time.
 import printf
 import time
-import unicode
 import ./allocation { Count, Search }
 import ./bottlenecks
 import ./depot { Depot, Item }
 import ./fraction { Fraction }
 import ./kit { Line }
+import ./layout { amount_text, cells, households_text, section }
 import ./lots { Days }
 import ./plan { Plan }
 import ./purchases { Offer, Purchase }
-import ./units
 import ./unmixed
 
 const steps_shown = 5
@@ -80,10 +79,6 @@ fn headline(day: time.Date, count: Count) -> Text {
   if count.is_most { return "On {day} the depot can fully supply {households}.\n" }
   "On {day} the depot can fully supply at least {households}.\n"
     + "The substitutes are too tangled to rule out a higher count.\n"
-}
-
-fn households_text(households: Int) -> Text {
-  "{households.with_commas()} {if households == 1 { "household" } else { "households" }}"
 }
 
 fn count_text(count: Count) -> Text {
@@ -253,18 +248,9 @@ fn substitutes_section(depot: Depot, count: Count) -> Text {
   )
 }
 
-// Kits are packed by these amounts, and a hundredth of a pallet could be several households' worth.
-// So the unit has to be one where rounding hides under a hundredth of a piece, or of the `share`
-// that one household gets.
 fn handout_cells(item: Item, amount: Fraction, share: Fraction) -> List<Text> {
-  tolerance = (if item.unit.measure.is_counted { Fraction(1) } else { share }).over(Fraction(100))
-  choices = [item.unit] + units.metric(item.unit.measure)
-  unit = choices.first_where(unit => {
-    hundredth = unit.size.over(Fraction(100))
-    amount.minus(amount.over(hundredth).floor().times(hundredth)).is_below(tolerance)
-  }) else choices[choices.size - 1]
-
-  [item.name, amount.over(unit.size).rounded_down(2), unit.name]
+  unit = layout.handout_unit(item, amount, share)
+  [item.name, amount_text(amount, unit), unit.name]
 }
 
 fn stock_section(depot: Depot, request: Request) -> Text {
@@ -278,7 +264,7 @@ fn stock_section(depot: Depot, request: Request) -> Text {
 
   rows = List.filled_by(depot.items.size, id => {
     item = depot.items[id]
-    cells([item.name, item.unit.name]) + columns.map(totals => amount_text(totals[id], item))
+    cells([item.name, item.unit.name]) + columns.map(totals => amount_text(totals[id], item.unit))
   })
 
   section(
@@ -295,14 +281,3 @@ fn unused_section(depot: Depot) -> Text {
 }
 
 fn name_list(names: [Text]) -> Text { printf.replace_control_chars(names.join(", ")) }
-
-fn amount_text(amount: Fraction, item: Item) -> Text { amount.over(item.unit.size).rounded_down(2) }
-
-fn cells(texts: [Text]) -> List<Text> { copy texts }
-
-// A section with no rows is left out.
-fn section(title: Str, header: [Text], alignments: [unicode.Align], rows: [List<Text>]) -> Text {
-  if rows.is_empty() { return "" }
-  lines = unicode.format_table([cells(header)] + rows, alignments).lines().map(line => "  {line}\n")
-  "{title}\n{lines.join("")}"
-}

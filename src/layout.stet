@@ -1,0 +1,37 @@
+// How the report and the packing order show their tables and amounts.
+import unicode
+import ./depot { Item }
+import ./fraction { Fraction }
+import ./units { Unit }
+
+pub fn households_text(households: Int) -> Text {
+  "{households.with_commas()} {if households == 1 { "household" } else { "households" }}"
+}
+
+// Kits are packed by these amounts, and a hundredth of a pallet could be several households' worth.
+// So the unit has to be one where rounding hides under a hundredth of a piece, or of the `share`
+// that one household gets.
+pub fn handout_unit(item: Item, amount: Fraction, share: Fraction) -> Unit {
+  tolerance = (if item.unit.measure.is_counted { Fraction(1) } else { share }).over(Fraction(100))
+  choices = [item.unit] + units.metric(item.unit.measure)
+  choices.first_where(unit => {
+    hundredth = unit.size.over(Fraction(100))
+    amount.minus(amount.over(hundredth).floor().times(hundredth)).is_below(tolerance)
+  }) else choices[choices.size - 1]
+}
+
+pub fn amount_text(amount: Fraction, unit: Unit) -> Text { amount.over(unit.size).rounded_down(2) }
+
+pub fn cells(texts: [Text]) -> List<Text> { copy texts }
+
+// A section with no rows is left out.
+pub fn section(
+  title: Str,
+  header: [Text],
+  alignments: [unicode.Align],
+  rows: [List<Text>],
+) -> Text {
+  if rows.is_empty() { return "" }
+  lines = unicode.format_table([cells(header)] + rows, alignments).lines().map(line => "  {line}\n")
+  "{title}\n{lines.join("")}"
+}
