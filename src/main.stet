@@ -1,6 +1,7 @@
 // readiness FOLDER
 //
-// Reads a depot's CSV files, and prints how many households its stock can supply.
+// Reads a depot's CSV files, and prints how many households its stock can supply, or an
+// order for packing some of them.
 import cli
 import io
 import system
@@ -9,6 +10,7 @@ import zone
 import ./allocation
 import ./depot { Depot }
 import ./lots { Days }
+import ./packing
 import ./report
 import ./sheet
 
@@ -20,7 +22,8 @@ data Options {
   min_days: Days = 30,         // count only stock with at least N days left before it expires
   months: report.Months = 12,  // project the count N months ahead
   target: report.Target?,      // list what to buy to supply N households
-}
+  pack: packing.Households?,   // print a packing order for N households, and not the report
+} where pack is none or target is none, "--pack can't be used with --target"
 
 Options is cli.Cli { folder as "FOLDER", date as "--date DATE" }
 
@@ -40,14 +43,12 @@ fn read_if_present(path: Path) -> Text {
 fn today() -> time.Date { zone.local(system.time_zone()).to_local(Clock.now()).date }
 
 fn run(options: Options) -> Text {
-  request = report.Request {
-    day: options.date else today(),
-    min_days: options.min_days,
-    months: options.months,
-    target: options.target,
-  }
-
-  report.write(Depot(read_files(options.folder.path())), request)
+  Options { folder, date, min_days, months, target, pack } = options
+  day = date else today()
+  stocked = Depot(read_files(folder.path()))
+  households =
+    pack else return report.write(stocked, report.Request { day, min_days, months, target })
+  packing.prepare(stocked, packing.Request { day, min_days, households }).write(stocked, day)
 }
 
 fn stop(exit_code: u8, message: Str) -> u8 {
@@ -62,11 +63,14 @@ fn main() -> u8 {
       allocation.TooManyHouseholds(_) =>
         stop(1, "there are too many kits to count; check the units")
       report.PastTheCalendar(_) => stop(2, "--months goes past the year 9999")
+      packing.TooFew(refusal) =>
+        stop(2, "--pack is above the count, which is {packing.supply_text(refusal.count)}")
       io.Error(failure) => stop(2, "{failure}")
       zone.UnknownZone(_) => stop(2, "the time zone is unknown, so give the day with --date")
     }
   }
 
-  io.with_stdout(add => add(text)) catch e { return stop(3, "the report is incomplete: {e}") }
+  printed = if options.pack is none { "report" } else { "order" }
+  io.with_stdout(add => add(text)) catch e { return stop(3, "the {printed} is incomplete: {e}") }
   0
 }

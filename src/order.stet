@@ -175,9 +175,10 @@ fn Split.take_from_rest(edit self, line: Line, is_own_only: Bool) {
       return
     }
 
-    households = min(@rest[at].households, @waiting[line.item])
-    @rest[at].households -= households
-    @pack(Batch { ..@rest[at], households })
+    var moved = copy @rest[at]
+    moved.households = min(moved.households, @waiting[line.item])
+    @rest[at].households -= moved.households
+    @pack(moved)
   }
 }
 

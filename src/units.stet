@@ -3,8 +3,8 @@ import ./fraction { Fraction }
 import ./kit { Measure }
 import ./sheet { Row }
 
-// `size` is how much of the common unit it holds.
-pub data Unit { name: Text, measure: Measure, size: Fraction }
+// `size` is how much of the common unit it holds. A pack is one that packs.csv defines.
+pub data Unit { name: Text, measure: Measure, size: Fraction, is_pack: Bool = false }
 
 // These are the legal definitions, so no conversion is rounded. Tons and quintals are left to
 // packs.csv, since they differ from one donor's country to the next.
@@ -81,5 +81,10 @@ pub fn Packs.unit(self, row: Row, item_column: Str, unit_column: Str) -> Unit {
   base = standard(key) else fail place.mistake(
     "\"{place.cell(column)}\" is neither a standard unit nor a pack of {row.cell(item_column)} in packs.csv"
   )
-  Unit { name: row.cell(unit_column), measure: base.measure, size: size.times(base.size()) }
+  Unit {
+    name: row.cell(unit_column),
+    measure: base.measure,
+    size: size.times(base.size()),
+    is_pack: not opened.is_empty(),
+  }
 }

@@ -1,0 +1,130 @@
+// Works out a packing order for a depot, and writes it for the packers.
+import time
+import ./allocation { Count }
+import ./depot { Depot, Holding, Item }
+import ./fraction { Fraction }
+import ./kit { ItemId, Line }
+import ./layout { cells, households_text, section }
+import ./lots { Days }
+import ./order { Order }
+import ./plan { Plan, total_taken }
+import ./pulls { Pull }
+
+pub type Households = Int where it >= 1
+
+pub data Request {
+  day: time.Date,
+  min_days: Days,
+  households: Households,
+  max_branches: Int = allocation.default_max_branches,
+}
+
+// The count is below the order's households.
+pub data TooFew { count: Count }
+
+// `pulls` has a list for each item. `afterwards` is the count of what's left.
+pub data Packing { order: Order, pulls: List<List<Pull>>, afterwards: Count }
+
+pub fn prepare(depot: Depot, request: Request) -> Packing {
+  Request { day, min_days, households, max_branches } = request
+  stock = depot.usable(day, min_days)
+  count = allocation.count(depot.lines, stock, max_branches)
+  if count.plan.households < households { fail TooFew { count } }
+
+  chosen = order.choose(depot.lines, stock, count.plan, households, max_branches)
+  drawn = List.filled_by(stock.size, item => {
+    pulls.draw(depot.holdings, item, chosen.packed.taken(item), day, min_days)
+  })
+
+  // If what's left could supply more than the rest, the whole stock could have beaten the count.
+  var afterwards = Count { plan: chosen.rest, is_most: count.is_most }
+  if not count.is_most {
+    fresh = allocation.count(depot.lines, chosen.left, max_branches)
+    if fresh.plan.households >= chosen.rest.households { afterwards = fresh }
+  }
+
+  Packing { order: chosen, pulls: drawn, afterwards }
+}
+
+pub fn supply_text(count: Count) -> Text {
+  "{if count.is_most { "" } else { "at least " }}{households_text(count.plan.households)}"
+}
+
+pub fn Packing.write(self, depot: Depot, day: time.Date) -> Text {
+  sections: List<Text> = [
+    "Packing order for {households_text(@order.packed.households)} on {day}\n",
+    @pull_section(depot),
+    kits_section(depot, @order.packed),
+    "Afterwards the depot can fully supply {supply_text(@afterwards)}.\n",
+  ]
+
+  sections.join("\n")
+}
+
+fn Packing.pull_section(self, depot: Depot) -> Text {
+  var rows = List<List<Text>>()
+  for id, item in depot.items {
+    share = smallest_share(depot.lines, @order.packed, id) else continue
+    for pull in @pulls[id] {
+      holding = depot.holdings[pull.at]
+      expires = if holding.lot.expires is some(date) { "{date}" } else { "never" }
+      rows.push(cells([
+        item.name,
+        holding.name,
+        expires,
+        take_text(item, holding, pull.amount, share),
+      ]))
+    }
+  }
+
+  section("Pull from stock", ["Item", "Lot", "Expires", "Take"], [], rows)
+}
+
+// The least of the item that would fill one of the lines that it's packed for, if there are any.
+fn smallest_share(lines: [Line], packed: Plan, item: ItemId) -> Fraction? {
+  var smallest: Fraction? = none
+  for batch in packed.batches {
+    portion = batch.portions.first_where(portion => portion.source.item == item) else continue
+    share = lines[batch.line].full_share(portion.source)
+    smallest = share.min(smallest else share)
+  }
+
+  smallest
+}
+
+fn take_text(item: Item, holding: Holding, amount: Fraction, share: Fraction) -> Text {
+  packs = amount.over(holding.unit.size).floor()
+  if not holding.unit.is_pack or packs.is_zero() { return handout_text(item, amount, share) }
+
+  whole = "{packs.rounded_down(0)} {holding.unit.name}"
+  rest = handout_text(item, amount.minus(packs.times(holding.unit.size)), share)
+  if rest.starts_with("0 ") { whole } else { "{whole} + {rest}" }
+}
+
+fn handout_text(item: Item, amount: Fraction, share: Fraction) -> Text {
+  unit = layout.handout_unit(item, amount, share)
+  "{layout.amount_text(amount, unit)} {unit.name}"
+}
+
+fn kits_section(depot: Depot, packed: Plan) -> Text {
+  var rows = List<List<Text>>()
+  for line in depot.lines {
+    var numbered = 0
+    for batch in packed.batches.filter(batch => batch.line == line.item) {
+      given = batch.portions.map(portion => {
+        item = depot.items[portion.source.item]
+        "{item.name} {handout_text(item, portion.amount, line.full_share(portion.source))}"
+      })
+
+      kits = range_text(numbered + 1, numbered + batch.households)
+      rows.push(cells([depot.items[line.item].name, kits, given.join(" + ")]))
+      numbered += batch.households
+    }
+  }
+
+  section("Put in each kit", ["For", "Kits", "Give"], [], rows)
+}
+
+fn range_text(first: Int, last: Int) -> Text {
+  if first == last { first.with_commas() } else { "{first.with_commas()}-{last.with_commas()}" }
+}

@@ -1,0 +1,255 @@
+// Most of these tests run the real main on a simulated machine.
+import server/scenarios { CommandResult, run_command }
+import ./depot { Files }
+import ./main as command
+
+// A depot's files, without their headers.
+data Rows {
+  kit: List<Text>,
+  stock: List<Text>,
+  packs: List<Text> = [],
+  substitutes: List<Text> = [],
+}
+
+fn Rows.files(self) -> Files {
+  Files {
+    kit: "item,quantity,unit\n{@kit.join("\n")}\n",
+    stock: "lot,item,quantity,unit,expires,reserved,damaged\n{@stock.join("\n")}\n",
+    packs: "item,pack,quantity,unit\n{@packs.join("\n")}\n",
+    substitutes: "item,quantity,unit,substitute,substitute_quantity,substitute_unit\n{@substitutes.join("\n")}\n",
+  }
+}
+
+// Runs a test's commands on a machine that has the depot in the folder d.
+fn Rows.install(self, scene: fn()) {
+  Files { kit, stock, packs, substitutes } = @files()
+  files: List<(Str, [u8])> = [
+    ("d/kit.csv", kit),
+    ("d/stock.csv", stock),
+    ("d/packs.csv", packs),
+    ("d/substitutes.csv", substitutes),
+  ]
+  scenarios.run(command.main, autostart: false, files: files, scene)
+}
+
+fn order(options: Str) -> Text {
+  ran = run_command("d --date 2027-01-08 {options}")
+  expect ran.exit_code == 0 and ran.stderr == ""
+  ran.stdout
+}
+
+test "lots are emptied soonest first, and taken in whole packs" with scenarios {
+  depot = Rows {
+    kit: ["Rice,10,lb", "Tuna,5,can"],
+    stock: [
+      "T1,Tuna,2,case,never,,", "R1,Rice,3,quintal,2027-11-30,1,", "R2,Rice,1,quintal,2027-02-06,,",
+      "R3,Rice,30,lb,2027-02-07,,", "R4,Rice,2,quintal,2027-03,,0.5",
+      "T2,Tuna,1,case,2028-06-30,,all", "T4,Tuna,20,each,2028-06-30,,",
+      "T3,Tuna,1,case,2028-06-30,,",
+    ],
+    packs: ["Rice,quintal,100,lb", "Tuna,case,48,can", "Tuna,can,1,each"],
+  }
+
+  depot.install(() => {
+    expect order("--pack 30") == """
+      Packing order for 30 households on 2027-01-08
+
+      Pull from stock
+        Item  Lot  Expires     Take
+        Rice  R3   2027-02-07  30 lb
+        Rice  R4   2027-03-01  1 quintal + 50 lb
+        Rice  R1   2027-11-30  1 quintal + 20 lb
+        Tuna  T4   2028-06-30  20 can
+        Tuna  T3   2028-06-30  1 case
+        Tuna  T1   never       1 case + 34 can
+
+      Put in each kit
+        For   Kits  Give
+        Rice  1-30  Rice 10 lb
+        Tuna  1-30  Tuna 5 can
+
+      Afterwards the depot can fully supply 2 households.
+
+      """
+  })
+}
+
+test "an order leaves the loose beans that the other cans need" with scenarios {
+  depot = Rows {
+    kit: ["Beans,500,g"],
+    stock: ["B1,Beans,10,kg,2028-01-31,,", "C1,Canned beans,100,each,2029-01-31,,"],
+    substitutes: ["Beans,400,g,Canned beans,1,each"],
+  }
+
+  depot.install(() => {
+    expect order("--pack 10") == """
+      Packing order for 10 households on 2027-01-08
+
+      Pull from stock
+        Item          Lot  Expires     Take
+        Beans         B1   2028-01-31  1,000 g
+        Canned beans  C1   2029-01-31  10 each
+
+      Put in each kit
+        For    Kits  Give
+        Beans  1-10  Beans 100 g + Canned beans 1 each
+
+      Afterwards the depot can fully supply 90 households.
+
+      """
+  })
+}
+
+test "each mix has its own kits, and an item is pulled once for all its lines" with scenarios {
+  depot = Rows {
+    kit: ["Blanket,1,each", "Sheet,1,each"],
+    stock: ["S1,Sheet,9,each,never,,2", "S2,Sheet,2,bale,never,1,", "B1,Blanket,1,each,never,,"],
+    packs: ["Sheet,bale,10,each"],
+    substitutes: ["Blanket,1,each,Sheet,3,each"],
+  }
+
+  depot.install(() => {
+    expect order("--pack 5") == """
+      Packing order for 5 households on 2027-01-08
+
+      Pull from stock
+        Item     Lot  Expires  Take
+        Blanket  B1   never    1 each
+        Sheet    S1   never    7 each
+        Sheet    S2   never    1 bale
+
+      Put in each kit
+        For      Kits  Give
+        Blanket  1     Blanket 1 each
+        Blanket  2-5   Sheet 3 each
+        Sheet    1-5   Sheet 1 each
+
+      Afterwards the depot can fully supply 0 households.
+
+      """
+  })
+}
+
+test "the margin applies to an order, and the months don't" with scenarios {
+  depot = Rows {
+    kit: ["Lentils,4,lb"],
+    stock: [
+      "L1,Lentils,20,lb,2027-03-01,,", "L2,Lentils,3,kg,2028-06-30,,",
+      "B1,Beans,40,lb,2028-08-20,,",
+    ],
+    substitutes: ["Lentils,1,lb,Beans,1,lb"],
+  }
+
+  depot.install(() => {
+    expect order("--min-days 60 --months 3 --pack 1") == """
+      Packing order for 1 household on 2027-01-08
+
+      Pull from stock
+        Item     Lot  Expires     Take
+        Lentils  L2   2028-06-30  4 lb
+
+      Put in each kit
+        For      Kits  Give
+        Lentils  1     Lentils 4 lb
+
+      Afterwards the depot can fully supply 10 households.
+
+      """
+  })
+}
+
+fn beans() -> Rows {
+  Rows {
+    kit: ["Beans,500,g"],
+    stock: ["B1,Beans,10,kg,2028-01-31,,", "C1,Canned beans,100,each,2029-01-31,,"],
+    substitutes: ["Beans,400,g,Canned beans,1,each"],
+  }
+}
+
+test "an order for nobody, beside a target or above the count is refused" with scenarios {
+  beans().install(() => {
+    expect run_command("d --date 2027-01-08 --pack 101") == CommandResult {
+      exit_code: 2,
+      stderr: "readiness: --pack is above the count, which is 100 households\n",
+    }
+
+    refused =
+      run_command("d --date 2027-01-08 {each("--pack 0", "--pack -1", "--pack 1 --target 5")}")
+    expect refused.exit_code == 2 and refused.stdout == "" and refused.stderr.contains("--pack")
+    expect order("--pack 99 --months 99999").ends_with("can fully supply 1 household.\n")
+  })
+}
+
+fn request(households: Households) -> Request {
+  Request { day: time.Date.of(2027, 1, 8) else panic("that's a date"), min_days: 30, households }
+}
+
+fn Rows.printed(self, asked: Request) -> Text {
+  stocked = Depot(@files())
+  prepare(stocked, asked).write(stocked, asked.day)
+}
+
+test "an amount isn't rounded away in a large pack, and a dozen isn't a pack" {
+  rows = Rows {
+    kit: ["Water,0.004,pallet", "Soap,13,each", "Rice,10,lb"],
+    packs: ["Water,pallet,1000,l", "Rice,sack,4.535923,kg"],
+    stock: ["W,Water,9,pallet,never,,", "S,Soap,2000,dozen,never,,", "R,Rice,2000,sack,never,,"],
+  }
+
+  // The rice comes to a shade over 1,001 sacks.
+  expect rows.printed(request(1001)) == """
+    Packing order for 1,001 households on 2027-01-08
+
+    Pull from stock
+      Item   Lot  Expires  Take
+      Water  W    never    4 pallet + 4 l
+      Soap   S    never    13,013 each
+      Rice   R    never    1,001 sack
+
+    Put in each kit
+      For    Kits     Give
+      Water  1-1,001  Water 4 l
+      Soap   1-1,001  Soap 13 each
+      Rice   1-1,001  Rice 10 lb
+
+    Afterwards the depot can fully supply 845 households.
+
+    """
+}
+
+test "after a count that isn't certain, what's left is counted afresh" {
+  rows = Rows {
+    kit: ["Cup,19,each"],
+    stock: ["A,Cup,7,each,never,,", "A,Jug,6,each,never,,", "A,Bowl,3,each,never,,"],
+    substitutes: ["Cup,15,each,Jug,1,each", "Cup,7,each,Bowl,1,each"],
+  }
+
+  // The stock supplies 5, but a hasty search finds at least 4.
+  expect rows.printed(Request { ..request(5), max_branches: 0 }) fails TooFew {
+    count: Count { is_most: false, .. },
+  }
+
+  expect rows.printed(Request { ..request(1), max_branches: 0 }).ends_with("supply 3 households.\n")
+}
+
+test "the last line says so if what's left is still too tangled" {
+  rows = Rows {
+    kit: ["Blanket,2,each", "Mat,2,each"],
+    stock: ["A,Sheet,1,each,never,,", "A,Tarp,20,each,never,,"],
+    substitutes: [
+      "Blanket,1,each,Sheet,1,each",
+      "Blanket,2,each,Tarp,1,each",
+      "Mat,1,each,Sheet,1,each",
+      "Mat,2,each,Tarp,1,each",
+    ],
+  }
+
+  // The stock supplies 10, but a hasty search finds at least 8.
+  expect rows.printed(Request { ..request(9), max_branches: 0 }) fails TooFew {
+    count: Count { plan: Plan { households: 8, .. }, is_most: false },
+  }
+
+  expect rows.printed(Request { ..request(1), max_branches: 0 })
+    .ends_with("supply at least 7 households.\n")
+  expect rows.printed(request(1)).ends_with("supply 9 households.\n")
+}
