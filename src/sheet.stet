@@ -15,8 +15,7 @@ pub type Row { file: Text, pub readonly line: Int, cells: Map<Text, Text> }
 // The header has to name each of `columns`, in any order. It may have others too.
 pub fn rows(file: Str, text: Str, columns: [Str]) -> List<Row> {
   var reader = csv.reader(text, ','), found = List<Row>()
-  header = next_cells(file, edit reader) else []
-  names = header.map(name => unicode.name_key(name).replace(" ", "_"))
+  names = column_names(file, edit reader)
   for name in names {
     if not name.is_empty() and names.count(other => other == name) > 1 {
       fail Mistake { file, line: reader.line, message: "two columns are called {name}" }
@@ -41,6 +40,41 @@ pub fn rows(file: Str, text: Str, columns: [Str]) -> List<Row> {
   }
 
   found
+}
+
+fn column_names(file: Str, edit reader: csv.Reader) -> List<Text> {
+  header = next_cells(file, edit reader) else []
+  header.map(name => unicode.name_key(name).replace(" ", "_"))
+}
+
+// Some of a row's cells, each with the name of its column.
+pub type Cells = List<(Text, Text)>
+
+// Replaces each row that starts on one of these lines by any number of copies, which differ from it
+// in the given cells. All else stays as it was written. `rows` has to have accepted the text.
+pub fn replace_rows(file: Str, text: Str, replacements: Map<Int, List<Cells>>) -> Text {
+  var reader = csv.reader(text, ','), changes = List<csv.Change>()
+  names = column_names(file, edit reader)
+  while next_cells(file, edit reader) is not none {
+    copies = replacements.get(reader.line) else continue
+    if copies.is_empty() { changes.push(:remove(reader.row_number)) }
+    for at, cells in copies {
+      is_in_place = at == copies.size - 1
+      var row = copy reader.row
+      for (name, value) in cells {
+        column = names.find(name) else panic("the file has that column")
+        row[column] = value
+        if is_in_place { changes.push(:set(reader.row_number, column, value)) }
+      }
+
+      if not is_in_place { changes.push(:insert(reader.row_number, row)) }
+    }
+  }
+
+  // A writer for people would put a ' before some cells, which `rows` would read as part of them.
+  csv.with_changes(text, csv.Writer.for_programs(','), changes) catch _ {
+    panic("the text has just been read")
+  }
 }
 
 // Skips rows of empty cells, which spreadsheets leave behind.
@@ -99,4 +133,9 @@ pub fn exactly(number: Number) -> Fraction {
   claim result.value().equals(lots.value_of(number))
 
   Fraction(number.units, 1_000_000)
+}
+
+// Returns none if it's negative, or too large for a cell.
+pub fn rounded_down(amount: Fraction) -> Quantity? {
+  Quantity.of(Number.units(try amount.times(Fraction(1_000_000)).floor().to_int()))
 }

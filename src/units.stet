@@ -39,6 +39,11 @@ pub fn metric(measure: Measure) -> List<Unit> {
   units.map(unit => Unit { name: unit.names.cut(',').0, measure, size: unit.size() })
 }
 
+// The gram, the milliliter or the piece.
+pub fn common(measure: Measure) -> Unit {
+  metric(measure).first_where(unit => unit.size == Fraction(1)) else panic("it's a metric unit")
+}
+
 // The rows of packs.csv, by the keys of their item and pack.
 pub type Packs { rows: Map<(Text, Text), Row> }
 
