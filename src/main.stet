@@ -9,6 +9,7 @@ import time
 import zone
 import ./allocation
 import ./depot { Depot }
+import ./leftover
 import ./lots { Days }
 import ./packing
 import ./report
@@ -23,9 +24,14 @@ data Options {
   months: report.Months = 12,  // project the count N months ahead
   target: report.Target?,      // list what to buy to supply N households
   pack: packing.Households?,   // print a packing order for N households, and not the report
-} where pack is none or target is none, "--pack can't be used with --target"
+  save: cli.File?,             // with --pack, write the stock afterwards to this new file
+}
+  where pack is none or target is none, "--pack can't be used with --target",
+    save is none or pack is not none, "--save needs --pack"
 
-Options is cli.Cli { folder as "FOLDER", date as "--date DATE" }
+Options is cli.Cli {
+  folder as "FOLDER", date as "--date DATE", save as "--save FILE"
+}
 
 fn read_files(folder: Path) -> depot.Files {
   depot.Files {
@@ -43,12 +49,48 @@ fn read_if_present(path: Path) -> Text {
 fn today() -> time.Date { zone.local(system.time_zone()).to_local(Clock.now()).date }
 
 fn run(options: Options) -> Text {
-  Options { folder, date, min_days, months, target, pack } = options
+  Options { folder, date, min_days, months, target, pack, save } = options
   day = date else today()
-  stocked = Depot(read_files(folder.path()))
+  files = read_files(folder.path())
+  stocked = Depot(files)
   households =
     pack else return report.write(stocked, report.Request { day, min_days, months, target })
-  packing.prepare(stocked, packing.Request { day, min_days, households }).write(stocked, day)
+
+  request = packing.Request { day, min_days, households }
+  packed = packing.prepare(stocked, request)
+  text = packed.write(stocked, day)
+  if save is some(file) {
+    save_stock(file.path(), packed.saved(stocked, files, request))
+  }
+
+  text
+}
+
+type NotSaved = exists(io.Error) | unwritten(io.Error)
+
+fn save_stock(path: Path, saved: packing.Saved) {
+  save_or_leave_nothing(path, saved.stock) catch e {
+    fail if e.reason is :exists { NotSaved.exists(e) } else { NotSaved.unwritten(e) }
+  }
+
+  if saved.lower_count is some(count) {
+    io.print_error(
+      "readiness: an opened unit was rounded down, so the saved stock supplies {packing.supply_text(count)}"
+    )
+  }
+}
+
+fn save_or_leave_nothing(path: Path, text: Str) {
+  // Looking first keeps an older file from being taken for this run's below.
+  if io.exists(path) { fail io.error(path, :exists) }
+  io.save_new(path, text) catch e {
+    // The file already has its name if it was the folder's sync that failed.
+    if e.reason is not :exists and io.exists(path) and io.read(path) == text.bytes {
+      io.remove(path, durable: false)
+    }
+
+    fail e
+  }
 }
 
 fn stop(exit_code: u8, message: Str) -> u8 {
@@ -65,12 +107,20 @@ fn main() -> u8 {
       report.PastTheCalendar(_) => stop(2, "--months goes past the year 9999")
       packing.TooFew(refusal) =>
         stop(2, "--pack is above the count, which is {packing.supply_text(refusal.count)}")
+      NotSaved(:exists(failure)) => stop(2, "--save never replaces a file: {failure}")
+      NotSaved(:unwritten(failure)) => stop(3, "the stock wasn't saved: {failure}")
+      leftover.TooLarge(opened) =>
+        stop(3, "the stock wasn't saved: an opened unit of lot {opened.lot} is too large to write")
       io.Error(failure) => stop(2, "{failure}")
       zone.UnknownZone(_) => stop(2, "the time zone is unknown, so give the day with --date")
     }
   }
 
   printed = if options.pack is none { "report" } else { "order" }
-  io.with_stdout(add => add(text)) catch e { return stop(3, "the {printed} is incomplete: {e}") }
+  aside = if options.save is none { "" } else { ", though the stock was saved" }
+  io.with_stdout(add => add(text)) catch e {
+    return stop(3, "the {printed} is incomplete{aside}: {e}")
+  }
+
   0
 }

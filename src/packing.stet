@@ -1,10 +1,11 @@
 // Works out a packing order for a depot, and writes it for the packers.
 import time
 import ./allocation { Count }
-import ./depot { Depot, Holding, Item }
+import ./depot { Depot, Files, Holding, Item }
 import ./fraction { Fraction }
 import ./kit { ItemId, Line }
 import ./layout { cells, households_text, section }
+import ./leftover
 import ./lots { Days }
 import ./order { Order }
 import ./plan { Plan, total_taken }
@@ -44,6 +45,28 @@ pub fn prepare(depot: Depot, request: Request) -> Packing {
   }
 
   Packing { order: chosen, pulls: drawn, afterwards }
+}
+
+// `lower_count` is set if the file supplies fewer than the shelf, since an opened unit was rounded.
+pub data Saved { stock: Text, lower_count: Count? }
+
+// `depot` was read from `files`. The new stock.csv is read back, as the next run will read it.
+pub fn Packing.saved(self, depot: Depot, files: Files, request: Request) -> Saved {
+  stock = leftover.stock_file(files.stock, depot.holdings, @pulls)
+  next = Depot(Files { ..files, stock }) catch _ { panic("the saved stock can be read") }
+  usable = next.usable(request.day, request.min_days)
+  if usable == @order.left { return Saved { stock, lower_count: none } }
+
+  for item, left in @order.left {
+    lost = left.minus(usable[item])
+    if lost.is_negative() or not lost.is_below(Fraction(1, 1_000_000)) {
+      panic("the saved stock is what's left, to 6 places")
+    }
+  }
+
+  count = allocation.count(depot.lines, usable, request.max_branches)
+  is_lower = count.plan.households < @afterwards.plan.households
+  Saved { stock, lower_count: if is_lower { count } else { none } }
 }
 
 pub fn supply_text(count: Count) -> Text {

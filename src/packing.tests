@@ -1,5 +1,5 @@
 // Most of these tests run the real main on a simulated machine.
-import server/scenarios { CommandResult, run_command }
+import server/scenarios { CommandResult, main_host, read_file, run_command, write_file }
 import ./depot { Files }
 import ./main as command
 
@@ -252,4 +252,139 @@ test "the last line says so if what's left is still too tangled" {
   expect rows.printed(Request { ..request(1), max_branches: 0 })
     .ends_with("supply at least 7 households.\n")
   expect rows.printed(request(1)).ends_with("supply 9 households.\n")
+}
+
+test "the saved stock supplies the rest, starting with the opened case" with scenarios {
+  depot = Rows {
+    kit: ["Rice,10,lb", "Tuna,5,can"],
+    stock: [],
+    packs: ["Rice,quintal,100,lb", "Tuna,case,48,can", "Tuna,can,1,each"],
+  }
+
+  depot.install(() => {
+    before = """
+      lot,item,quantity,unit,expires,reserved,damaged,bay
+      R0,Rice,15,lb,2027-06-30,,,1
+      R1,Rice,2,quintal,2027-11-30,,,1
+      T1,Tuna,3,case,2028-06-30,1,,2
+      W1,Winter coats,12,box,,,,3
+
+      """
+    write_file("d/stock.csv", before)
+    write_file("after/kit.csv", depot.files().kit)
+    write_file("after/packs.csv", depot.files().packs)
+    expect order("--pack 4 --save after/stock.csv") == """
+      Packing order for 4 households on 2027-01-08
+
+      Pull from stock
+        Item  Lot  Expires     Take
+        Rice  R0   2027-06-30  15 lb
+        Rice  R1   2027-11-30  25 lb
+        Tuna  T1   2028-06-30  20 can
+
+      Put in each kit
+        For   Kits  Give
+        Rice  1-4   Rice 10 lb
+        Tuna  1-4   Tuna 5 can
+
+      Afterwards the depot can fully supply 15 households.
+
+      """
+    expect read_file("d/stock.csv") == before
+    expect read_file("after/stock.csv") == """
+      lot,item,quantity,unit,expires,reserved,damaged,bay
+      R1,Rice,1.75,quintal,2027-11-30,,,1
+      T1 open,Tuna,28,each,2028-06-30,,,2
+      T1,Tuna,2,case,2028-06-30,1,,2
+      W1,Winter coats,12,box,,,,3
+
+      """
+    expect run_command("after --date 2027-01-08 --pack 15").stdout == """
+      Packing order for 15 households on 2027-01-08
+
+      Pull from stock
+        Item  Lot      Expires     Take
+        Rice  R1       2027-11-30  1 quintal + 50 lb
+        Tuna  T1 open  2028-06-30  28 can
+        Tuna  T1       2028-06-30  47 can
+
+      Put in each kit
+        For   Kits  Give
+        Rice  1-15  Rice 10 lb
+        Tuna  1-15  Tuna 5 can
+
+      Afterwards the depot can fully supply 0 households.
+
+      """
+  })
+}
+
+test "a file is never replaced" with scenarios {
+  beans().install(() => {
+    file = each("d/stock.csv", "d")
+    refused = run_command("d --date 2027-01-08 --pack 10 --save {file}")
+    expect refused.exit_code == 2 and refused.stdout == "" and refused.stderr.contains(file)
+    expect read_file("d/stock.csv") == beans().files().stock
+  })
+}
+
+test "nor is one removed, though it's just what a run on a failing disk would save" with scenarios {
+  beans().install(() => {
+    _ = order("--pack 10 --save new.csv")
+    first = read_file("new.csv")
+    main_host().edit_disk(disk => { disk.free_bytes = 0 })
+    expect run_command("d --date 2027-01-08 --pack 10 --save new.csv").exit_code == 2
+    expect first is not none and read_file("new.csv") == first
+  })
+}
+
+test "a run that's refused saves nothing" with scenarios {
+  beans().install(() => {
+    options = each("", "--target 5", "--pack 0", "--pack 101", "--pack 1 --target 5")
+    refused = run_command("d --date 2027-01-08 --save new.csv {options}")
+    expect refused.exit_code == 2 and refused.stdout == "" and read_file("new.csv") is none
+  })
+}
+
+test "a run that can't save prints no order, and leaves no part of the file" with scenarios {
+  beans().install(() => {
+    var names = List<Text>()
+    fault = each(0..12)
+    main_host().edit_disk(disk => {
+      names = disk.files.keys().sorted()
+      disk.failing_changes = [fault]
+    })
+
+    ran = run_command("d --date 2027-01-08 --pack 10 --save new.csv")
+    if ran.exit_code == 0 {
+      expect fault > 0 and read_file("new.csv")?.contains("B1,Beans,9,kg") == true
+      return
+    }
+
+    expect ran.exit_code == 3 and ran.stdout == ""
+    main_host().edit_disk(disk => { expect disk.files.keys().sorted() == names })
+  })
+}
+
+test "of two runs that save to one name, one is refused" with scenarios {
+  beans().install(() => {
+    scenarios.check_concurrent(
+      "d --date 2027-01-08 --pack 10 --save new.csv",
+      "d --date 2027-01-08 --pack 20 --save new.csv",
+    )
+  })
+}
+
+test "there's a warning just if rounding an opened unit costs a household" with scenarios {
+  rows = Rows { kit: ["Rice,5,oz"], stock: ["R,Rice,5,case,never,,"], packs: ["Rice,case,48,oz"] }
+
+  rows.install(() => {
+    ran = run_command("d --pack 1 --save tight.csv")
+    expect ran.exit_code == 0 and ran.stdout.ends_with("supply 47 households.\n")
+    expect ran.stderr
+      == "readiness: an opened unit was rounded down, so the saved stock supplies 46 households\n"
+
+    write_file("d/stock.csv", rows.files().stock.replace(",5,", ",6,"))
+    expect order("--pack 1 --save roomy.csv").ends_with("supply 56 households.\n")
+  })
 }
