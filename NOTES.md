@@ -1,11 +1,14 @@
 # Notes
 
 ## Open questions
-- **May an opened unit be saved in another unit, where rounding it costs a household?** Five cases of
-  48 oz supply 48 kits of 5 oz. After one kit, the opened case has 43 oz, which 6 places of a gram can't
-  hold. Rounded down as you asked, the saved file supplies 46, though the shelf supplies 47 (rule 9).
-  For now the file is rounded, the order says 47, and a warning gives the file's count. Writing `43,oz`
-  would mend this case, but not one where a substitute's ratio leaves a third of a gram.
+- **May an opened unit be saved in oz, mg or gal, where rounding it would cost a household?** Five cases
+  of 48 oz supply 48 kits of 5 oz. After one kit, the opened case has 43 oz, which 6 places of a gram
+  can't hold. Rounded down as the ticket asks, the file would supply 46 and not 47, against rule 9. On
+  just such depots, rule 9 wins for now, and the row says `43,oz`.
+- **What should happen where no unit can hold it?** If 1 kg of powder replaces 3 bars, and one bar's worth
+  is packed, the other two households need all of 666.666… g. For now the file is rounded, the order
+  gives the shelf's count of 2, and a warning gives the file's count of 1. That's the one exception to
+  rule 9. The program could refuse to save instead.
 
 ## Rules that must always hold
 1. No unit of stock serves two kit requirements, or two households.
@@ -100,6 +103,8 @@
 - If what's left can't be written exactly in the row's unit, the row keeps its whole usable units and
   what's reserved or damaged. The usable rest moves to a new row just above, in each, g or ml, rounded
   down to 6 places. That copies the other cells, but has nothing reserved or damaged.
+- If that rounding would cost a household, and oz, mg or gal can avoid it, the rows that would be
+  rounded are in the first of those that's exact.
 - If those whole units would split a counted piece, as packs of 1.5 can, they move to the new row too.
 - The new row is named like `T1 open`. If the saved file has another lot of that item by that name, it's
   `T1 open 2`, and so on. A rest that rounds down to nothing gets no row, and one that's too large for a

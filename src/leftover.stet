@@ -2,13 +2,18 @@
 import unicode
 import ./depot { Holding }
 import ./fraction { Fraction }
+import ./kit { Measure }
 import ./lots { Quantity, value_of }
 import ./pulls { Pull }
 import ./sheet { Cells }
-import ./units
+import ./units { Unit }
 
 // What's left of an opened unit of that lot is more than a cell can hold.
 pub data TooLarge { lot: Text }
+
+// What to do if 6 places of a gram or a milliliter can't hold what's left of an opened unit. Where
+// it's avoided, another unit that can is used.
+pub type Rounding = allowed | avoided
 
 // A lot's row keeps `quantity` of its own unit. `opened` is in the item's common unit.
 data Remains { quantity: Quantity, opened: Fraction }
@@ -31,7 +36,7 @@ fn remains(holding: Holding, taken: Fraction) -> Remains {
 
 // How much of a lot's `free` units its own row can give exactly, and without part of a counted
 // piece.
-fn kept_in_row(free: Fraction, unit: units.Unit) -> Quantity {
+fn kept_in_row(free: Fraction, unit: Unit) -> Quantity {
   for kept in [free, free.floor()] {
     written = sheet.rounded_down(kept) else panic("a pull leaves between none and all of a lot")
     is_split = unit.measure.is_counted and not kept.times(unit.size).is_whole()
@@ -43,12 +48,18 @@ fn kept_in_row(free: Fraction, unit: units.Unit) -> Quantity {
 
 // `holdings` were read from `stock`. `drawn` has the pulls of each item, in the order they're
 // taken.
-pub fn stock_file(stock: Str, holdings: [Holding], drawn: [List<Pull>]) -> Text {
+pub fn stock_file(
+  stock: Str,
+  holdings: [Holding],
+  drawn: [List<Pull>],
+  rounding: Rounding,
+) -> Text {
   var replacements = Map<Int, List<Cells>>()
   for pull in drawn.flat_map(item_pulls => item_pulls) {
     holding = holdings[pull.at]
     Remains { quantity, opened } = remains(holding, pull.amount)
-    loose = sheet.rounded_down(opened) else fail TooLarge { lot: holding.name }
+    unit = opened_unit(opened, holding.unit.measure, rounding)
+    loose = sheet.rounded_down(opened.over(unit.size)) else fail TooLarge { lot: holding.name }
 
     var rows = List<Cells>()
     if loose > 0 {
@@ -60,7 +71,7 @@ pub fn stock_file(stock: Str, holdings: [Holding], drawn: [List<Pull>]) -> Text 
       rows.push([
         ("lot", open_name(holding.name, staying)),
         ("quantity", quantity_text(loose)),
-        ("unit", units.common(holding.unit.measure).name),
+        ("unit", unit.name),
         ("reserved", ""),
         ("damaged", ""),
       ])
@@ -71,6 +82,16 @@ pub fn stock_file(stock: Str, holdings: [Holding], drawn: [List<Pull>]) -> Text 
   }
 
   sheet.replace_rows("stock.csv", stock, replacements)
+}
+
+fn opened_unit(opened: Fraction, measure: Measure, rounding: Rounding) -> Unit {
+  choices = units.for_opened(measure)
+  if rounding is :allowed { return choices[0] }
+  choices.first_where(unit => fits_a_cell(opened.over(unit.size))) else choices[0]
+}
+
+fn fits_a_cell(amount: Fraction) -> Bool {
+  sheet.rounded_down(amount) is some(written) and sheet.exactly(written) == amount
 }
 
 fn quantity_text(quantity: Quantity) -> Text { quantity.text().without_trailing_zeros() }

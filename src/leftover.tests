@@ -20,11 +20,11 @@ fn load(stock: Str) -> Depot {
 }
 
 // The file after these common units of the first items are pulled. It has to be readable.
-fn after(stock: Str, wanted: [Fraction]) -> Text {
+fn after(stock: Str, wanted: [Fraction], rounding: Rounding = :allowed) -> Text {
   day = time.Date.of(2027, 1, 8) else panic("that's a date")
   holdings = load(stock).holdings
   drawn = List.filled_by(wanted.size, item => pulls.draw(holdings, item, wanted[item], day, 30))
-  saved = stock_file(stock, holdings, drawn)
+  saved = stock_file(stock, holdings, drawn, rounding)
   _ = load(saved)
   saved
 }
@@ -72,6 +72,19 @@ test "an opened unit is in grams or milliliters, rounded down only past 6 places
   crumb = Fraction(1, 3_000_000)
   expect after("{header}\nR,Rice,2,g,never,,\n", [Fraction(0), Fraction(1).minus(crumb)])
     == "{header}\nR,Rice,1,g,never,,\n"
+}
+
+test "where rounding is avoided, only a row that needs it changes unit" {
+  ounces = Fraction(5 * 28_349_523_125, 1_000_000_000)
+  for (lot, wanted, opened) in [
+    ("2,case", ounces, "43,oz"),
+    ("2,kg", ounces, "858252.384375,mg"),
+    ("1,lb", Fraction(1), "452.59237,g"),
+    ("2,kg", Fraction(1, 3), "999.666666,g"),
+  ] {
+    saved = after("{header}\nR,Rice,{lot},never,,\n", [Fraction(0), wanted], :avoided)
+    expect saved.lines()[1] == "R open,Rice,{opened},never,,"
+  }
 }
 
 test "an opened unit that no cell can hold isn't saved" {

@@ -50,9 +50,24 @@ pub fn prepare(depot: Depot, request: Request) -> Packing {
 // `lower_count` is set if the file supplies fewer than the shelf, since an opened unit was rounded.
 pub data Saved { stock: Text, lower_count: Count? }
 
-// `depot` was read from `files`. The new stock.csv is read back, as the next run will read it.
+// `depot` was read from `files`. An opened unit is rounded, unless that would cost a household and
+// can be helped.
 pub fn Packing.saved(self, depot: Depot, files: Files, request: Request) -> Saved {
-  stock = leftover.stock_file(files.stock, depot.holdings, @pulls)
+  rounded = @saved_with(:allowed, depot, files, request)
+  if rounded.lower_count is none { return rounded }
+  exact = @saved_with(:avoided, depot, files, request)
+  if exact.lower_count is none { exact } else { rounded }
+}
+
+// The new stock.csv is read back, as the next run will read it.
+fn Packing.saved_with(
+  self,
+  rounding: leftover.Rounding,
+  depot: Depot,
+  files: Files,
+  request: Request,
+) -> Saved {
+  stock = leftover.stock_file(files.stock, depot.holdings, @pulls, rounding)
   next = Depot(Files { ..files, stock }) catch _ { panic("the saved stock can be read") }
   usable = next.usable(request.day, request.min_days)
   if usable == @order.left { return Saved { stock, lower_count: none } }

@@ -375,16 +375,30 @@ test "of two runs that save to one name, one is refused" with scenarios {
   })
 }
 
-test "there's a warning just if rounding an opened unit costs a household" with scenarios {
+test "an opened unit isn't rounded where that would cost a household" with scenarios {
   rows = Rows { kit: ["Rice,5,oz"], stock: ["R,Rice,5,case,never,,"], packs: ["Rice,case,48,oz"] }
-
   rows.install(() => {
-    ran = run_command("d --pack 1 --save tight.csv")
-    expect ran.exit_code == 0 and ran.stdout.ends_with("supply 47 households.\n")
-    expect ran.stderr
-      == "readiness: an opened unit was rounded down, so the saved stock supplies 46 households\n"
+    expect order("--pack 1 --save tight.csv").ends_with("supply 47 households.\n")
+    expect read_file("tight.csv")?.contains("R open,Rice,43,oz,") == true
 
     write_file("d/stock.csv", rows.files().stock.replace(",5,", ",6,"))
     expect order("--pack 1 --save roomy.csv").ends_with("supply 56 households.\n")
+    expect read_file("roomy.csv")?.contains("R open,Rice,1219.029494,g,") == true
+  })
+}
+
+test "there's a warning if a household needs the last third of a gram" with scenarios {
+  rows = Rows {
+    kit: ["Soap,1,each"],
+    stock: ["P,Powder,1,kg,never,,"],
+    substitutes: ["Soap,3,each,Powder,1,kg"],
+  }
+
+  rows.install(() => {
+    ran = run_command("d --pack 1 --save new.csv")
+    expect ran.exit_code == 0 and ran.stdout.ends_with("supply 2 households.\n")
+    expect ran.stderr
+      == "readiness: an opened unit was rounded down, so the saved stock supplies 1 household\n"
+    expect read_file("new.csv")?.ends_with("P open,Powder,666.666666,g,never,,\n") == true
   })
 }

@@ -27,6 +27,10 @@ fn standard(key: Str) -> Standard? {
 
 fn Standard.size(self) -> Fraction { Fraction(@billionths, 1_000_000_000) }
 
+fn Standard.as_unit(self) -> Unit {
+  Unit { name: @names.cut(',').0, measure: @measure, size: @size() }
+}
+
 // The units to fall back on when a pack is too large to show an amount in, from largest to
 // smallest.
 pub fn metric(measure: Measure) -> List<Unit> {
@@ -36,12 +40,18 @@ pub fn metric(measure: Measure) -> List<Unit> {
     :count => [:piece]
   }
 
-  units.map(unit => Unit { name: unit.names.cut(',').0, measure, size: unit.size() })
+  units.map(unit => unit.as_unit())
 }
 
-// The gram, the milliliter or the piece.
-pub fn common(measure: Measure) -> Unit {
-  metric(measure).first_where(unit => unit.size == Fraction(1)) else panic("it's a metric unit")
+// The units that an opened pack may be saved in. The first is the common unit.
+pub fn for_opened(measure: Measure) -> List<Unit> {
+  units: List<Standard> = match measure {
+    :weight => [:gram, :ounce, :milligram]
+    :volume => [:milliliter, :gallon]
+    :count => [:piece]
+  }
+
+  units.map(unit => unit.as_unit())
 }
 
 // The rows of packs.csv, by the keys of their item and pack.
