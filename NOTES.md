@@ -84,6 +84,8 @@
   kit's own items can fill all of it, unless the search gives up on that question.
 - Otherwise it leans toward them. Each line in turn gets as many kits of just its own item as a short
   search allows. Its other kits get the mixes with most of it, and any of it that's spare.
+- If rounding the saved stock would cost a household, the order spares a millionth of a gram or a
+  milliliter of those items, where the count can do without it. It's the same with or without `--save`.
 - An item's usable lots go soonest to expire first, with `never` last, and ties in stock.csv's order.
   Each is emptied of usable stock before the next is touched. Items are in the Stock table's order.
 - If a lot's unit is in packs.csv, "Take" gives whole packs, and then the rest in the item's unit,

@@ -11,6 +11,9 @@ import ./units { Unit }
 // What's left of an opened unit of that lot is more than a cell can hold.
 pub data TooLarge { lot: Text }
 
+// Rounding takes less than this from an item.
+pub fn crumb() -> Fraction { Fraction(1, 1_000_000) }
+
 // What to do if 6 places of a gram or a milliliter can't hold what's left of an opened unit. Where
 // it's avoided, another unit that can is used.
 pub type Rounding = allowed | avoided
@@ -82,6 +85,12 @@ pub fn stock_file(
   }
 
   sheet.replace_rows("stock.csv", stock, replacements)
+}
+
+// Whether what this pull leaves of its lot can't be saved exactly in any unit.
+pub fn must_round(holding: Holding, taken: Fraction) -> Bool {
+  opened = remains(holding, taken).opened
+  not fits_a_cell(opened.over(opened_unit(opened, holding.unit.measure, :avoided).size))
 }
 
 fn opened_unit(opened: Fraction, measure: Measure, rounding: Rounding) -> Unit {

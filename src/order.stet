@@ -47,6 +47,39 @@ pub fn choose(
   }
 
   packed = Plan { households, batches: lines.flat_map(line => listed(line, chosen)) }
+  checked(lines, stock, packed, rest)
+}
+
+// Chooses an order of the same size again, so that neither it nor the rest needs what's `spared` of
+// each item. Returns none if no plan is found for the count without that.
+pub fn Order.sparing(
+  self,
+  spared: [Fraction],
+  lines: [Line],
+  stock: [Fraction],
+  max_branches: Int,
+) -> Order? {
+  claim if result is some(other) {
+    other.keeps_the_rules(lines, stock)
+      and other.packed.households == @packed.households
+      and other.rest.households == @rest.households
+  }
+
+  households = @packed.households + @rest.households
+  less = without(stock, spared)
+  :filled(batches) =
+    allocation.meet(lines, less, same_demand(lines, households), max_branches) else return none
+  other = choose(lines, less, Plan { households, batches }, @packed.households, max_branches)
+  checked(lines, stock, other.packed, other.rest)
+}
+
+pub fn without(stock: [Fraction], amounts: [Fraction]) -> List<Fraction> {
+  List.filled_by(stock.size, item => stock[item].minus(amounts[item]).max(Fraction(0)))
+}
+
+fn checked(lines: [Line], stock: [Fraction], packed: Plan, rest: Plan) -> Order {
+  claim result.keeps_the_rules(lines, stock) and result.packed == packed and result.rest == rest
+
   left = stock_after(packed, stock)
   if not packed.is_sound(lines, stock) or not rest.is_sound(lines, left) {
     panic("the order and the rest are sound")

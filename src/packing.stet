@@ -32,10 +32,8 @@ pub fn prepare(depot: Depot, request: Request) -> Packing {
   count = allocation.count(depot.lines, stock, max_branches)
   if count.plan.households < households { fail TooFew { count } }
 
-  chosen = order.choose(depot.lines, stock, count.plan, households, max_branches)
-  drawn = List.filled_by(stock.size, item => {
-    pulls.draw(depot.holdings, item, chosen.packed.taken(item), day, min_days)
-  })
+  first = order.choose(depot.lines, stock, count.plan, households, max_branches)
+  chosen = with_room_to_round(first, depot, stock, request)
 
   // If what's left could supply more than the rest, the whole stock could have beaten the count.
   var afterwards = Count { plan: chosen.rest, is_most: count.is_most }
@@ -44,7 +42,37 @@ pub fn prepare(depot: Depot, request: Request) -> Packing {
     if fresh.plan.households >= chosen.rest.households { afterwards = fresh }
   }
 
-  Packing { order: chosen, pulls: drawn, afterwards }
+  Packing { order: chosen, pulls: pulls_for(chosen.packed, depot, request), afterwards }
+}
+
+fn pulls_for(packed: Plan, depot: Depot, request: Request) -> List<List<Pull>> {
+  List.filled_by(depot.items.size, item => {
+    pulls.draw(depot.holdings, item, packed.taken(item), request.day, request.min_days)
+  })
+}
+
+// Leaning can leave the rest just what it needs of an item, to a third of a gram that stock.csv
+// can't hold. Then the order is chosen again, with a crumb of that item to spare. That's done
+// whether or not the stock is saved, so that the order is the same either way.
+fn with_room_to_round(first: Order, depot: Depot, stock: [Fraction], request: Request) -> Order {
+  var chosen = copy first, spared = List.filled(stock.size, Fraction(0))
+  var search = allocation.Search(request.max_branches)
+  loop {
+    lost = pulls_for(chosen.packed, depot, request).map(drawn => {
+      is_rounded =
+        drawn.last() is some(pull) and leftover.must_round(depot.holdings[pull.at], pull.amount)
+      if is_rounded { leftover.crumb() } else { Fraction(0) }
+    })
+
+    more = List.filled_by(stock.size, item => spared[item].max(lost[item]))
+    if more == spared { return chosen }
+    if search.can_fill(depot.lines, order.without(chosen.left, lost), chosen.rest.households) {
+      return chosen
+    }
+
+    spared = more
+    chosen = chosen.sparing(spared, depot.lines, stock, request.max_branches) else return chosen
+  }
 }
 
 // `lower_count` is set if the file supplies fewer than the shelf, since an opened unit was rounded.
@@ -74,7 +102,7 @@ fn Packing.saved_with(
 
   for item, left in @order.left {
     lost = left.minus(usable[item])
-    if lost.is_negative() or not lost.is_below(Fraction(1, 1_000_000)) {
+    if lost.is_negative() or not lost.is_below(leftover.crumb()) {
       panic("the saved stock is what's left, to 6 places")
     }
   }

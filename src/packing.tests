@@ -402,3 +402,21 @@ test "there's a warning if a household needs the last third of a gram" with scen
     expect read_file("new.csv")?.ends_with("P open,Powder,666.666666,g,never,,\n") == true
   })
 }
+
+test "an order leaves a crumb to spare of what the rest needs, if that has to be rounded"
+    with scenarios {
+  rows = Rows {
+    kit: ["Beans,1,kg", "Lentils,1,kg", "Pot,1,each"],
+    stock: ["B,Beans,2,kg,never,,", "P,Peas,9,kg,never,,", "P,Pot,2,each,never,,"],
+    substitutes: ["Beans,1,kg,Peas,1,kg", "Lentils,3,kg,Beans,2,kg"],
+  }
+
+  // Each household's lentils are 666.666… g of beans, and the order takes the other beans.
+  rows.install(() => {
+    printed = order("--pack 1")
+    expect printed.contains("Beans 0.66 kg + Peas 0.33 kg")
+    expect order("--pack 1 --save new.csv") == printed
+    write_file("d/stock.csv", read_file("new.csv") else panic("it was saved"))
+    expect order("").starts_with("On 2027-01-08 the depot can fully supply 1 household.")
+  })
+}
