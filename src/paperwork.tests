@@ -56,7 +56,7 @@ pub data Paperwork {
   lots: [[LotRow; 2]; 4],
 }
 
-fn Paperwork.unit(self, item: Int, choice: UnitChoice) -> Unit {
+pub fn Paperwork.unit(self, item: Int, choice: UnitChoice) -> Unit {
   if choice == :bag { return Unit { name: "bag", per_portion: 1_000_000 } }
   if choice == :case {
     return Unit { name: "case", per_portion: 1_000_000 / @case_sizes[item].bags }
@@ -89,7 +89,7 @@ pub fn Paperwork.pack_sizes(self) -> List<Int> {
 }
 
 // The portions of a lot that are neither reserved nor damaged.
-fn Paperwork.free(self, item: Int, lot: Int) -> Int { (@sample.portions[item] + lot) / 2 }
+pub fn Paperwork.free(self, item: Int, lot: Int) -> Int { (@sample.portions[item] + lot) / 2 }
 
 // The portions of each item that count on one of the report's days.
 pub fn Paperwork.held(self, month: Int) -> List<Int> {
