@@ -107,7 +107,7 @@ pub spec fn Holding.good_amount(self, day: time.Date, min_days: Days) -> Rationa
 }
 
 // Converts part of the lot to its item's common unit.
-fn Holding.amount(self, part: Quantity) -> Fraction {
+pub fn Holding.amount(self, part: Quantity) -> Fraction {
   claim result.value().equals(lots.value_of(part).times(@unit.size.value()))
 
   sheet.exactly(part).times(@unit.size)

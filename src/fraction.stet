@@ -128,6 +128,7 @@ pub fn Fraction.plus(self, other: Fraction) -> Fraction {
 
 pub fn Fraction.minus(self, other: Fraction) -> Fraction {
   claim result.equals(@top() * other.bottom() - other.top() * @bottom(), @bottom() * other.bottom())
+  claim result.value().plus(other.value()).equals(@value())
 
   @plus(other.negated())
 }

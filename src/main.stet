@@ -49,6 +49,13 @@ fn read_if_present(path: Path) -> Text {
 fn today() -> time.Date { zone.local(system.time_zone()).to_local(Clock.now()).date }
 
 fn run(options: Options) -> Text {
+  claim never uses files except [files.read, save_or_leave_nothing]
+  claim if options.save is none { save_or_leave_nothing never called }
+
+  // There's an order to print only once its stock is saved, and a run that's refused saves nothing.
+  claim if succeeds and options.save is not none { save_or_leave_nothing returned _ }
+  claim before save_or_leave_nothing(_, _) { packing.prepare returned _ }
+
   Options { folder, date, min_days, months, target, pack, save } = options
   day = date else today()
   files = read_files(folder.path())
@@ -81,6 +88,8 @@ fn save_stock(path: Path, saved: packing.Saved) {
 }
 
 fn save_or_leave_nothing(path: Path, text: Str) {
+  claim never uses files except [files.read, io.save_new, io.remove]
+
   // Looking first keeps an older file from being taken for this run's below.
   if io.exists(path) { fail io.error(path, :exists) }
   io.save_new(path, text) catch e {

@@ -4,6 +4,7 @@ import ./allocation
 import ./fraction { Fraction }
 import ./kit { Line }
 import ./plan { Batch, Demand, Plan, same_demand, total_taken }
+import ./rational
 
 // Leaning takes many searches, and one that gives up only costs the order a few more substitutes.
 const branches_to_lean = 32
@@ -91,7 +92,23 @@ fn checked(lines: [Line], stock: [Fraction], packed: Plan, rest: Plan) -> Order 
 fn stock_after(packed: Plan, stock: [Fraction]) -> List<Fraction> {
   claim leaves(packed, stock, result)
 
-  List.filled_by(stock.size, item => stock[item].minus(packed.taken(item)))
+  var left = List<Fraction>()
+  for item, held in stock {
+    invariant leaves(packed, stock[..item], left)
+
+    taken = packed.taken(item)
+    remaining = held.minus(taken)
+    proof rational.parts_stay_whole(
+      remaining.value(),
+      taken.value(),
+      held.value(),
+      total_taken(packed.batches, item),
+      held.value(),
+    )
+    left.push(remaining)
+  }
+
+  left
 }
 
 // The line's different mixes. The one with most of its own item comes first, and each substitute in

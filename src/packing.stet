@@ -26,7 +26,39 @@ pub data TooFew { count: Count }
 // `pulls` has a list for each item. `afterwards` is the count of what's left.
 pub data Packing { order: Order, pulls: List<List<Pull>>, afterwards: Count }
 
+// What's pulled of each item is exactly what goes into the kits.
+spec fn supply_the_kits(drawn: [List<Pull>], packed: Plan, depot: Depot, request: Request) -> Bool {
+  drawn.size == depot.items.size and every item, item_pulls in drawn {
+    pulls.pulled(item_pulls).equals(total_taken(packed.batches, item))
+      and pulls.are_from_good_stock(item_pulls, depot.holdings, item, request.day, request.min_days)
+  }
+}
+
 pub fn prepare(depot: Depot, request: Request) -> Packing {
+  claim if succeeds {
+    result.order.packed.households == request.households and any stock: List<Fraction> {
+      depot.is_good_stock(stock, request.day, request.min_days)
+        and result.order.keeps_the_rules(depot.lines, stock)
+    }
+  }
+
+  claim if succeeds {
+    supply_the_kits(result.pulls, result.order.packed, depot, request)
+  }
+
+  // The last line's count can be packed from what's left, and is no lower than the rest.
+  claim if succeeds {
+    result.afterwards.plan.keeps_the_rules(depot.lines, result.order.left)
+      and result.afterwards.plan.households >= result.order.rest.households
+  }
+
+  claim if succeeds {
+    any count: Count {
+      allocation.count returned count
+        and result.order.rest.households == count.plan.households - request.households
+    }
+  }
+
   Request { day, min_days, households, max_branches } = request
   stock = depot.usable(day, min_days)
   count = allocation.count(depot.lines, stock, max_branches)
@@ -46,6 +78,8 @@ pub fn prepare(depot: Depot, request: Request) -> Packing {
 }
 
 fn pulls_for(packed: Plan, depot: Depot, request: Request) -> List<List<Pull>> {
+  claim supply_the_kits(result, packed, depot, request)
+
   List.filled_by(depot.items.size, item => {
     pulls.draw(depot.holdings, item, packed.taken(item), request.day, request.min_days)
   })
@@ -55,6 +89,11 @@ fn pulls_for(packed: Plan, depot: Depot, request: Request) -> List<List<Pull>> {
 // can't hold. Then the order is chosen again, with a crumb of that item to spare. That's done
 // whether or not the stock is saved, so that the order is the same either way.
 fn with_room_to_round(first: Order, depot: Depot, stock: [Fraction], request: Request) -> Order {
+  proved require first.keeps_the_rules(depot.lines, stock)
+  claim result.keeps_the_rules(depot.lines, stock)
+  claim result.packed.households == first.packed.households
+  claim result.rest.households == first.rest.households
+
   var chosen = copy first, spared = List.filled(stock.size, Fraction(0))
   var search = allocation.Search(request.max_branches)
   loop {

@@ -9,17 +9,16 @@ import ./rational { Rational, whole }
 // `amount` is taken from the lot at this position among the depot's holdings.
 pub data Pull { at: Size, amount: Fraction }
 
-// The pulls come to just what's wanted. Each is from a different lot of the item, and takes no more
-// than is neither reserved, damaged nor too near its date.
-pub spec fn are_backed(
+// Each pull is from a different lot of the item, and takes no more than is neither reserved,
+// damaged nor too near its date.
+pub spec fn are_from_good_stock(
   pulls: [Pull],
   holdings: [Holding],
   item: ItemId,
-  wanted: Rational,
   day: time.Date,
   min_days: Days,
 ) -> Bool {
-  pulled(pulls).equals(wanted) and every index, pull in pulls {
+  every index, pull in pulls {
     pull.at < holdings.size
       and holdings[pull.at].item == item
       and pull.amount.top() > 0
@@ -28,7 +27,7 @@ pub spec fn are_backed(
   }
 }
 
-spec fn pulled(pulls: [Pull]) -> Rational {
+pub spec fn pulled(pulls: [Pull]) -> Rational {
   last = pulls.last() else return whole(0)
   pulled(pulls[..pulls.size - 1]).plus(last.amount.value())
 }
@@ -42,15 +41,35 @@ pub fn draw(
   day: time.Date,
   min_days: Days,
 ) -> List<Pull> {
-  claim are_backed(result, holdings, item, wanted.value(), day, min_days)
+  claim pulled(result).equals(wanted.value())
+  claim are_from_good_stock(result, holdings, item, day, min_days)
 
   var pulls = List<Pull>(), missing = copy wanted
-  for at in in_order_of_use(holdings, item, day) {
+  positions = in_order_of_use(holdings, item, day)
+  for index, at in positions {
+    invariant pulled(pulls).plus(missing.value()).equals(wanted.value())
+    invariant are_from_good_stock(pulls, holdings, item, day, min_days)
+    invariant every pull in pulls { positions[..index].has(pull.at) }
+
     if missing.is_zero() { break }
-    amount = holdings[at].usable(day, min_days).min(missing)
+    usable = holdings[at].usable(day, min_days)
+    amount = usable.min(missing)
     if not amount.is_positive() { continue }
+    proof rational.bound_carries_over(
+      amount.value(),
+      usable.value(),
+      holdings[at].good_amount(day, min_days),
+    )
+    still_missing = missing.minus(amount)
+    proof rational.moving_loses_nothing(
+      pulled(pulls),
+      missing.value(),
+      amount.value(),
+      still_missing.value(),
+      wanted.value(),
+    )
     pulls.push(Pull { at, amount })
-    missing = missing.minus(amount)
+    missing = still_missing
   }
 
   if not missing.is_zero() { panic("the item's lots cover what's wanted") }
@@ -59,6 +78,10 @@ pub fn draw(
 
 // The sort is stable, so a tie keeps stock.csv's order.
 fn in_order_of_use(holdings: [Holding], item: ItemId, day: time.Date) -> List<Size> {
+  claim every at in result {
+    at < holdings.size and holdings[at].item == item and result.count(other => other == at) == 1
+  }
+
   var positions = List<Size>()
   for at, holding in holdings {
     if holding.item == item { positions.push(at) }

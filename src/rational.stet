@@ -36,3 +36,40 @@ pub proof fn total_stays_right(
   require total.equals(true_total), term.equals(true_term), sum.equals(total.plus(term))
   claim sum.equals(true_total.plus(true_term))
 }
+
+proof fn equals_carries_over(a: Rational, b: Rational, c: Rational) {
+  require a.equals(b), b.equals(c)
+  claim a.equals(c)
+}
+
+pub proof fn bound_carries_over(amount: Rational, limit: Rational, true_limit: Rational) {
+  require amount.is_at_most(limit), limit.equals(true_limit)
+  claim amount.is_at_most(true_limit)
+}
+
+// What's left and what's taken still make up the whole, however those are written.
+pub proof fn parts_stay_whole(
+  left: Rational,
+  taken: Rational,
+  all: Rational,
+  true_taken: Rational,
+  true_all: Rational,
+) {
+  require left.plus(taken).equals(all), taken.equals(true_taken), all.equals(true_all)
+  claim left.plus(true_taken).equals(true_all)
+
+  total_stays_right(left, taken, all, left, true_taken)
+  equals_carries_over(left.plus(true_taken), all, true_all)
+}
+
+// They do too when some is moved from what's missing to what's found.
+pub proof fn moving_loses_nothing(
+  found: Rational,
+  missing: Rational,
+  moved: Rational,
+  still_missing: Rational,
+  all: Rational,
+) {
+  require found.plus(missing).equals(all), still_missing.plus(moved).equals(missing)
+  claim found.plus(moved).plus(still_missing).equals(all)
+}
