@@ -27,3 +27,13 @@ grep -q 'can fully supply 7,000 households' ../out
 grep -q '^Limited by: item0, item1$' ../out
 grep -q '2027-06-08  *3,500 ' ../out
 grep -q '10,000  *+3,000  *item0  *80,000  *oz' ../out
+
+# An order for 6,999 empties nearly all of item0's and item1's lots, and most of the others'.
+mkdir ../after
+cp kit.csv substitutes.csv ../after
+"$PROGRAM" . --date 2027-01-08 --pack 6999 --save ../after/stock.csv > ../out
+grep -q '^  item0  *5,001-6,999  *item1 24 oz$' ../out
+grep -q '^Afterwards the depot can fully supply 1 household.$' ../out
+"$PROGRAM" ../after --date 2027-01-08 --months 0 > ../out
+grep -q 'can fully supply 1 household' ../out
+grep -q '^  item0  *oz  *0  *80,000 ' ../out

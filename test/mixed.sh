@@ -63,6 +63,19 @@ timeout 3 "$PROGRAM" ordinary --date 2027-01-08 > out
 grep -q 'can fully supply [1-9]' out
 test "$(grep -c -e 'at least' -e tangled out)" = 0
 
+# An order for any part of that count is as quick, and leaves just the rest.
+count_in() { tr -d , < "$1" | sed -n 's/.*can fully supply \([0-9]*\) household.*/\1/p'; }
+whole=$(count_in out)
+for households in 1 $((whole / 2)) $((whole - 1)) "$whole"; do
+  cp -R ordinary after
+  rm after/stock.csv
+  timeout 3 "$PROGRAM" ordinary --date 2027-01-08 --pack "$households" --save after/stock.csv > order
+  "$PROGRAM" after --date 2027-01-08 --months 0 > out
+  test "$(count_in order)" = $((whole - households))
+  test "$(count_in out)" = $((whole - households))
+  rm -r after
+done
+
 # Every size is even and the need is odd, so each household gets a surplus, but that's hard to see.
 printf 'item,quantity,unit\nFlour,100003,g\n' > many/kit.csv
 echo "$stock_header" > many/stock.csv
