@@ -41,6 +41,7 @@ test "an order has no substitute if the rest can do without its own items" {
 test "a larger order still has as many kits of its own item as the rest allows" {
   lines = [line_with_pieces(500, [400]), pots(2)]
   expect mixes(lines, [10_000, 100, 90], 10) == [[6, 500, 0], [4, 100, 1]]
+  expect mixes(lines, [100_000, 1000, 900], each(67, 100, 150, 900))[0] == [66, 500, 0]
 }
 
 test "what's too little for a whole kit still goes in before a substitute" {

@@ -217,6 +217,34 @@ test "an amount isn't rounded away in a large pack, and a dozen isn't a pack" {
     """
 }
 
+test "an item that's pulled for two lines is shown finely enough for the smaller share" {
+  rows = Rows {
+    kit: ["Flour,10,kg", "Starch,5,g"],
+    stock: ["F,Flour,11,kg,never,,"],
+    substitutes: ["Starch,1,g,Flour,1,g"],
+  }
+
+  expect rows.printed(request(1)).contains("  Flour  F    never    10,005 g\n")
+}
+
+test "a line's kits are numbered on through all its mixes" {
+  rows = Rows {
+    kit: ["Rice,2,kg"],
+    stock: ["A,Rice,5,kg,never,,", "A,Corn,4,kg,never,,", "A,Pasta,4,kg,never,,"],
+    substitutes: ["Rice,1,kg,Pasta,1,kg", "Rice,1,kg,Corn,1,kg"],
+  }
+
+  expect rows.printed(request(6)).contains("""
+      For   Kits  Give
+      Rice  1-2   Rice 2 kg
+      Rice  3     Rice 1 kg + Pasta 1 kg
+      Rice  4     Pasta 2 kg
+      Rice  5     Pasta 1 kg + Corn 1 kg
+      Rice  6     Corn 2 kg
+
+    """)
+}
+
 test "after a count that isn't certain, what's left is counted afresh" {
   rows = Rows {
     kit: ["Cup,19,each"],
