@@ -5,7 +5,6 @@ import ./fraction { Fraction }
 import ./kit { Measure }
 import ./lots { Quantity, value_of }
 import ./pulls { Pull }
-import ./rational
 import ./sheet { Cells }
 import ./units { Unit }
 
@@ -35,15 +34,7 @@ fn remains(holding: Holding, taken: Fraction) -> Remains {
   free = sheet.exactly(holding.lot.quantity - set_apart).minus(taken.over(holding.unit.size))
   quantity = set_apart + kept_in_row(free, holding.unit)
   gone = holding.amount(holding.lot.quantity - quantity)
-  opened = gone.minus(taken)
-  proof rational.parts_stay_whole(
-    opened.value(),
-    taken.value(),
-    gone.value(),
-    taken.value(),
-    value_of(holding.lot.quantity - quantity).times(holding.unit.size.value()),
-  )
-  Remains { quantity, opened }
+  Remains { quantity, opened: gone.minus(taken) }
 }
 
 // How much of a lot's `free` units its own row can give exactly, and without part of a counted

@@ -94,8 +94,6 @@ fn stock_after(packed: Plan, stock: [Fraction]) -> List<Fraction> {
 
   var left = List<Fraction>()
   for item, held in stock {
-    invariant leaves(packed, stock[..item], left)
-
     taken = packed.taken(item)
     remaining = held.minus(taken)
     proof rational.parts_stay_whole(

@@ -172,6 +172,7 @@ pub fn Plan.taken(self, item: ItemId) -> Fraction {
 
   var taken = Fraction(0)
   for at, batch in @batches {
+    // The running total is right for the batches so far.
     invariant taken.value().equals(total_taken(@batches[..at], item))
 
     more = batch.taken(item)

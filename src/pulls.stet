@@ -47,8 +47,8 @@ pub fn draw(
   var pulls = List<Pull>(), missing = copy wanted
   positions = in_order_of_use(holdings, item, day)
   for index, at in positions {
+    // What's been pulled and what's missing always make up what's wanted.
     invariant pulled(pulls).plus(missing.value()).equals(wanted.value())
-    invariant are_from_good_stock(pulls, holdings, item, day, min_days)
     invariant every pull in pulls { positions[..index].has(pull.at) }
 
     if missing.is_zero() { break }

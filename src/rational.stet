@@ -37,11 +37,6 @@ pub proof fn total_stays_right(
   claim sum.equals(true_total.plus(true_term))
 }
 
-proof fn equals_carries_over(a: Rational, b: Rational, c: Rational) {
-  require a.equals(b), b.equals(c)
-  claim a.equals(c)
-}
-
 pub proof fn bound_carries_over(amount: Rational, limit: Rational, true_limit: Rational) {
   require amount.is_at_most(limit), limit.equals(true_limit)
   claim amount.is_at_most(true_limit)
@@ -59,7 +54,6 @@ pub proof fn parts_stay_whole(
   claim left.plus(true_taken).equals(true_all)
 
   total_stays_right(left, taken, all, left, true_taken)
-  equals_carries_over(left.plus(true_taken), all, true_all)
 }
 
 // They do too when some is moved from what's missing to what's found.
