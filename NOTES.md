@@ -21,7 +21,7 @@
 6. If I buy what the report lists, I reach the count that it promised.
 7. A row that the program can't understand stops the report. It's never guessed at.
 8. Stock counts as never expiring only where I wrote `never`.
-9. Packing N households lowers a certain count by just N.
+9. Packing N households lowers a certain count by just N. If the saved file can't show that, I'm warned.
 10. What's pulled is exactly what goes into the kits. Every kit is whole, and no lot gives more than its
     usable stock.
 11. The saved stock plus what's pulled is the stock that I had, but for the rounding of an opened unit.
