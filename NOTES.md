@@ -1,14 +1,11 @@
 # Notes
 
 ## Open questions
-- **May an opened unit be saved in oz, mg or gal, where rounding it would cost a household?** Five cases
-  of 48 oz supply 48 kits of 5 oz. After one kit, the opened case has 43 oz, which 6 places of a gram
-  can't hold. Rounded down as the ticket asks, the file would supply 46 and not 47, against rule 9. On
-  just such depots, rule 9 wins for now, and the row says `43,oz`.
-- **What should happen where no unit can hold it?** If 1 kg of powder replaces 3 bars, and one bar's worth
-  is packed, the other two households need all of 666.666… g. For now the file is rounded, the order
-  gives the shelf's count of 2, and a warning gives the file's count of 1. That's the one exception to
-  rule 9. The program could refuse to save instead.
+- **May `--prefer` cost a household?** The ticket gives the substitute to "as many kits as it can", and
+  doesn't mention rule 9. If a can replaces 400 g of a 500 g line, 10 kg of beans and 100 cans supply
+  100 households, with a can and 100 g each. Ten kits of two cans each would leave enough for 84, and
+  not 90. So rule 9 wins: a kit gets the substitute alone only if the rest of the count can still be
+  supplied, and here none does.
 
 ## Rules that must always hold
 1. No unit of stock serves two kit requirements, or two households.
@@ -28,6 +25,7 @@
     What was reserved, damaged or too near its date stays so.
 12. The program can always read the stock that it saved, and it never replaces a file. A run that's
     refused, or can't save, prints no order and saves nothing.
+13. A preferred substitute goes only into the lines that I allowed, at my ratio, and every kit is whole.
 
 ## Other rules
 - A household's line may be filled by any mix of its own item and its allowed substitutes. It's
@@ -80,12 +78,14 @@
   once, the list is for one more household.
 
 ### The packing order
-- What's left must still supply the rest of the count. Within that, an order has no substitute if the
-  kit's own items can fill all of it, unless the search gives up on that question.
+- What's left must still supply the rest of the count. Within that, and apart from the kits that
+  `--prefer` fills, an order has no substitute if the kit's own items can fill all of it, unless the
+  search gives up on that question.
 - Otherwise it leans toward them. Each line in turn gets as many kits of just its own item as a short
   search allows. Its other kits get the mixes with most of it, and any of it that's spare.
 - If rounding the saved stock would cost a household, the order spares a millionth of a gram or a
-  milliliter of those items, where the count can do without it. It's the same with or without `--save`.
+  milliliter of those items, where the count and the kits that `--prefer` fills can do without it. It's
+  the same with or without `--save`.
 - An item's usable lots go soonest to expire first, with `never` last, and ties in stock.csv's order.
   Each is emptied of usable stock before the next is touched. Items are in the Stock table's order.
 - If a lot's unit is in packs.csv, "Take" gives whole packs, and then the rest in the item's unit,
@@ -97,7 +97,17 @@
   lines, the smallest of their shares decides its unit.
 - If the count says "at least", an order for more is still refused. What's left is then counted afresh,
   and that count is never below the old one less the order.
-- An ordinary depot's order takes about a second at most.
+- An ordinary depot's order takes about a second at most, with or without `--prefer`.
+
+### A preferred substitute
+- As many kits as possible get their whole line from it alone, at the row's ratio, so long as the rest
+  of the order and of the count can still be supplied. If a search gives up, it may be fewer.
+- A counted one is rounded up to whole pieces for each kit. What's too little for a whole line is used
+  only as it would be without the option.
+- The lines that it stands in for take it in kit.csv's order. If it's also a kit item, its own line comes
+  after those, and may then get a substitute.
+- If no kit can have it that way, the order is just as it would be without the option, with no message.
+  That includes a substitute that has no usable stock.
 
 ### The saved stock
 - Each lot's quantity falls by what's pulled, and a row that the order brings to zero is dropped. The
@@ -107,6 +117,8 @@
   down to 6 places. That copies the other cells, but has nothing reserved or damaged.
 - If that rounding would cost a household, and oz, mg or gal can avoid it, the rows that would be
   rounded are in the first of those that's exact.
+- If no unit can avoid it, the file is rounded and saved. The order gives the shelf's count, and a
+  warning gives the file's.
 - If those whole units would split a counted piece, as packs of 1.5 can, they move to the new row too.
 - The new row is named like `T1 open`. If the saved file has another lot of that item by that name, it's
   `T1 open 2`, and so on. A rest that rounds down to nothing gets no row, and one that's too large for a
