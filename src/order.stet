@@ -2,7 +2,7 @@
 // starts from the count's plan, and moves households from that into the order.
 import ./allocation
 import ./fraction { Fraction }
-import ./kit { Line }
+import ./kit { ItemId, Line, Source }
 import ./plan { Batch, Demand, Plan, same_demand, total_taken }
 import ./rational
 
@@ -162,17 +162,17 @@ fn split_group(
   }
 
   // The first two steps go for kits that have just their own item.
-  for line in lines { split.take_from_rest(line, is_own_only: true) }
+  for line in lines { split.take_from_rest(line, only: line.item) }
   own = lines.map(line => Batch.of_own_item(line, split.waiting[line.item]))
   if own.all(batch => batch.households == 0) or split.try_to_pack(own, max_branches) {
     return split
   }
 
   for line in lines {
-    split.pack_most_own(line, min(max_branches, branches_to_lean))
+    split.pack_most(line, line.sources[0], min(max_branches, branches_to_lean))
   }
 
-  for line in lines { split.take_from_rest(line, is_own_only: false) }
+  for line in lines { split.take_from_rest(line) }
   split.use_spare_stock()
   split
 }
@@ -203,25 +203,25 @@ fn Split.try_to_pack(edit self, batches: [Batch], max_branches: Int) -> Bool {
   true
 }
 
-// Gives as many of the line's waiting kits as it can just their own item.
-fn Split.pack_most_own(edit self, line: Line, max_branches: Int) {
-  var most = @shelf[line.item].over(line.need).floor().min(Fraction(@waiting[line.item])).to_int()
-    else panic("it's no more than are waiting")
+// Gives as many of the line's waiting kits as it can their whole line from the source.
+fn Split.pack_most(edit self, line: Line, source: Source, max_branches: Int) {
+  shares = @shelf[source.item].over(line.full_share(source)).floor()
+  var most =
+    shares.min(Fraction(@waiting[line.item])).to_int() else panic("it's no more than are waiting")
   var attempt = most
   while attempt > 0 {
-    is_packed = @try_to_pack([Batch.of_own_item(line, attempt)], max_branches)
+    is_packed = @try_to_pack([Batch.of_source(line, source, attempt)], max_branches)
     most = if is_packed { most - attempt } else { attempt - 1 }
     attempt = most.ceil_div(2)
   }
 }
 
-// Gives the line's waiting kits the first of the mixes that the rest would have had.
-fn Split.take_from_rest(edit self, line: Line, is_own_only: Bool) {
+// Gives the line's waiting kits the first of the mixes that the rest would have had, or of those
+// that have `only` that item.
+fn Split.take_from_rest(edit self, line: Line, only: ItemId? = none) {
   for at in 0..@rest.size {
     if @rest[at].line != line.item { continue }
-    if is_own_only and @rest[at].portions.any(portion => portion.source.item != line.item) {
-      return
-    }
+    if only is some(item) and not @rest[at].has_only(item) { continue }
 
     var moved = copy @rest[at]
     moved.households = min(moved.households, @waiting[line.item])

@@ -43,6 +43,16 @@ pub fn Batch.of_own_item(line: Line, households: Int) -> Batch {
   Batch { line: line.item, households, portions: [own] }
 }
 
+// Each household gets its whole line from that one source.
+pub fn Batch.of_source(line: Line, source: Source, households: Int) -> Batch {
+  share = Portion { source, amount: line.full_share(source), fills: line.need }
+  Batch { line: line.item, households, portions: [share] }
+}
+
+pub fn Batch.has_only(self, item: ItemId) -> Bool {
+  @portions.all(portion => portion.source.item == item)
+}
+
 // What each household is handed of each of the line's sources.
 pub fn Batch.amounts(self, line: Line) -> List<Fraction> {
   line.sources.map(source => {
