@@ -60,6 +60,11 @@ pub fn Line.allow(edit self, item: ItemId, measure: Measure, rate: Fraction) {
   @sources.push(Source { item, rate, is_counted: measure.is_counted })
 }
 
+// Returns none unless the item may stand in for this line's own.
+pub fn Line.substitute(self, item: ItemId) -> Source? {
+  @sources[1..].first_where(source => source.item == item)
+}
+
 pub fn Line.need_for(self, households: Int) -> Fraction {
   claim result.value().equals(@need.value().times(whole(households)))
 

@@ -1,5 +1,6 @@
 // Small depots to generate, and a slow model that packs their kits one household at a time. The
 // model is written from the rules in NOTES.md, and calls none of the program's code.
+import arrays
 import ./fraction { Fraction }
 import ./kit { Line, Measure }
 
@@ -80,12 +81,17 @@ const sixths_per_portion = 6
 // any way.
 data Packing { shelf: [Int; 4], owed: [Int; 3] }
 
-// Every way that the kits so far could have been packed.
-data Packer { held: [Int; 4], packings: Set<Packing>, is_covered: Map<[Int; 3], Bool> = Map() }
+// Every way that the kits so far could have been packed, from that many `sixths` of each item.
+data Packer { sixths: [Int; 4], packings: Set<Packing>, is_covered: Map<[Int; 3], Bool> = Map() }
 
 fn Packer.new(held: [Int]) -> Packer {
-  shelf = [held[0], held[1], held[2], held[3]]
-  Packer { held: shelf, packings: Set.of([Packing { shelf, owed: [0; 3] }]) }
+  Packer.of_sixths(held.map(portions => portions * sixths_per_portion))
+}
+
+fn Packer.of_sixths(held: [Int]) -> Packer {
+  sixths = [held[0], held[1], held[2], held[3]]
+  shelf = arrays.map(sixths, amount => amount / sixths_per_portion)
+  Packer { sixths, packings: Set.of([Packing { shelf, owed: [0; 3] }]) }
 }
 
 fn Packer.pack(edit self, sample: Sample, line: Int) {
@@ -94,7 +100,7 @@ fn Packer.pack(edit self, sample: Sample, line: Int) {
   for packing in after.sorted_by(packing => packing.owed.sum() - packing.shelf.sum()) {
     if packing.is_bettered(debts) { continue }
     debts.get_or_insert(packing.shelf, []).push(packing.owed)
-    if @is_covered.get_or_insert_by(packing.owed, () => sample.can_pour(packing.owed, @held)) {
+    if @is_covered.get_or_insert_by(packing.owed, () => sample.can_pour(packing.owed, @sixths)) {
       kept.add(packing)
     }
   }
@@ -134,12 +140,32 @@ pub fn Sample.can_pack(self, held: [Int], households: Int) -> Bool {
 
 // The same, with a number of households for each line.
 pub fn Sample.can_pack_lines(self, held: [Int], households: [Int]) -> Bool {
-  var packer = Packer(held)
-  for line in 0..3 {
-    for _ in 0..households[line] { packer.pack(self, line) }
+  Packer(held).can_pack(self, households)
+}
+
+// That many `kits` get their whole `line` from the item alone.
+pub data Alone { line: Int, item: Int, kits: Int }
+
+// Whether the whole kit can be packed for this many households, if some get just what's `given`.
+pub fn Sample.can_pack_with(self, given: [Alone], households: Int) -> Bool {
+  var sixths = @held().map(portions => portions * sixths_per_portion), waiting = [households; 3]
+  for alone in given {
+    ratio = @ratio(alone.line, alone.item) else return false
+    exact = @needs[alone.line] * sixths_per_portion * ratio.uses / ratio.replaces
+    share = if @is_counted(alone.item) { exact.round_up(sixths_per_portion) } else { exact }
+    sixths[alone.item] -= alone.kits * share
+    waiting[alone.line] -= alone.kits
   }
 
-  not packer.packings.is_empty()
+  sixths.all(left => left >= 0) and Packer.of_sixths(sixths).can_pack(self, waiting)
+}
+
+fn Packer.can_pack(take self, sample: Sample, households: [Int]) -> Bool {
+  for line in 0..3 {
+    for _ in 0..households[line] { @pack(sample, line) }
+  }
+
+  not @packings.is_empty()
 }
 
 // Every way to add one household's line to one of these packings. It's handed any pieces, one at a
@@ -176,9 +202,9 @@ const crumbs_per_sixth = 6.pow(6)
 // Pours an item into a line until one is empty or the other is full, and tries every order of such
 // pours. That finds a way if there's one: where lines share items in a ring, goods can be shifted
 // around it at no loss until the ring breaks, and what's left can be poured from its ends inward.
-fn Sample.can_pour(self, owed: [Int; 3], held: [Int; 4]) -> Bool {
-  var start = Packing { shelf: held, owed }
-  for edit amount in start.shelf { amount *= sixths_per_portion * crumbs_per_sixth }
+fn Sample.can_pour(self, owed: [Int; 3], sixths: [Int; 4]) -> Bool {
+  var start = Packing { shelf: sixths, owed }
+  for edit amount in start.shelf { amount *= crumbs_per_sixth }
   for edit amount in start.owed { amount *= crumbs_per_sixth }
 
   var pending: List<Packing> = [start], seen = Set<Packing>()

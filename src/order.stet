@@ -26,13 +26,15 @@ spec fn leaves(packed: Plan, stock: [Fraction], left: [Fraction]) -> Bool {
   }
 }
 
-// `counted` is a plan that `stock` can supply.
+// `counted` is a plan that `stock` can supply. A `preferred` substitute fills as many kits by
+// itself as the rest of the count allows.
 pub fn choose(
   lines: [Line],
   stock: [Fraction],
   counted: Plan,
   households: Int,
   max_branches: Int = allocation.default_max_branches,
+  preferred: ItemId? = none,
 ) -> Order {
   require 1 <= households <= counted.households
   claim result.keeps_the_rules(lines, stock)
@@ -42,8 +44,8 @@ pub fn choose(
   var chosen = List<Batch>()
   var rest = Plan { households: counted.households - households, batches: [] }
   for group in allocation.groups(lines) {
-    split = split_group(group, stock, counted, households, max_branches)
-    chosen.extend(split.packed)
+    split = split_group(group, stock, counted, households, max_branches, preferred)
+    chosen.extend(split.settled + split.packed)
     rest.batches.extend(split.rest)
   }
 
@@ -139,8 +141,9 @@ fn comes_first(amounts: [Fraction], others: [Fraction]) -> Bool {
 // can be packed from what's on the `shelf`.
 type Split {
   lines: List<Line>,
-  waiting: Demand,  // kits of the order that have no mix yet
-  staying: Int,     // households of the count that aren't in the order
+  waiting: Demand,            // kits of the order that have no mix yet
+  staying: Int,               // households of the count that aren't in the order
+  settled: List<Batch> = [],  // kits of the preferred substitute, which leaning leaves alone
   packed: List<Batch> = [],
   shelf: List<Fraction>,
   rest: List<Batch>,
@@ -152,6 +155,7 @@ fn split_group(
   counted: Plan,
   households: Int,
   max_branches: Int,
+  preferred: ItemId?,
 ) -> Split {
   var split = Split {
     lines,
@@ -161,7 +165,9 @@ fn split_group(
     rest: lines.flat_map(line => listed(line, counted.batches)),
   }
 
-  // The first two steps go for kits that have just their own item.
+  if preferred is some(item) { split.settle_preferred(item, max_branches) }
+
+  // The next two steps go for kits that have just their own item.
   for line in lines { split.take_from_rest(line, only: line.item) }
   own = lines.map(line => Batch.of_own_item(line, split.waiting[line.item]))
   if own.all(batch => batch.households == 0) or split.try_to_pack(own, max_branches) {
@@ -201,6 +207,17 @@ fn Split.try_to_pack(edit self, batches: [Batch], max_branches: Int) -> Bool {
   after.rest = @lines.flat_map(line => listed(line, rest))
   self = after
   true
+}
+
+// Each line that the item stands in for takes all the kits of it that it can, before the next.
+fn Split.settle_preferred(edit self, item: ItemId, max_branches: Int) {
+  for line in copy @lines {
+    source = line.substitute(item) else continue
+    @take_from_rest(line, only: item)
+    @pack_most(line, source, max_branches)
+  }
+
+  @settled = replace(edit @packed, [])
 }
 
 // Gives as many of the line's waiting kits as it can their whole line from the source.

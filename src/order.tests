@@ -1,4 +1,4 @@
-import ./model { Sample }
+import ./model { Alone, Sample }
 
 fn amounts(numbers: [Int]) -> List<Fraction> { numbers.map(number => Fraction(number)) }
 
@@ -123,6 +123,82 @@ test "an order is still made if every search gives up" (drawn: Sample, portions:
   counted = allocation.count(sample.lines(), stock, max_branches: 0).plan
   if counted.households == 0 { return }
   households = each(1, counted.households.ceil_div(2), counted.households)
-  order = choose(sample.lines(), stock, counted, households, max_branches: 0)
+  preferred: ItemId? = each(none, 0, 3)
+  order = choose(sample.lines(), stock, counted, households, max_branches: 0, preferred: preferred)
   expect order.packed.households == households
+}
+
+fn preferring(item: ItemId, lines: [Line], held: [Int], households: Int) -> List<List<Int>> {
+  counted = allocation.count(lines, amounts(held)).plan
+  first_mixes(
+    lines,
+    choose(lines, amounts(held), counted, households, preferred: item).packed.batches,
+  )
+}
+
+test "a preferred substitute fills only the kits that the rest of the count can spare it for" {
+  lines = [line_with_pieces(500, [400]), pots(2)]
+  expect preferring(1, lines, [10_000, 100, 100], 10) == [[10, 100, 1]]
+  expect preferring(1, lines, [10_000, 100, 96], 10) == [[2, 500, 0], [2, 100, 1], [6, 0, 2]]
+  expect preferring(1, lines, [10_000, 100, 50], 10) == [[10, 0, 2]]
+}
+
+test "spare stock of a line's own item doesn't replace a preferred substitute" {
+  lines = [line_with_pieces(500, [400, 100]), pots(3)]
+  expect preferring(1, lines, [700, 4, 100, 5], 5)
+    == [[1, 500, 0, 0], [1, 200, 0, 3], [2, 0, 2, 0], [1, 0, 0, 5]]
+}
+
+// How many of the order's kits get the line from that item alone.
+fn kits_alone(order: Order, line: Int, item: Int) -> Alone {
+  kits = order.packed.batches
+    .filter(
+      batch => batch.line == line and batch.portions.map(portion => portion.source.item) == [item]
+    )
+    .sum(batch => batch.households)
+  Alone { line, item, kits }
+}
+
+// These are in the order, and its last line can't have one more such kit.
+fn Sample.expect_no_more(self, given: [Alone], households: Int, most: Int) {
+  var more = copy given
+  more[more.size - 1].kits += 1
+  line = more[more.size - 1].line
+  expect @can_pack_with(given, most)
+  expect more.filter(alone => alone.line == line).sum(alone => alone.kits) > households
+    or not @can_pack_with(more, most)
+}
+
+test "lines take all they can of a preferred substitute in turn, and then of their own items" (
+  drawn: Sample,
+) {
+  set_time_limit(120s)
+  sample = each(drawn, drawn.with_small_needs(), drawn.all_counted())
+  (lines, stock) = (sample.lines(), sample.stock())
+  most = sample.most([0, 1, 2], sample.held())
+  counted = allocation.count(lines, stock).plan
+  for item in 0..4 {
+    for households in 1..=most {
+      order = choose(lines, stock, counted, households, preferred: item)
+      expect allocation.count(lines, order.left).plan.households == most - households
+      for batch in order.packed.batches { expect_nothing_to_spare(lines[batch.line], batch) }
+
+      var preferred = List<Alone>()
+      for line in 0..3 {
+        if line == item or sample.ratio(line, item) is none { continue }
+        preferred.push(kits_alone(order, line, item))
+        sample.expect_no_more(preferred, households, most)
+      }
+
+      if preferred.all(alone => alone.kits == 0) {
+        expect order == choose(lines, stock, counted, households)
+      }
+
+      own = List.filled_by(3, line => kits_alone(order, line, line))
+      for line in 0..3 {
+        others = own.filter(alone => alone.line != line)
+        sample.expect_no_more(preferred + others + [own[line]], households, most)
+      }
+    }
+  }
 }
