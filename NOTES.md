@@ -108,6 +108,7 @@
   after those, and may then get a substitute.
 - If no kit can have it that way, the order is just as it would be without the option, with no message.
   That includes a substitute that has no usable stock.
+- If `--prefer` is given twice, the last one counts, as with the other options.
 
 ### The saved stock
 - Each lot's quantity falls by what's pulled, and a row that the order brings to zero is dropped. The

@@ -1,5 +1,6 @@
 // Reads a depot's files into one value, with every amount in its item's common unit.
 import time
+import unicode
 import ./fraction { Fraction }
 import ./kit { ItemId, Line, Source }
 import ./lots { Days, Lot, Quantity }
@@ -87,6 +88,14 @@ pub fn Depot.new(files: Files) -> Depot {
 
   depot.read_stock(files.stock, packs)
   depot
+}
+
+pub data NotASubstitute { name: Text }
+
+pub fn Depot.substitute_called(self, name: Str) -> ItemId {
+  item = @ids.get(unicode.name_key(name)) else fail NotASubstitute { name }
+  if @lines.all(line => line.substitute(item) is none) { fail NotASubstitute { name } }
+  item
 }
 
 // Whether `stock` has, for each item, just the good parts of that item's lots.

@@ -24,13 +24,15 @@ data Options {
   months: report.Months = 12,  // project the count N months ahead
   target: report.Target?,      // list what to buy to supply N households
   pack: packing.Households?,   // print a packing order for N households, and not the report
+  prefer: Text?,               // with --pack, give this substitute to as many kits as can have it
   save: cli.File?,             // with --pack, write the stock afterwards to this new file
 }
   where pack is none or target is none, "--pack can't be used with --target",
+    prefer is none or pack is not none, "--prefer needs --pack",
     save is none or pack is not none, "--save needs --pack"
 
 Options is cli.Cli {
-  folder as "FOLDER", date as "--date DATE", save as "--save FILE"
+  folder as "FOLDER", date as "--date DATE", prefer as "--prefer ITEM", save as "--save FILE"
 }
 
 fn read_files(folder: Path) -> depot.Files {
@@ -56,14 +58,15 @@ fn run(options: Options) -> Text {
   claim if succeeds and options.save is not none { save_or_leave_nothing returned _ }
   claim before save_or_leave_nothing(_, _) { packing.prepare returned _ }
 
-  Options { folder, date, min_days, months, target, pack, save } = options
+  Options { folder, date, min_days, months, target, pack, prefer, save } = options
   day = date else today()
   files = read_files(folder.path())
   stocked = Depot(files)
   households =
     pack else return report.write(stocked, report.Request { day, min_days, months, target })
 
-  request = packing.Request { day, min_days, households }
+  preferred = prefer.map(name => stocked.substitute_called(name))
+  request = packing.Request { day, min_days, households, preferred }
   packed = packing.prepare(stocked, request)
   text = packed.write(stocked, day)
   if save is some(file) {
@@ -114,6 +117,8 @@ fn main() -> u8 {
       allocation.TooManyHouseholds(_) =>
         stop(1, "there are too many kits to count; check the units")
       report.PastTheCalendar(_) => stop(2, "--months goes past the year 9999")
+      depot.NotASubstitute(unknown) =>
+        stop(2, "--prefer names \"{unknown.name}\", which isn't a substitute in substitutes.csv")
       packing.TooFew(refusal) =>
         stop(2, "--pack is above the count, which is {packing.supply_text(refusal.count)}")
       NotSaved(:exists(failure)) => stop(2, "--save never replaces a file: {failure}")

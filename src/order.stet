@@ -61,6 +61,7 @@ pub fn Order.sparing(
   lines: [Line],
   stock: [Fraction],
   max_branches: Int,
+  preferred: ItemId?,
 ) -> Order? {
   claim if result is some(other) {
     other.keeps_the_rules(lines, stock)
@@ -72,7 +73,8 @@ pub fn Order.sparing(
   less = without(stock, spared)
   :filled(batches) =
     allocation.meet(lines, less, same_demand(lines, households), max_branches) else return none
-  other = choose(lines, less, Plan { households, batches }, @packed.households, max_branches)
+  other =
+    choose(lines, less, Plan { households, batches }, @packed.households, max_branches, preferred)
   checked(lines, stock, other.packed, other.rest)
 }
 

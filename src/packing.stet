@@ -17,6 +17,7 @@ pub data Request {
   day: time.Date,
   min_days: Days,
   households: Households,
+  preferred: ItemId? = none,  // a substitute to use up first
   max_branches: Int = allocation.default_max_branches,
 }
 
@@ -59,12 +60,12 @@ pub fn prepare(depot: Depot, request: Request) -> Packing {
     }
   }
 
-  Request { day, min_days, households, max_branches } = request
+  Request { day, min_days, households, preferred, max_branches } = request
   stock = depot.usable(day, min_days)
   count = allocation.count(depot.lines, stock, max_branches)
   if count.plan.households < households { fail TooFew { count } }
 
-  first = order.choose(depot.lines, stock, count.plan, households, max_branches)
+  first = order.choose(depot.lines, stock, count.plan, households, max_branches, preferred)
   chosen = with_room_to_round(first, depot, stock, request)
 
   // If what's left could supply more than the rest, the whole stock could have beaten the count.
@@ -110,7 +111,8 @@ fn with_room_to_round(first: Order, depot: Depot, stock: [Fraction], request: Re
     }
 
     spared = more
-    chosen = chosen.sparing(spared, depot.lines, stock, request.max_branches) else return chosen
+    chosen = chosen.sparing(spared, depot.lines, stock, request.max_branches, request.preferred)
+      else return chosen
   }
 }
 
