@@ -54,7 +54,8 @@ pub fn choose(
 }
 
 // Chooses an order of the same size again, so that neither it nor the rest needs what's `spared` of
-// each item. Returns none if no plan is found for the count without that.
+// each item. Returns none if no plan is found for the count without that, or if it would cost a
+// kit its `preferred` substitute.
 pub fn Order.sparing(
   self,
   spared: [Fraction],
@@ -75,7 +76,16 @@ pub fn Order.sparing(
     allocation.meet(lines, less, same_demand(lines, households), max_branches) else return none
   other =
     choose(lines, less, Plan { households, batches }, @packed.households, max_branches, preferred)
+  if preferred is some(item) and other.kits_of(item, lines) < @kits_of(item, lines) { return none }
   checked(lines, stock, other.packed, other.rest)
+}
+
+// How many kits have just that substitute, for each line that it stands in for.
+fn Order.kits_of(self, item: ItemId, lines: [Line]) -> List<Int> {
+  alone = @packed.batches.filter(batch => batch.has_only(item))
+  lines.filter(line => line.substitute(item) is not none).map(line => {
+    alone.filter(batch => batch.line == line.item).sum(batch => batch.households)
+  })
 }
 
 pub fn without(stock: [Fraction], amounts: [Fraction]) -> List<Fraction> {

@@ -659,3 +659,40 @@ test "only a substitute can be preferred, and only for an order" with scenarios 
     expect order("--pack 10 --prefer Ñame --prefer Beans") == order("--pack 10 --prefer Beans")
   })
 }
+
+test "an order that's chosen again, to spare a crumb, still has the preferred substitute"
+    with scenarios {
+  rows = Rows {
+    kit: ["Beans,1,kg", "Lentils,1,kg", "Pot,1,each", "Soap,1,each"],
+    stock: [
+      "B,Beans,2,kg,never,,", "P,Peas,9,kg,never,,", "P,Pot,2,each,never,,", "P,Pan,1,each,never,,",
+      "S,Soap,2,each,never,,",
+    ],
+    substitutes: ["Beans,1,kg,Peas,1,kg", "Lentils,3,kg,Beans,2,kg", "Pot,1,each,Pan,1,each"],
+  }
+
+  rows.install(() => {
+    printed = order("--pack 1 --prefer Pan --save new.csv")
+    expect printed.contains("Beans 0.66 kg + Peas 0.33 kg") and printed.contains("Pan 1 each")
+    expect order("--pack 1 --prefer Pan") == printed
+  })
+}
+
+test "no kit loses the preferred substitute for a crumb, and there's a warning instead"
+    with scenarios {
+  rows = Rows {
+    kit: ["Soap,1,each", "Shampoo,1,each", "Pot,1,each"],
+    stock: ["S,Soap,9,each,never,,", "P,Powder,1,kg,never,,", "P,Pot,2,each,never,,"],
+    substitutes: ["Soap,3,each,Powder,1,kg", "Shampoo,3,each,Powder,1,kg"],
+  }
+
+  // The order takes two thirds of the powder, and the other household needs all of the last.
+  rows.install(() => {
+    ran = run_command("d --date 2027-01-08 --pack 1 --prefer Powder --save new.csv")
+    expect ran.exit_code == 0 and ran.stdout.contains("  Soap     1     Powder 333.33 g\n")
+    expect ran.stdout.ends_with("supply 1 household.\n")
+    expect ran.stderr
+      == "readiness: an opened unit was rounded down, so the saved stock supplies 0 households\n"
+    expect order("--pack 1 --prefer Powder") == ran.stdout
+  })
+}
