@@ -616,6 +616,9 @@ test "a drawn depot's order, as printed, makes whole kits of just what its saved
   most = papers.sample.most([0, 1, 2], papers.held(0))
   if most == 0 { return }
   households = 1 + size % most
+  substitutes = [0, 1, 2, 3].filter(item => papers.sample.lines_replaced_by(item).size > 0)
+  choices: List<Text> = [""]
+  prefer = each(choices + substitutes.map(item => " --prefer {item_names[item]}"))
   files = papers.files()
   scenarios.run(
     main,
@@ -624,7 +627,7 @@ test "a drawn depot's order, as printed, makes whole kits of just what its saved
     () => {
       dated = "d --date {report_days[0]} --months 0"
       before = run_command(dated).stdout
-      ran = run_command("{dated} --pack {households} --save new.csv")
+      ran = run_command("{dated} --pack {households}{prefer} --save new.csv")
       rest = (most - households).with_noun("household", "households")
       expect ran.exit_code == 0 and ran.stdout.ends_with("can fully supply {rest}.\n")
 

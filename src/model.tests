@@ -50,6 +50,11 @@ pub fn Sample.ratio(self, line: Int, item: Int) -> Ratio? {
   if item == line { Ratio.one_for_one } else { @ratios[line][item] }
 }
 
+// The lines that the item may stand in for, in the kit's order.
+pub fn Sample.lines_replaced_by(self, item: Int) -> List<Int> {
+  [0, 1, 2].filter(line => line != item and @ratios[line][item] is not none)
+}
+
 // Converts portions to the item's common unit.
 pub fn Sample.amount(self, item: Int, portions: Int) -> Fraction {
   Fraction(portions * @kinds[item].portion)

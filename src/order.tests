@@ -184,8 +184,7 @@ test "lines take all they can of a preferred substitute in turn, and then of the
       for batch in order.packed.batches { expect_nothing_to_spare(lines[batch.line], batch) }
 
       var preferred = List<Alone>()
-      for line in 0..3 {
-        if line == item or sample.ratio(line, item) is none { continue }
+      for line in sample.lines_replaced_by(item) {
         preferred.push(kits_alone(order, line, item))
         sample.expect_no_more(preferred, households, most)
       }

@@ -37,3 +37,8 @@ grep -q '^Afterwards the depot can fully supply 1 household.$' ../out
 "$PROGRAM" ../after --date 2027-01-08 --months 0 > ../out
 grep -q 'can fully supply 1 household' ../out
 grep -q '^  item0  *oz  *0  *80,000 ' ../out
+
+# The count needs all of both items, and has 2,000 households whose item0 is item1.
+"$PROGRAM" . --date 2027-01-08 --pack 3000 --prefer item1 > ../out
+grep -q '^  item0  *1,001-3,000  *item1 24 oz$' ../out
+grep -q '^Afterwards the depot can fully supply 4,000 households.$' ../out

@@ -76,6 +76,15 @@ for households in 1 $((whole / 2)) $((whole - 1)) "$whole"; do
   rm -r after
 done
 
+# So is one that prefers any of the substitutes.
+sed 1d ordinary/substitutes.csv | cut -d , -f 4 | sort -u > names
+while read -r name; do
+  for households in 1 $((whole / 2)) "$whole"; do
+    timeout 3 "$PROGRAM" ordinary --date 2027-01-08 --pack "$households" --prefer "$name" > order
+    test "$(count_in order)" = $((whole - households))
+  done
+done < names
+
 # Every size is even and the need is odd, so each household gets a surplus, but that's hard to see.
 printf 'item,quantity,unit\nFlour,100003,g\n' > many/kit.csv
 echo "$stock_header" > many/stock.csv
