@@ -93,6 +93,16 @@ pub fn Depot.new(files: Files) -> Depot {
 pub data NotASubstitute { name: Text }
 
 pub fn Depot.substitute_called(self, name: Str) -> ItemId {
+  // It's found just if some line allows it, and then a row of substitutes.csv names it.
+  claim succeeds == any line in @lines {
+    any at in 1..line.sources.size { @ids.get(unicode.name_key(name)) == line.sources[at].item }
+  }
+
+  claim if succeeds {
+    @ids.get(unicode.name_key(name)) == result
+      and any allowed in @substitutions { allowed.substitute == unicode.name_key(name) }
+  }
+
   item = @ids.get(unicode.name_key(name)) else fail NotASubstitute { name }
   if @lines.all(line => line.substitute(item) is none) { fail NotASubstitute { name } }
   item

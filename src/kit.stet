@@ -73,8 +73,21 @@ pub fn Line.need_for(self, households: Int) -> Fraction {
 
 // How much of the source fills one household's line by itself.
 pub fn Line.full_share(self, source: Source) -> Fraction {
+  // It's the need at the source's ratio, with less than a piece over if that's counted.
+  spec wanted = @need.value().times(source.rate.value())
+  claim if source.is_counted {
+    result.value().is_whole()
+      and wanted.is_at_most(result.value())
+      and not wanted.plus(whole(1)).is_at_most(result.value())
+  } else {
+    result.value().equals(wanted)
+  }
+
   exact = @need.times(source.rate)
-  if source.is_counted { exact.ceil() } else { exact }
+  if not source.is_counted { return exact }
+  pieces = exact.ceil()
+  proof rational.ceiling_carries_over(pieces.top(), exact.value(), wanted)
+  pieces
 }
 
 // What the searches count as the cost of filling `part` of the line from the source. A substitute

@@ -42,6 +42,13 @@ pub proof fn bound_carries_over(amount: Rational, limit: Rational, true_limit: R
   claim amount.is_at_most(true_limit)
 }
 
+// A number rounds up to the same whole one, however it's written.
+pub proof fn ceiling_carries_over(ceiling: Int, amount: Rational, true_amount: Rational) {
+  require (ceiling - 1) * amount.bottom < amount.top <= ceiling * amount.bottom
+  require amount.equals(true_amount)
+  claim (ceiling - 1) * true_amount.bottom < true_amount.top <= ceiling * true_amount.bottom
+}
+
 // What's left and what's taken still make up the whole, however those are written.
 pub proof fn parts_stay_whole(
   left: Rational,
