@@ -1,6 +1,5 @@
 // Small depots to generate, and a slow model that packs their kits one household at a time. The
 // model is written from the rules in NOTES.md, and calls none of the program's code.
-import arrays
 import ./fraction { Fraction }
 import ./kit { Line, Measure }
 
@@ -95,7 +94,8 @@ fn Packer.new(held: [Int]) -> Packer {
 
 fn Packer.of_sixths(held: [Int]) -> Packer {
   sixths = [held[0], held[1], held[2], held[3]]
-  shelf = arrays.map(sixths, amount => amount / sixths_per_portion)
+  var shelf = sixths
+  for edit amount in shelf { amount /= sixths_per_portion }
   Packer { sixths, packings: Set.of([Packing { shelf, owed: [0; 3] }]) }
 }
 
