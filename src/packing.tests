@@ -696,3 +696,76 @@ test "no kit loses the preferred substitute for a crumb, and there's a warning i
     expect order("--pack 1 --prefer Powder") == ran.stdout
   })
 }
+
+test "a small part of a kit isn't shown as nothing" with scenarios {
+  depot = Rows {
+    kit: ["Beans,1,lb"],
+    stock: ["B1,Beans,8,lb,never,,", "C1,Canned beans,1000,each,never,,"],
+    substitutes: ["Beans,450,g,Canned beans,1,each"],
+  }
+
+  depot.install(() => {
+    expect order("--pack 1000") == """
+      Packing order for 1,000 households on 2027-01-08
+
+      Pull from stock
+        Item          Lot  Expires  Take
+        Beans         B1   never    7.919 lb
+        Canned beans  C1   never    1,000 each
+
+      Put in each kit
+        For    Kits     Give
+        Beans  1-1,000  Beans 3.59 g + Canned beans 1 each
+
+      Afterwards the depot can fully supply 0 households.
+
+      """
+    expect order("--pack 1").contains("  Beans         B1   never    3.59 g\n")
+  })
+}
+
+test "an amount gets a third place, or is in g or ml, only if it needs that" with scenarios {
+  depot = Rows {
+    kit: ["Rice,1.5,lb", "Beans,1,lb", "Oil,0.5,l", "Flour,2,kg"],
+    stock: [
+      "R1,Rice,1500,lb,never,,",
+      "P1,Pasta,2000,lb,never,,",
+      "B1,Beans,8,lb,never,,",
+      "C1,Canned beans,1000,each,never,,",
+      "O1,Oil,27,l,never,,",
+      "O2,Bottled oil,1000,each,never,,",
+      "F1,Flour,400,sack,never,,",
+    ],
+    packs: ["Flour,sack,13,lb"],
+    substitutes: [
+      "Rice,1,lb,Pasta,1.25,lb",
+      "Beans,450,g,Canned beans,1,each",
+      "Oil,473,ml,Bottled oil,1,each",
+    ],
+  }
+
+  depot.install(() => {
+    expect order("--pack 3 --prefer pasta") == """
+      Packing order for 3 households on 2027-01-08
+
+      Pull from stock
+        Item          Lot  Expires  Take
+        Beans         B1   never    10.77 g
+        Oil           O1   never    0.081 l
+        Flour         F1   never    1 sack + 0.1 kg
+        Pasta         P1   never    5.62 lb
+        Canned beans  C1   never    3 each
+        Bottled oil   O2   never    3 each
+
+      Put in each kit
+        For    Kits  Give
+        Rice   1-3   Pasta 1.875 lb
+        Beans  1-3   Beans 3.59 g + Canned beans 1 each
+        Oil    1-3   Oil 27 ml + Bottled oil 1 each
+        Flour  1-3   Flour 2 kg
+
+      Afterwards the depot can fully supply 997 households.
+
+      """
+  })
+}
