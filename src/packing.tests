@@ -1,4 +1,5 @@
 // Most of these tests run the real main on a simulated machine.
+import random
 import server/scenarios { CommandResult, main_host, read_file, run_command, write_file }
 import ./depot { Files }
 import ./main as command
@@ -768,4 +769,104 @@ test "an amount gets a third place, or is in g or ml, only if it needs that" wit
 
       """
   })
+}
+
+// Reads an amount such as "1,250.5 lb" back, in grams, milliliters or pieces.
+fn Depot.read_back(self, printed: Str, item: ItemId) -> Fraction {
+  [number, unit] = printed.words().list() else panic("{printed} has two words")
+  (units, decimals) = number.replace(",", "").cut('.')
+  var amount = Fraction(0), place = Fraction(1)
+  for _, digit in reverse "{units}{decimals else ""}".bytes {
+    amount = amount.plus(place.times(Fraction(digit - '0')))
+    place = place.times(Fraction(10))
+  }
+
+  for _ in (decimals else "").bytes { amount = amount.over(Fraction(10)) }
+  expect amount.is_positive()
+  amount.times(match unit {
+    "mg" => Fraction(1, 1000)
+    "g" | "ml" | "each" => Fraction(1)
+    "kg" | "l" => Fraction(1000)
+    "oz" => Fraction(45_359_237, 1_600_000)
+    "lb" => Fraction(45_359_237, 100_000)
+    "gal" => Fraction(3_785_411_784, 1_000_000)
+    else => @holdings.first_where(lot => lot.item == item and lot.unit.name == unit)?.unit.size
+      else panic("{unit} is a pack")
+  })
+}
+
+fn expect_within_a_thousandth(printed: Fraction, exact: Fraction) {
+  expect not exact.is_below(printed) and not printed.is_below(exact.times(Fraction(999, 1000)))
+}
+
+// From a millionth to a thousand, with few digits or many.
+fn drawn_number(edit rng: random.Rng) -> Text {
+  Fraction(1 + rng.below(999), 10.pow(rng.below(7))).rounded_down(6)
+}
+
+// One line, which a can nearly fills, and a loose substitute. Each lot is in a pack of its own.
+fn drawn_rows(edit rng: random.Rng) -> Rows {
+  standard: List<Text> = if rng.below(2) == 0 {
+    ["mg", "g", "kg", "oz", "lb"]
+  } else {
+    ["ml", "l", "gal"]
+  }
+
+  [unit, other, base] =
+    List.filled_by(3, _ => standard[rng.below(standard.size)]) else panic("there are three")
+  need = 1 + rng.below(999)
+  kit_unit = if rng.below(4) == 0 { "sack" } else { unit[..] }
+  Rows {
+    kit: ["Own,{Fraction(need, 100).rounded_down(2)},{kit_unit}"],
+    packs: [
+      "Own,sack,{drawn_number(edit rng)},{base}",
+      "Loose,tub,{drawn_number(edit rng)},{base}",
+    ],
+    substitutes: [
+      "Own,{Fraction(need * 100 - rng.below(100), 10_000).rounded_down(4)},{kit_unit},Can,1,each",
+      "Own,{drawn_number(edit rng)},{unit},Loose,{drawn_number(edit rng)},{other}",
+    ],
+    stock: [
+      "A,Own,{drawn_number(edit rng)},sack,2028-01,,",
+      "B,Own,{rng.below(50)},{unit},never,,",
+      "A,Loose,{rng.below(5000)},tub,never,,",
+      "A,Can,{2 + rng.below(200)},each,never,,",
+    ],
+  }
+}
+
+test "as printed, no kit or pull is short by over a thousandth, and nothing shows as 0" (
+  seed: u64,
+) {
+  set_time_limit(120s)
+  var rng = random.new(seed)
+  stocked = Depot(drawn_rows(edit rng).files())
+  (line, day) = (stocked.lines[0], request(1).day)
+  most = allocation.count(stocked.lines, stocked.usable(day, 30)).plan.households
+  packed = prepare(stocked, request(each(1, 1 + rng.below(most), most)))
+  tables = packed.write(stocked, day).split_text("\n\n").map(printed => printed.lines())
+  [pull_rows, kit_rows] = tables[1..3].map(rows => {
+    rows[2..].map(row => Text(row.split_text("  ").last() else panic("it has cells")))
+  }) else panic("there are two")
+
+  pulled = packed.pulls.flat_map(item_pulls => item_pulls)
+  expect pull_rows.size == pulled.size and kit_rows.size == packed.order.packed.batches.size
+  for at, pull in pulled {
+    item = stocked.holdings[pull.at].item
+    parts = pull_rows[at].split_text(" + ").map(part => stocked.read_back(part, item))
+    expect_within_a_thousandth(fraction.total(parts), pull.amount)
+  }
+
+  for at, batch in packed.order.packed.batches {
+    var filled = Fraction(0)
+    for index, part in kit_rows[at].split_text(" + ").list() {
+      portion = batch.portions[index]
+      printed = part.trim().trim_prefix(stocked.items[portion.source.item].name)
+      given = stocked.read_back(printed, portion.source.item)
+      expect_within_a_thousandth(given, portion.amount)
+      filled = filled.plus(given.over(portion.source.rate))
+    }
+
+    expect not filled.is_below(line.need.times(Fraction(999, 1000)))
+  }
 }
