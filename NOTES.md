@@ -26,6 +26,8 @@
 12. The program can always read the stock that it saved, and it never replaces a file. A run that's
     refused, or can't save, prints no order and saves nothing.
 13. A preferred substitute goes only into the lines that I allowed, at my ratio, and every kit is whole.
+14. A kit that's packed as printed is short by at most a thousandth of any line, and no part of it shows
+    as 0.
 
 ## Other rules
 - A household's line may be filled by any mix of its own item and its allowed substitutes. It's
@@ -95,6 +97,9 @@
   settles ties.
 - Amounts are rounded, and change unit, as in the table of substitutes. If an item is pulled for several
   lines, the smallest of their shares decides its unit.
+- If that would hide over a thousandth of a weight or volume, it gets a third place. If that still would,
+  it's in g or ml, with the fewest places, from 2 up, that will do. In "Take", the thousandth is of all
+  that's taken from the lot. Trailing zeros are dropped.
 - If the count says "at least", an order for more is still refused. What's left is then counted afresh,
   and that count is never below the old one less the order.
 - An ordinary depot's order takes about a second at most, with or without `--prefer`.

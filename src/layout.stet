@@ -14,10 +14,32 @@ pub fn households_text(households: Int) -> Text {
 pub fn handout_unit(item: Item, amount: Fraction, share: Fraction) -> Unit {
   tolerance = (if item.unit.measure.is_counted { Fraction(1) } else { share }).over(Fraction(100))
   choices = [item.unit] + units.metric(item.unit.measure)
-  choices.first_where(unit => {
-    hundredth = unit.size.over(Fraction(100))
-    amount.minus(amount.over(hundredth).floor().times(hundredth)).is_below(tolerance)
-  }) else choices[choices.size - 1]
+  choices.first_where(unit => hidden(amount, unit, 2).is_below(tolerance))
+    else choices[choices.size - 1]
+}
+
+// What's lost of the amount by rounding it down to that many places of the unit.
+fn hidden(amount: Fraction, unit: Unit, places: Size) -> Fraction {
+  var step = copy unit.size
+  for _ in 0..places { step = step.over(Fraction(10)) }
+  amount.minus(amount.over(step).floor().times(step))
+}
+
+// An order's amount, with its unit. Packers follow it to the letter, so rounding may hide at most a
+// thousandth of the `whole` weight or volume that it's part of.
+pub fn order_text(item: Item, amount: Fraction, share: Fraction, whole: Fraction) -> Text {
+  var unit = handout_unit(item, amount, share), places: Size = 2
+  if not unit.measure.is_counted {
+    allowed = whole.over(Fraction(1000))
+    if allowed.is_below(hidden(amount, unit, places)) { places = 3 }
+    if allowed.is_below(hidden(amount, unit, places)) {
+      unit = units.common(unit.measure)
+      places = 2
+      while allowed.is_below(hidden(amount, unit, places)) { places += 1 }
+    }
+  }
+
+  "{amount.over(unit.size).rounded_down(places)} {unit.name}"
 }
 
 pub fn amount_text(amount: Fraction, unit: Unit) -> Text { amount.over(unit.size).rounded_down(2) }

@@ -4,7 +4,7 @@ import ./allocation { Count }
 import ./depot { Depot, Files, Holding, Item }
 import ./fraction { Fraction }
 import ./kit { ItemId, Line }
-import ./layout { cells, households_text, section }
+import ./layout { cells, households_text, order_text, section }
 import ./leftover
 import ./lots { Days }
 import ./order { Order }
@@ -201,16 +201,13 @@ fn smallest_share(lines: [Line], packed: Plan, item: ItemId) -> Fraction? {
 
 fn take_text(item: Item, holding: Holding, amount: Fraction, share: Fraction) -> Text {
   packs = amount.over(holding.unit.size).floor()
-  if not holding.unit.is_pack or packs.is_zero() { return handout_text(item, amount, share) }
+  if not holding.unit.is_pack or packs.is_zero() {
+    return order_text(item, amount, share, whole: amount)
+  }
 
   whole = "{packs.rounded_down(0)} {holding.unit.name}"
-  rest = handout_text(item, amount.minus(packs.times(holding.unit.size)), share)
+  rest = order_text(item, amount.minus(packs.times(holding.unit.size)), share, whole: amount)
   if rest.starts_with("0 ") { whole } else { "{whole} + {rest}" }
-}
-
-fn handout_text(item: Item, amount: Fraction, share: Fraction) -> Text {
-  unit = layout.handout_unit(item, amount, share)
-  "{layout.amount_text(amount, unit)} {unit.name}"
 }
 
 fn kits_section(depot: Depot, packed: Plan) -> Text {
@@ -220,7 +217,8 @@ fn kits_section(depot: Depot, packed: Plan) -> Text {
     for batch in packed.batches.filter(batch => batch.line == line.item) {
       given = batch.portions.map(portion => {
         item = depot.items[portion.source.item]
-        "{item.name} {handout_text(item, portion.amount, line.full_share(portion.source))}"
+        share = line.full_share(portion.source)
+        "{item.name} {order_text(item, portion.amount, share, whole: portion.amount)}"
       })
 
       kits = range_text(numbered + 1, numbered + batch.households)

@@ -443,7 +443,7 @@ test "an order leaves a crumb to spare of what the rest needs, if that has to be
   // Each household's lentils are 666.666… g of beans, and the order takes the other beans.
   rows.install(() => {
     printed = order("--pack 1")
-    expect printed.contains("Beans 0.66 kg + Peas 0.33 kg")
+    expect printed.contains("Beans 0.666 kg + Peas 333.33 g")
     expect order("--pack 1 --save new.csv") == printed
     write_file("d/stock.csv", read_file("new.csv") else panic("it was saved"))
     expect order("").starts_with("On 2027-01-08 the depot can fully supply 1 household.")
@@ -674,7 +674,7 @@ test "an order that's chosen again, to spare a crumb, still has the preferred su
 
   rows.install(() => {
     printed = order("--pack 1 --prefer Pan --save new.csv")
-    expect printed.contains("Beans 0.66 kg + Peas 0.33 kg") and printed.contains("Pan 1 each")
+    expect printed.contains("Beans 0.666 kg + Peas 333.33 g") and printed.contains("Pan 1 each")
     expect order("--pack 1 --prefer Pan") == printed
   })
 }

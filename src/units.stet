@@ -54,6 +54,9 @@ pub fn for_opened(measure: Measure) -> List<Unit> {
   units.map(unit => unit.as_unit())
 }
 
+// The gram, the milliliter or the piece.
+pub fn common(measure: Measure) -> Unit { for_opened(measure)[0] }
+
 // The rows of packs.csv, by the keys of their item and pack.
 pub type Packs { rows: Map<(Text, Text), Row> }
 
