@@ -159,6 +159,32 @@ test "the margin applies to an order, and the months don't" with scenarios {
   })
 }
 
+test "an order names the stock that it ignored" with scenarios {
+  depot = Rows {
+    kit: ["Atún,6,each"],
+    stock: ["A,Atun,600,each,2027-04-30,,", "B,Atún,600,each,2029-01-31,,"],
+  }
+
+  depot.install(() => {
+    expect order("--pack 100") == """
+      Packing order for 100 households on 2027-01-08
+
+      Pull from stock
+        Item  Lot  Expires     Take
+        Atún  B    2029-01-31  600 each
+
+      Put in each kit
+        For   Kits   Give
+        Atún  1-100  Atún 6 each
+
+      Afterwards the depot can fully supply 0 households.
+
+      In stock, but neither in the kit nor a substitute: Atun
+
+      """
+  })
+}
+
 fn beans() -> Rows {
   Rows {
     kit: ["Beans,500,g"],
@@ -318,6 +344,8 @@ test "the saved stock supplies the rest, starting with the opened case" with sce
 
       Afterwards the depot can fully supply 15 households.
 
+      In stock, but neither in the kit nor a substitute: Winter coats
+
       """
     expect read_file("d/stock.csv") == before
     expect read_file("after/stock.csv") == """
@@ -343,6 +371,8 @@ test "the saved stock supplies the rest, starting with the opened case" with sce
         Tuna  1-15  Tuna 5 can
 
       Afterwards the depot can fully supply 0 households.
+
+      In stock, but neither in the kit nor a substitute: Winter coats
 
       """
   })
