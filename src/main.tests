@@ -5,6 +5,7 @@ import ./paperwork { Paperwork, Unit, item_names, report_days }
 
 const stock_header = "lot,item,quantity,unit,expires,reserved,damaged"
 const substitutes_header = "item,quantity,unit,substitute,substitute_quantity,substitute_unit"
+const ignored_title = "In stock, but neither in the kit nor a substitute: "
 
 // Runs a test's commands on a machine that has a small depot in the folder d.
 fn with_depot(scene: fn()) {
@@ -351,6 +352,35 @@ test "small pieces and a liquid make up one piece" with scenarios {
   })
 }
 
+table Spelling | cell: Str | is_known: Bool {
+  as_in_kit    | "Rice"    | true
+  in_capitals  | "SOAP"    | true
+  accented     | "Ríce"    | false
+  spaced       | "So ap"   | false
+  unrelated    | "Coats"   | false
+}
+
+test "whatever is printed ends with just the stock that was ignored" (rows: [Spelling?; 4])
+    with scenarios {
+  set_time_limit(120s)
+  with_depot(() => {
+    var stock = "{stock_header}\nA,Rice,50,lb,never,,\nA,Soap,30,each,never,,\n"
+    var ignored = List<Text>()
+    for lot, row in rows {
+      spelling = row else continue
+      unit = if spelling is :as_in_kit { "lb" } else { "each" }
+      stock.add("{lot},{spelling.cell},1,{unit},never,,\n")
+      if not spelling.is_known { ignored.push_unique(spelling.cell) }
+    }
+
+    write_file("d/stock.csv", stock)
+    printed =
+      run_command("d {each("", "--target 99", "--pack 1", "--pack 2 --save new.csv")}").stdout
+    expect printed.cut_text("\n\n{ignored_title}").1
+      == if ignored.is_empty() { none } else { "{ignored.join(", ")}\n" }
+  })
+}
+
 test "an empty depot is told what one kit takes" with scenarios {
   with_depot(() => {
     write_file("d/stock.csv", stock_header)
@@ -629,7 +659,8 @@ test "a drawn depot's order, as printed, makes whole kits of just what its saved
       before = run_command(dated).stdout
       ran = run_command("{dated} --pack {households}{prefer} --save new.csv")
       rest = (most - households).with_noun("household", "households")
-      expect ran.exit_code == 0 and ran.stdout.ends_with("can fully supply {rest}.\n")
+      ignored = if papers.report_unit(3) is none { "\n{ignored_title}Elm\n" } else { "" }
+      expect ran.exit_code == 0 and ran.stdout.ends_with("can fully supply {rest}.\n{ignored}")
 
       write_file("d/stock.csv", read_file("new.csv") else panic("it was saved"))
       after = run_command(dated).stdout
