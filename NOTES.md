@@ -61,8 +61,9 @@
 - The substitutes to give are rounded down to 2 places too. If that would hide a hundredth of a
   piece, or of one household's share, the amount is shown in pieces or a metric unit instead: 9 l,
   and not 0 pallets.
-- A stock row whose item is neither in the kit nor a substitute is listed by name, and the rest of
-  that row isn't read. That includes a name that differs only in its accents or inner spaces.
+- A stock row whose item is neither in the kit nor a substitute is listed by name, at the end of the
+  report or the order, and the rest of that row isn't read. That includes a name that differs only in its
+  accents or inner spaces.
 - The projection expects no stock to arrive or leave, so only expiry changes the count.
 - The projection uses the same day of each month, or the last day of a shorter one.
 - Items that compete for the same stock are named as limiting together: every item is named that's

@@ -29,3 +29,5 @@ Put in each kit
   Blanket      226-230  Sheet 6 each
 
 Afterwards the depot can fully supply 7 households.
+
+In stock, but neither in the kit nor a substitute: Winter coats

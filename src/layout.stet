@@ -1,6 +1,7 @@
 // How the report and the packing order show their tables and amounts.
+import printf
 import unicode
-import ./depot { Item }
+import ./depot { Depot, Item }
 import ./fraction { Fraction }
 import ./units { Unit }
 
@@ -57,3 +58,12 @@ pub fn section(
   lines = unicode.format_table([cells(header)] + rows, alignments).lines().map(line => "  {line}\n")
   "{title}\n{lines.join("")}"
 }
+
+// Joins the sections, and ends with any stock that was ignored, since its name may be misspelled.
+pub fn page(sections: [Text], depot: Depot) -> Text {
+  text = sections.filter(part => not part.is_empty()).join("\n")
+  if depot.unused.is_empty() { return text }
+  "{text}\nIn stock, but neither in the kit nor a substitute: {name_list(depot.unused.values())}\n"
+}
+
+pub fn name_list(names: [Text]) -> Text { printf.replace_control_chars(names.join(", ")) }

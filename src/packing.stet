@@ -47,7 +47,7 @@ pub fn prepare(depot: Depot, request: Request) -> Packing {
     supply_the_kits(result.pulls, result.order.packed, depot, request)
   }
 
-  // The last line's count can be packed from what's left, and is no lower than the rest.
+  // The count for afterwards can be packed from what's left, and is no lower than the rest.
   claim if succeeds {
     result.afterwards.plan.keeps_the_rules(depot.lines, result.order.left)
       and result.afterwards.plan.households >= result.order.rest.households
@@ -165,7 +165,7 @@ pub fn Packing.write(self, depot: Depot, day: time.Date) -> Text {
     "Afterwards the depot can fully supply {supply_text(@afterwards)}.\n",
   ]
 
-  sections.join("\n")
+  layout.page(sections, depot)
 }
 
 fn Packing.pull_section(self, depot: Depot) -> Text {

@@ -1,12 +1,11 @@
 // Writes the report, a section at a time.
-import printf
 import time
 import ./allocation { Count, Search }
 import ./bottlenecks
 import ./depot { Depot, Item }
 import ./fraction { Fraction }
 import ./kit { Line }
-import ./layout { amount_text, cells, households_text, section }
+import ./layout { amount_text, cells, households_text, name_list, section }
 import ./lots { Days }
 import ./plan { Plan }
 import ./purchases { Offer, Purchase }
@@ -68,10 +67,9 @@ pub fn write(depot: Depot, request: Request) -> Text {
     kit_section(depot, stock, request.max_branches),
     substitutes_section(depot, count),
     stock_section(depot, request),
-    unused_section(depot),
   ]
 
-  sections.filter(section => not section.is_empty()).join("\n")
+  layout.page(sections, depot)
 }
 
 fn headline(day: time.Date, count: Count) -> Text {
@@ -274,10 +272,3 @@ fn stock_section(depot: Depot, request: Request) -> Text {
     rows,
   )
 }
-
-fn unused_section(depot: Depot) -> Text {
-  if depot.unused.is_empty() { return "" }
-  "In stock, but neither in the kit nor a substitute: {name_list(depot.unused.values())}\n"
-}
-
-fn name_list(names: [Text]) -> Text { printf.replace_control_chars(names.join(", ")) }
