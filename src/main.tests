@@ -445,6 +445,28 @@ test "a wrong option or a file that can't be read exits with 2" with scenarios {
   })
 }
 
+test "a file whose name has other capitals is refused, and not left out" with scenarios {
+  with_depot(() => {
+    (name, right, text, options) = each(
+      (
+        "Substitutes.csv",
+        "substitutes.csv",
+        "{substitutes_header}\nRice,1,lb,Soap,1,each\n",
+        "--months 0",
+      ),
+      ("PACKS.CSV", "packs.csv", "item,pack,quantity,unit\nRice,quintal,100,lb\n", "--pack 1"),
+    )
+    write_file("d/{name}", text)
+    expect run_command("d --date 2027-01-08 {options}") == CommandResult {
+      exit_code: 2,
+      stderr: "readiness: {name} has to be named {right}, in small letters\n",
+    }
+
+    write_file("d/{right}", text)
+    expect run_command("d --date 2027-01-08 {options}").exit_code == 0
+  })
+}
+
 test "a reader that goes away ends the tool with 141" with scenarios {
   with_depot(() => {
     process = start_command("d")

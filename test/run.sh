@@ -30,6 +30,21 @@ for attempt in 0:depot/new.csv 2:depot/new.csv 3:missing/new.csv; do
 done
 test "$(ls -A depot | wc -l)" -eq 5
 
+# A link to nothing doesn't pass for a file that the depot doesn't have.
+for name in packs.csv substitutes.csv; do
+  mv "depot/$name" depot/moved
+  ln -s gone "depot/$name"
+  code=0
+  "$PROGRAM" depot --date 2027-01-08 > out 2> err || code=$?
+  test "$code" = 2
+  test ! -s out
+  grep -q "$name is a link to nothing" err
+
+  mv depot/moved depot/gone
+  "$PROGRAM" depot --date 2027-01-08 | diff "$example/report.txt" -
+  mv depot/gone "depot/$name"
+done
+
 # A report that couldn't be written doesn't pass for one that was.
 if [ -w /dev/full ]; then
   code=0
