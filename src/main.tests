@@ -1,5 +1,7 @@
 // These tests run the real main on a simulated machine.
+import file_details
 import random
+import system { FakeDisk }
 import server/scenarios { CommandResult, read_file, run_command, start_command, write_file }
 import ./paperwork { Paperwork, Unit, item_names, report_days }
 
@@ -465,6 +467,44 @@ test "a file whose name has other capitals is refused, and not left out" with sc
     write_file("d/{right}", text)
     expect run_command("d --date 2027-01-08 {options}").exit_code == 0
   })
+}
+
+type Entry = absent | file | link_to_file | link_to_nothing
+
+fn put(entry: Entry, name: Str, text: Str) {
+  if entry is :file { io.save("d/{name}", text) }
+  if entry is :link_to_nothing { file_details.make_symlink("gone", "d/{name}") }
+  if entry is :link_to_file {
+    io.save("d/{text}", text)
+    file_details.make_symlink_below(io.Folder.open_to_edit("d"), name, text)
+  }
+}
+
+test "a file is taken as empty only if the folder has nothing by that name, in any capitals" (
+  right: Entry,
+  other: Entry,
+  capitals: [Bool; 15],
+) with Fs, Disk, FileInfo, FileControl = FakeDisk.new() {
+  name = each("packs.csv", "substitutes.csv")
+  var spelled = ""
+  for at in 0..name.size {
+    letter = name[at..at + 1]
+    spelled.add(if capitals[at] { letter.upper_ascii() } else { Text(letter) })
+  }
+
+  if spelled == name { return }
+  io.make_folders("d")
+  for needed in ["kit.csv", "stock.csv"] { put(:file, needed, "") }
+  put(right, name, "right")
+  put(other, spelled, "other")
+
+  files = read_files("d") catch _ {
+    expect right is :link_to_nothing or (right is :absent and other is not :absent)
+    return
+  }
+
+  text = if name == "packs.csv" { files.packs } else { files.substitutes }
+  expect text == if right is :absent and other is :absent { "" } else { "right" }
 }
 
 test "a reader that goes away ends the tool with 141" with scenarios {
