@@ -45,6 +45,8 @@
 - What's weighed or measured may be repacked in any amount, and what's counted stays in whole pieces.
   A sealed can or bottle that mustn't be opened has to be counted.
 - A file that's valid CSV is read as it stands, even if it was cut short or has lone quotes.
+- If packs.csv or substitutes.csv is missing, the folder has to be one that can be listed, to look for that
+  name in other capitals. If the right name is there, other files don't matter.
 - A month alone, as an expiry date, means its first day.
 - A lot's reserved and damaged packs are taken to be different ones, as far as the lot goes. Either
   may be as large as the lot, but not larger.

@@ -39,13 +39,21 @@ fn read_files(folder: Path) -> depot.Files {
   depot.Files {
     kit: io.read_text("{folder}/kit.csv"),
     stock: io.read_text("{folder}/stock.csv"),
-    packs: read_if_present("{folder}/packs.csv"),
-    substitutes: read_if_present("{folder}/substitutes.csv"),
+    packs: read_if_present(folder, "packs.csv"),
+    substitutes: read_if_present(folder, "substitutes.csv"),
   }
 }
 
-fn read_if_present(path: Path) -> Text {
-  io.read_text(path) catch io.Error { reason: :missing, .. } { "" }
+// The folder has no file called `name`, but has something that was surely meant for it.
+type NearMiss = link_to_nothing(name: Text) | other_capitals(name: Text, spelled: Text)
+
+fn read_if_present(folder: Path, name: Str) -> Text {
+  io.read_text("{folder}/{name}") catch io.Error { reason: :missing, .. } {
+    alike = io.list_names(folder).filter(listed => listed.equals_no_case_ascii(name))
+    if alike.has(name) { fail NearMiss.link_to_nothing(name) }
+    if alike.first() is some(spelled) { fail NearMiss.other_capitals(name, spelled) }
+    ""
+  }
 }
 
 fn today() -> time.Date { zone.local(system.time_zone()).to_local(Clock.now()).date }
@@ -125,6 +133,9 @@ fn main() -> u8 {
       NotSaved(:unwritten(failure)) => stop(3, "the stock wasn't saved: {failure}")
       leftover.TooLarge(opened) =>
         stop(3, "the stock wasn't saved: an opened unit of lot {opened.lot} is too large to write")
+      NearMiss(:link_to_nothing(name)) => stop(2, "{name} is a link to nothing")
+      NearMiss(:other_capitals(name, spelled)) =>
+        stop(2, "{spelled} has to be named {name}, in small letters")
       io.Error(failure) => stop(2, "{failure}")
       zone.UnknownZone(_) => stop(2, "the time zone is unknown, so give the day with --date")
     }
