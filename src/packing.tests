@@ -462,6 +462,67 @@ test "there's a warning if a household needs the last third of a gram" with scen
   })
 }
 
+// One line, which is stocked only in sealed packs. `held` has the number of each size.
+fn sealed(item: Str, need: Str, sizes: [Str], held: [Int]) -> Rows {
+  names = sizes.map(size => "{item} {size.replace(",", " ")}")
+  Rows {
+    kit: ["{item},{need}"],
+    stock: List.filled_by(sizes.size, at => "A,{names[at]},{held[at]},each,never,,"),
+    substitutes: List.filled_by(sizes.size, at => "{item},{sizes[at]},{names[at]},1,each"),
+  }
+}
+
+fn bagged_rice() -> Rows {
+  sealed(
+    "Rice",
+    "25,kg",
+    ["12,oz", "400,g", "500,g", "1,lb", "2,kg", "2.27,kg", "900,g", "1,kg", "5,lb", "2,lb"],
+    [6714, 1338, 6530, 7794, 2040, 69, 4066, 2983, 1136, 910],
+  )
+}
+
+test "what's left of rice in ten sizes of bag supplies all that the order said" with scenarios {
+  set_time_limit(120s)
+  bagged_rice().install(() => {
+    expect run_command("d --pack 957").stderr.ends_with("which is 956 households\n")
+    expect order("--pack 500 --save new.csv").ends_with("supply 456 households.\n")
+    write_file("d/stock.csv", read_file("new.csv") else panic("it was saved"))
+    expect run_command("d --pack 457").stderr.ends_with("which is 456 households\n")
+    expect order("--pack 456").ends_with("supply 0 households.\n")
+  })
+}
+
+test "there's a warning if the saved stock is too tangled to count, and it doesn't blame rounding"
+    with scenarios {
+  set_time_limit(120s)
+  var rows = sealed(
+    "Water",
+    "45,l",
+    ["237,ml", "330,ml", "355,ml", "600,ml", "500,ml", "473,ml"],
+    [2521, 92, 4143, 147, 1310, 7121],
+  )
+
+  // The salt is rounded, but there's plenty.
+  has_salt = each(false, true)
+  if has_salt {
+    rows.kit.push("Salt,5,oz")
+    rows.stock.push("S,Salt,90,case,never,,")
+    rows.packs.push("Salt,case,47,oz")
+  }
+
+  rows.install(() => {
+    ran = run_command("d --pack 68 --save new.csv")
+    expect ran.exit_code == 0 and ran.stdout.ends_with("supply 70 households.\n")
+    expect ran.stderr
+      == "readiness: the substitutes are too tangled to count all that's left, so the saved stock supplies at least 69 households\n"
+
+    saved = read_file("new.csv") else panic("it was saved")
+    expect saved.contains("S open,Salt,1020.582832,g,") == has_salt
+    write_file("d/stock.csv", saved)
+    expect run_command("d --pack 70").stderr.ends_with("which is at least 69 households\n")
+  })
+}
+
 test "an order leaves a crumb to spare of what the rest needs, if that has to be rounded"
     with scenarios {
   rows = Rows {
