@@ -122,6 +122,19 @@ pub data Saved { stock: Text, lower_count: Count? }
 // `depot` was read from `files`. An opened unit is rounded, unless that would cost a household and
 // can be helped.
 pub fn Packing.saved(self, depot: Depot, files: Files, request: Request) -> Saved {
+  // The file that's saved has been read back and counted, and any lower count is given.
+  claim if succeeds {
+    any Depot.new(reread) returned next {
+      reread == Files { ..files, stock: result.stock }
+        and any allocation.count(lines, held, _) returned count {
+          lines == next.lines
+            and next.is_good_stock(held, request.day, request.min_days)
+            and result.lower_count
+              == if count.plan.households < @afterwards.plan.households { count } else { none }
+        }
+    }
+  }
+
   rounded = @saved_with(:allowed, depot, files, request)
   if rounded.lower_count is none { return rounded }
   exact = @saved_with(:avoided, depot, files, request)
