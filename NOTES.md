@@ -18,7 +18,8 @@
 6. If I buy what the report lists, I reach the count that it promised.
 7. A row that the program can't understand stops the report. It's never guessed at.
 8. Stock counts as never expiring only where I wrote `never`.
-9. Packing N households lowers a certain count by just N. If the saved file can't show that, I'm warned.
+9. Packing N households lowers a certain count by just N. The saved file gives at least the order's
+   count, or I'm warned.
 10. What's pulled is exactly what goes into the kits. Every kit is whole, and no lot gives more than its
     usable stock.
 11. The saved stock plus what's pulled is the stock that I had, but for the rounding of an opened unit.
@@ -126,8 +127,10 @@
   down to 6 places. That copies the other cells, but has nothing reserved or damaged.
 - If that rounding would cost a household, and oz, mg or gal can avoid it, the rows that would be
   rounded are in the first of those that's exact.
-- If no unit can avoid it, the file is rounded and saved. The order gives the shelf's count, and a
-  warning gives the file's.
+- If no unit can avoid it, the file is rounded and saved.
+- A file that gives fewer than the order says, for any reason, is still saved. The order gives the shelf's
+  count, and a warning gives the file's. That blames rounding if the file's count is certain, and
+  otherwise says that the substitutes are too tangled.
 - If those whole units would split a counted piece, as packs of 1.5 can, they move to the new row too.
 - The new row is named like `T1 open`. If the saved file has another lot of that item by that name, it's
   `T1 open 2`, and so on. A rest that rounds down to nothing gets no row, and one that's too large for a

@@ -92,9 +92,14 @@ fn save_stock(path: Path, saved: packing.Saved) {
   }
 
   if saved.lower_count is some(count) {
-    io.print_error(
-      "readiness: an opened unit was rounded down, so the saved stock supplies {packing.supply_text(count)}"
-    )
+    // The shelf supplies more, so only rounding can make a lower count certain.
+    cause = if count.is_most {
+      "an opened unit was rounded down"
+    } else {
+      "the substitutes are too tangled to count all that's left"
+    }
+
+    io.print_error("readiness: {cause}, so the saved stock supplies {packing.supply_text(count)}")
   }
 }
 

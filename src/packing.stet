@@ -116,7 +116,8 @@ fn with_room_to_round(first: Order, depot: Depot, stock: [Fraction], request: Re
   }
 }
 
-// `lower_count` is set if the file supplies fewer than the shelf, since an opened unit was rounded.
+// `lower_count` is the file's count, if that's below the order's. Either an opened unit was
+// rounded, or the search can't find the order's plan again from the stock alone.
 pub data Saved { stock: Text, lower_count: Count? }
 
 // `depot` was read from `files`. An opened unit is rounded, unless that would cost a household and
@@ -136,9 +137,10 @@ pub fn Packing.saved(self, depot: Depot, files: Files, request: Request) -> Save
   }
 
   rounded = @saved_with(:allowed, depot, files, request)
-  if rounded.lower_count is none { return rounded }
+  lower = rounded.lower_count else return rounded
   exact = @saved_with(:avoided, depot, files, request)
-  if exact.lower_count is none { exact } else { rounded }
+  is_no_better = exact.lower_count is some(count) and count.plan.households <= lower.plan.households
+  if is_no_better { rounded } else { exact }
 }
 
 // The new stock.csv is read back, as the next run will read it.
@@ -152,8 +154,6 @@ fn Packing.saved_with(
   stock = leftover.stock_file(files.stock, depot.holdings, @pulls, rounding)
   next = Depot(Files { ..files, stock }) catch _ { panic("the saved stock can be read") }
   usable = next.usable(request.day, request.min_days)
-  if usable == @order.left { return Saved { stock, lower_count: none } }
-
   for item, left in @order.left {
     lost = left.minus(usable[item])
     if lost.is_negative() or not lost.is_below(leftover.crumb()) {
@@ -161,7 +161,7 @@ fn Packing.saved_with(
     }
   }
 
-  count = allocation.count(depot.lines, usable, request.max_branches)
+  count = allocation.count(next.lines, usable, request.max_branches)
   is_lower = count.plan.households < @afterwards.plan.households
   Saved { stock, lower_count: if is_lower { count } else { none } }
 }
