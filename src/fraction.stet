@@ -241,6 +241,12 @@ pub fn Fraction.to_int(self) -> Int? {
   if @is_whole() { @numerator().to_int() } else { none }
 }
 
+// The nearest float, or an infinity.
+pub fn Fraction.to_float(self) -> F64 {
+  @numerator().divide_to_float(@denominator())
+    else if @is_negative() { -F64.infinity() } else { F64.infinity() }
+}
+
 // Writes the number for people, as in 1,234.5, and drops any digits after `places`.
 pub fn Fraction.rounded_down(self, places: Size) -> Text {
   require not @is_negative()
@@ -262,4 +268,11 @@ pub fn total(fractions: [Fraction]) -> Fraction {
   var sum = Fraction(0)
   for fraction in fractions { sum = sum.plus(fraction) }
   sum
+}
+
+// The least whole number that makes all of these whole.
+pub fn common_denominator(fractions: [Fraction]) -> Fraction {
+  var common = Fraction(1)
+  for fraction in fractions { common = common.times(whole(fraction.times(common).denominator())) }
+  common
 }
