@@ -160,5 +160,9 @@ fn fill_group(
 
   // That no unmixed plan exists says nothing about mixed ones.
   longer = unmixed.fill(lines, stock, demand, max_branches)
-  if longer is :filled(_) { longer } else { :undecided }
+  if longer is :filled(_) { return longer }
+
+  // A search that's meant to be short doesn't go on to another method.
+  if max_branches < default_max_branches { return :undecided }
+  mixing.fill_by_halves(lines, stock, demand)
 }

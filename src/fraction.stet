@@ -273,6 +273,9 @@ pub fn total(fractions: [Fraction]) -> Fraction {
 // The least whole number that makes all of these whole.
 pub fn common_denominator(fractions: [Fraction]) -> Fraction {
   var common = Fraction(1)
-  for fraction in fractions { common = common.times(whole(fraction.times(common).denominator())) }
+  for fraction in fractions {
+    common = common.times(whole(fraction.times(common).denominator()))
+  }
+
   common
 }

@@ -18,8 +18,9 @@ data Bundle { source: Int, count: Int, fills: Int, cost: F64 }
 // The line's need in grains, and how much of that loose goods could fill, at `gap_price` a grain.
 data Goal { need: Int, most_gap: Int, gap_price: F64 }
 
-// Finds a mix from `stock` that has no piece to spare, isn't `known` and costs less than any
-// `to_beat`. It looks only at the cheapest.
+// Looks for a mix from `stock` that has no piece to spare, isn't `known` and costs less than any
+// `to_beat`. It gives up if the budget is spent, the piles are too many or the grains are too fine
+// to count in an Int.
 pub fn find(
   line: Line,
   stock: [Fraction],
@@ -28,20 +29,6 @@ pub fn find(
   to_beat: Fraction? = none,
   known: [Mix] = [],
 ) -> Mix? {
-  found = trimmed(line, try cheapest_pieces(line, stock, prices, edit budget))
-  costs = List.filled_by(found.pieces.size, at => found.pieces[at].times(prices.pieces[at]))
-  cost = fraction.total(costs).plus(found.gap.times(prices.gap))
-  if to_beat is some(rival) and not cost.is_below(rival) { return none }
-  if known.has(found) { none } else { found }
-}
-
-// Gives up if the budget is spent, the piles are too many or the grains are too fine for an Int.
-fn cheapest_pieces(
-  line: Line,
-  stock: [Fraction],
-  prices: Prices,
-  edit budget: Budget,
-) -> List<Int>? {
   sizes = line.sources.map(source => Fraction(1).over(source.rate).min(line.need))
   counted = List.filled_by(sizes.size, at => at).filter(at => line.sources[at].is_counted)
   grains = fraction.common_denominator(counted.map(at => sizes[at]) + [line.need])
@@ -76,7 +63,11 @@ fn cheapest_pieces(
   most_gap = fraction.total(poured).min(line.need).times(grains).floor().to_int()
     else panic("it's no more than the need")
   goal = Goal { need, most_gap, gap_price: prices.gap.over(grains).to_float() }
-  cheapest_pair(halves[0], halves[1], goal, edit budget)
+  found = try cheapest_pair(line, halves[0], halves[1], goal, known, edit budget)
+
+  costs = List.filled_by(sizes.size, at => found.pieces[at].times(prices.pieces[at]))
+  cost = fraction.total(costs).plus(found.gap.times(prices.gap))
+  if to_beat is some(rival) and not cost.is_below(rival) { none } else { found }
 }
 
 // Splits a number into 1, 2, 4 and so on, and a rest. Some of those add up to any smaller number.
@@ -120,8 +111,15 @@ fn keep_if_cheaper(edit piles: List<Pile>, pile: Pile) {
   piles.push(pile)
 }
 
-fn cheapest_pair(piles: [Pile], others: [Pile], goal: Goal, edit budget: Budget) -> List<Int>? {
-  var best: List<Int>? = none, lowest = F64.infinity()
+fn cheapest_pair(
+  line: Line,
+  piles: [Pile],
+  others: [Pile],
+  goal: Goal,
+  known: [Mix],
+  edit budget: Budget,
+) -> Mix? {
+  var best: Mix? = none, lowest = F64.infinity()
   for pile in piles {
     // The smallest other pile that completes this one is tried, and then those that leave a gap.
     completing = others.partition_point(other => pile.fills + other.fills >= goal.need)
@@ -133,8 +131,10 @@ fn cheapest_pair(piles: [Pile], others: [Pile], goal: Goal, edit budget: Budget)
 
       cost = pile.cost + other.cost + goal.gap_price * F64(gap)
       if cost < lowest {
+        paired = mix_of(line, pile, other)
+        if known.has(paired) { continue }
         lowest = cost
-        best = List.filled_by(pile.pieces.size, at => pile.pieces[at] + other.pieces[at])
+        best = paired
       }
     }
   }
@@ -142,9 +142,9 @@ fn cheapest_pair(piles: [Pile], others: [Pile], goal: Goal, edit budget: Budget)
   best
 }
 
-// The mix of these pieces, less any that it can spare.
-fn trimmed(line: Line, counts: [Int]) -> Mix {
-  var pieces = counts.map(count => Fraction(count))
+// The two piles together, less any pieces that they can spare.
+fn mix_of(line: Line, pile: Pile, other: Pile) -> Mix {
+  var pieces = List.filled_by(pile.pieces.size, at => Fraction(pile.pieces[at] + other.pieces[at]))
   filled = fraction.total(List.filled_by(pieces.size, at => pieces[at].over(line.sources[at].rate)))
   var surplus = filled.minus(line.need).max(Fraction(0))
   for at, source in reverse line.sources {

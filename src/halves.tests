@@ -36,7 +36,7 @@ test "it finds as cheap a mix as trying one after another does" (
     .plus(found.gap.times(prices.gap))
   expect mix.find(line, stock, prices, edit budget, cost) is none
   expect find(line, stock, prices, edit budget, cost) is none
-  expect find(line, stock, prices, edit budget, none, [found]) is none and not budget.is_spent()
+  expect find(line, stock, prices, edit budget, none, [found]) != found and not budget.is_spent()
 }
 
 test "it gives up on sizes that are too fine to count, or when its budget is spent" {

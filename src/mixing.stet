@@ -3,6 +3,7 @@
 // answer is in fractions of households, so it's rounded down, and the last few are packed from
 // what's left. If they can't be, the search branches.
 import ./fraction { Fraction }
+import ./halves
 import ./kit { Line, Source }
 import ./mix { Budget, Mix, Prices }
 import ./plan { Batch, Demand, Filling }
@@ -10,6 +11,13 @@ import ./solver { Inequality, Tableau, Unknown }
 
 // For all the mixes of one search. An ordinary depot's take a few hundred tries.
 const max_tries = 100_000
+
+// A try by halves is far quicker, and its search seldom has to branch.
+const max_tries_by_halves = 2_000_000
+const max_branches_by_halves = 32
+
+// How mixes are found. Only trying them one by one can show that there's none.
+type Finder = one_by_one | by_halves
 
 // The unknown is how many households get the mix.
 data Column { unknown: Int, mix: Mix }
@@ -19,7 +27,13 @@ data Column { unknown: Int, mix: Mix }
 // - its mixes serve every household
 // - their gaps come to no more than its loose totals fill
 // - their pieces come to no more than the total, for each source
-data Part { line: Line, first_total: Int, first_rule: Int, columns: List<Column> = [] }
+data Part {
+  line: Line,
+  first_total: Int,
+  first_rule: Int,
+  finder: Finder,
+  columns: List<Column> = [],
+}
 
 // `size_totals` has a variable for each line and size of piece that another line may want too: how
 // many pieces of that size the line takes, from all of its sources.
@@ -28,9 +42,29 @@ data Node { tableau: Tableau, parts: List<Part>, size_totals: List<Int> }
 type Dealing = dealt(List<Batch>) | stuck(part: Int)
 
 pub fn fill(lines: [Line], stock: [Fraction], demand: Demand, max_branches: Int) -> Filling {
+  filling = search(lines, stock, demand, :one_by_one, max_branches, max_tries)
+  if filling is :undecided { fill_by_rounding(lines, stock, demand) } else { filling }
+}
+
+// This finds tight plans for lines with many sizes of piece, but can't rule a plan out.
+pub fn fill_by_halves(lines: [Line], stock: [Fraction], demand: Demand) -> Filling {
+  claim result is not :short
+
+  filling = search(lines, stock, demand, :by_halves, max_branches_by_halves, max_tries_by_halves)
+  if filling is :short { :undecided } else { filling }
+}
+
+fn search(
+  lines: [Line],
+  stock: [Fraction],
+  demand: Demand,
+  finder: Finder,
+  max_branches: Int,
+  tries: Int,
+) -> Filling {
   shared = shared_counted_totals(lines)
-  var pending = Deque<Node>(), branches = 0, budget = Budget { tries: max_tries }
-  pending.push_back(Node(lines, stock, lines.map(line => Fraction(demand[line.item]))))
+  var pending = Deque<Node>(), branches = 0, budget = Budget { tries }
+  pending.push_back(Node(lines, stock, lines.map(line => Fraction(demand[line.item])), finder))
   while not budget.is_spent() {
     var node = solver.next_branch(edit pending, branches) else return :short
     if not node.make_feasible(stock, edit budget) { continue }
@@ -58,7 +92,7 @@ pub fn fill(lines: [Line], stock: [Fraction], demand: Demand, max_branches: Int)
     }
   }
 
-  fill_by_rounding(lines, stock, demand)
+  :undecided
 }
 
 // Rounding costs a line no more than one household for each of its counted sources, so this asks
@@ -69,7 +103,7 @@ fn fill_by_rounding(lines: [Line], stock: [Fraction], demand: Demand) -> Filling
     Fraction(demand[line.item]).plus(Fraction(line.sources.count(source => source.is_counted)))
   })
 
-  var node = Node(lines, stock, with_room), budget = Budget { tries: max_tries }
+  var node = Node(lines, stock, with_room, :one_by_one), budget = Budget { tries: max_tries }
   if not node.make_feasible(stock, edit budget) { return :undecided }
   :dealt(batches) = node.deal(stock, demand, edit budget) else return :undecided
   :filled(batches)
@@ -103,12 +137,12 @@ fn shared_sizes(lines: [Line]) -> List<List<Int>> {
 }
 
 // `households` has a number for each line.
-fn Node.new(lines: [Line], stock: [Fraction], households: [Fraction]) -> Node {
+fn Node.new(lines: [Line], stock: [Fraction], households: [Fraction], finder: Finder) -> Node {
   sources = all_sources(lines)
   blank = Inequality { weights: sources.map(_ => Fraction(0)), limit: Fraction(0) }
   var unknowns = List<Unknown>(), rules = List<Inequality>(), parts = List<Part>()
   for at, line in lines {
-    part = Part { line, first_total: unknowns.size, first_rule: rules.size }
+    part = Part { line, first_total: unknowns.size, first_rule: rules.size, finder }
     rules.grow_by(2 + line.sources.size, blank)
     rules[part.first_rule].limit = households[at].negated()
     for index, source in line.sources {
@@ -175,7 +209,21 @@ fn Part.helpful_mix(self, prices: [Fraction], stock: [Fraction], edit budget: Bu
     pieces: prices[@first_rule + 2..].first_items(@line.sources.size),
   }
 
-  mix.find(@line, stock, own_prices, edit budget, worth, @columns.map(column => column.mix))
+  @find_mix(stock, own_prices, edit budget, worth, @columns.map(column => column.mix))
+}
+
+fn Part.find_mix(
+  self,
+  stock: [Fraction],
+  prices: Prices,
+  edit budget: Budget,
+  to_beat: Fraction? = none,
+  known: [Mix] = [],
+) -> Mix? {
+  match @finder {
+    :one_by_one => mix.find(@line, stock, prices, edit budget, to_beat, known)
+    :by_halves => halves.find(@line, stock, prices, edit budget, to_beat, known)
+  }
 }
 
 // Each line packs from its own totals, and from any stock that no later line has a claim on.
@@ -226,7 +274,7 @@ fn Part.pack(
   }
 
   for _ in 0..waiting {
-    leanest = try mix.find(@line, shelf, by_worth, edit budget)
+    leanest = try @find_mix(shelf, by_worth, edit budget)
     batches.push(hand_out(@line, leanest, 1, edit shelf))
   }
 

@@ -492,6 +492,13 @@ test "what's left of rice in ten sizes of bag supplies all that the order said" 
   })
 }
 
+test "so does what any other order leaves of it" {
+  set_time_limit(120s)
+  files = bagged_rice().files()
+  (stocked, asked) = (Depot(files), request(each(82, 240, 364, 388, 411, 520, 542)))
+  expect prepare(stocked, asked).saved(stocked, files, asked).lower_count is none
+}
+
 test "there's a warning if the saved stock is too tangled to count, and it doesn't blame rounding"
     with scenarios {
   set_time_limit(120s)
