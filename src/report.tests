@@ -285,6 +285,56 @@ test "a tangled depot isn't told to buy for households that it can plainly suppl
     .contains("Nothing has to be bought to supply 8,000 households.")
 }
 
+const lentil_stock = [1137, 1534, 4297, 2718, 3790, 1769]
+
+fn lentil_depot(held: [Int]) -> Depot {
+  Depot(depot.Files {
+    kit: "item,quantity,unit\nLentils,4,lb\nTuna,5,each\nSardines,4,each",
+    stock: """
+      lot,item,quantity,unit,expires,reserved,damaged
+      A,Lentils,{held[0]},lb,never,,
+      A,Tuna,{held[1]},each,never,,
+      A,Sardines,{held[2]},each,never,,
+      A,Beans,{held[3]},lb,never,,
+      A,Canned beans,{held[4]},each,never,,
+      A,Canned pork,{held[5]},each,never,,
+      """,
+    substitutes: """
+      item,quantity,unit,substitute,substitute_quantity,substitute_unit
+      Lentils,1,lb,Beans,1,lb
+      Lentils,1,lb,Canned beans,3,each
+      Tuna,2,each,Sardines,3,each
+      Tuna,2,each,Canned pork,1,each
+      Sardines,3,each,Canned pork,1,each
+      Sardines,1,each,Canned beans,2,each
+      """,
+  })
+}
+
+const fish_stock = [269, 2925, 2807, 71, 6335, 91]
+
+fn fish_depot(held: [Int]) -> Depot {
+  names = ["Sardines", "Tuna", "Pork", "Sausage", "Mackerel", "Ham"]
+  counted_depot("Sardines,3,each\nTuna,5,each", List.filled_by(6, at => (names[at], held[at])), [
+    "Sardines,2,each,Pork,1,each", "Sardines,1,each,Sausage,4,each", "Tuna,5,each,Mackerel,4,each",
+    "Tuna,4,each,Ham,1,each", "Tuna,4,each,Pork,2,each", "Tuna,1,each,Sardines,1,each",
+  ])
+}
+
+test "a depot of three kit items has a certain count" {
+  set_time_limit(120s)
+  text = write(lentil_depot(lentil_stock), request())
+  expect text.starts_with("On 2027-01-08 the depot can fully supply 1,118 households.\n")
+  expect not text.contains("tangled") and not text.contains("at least")
+}
+
+test "a depot of two has no doubt about what limits it" {
+  set_time_limit(120s)
+  text = write(fish_depot(fish_stock), request())
+  expect text.contains("fully supply 1,546 households.\nLimited by: Sardines\n")
+  expect not text.contains("tangled") and not text.contains("at least")
+}
+
 test "a name can't send commands to the terminal" {
   files = example_files().map(file => file.replace("Co", "\u{1b}[2J").replace("co", "\u{1b}[2J"))
   expect not write(depot_of(files), request()).contains("\u{1b}")
