@@ -1,3 +1,4 @@
+import random
 import ./plan
 import ./sheet
 
@@ -333,6 +334,21 @@ test "a depot of two has no doubt about what limits it" {
   text = write(fish_depot(fish_stock), request())
   expect text.contains("fully supply 1,546 households.\nLimited by: Sardines\n")
   expect not text.contains("tangled") and not text.contains("at least")
+}
+
+test "those kits get a certain report with any stock from none to double" {
+  set_time_limit(120s)
+  var rng = random.new(u64(each(0..150)))
+
+  // One amount in four is next to none.
+  held = (lentil_stock[..] + fish_stock[..]).map(usual => {
+    rng.below(if rng.below(4) == 0 { 4 } else { 2 * usual + 1 })
+  })
+
+  for depot in [lentil_depot(held[..6]), fish_depot(held[6..])] {
+    text = write(depot, request())
+    expect not text.contains("tangled") and not text.contains("at least")
+  }
 }
 
 test "a name can't send commands to the terminal" {
