@@ -1,5 +1,5 @@
 // Solves linear inequalities exactly, for unknowns that are 0 or more and may have to be whole. It
-// uses the dual simplex method, and branches on an unknown that isn't whole yet.
+// uses the dual simplex method, and then branches on an unknown that isn't whole yet, or adds cuts.
 import ./fraction { Fraction }
 
 // The solver leans toward a low total cost, but stops at the first solution that it finds.
@@ -73,6 +73,63 @@ fn solve_by_rounding(unknowns: [Unknown], inequalities: [Inequality]) -> Outcome
   }
 
   :solved(values)
+}
+
+// Each round makes the fractions longer, and more rounds than this have seldom helped.
+const rounds_of_cuts = 4
+
+// Solves with no branching, by adding inequalities that every whole solution meets. Those see at
+// once that an odd piece is always left over, where branching would try each place to leave it.
+pub fn solve_by_cutting(unknowns: [Unknown], inequalities: [Inequality]) -> Outcome {
+  var whole = List.filled_by(unknowns.size, at => at).filter(at => unknowns[at].is_whole)
+  var tableau = Tableau(unknowns, inequalities)
+  for at, inequality in inequalities {
+    if inequality.has_whole_slack(unknowns) { whole.push(tableau.slacks[at]) }
+  }
+
+  first_cut = tableau.next_variable
+  for round in 0..=rounds_of_cuts {
+    if not tableau.make_feasible() { return :impossible }
+    if tableau.unsettled(whole) is none { return :solved(tableau.solution()) }
+    if round == rounds_of_cuts { break }
+
+    // A cut that has a row no longer binds.
+    tableau.rows.retain(row => row.variable < first_cut)
+    for row in copy tableau.rows {
+      if whole.has(row.variable) and not row.value.is_whole() { tableau.cut(row, whole) }
+    }
+  }
+
+  :undecided
+}
+
+fn Inequality.has_whole_slack(self, unknowns: [Unknown]) -> Bool {
+  for at, weight in @weights {
+    if not weight.is_zero() and not (weight.is_whole() and unknowns[at].is_whole) { return false }
+  }
+
+  @limit.is_whole()
+}
+
+// Adds Gomory's mixed-integer cut for a row whose variable has to be whole, and isn't. To make it
+// so, the columns have to take it `down` or `up` to a whole number. Each counts for the part of
+// either way that it goes, and those parts have to add up to 1 at least.
+fn Tableau.cut(edit self, row: Row, whole: [Int]) {
+  down = row.value.minus(row.value.floor())
+  up = Fraction(1).minus(down)
+  weights = List.filled_by(row.weights.size, column => {
+    weight = row.weights[column]
+    part = if whole.has(@columns[column]) {
+      weight.minus(weight.floor()).over(down).min(weight.ceil().minus(weight).over(up))
+    } else {
+      weight.over(down).max(weight.negated().over(up))
+    }
+
+    part.negated()
+  })
+
+  @rows.push(Row { variable: @next_variable, value: Fraction(-1), weights })
+  @next_variable += 1
 }
 
 pub fn Tableau.new(unknowns: [Unknown], inequalities: [Inequality]) -> Tableau {

@@ -41,6 +41,54 @@ test "agrees with trying every point" (rows: [(Weight, Weight, Weight, Limit); 3
   }
 }
 
+test "cuts see that an odd number can't be made of pairs, however large it is" {
+  rules = [inequality([2, 2], 70_001), inequality([-2, -2], -70_001)]
+  expect solve(unknowns([1, 1], true), rules, 99) == :undecided
+  expect solve_by_cutting(unknowns([1, 1], true), rules) == :impossible
+}
+
+type Divisor = Int where 1 <= it <= 3
+
+test "cuts rule out only what branching does, and what they find is a solution" (
+  rows: [(Weight, Weight, Weight, Limit); 3],
+  divisors: [(Divisor, Divisor); 3],
+  is_whole: [Bool; 3],
+  slacks: [Divisor; 3],
+) {
+  // Each sum is held between two close limits, so that few solutions are whole.
+  var rules: List<Inequality> = [
+    inequality([1, 0, 0], 6),
+    inequality([0, 1, 0], 6),
+    inequality([0, 0, 1], 6),
+  ]
+  for at, (a, b, c, limit) in rows.first_items(each(1, 2, 3)) {
+    weights = [Fraction(a, divisors[at].0), Fraction(b), Fraction(c)]
+    most = Fraction(limit, divisors[at].1)
+    rules.push(Inequality { weights, limit: most })
+    rules.push(Inequality {
+      weights: weights.map(weight => weight.negated()),
+      limit: Fraction(slacks[at] - 1).minus(most),
+    })
+  }
+
+  wholes = each(is_whole, [true; 3], [true, true, false])
+  sought = wholes.map(whole => Unknown { cost: Fraction(1), is_whole: whole })
+  match solve_by_cutting(sought, rules) {
+    :impossible => expect solve(sought, rules, 999) == :impossible
+    :undecided => {}
+    :solved(values) => {
+      for at, value in values {
+        expect not value.is_negative() and (value.is_whole() or not wholes[at])
+      }
+
+      for rule in rules {
+        sum = fraction.total(List.filled_by(3, at => rule.weights[at].times(values[at])))
+        expect not rule.limit.is_below(sum)
+      }
+    }
+  }
+}
+
 test "an unknown that's added late does as well as one that was there from the start" (
   rows: [(Weight, Weight, Weight, Limit); 3],
 ) {
