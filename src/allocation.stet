@@ -3,6 +3,7 @@
 import graph
 import ./fraction { Fraction }
 import ./kit { Line }
+import ./listing
 import ./mixing
 import ./plan { Batch, Demand, Filling, Plan, can_supply, same_demand }
 import ./unmixed
@@ -162,7 +163,8 @@ fn fill_group(
   longer = unmixed.fill(lines, stock, demand, max_branches)
   if longer is :filled(_) { return longer }
 
-  // A search that's meant to be short doesn't go on to another method.
+  // A search that's meant to be short doesn't go on to the methods for few mixes and for many.
   if max_branches < default_max_branches { return :undecided }
-  mixing.fill_by_halves(lines, stock, demand)
+  listed = listing.fill(lines, stock, demand)
+  if listed is :undecided { mixing.fill_by_halves(lines, stock, demand) } else { listed }
 }

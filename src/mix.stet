@@ -2,6 +2,7 @@
 // cheap one, at the prices that it's given.
 import ./fraction { Fraction }
 import ./kit { Line }
+import ./plan { Batch }
 
 // `pieces` has a number for each of the line's sources, which is 0 unless it's counted. They leave
 // `gap` of the need to be poured from loose goods, which are those that are weighed or measured.
@@ -12,6 +13,21 @@ pub fn of_own_item(line: Line) -> Mix {
   if not line.measure.is_counted { return Mix { pieces, gap: line.need } }
   pieces[0] = line.need
   Mix { pieces, gap: Fraction(0) }
+}
+
+// Takes the mix off the shelf for each household. Its gap is poured from the line's own item first.
+pub fn Mix.hand_out(self, line: Line, households: Int, edit shelf: [Fraction]) -> Batch {
+  var amounts = copy @pieces, gap = copy @gap
+  for at, source in line.sources {
+    if not source.is_counted {
+      amounts[at] = gap.times(source.rate).min(shelf[source.item].over(Fraction(households)))
+      gap = gap.minus(amounts[at].over(source.rate))
+    }
+
+    shelf[source.item] = shelf[source.item].minus(amounts[at].times(Fraction(households)))
+  }
+
+  Batch(line, households, amounts)
 }
 
 // What a piece of each source costs, and a common unit of the gap. None is negative.
@@ -34,6 +50,11 @@ data Choice {
   held: Fraction,
   rest_fills: Fraction,
   rest_price: Fraction?,
+}
+
+// With fewer pieces than this, the rest couldn't make up what's `missing`.
+fn Choice.fewest(self, missing: Fraction) -> Fraction {
+  missing.minus(@rest_fills).over(@fills).ceil().max(Fraction(0))
 }
 
 type Hunt {
@@ -60,6 +81,35 @@ pub fn find(
   var hunt = Hunt { choices, gap_price: prices.gap, pieces, to_beat }
   hunt.choose(0, line.need, Fraction(0), known, edit budget)
   hunt.best
+}
+
+// Lists every mix from `stock` that has no piece to spare. Returns none if there are over `limit`.
+pub fn all(line: Line, stock: [Fraction], limit: Int) -> List<Mix>? {
+  var mixes = List<Mix>(), pieces = List.filled(line.sources.size, Fraction(0))
+  choices = choices_for(line, stock, Prices { pieces, gap: Fraction(0) }) else return mixes
+  add_all(edit mixes, choices, edit pieces, line.need, limit)
+  if mixes.size > limit { none } else { mixes }
+}
+
+// Adds each way to make up what's `missing` beside the `pieces` so far, until it passes the limit.
+fn add_all(
+  edit mixes: List<Mix>,
+  choices: [Choice],
+  edit pieces: List<Fraction>,
+  missing: Fraction,
+  limit: Int,
+) {
+  choice = choices.first() else return mixes.push(Mix { pieces, gap: missing })
+  most = missing.over(choice.fills).ceil().min(choice.held)
+  var count = choice.fewest(missing)
+  while not most.is_below(count) and mixes.size <= limit {
+    pieces[choice.source] = count
+    left = missing.minus(count.times(choice.fills)).max(Fraction(0))
+    add_all(edit mixes, choices[1..], edit pieces, left, limit)
+    count = count.plus(Fraction(1))
+  }
+
+  pieces[choice.source] = Fraction(0)
 }
 
 // The largest pieces come first, so a mix that stops once it's enough has none to spare. Returns
@@ -117,7 +167,7 @@ fn Hunt.choose(
 
   // Fewer than that are tried from the cheaper end, so if one number can't win, nor can the next.
   if choice.rest_price is some(rest_price) {
-    fewest = missing.minus(choice.rest_fills).over(choice.fills).ceil().max(Fraction(0))
+    fewest = choice.fewest(missing)
     most = enough.minus(Fraction(1)).min(choice.held)
     is_dear = rest_price.times(choice.fills).is_below(choice.price)
     var count = if is_dear { fewest } else { most }

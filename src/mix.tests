@@ -50,6 +50,21 @@ test "every mix with no piece to spare is found, the cheapest first, up to the p
   expect expected.is_empty() and costs.is_sorted() and not budget.is_spent()
 }
 
+test "listing the mixes gives those that are found one by one" (
+  need: Grams,
+  loose: Held,
+  cans: [Can; 3],
+) {
+  (line, stock) = (line_of(need, cans), [Fraction(loose)] + cans.map(can => Fraction(can.held)))
+  prices = Prices { pieces: amounts([0, 0, 0, 0]), gap: Fraction(0) }
+  var known = List<Mix>(), budget = Budget { tries: 100_000 }
+  while find(line, stock, prices, edit budget, none, known) is some(mix) { known.push(mix) }
+
+  listed = all(line, stock, known.size) else panic("that's the limit")
+  expect listed.size == known.size and known.all(mix => listed.has(mix))
+  expect known.is_empty() or all(line, stock, known.size - 1) is none
+}
+
 test "part of a piece on the shelf isn't a piece" {
   line = line_of(5, [Can { grams: 2, held: 0, price: 0 }])
   prices = Prices { pieces: amounts([0, 0]), gap: Fraction(0) }

@@ -260,9 +260,7 @@ fn Part.pack(
   for column in @columns {
     served = tableau.value_of(column.unknown).floor().min(Fraction(waiting)).to_int()
       else panic("it's no more than are waiting")
-    if served > 0 {
-      batches.push(hand_out(@line, column.mix, served, edit shelf))
-    }
+    if served > 0 { batches.push(column.mix.hand_out(@line, served, edit shelf)) }
 
     waiting -= served
   }
@@ -275,23 +273,8 @@ fn Part.pack(
 
   for _ in 0..waiting {
     leanest = try @find_mix(shelf, by_worth, edit budget)
-    batches.push(hand_out(@line, leanest, 1, edit shelf))
+    batches.push(leanest.hand_out(@line, 1, edit shelf))
   }
 
   batches
-}
-
-// Takes the mix off the shelf for each household. Its gap is poured from the line's own item first.
-fn hand_out(line: Line, chosen: Mix, households: Int, edit shelf: [Fraction]) -> Batch {
-  var amounts = copy chosen.pieces, gap = copy chosen.gap
-  for at, source in line.sources {
-    if not source.is_counted {
-      amounts[at] = gap.times(source.rate).min(shelf[source.item].over(Fraction(households)))
-      gap = gap.minus(amounts[at].over(source.rate))
-    }
-
-    shelf[source.item] = shelf[source.item].minus(amounts[at].times(Fraction(households)))
-  }
-
-  Batch(line, households, amounts)
 }
