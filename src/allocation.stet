@@ -149,7 +149,22 @@ fn fill_group(
     return :filled(lines.map(line => Batch.of_own_item(line, demand[line.item])))
   }
 
-  if not may_mix or lines.all(line => unmixed.is_exact(line)) {
+  if not may_mix { return unmixed.fill(lines, stock, demand, max_branches) }
+  branched = fill_by_branching(lines, stock, demand, max_branches)
+
+  // A search that's meant to be short doesn't go on to the methods for few mixes and for many.
+  if branched is not :undecided or max_branches < default_max_branches { return branched }
+  listed = listing.fill(lines, stock, demand)
+  if listed is :undecided { mixing.fill_by_halves(lines, stock, demand) } else { listed }
+}
+
+fn fill_by_branching(
+  lines: [Line],
+  stock: [Fraction],
+  demand: Demand,
+  max_branches: Int,
+) -> Filling {
+  if lines.all(line => unmixed.is_exact(line)) {
     return unmixed.fill(lines, stock, demand, max_branches)
   }
 
@@ -161,10 +176,5 @@ fn fill_group(
 
   // That no unmixed plan exists says nothing about mixed ones.
   longer = unmixed.fill(lines, stock, demand, max_branches)
-  if longer is :filled(_) { return longer }
-
-  // A search that's meant to be short doesn't go on to the methods for few mixes and for many.
-  if max_branches < default_max_branches { return :undecided }
-  listed = listing.fill(lines, stock, demand)
-  if listed is :undecided { mixing.fill_by_halves(lines, stock, demand) } else { listed }
+  if longer is :filled(_) { longer } else { :undecided }
 }

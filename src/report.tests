@@ -351,6 +351,38 @@ test "those kits get a certain report with any stock from none to double" {
   }
 }
 
+test "so does a small depot whose lines need no mixing" {
+  set_time_limit(120s)
+  depot = Depot(depot.Files {
+    kit: "item,quantity,unit\nTuna,6,each\nHam,5,each\nSoup,2,each\nEgg,3,each",
+    stock: """
+      lot,item,quantity,unit,expires,reserved,damaged
+      A,Tuna,29,each,never,,
+      A,Ham,29,each,never,,
+      A,Soup,3560,each,never,,
+      A,Egg,4195,each,never,,
+      A,Pork,3645,each,never,,
+      A,Beans,4106,lb,never,,
+      """,
+    substitutes: """
+      item,quantity,unit,substitute,substitute_quantity,substitute_unit
+      Tuna,1,each,Ham,1,each
+      Ham,5,each,Pork,1,each
+      Egg,3,each,Tuna,1,each
+      Egg,3,each,Pork,1,each
+      Ham,5,each,Tuna,1,each
+      Ham,5,each,Beans,3,lb
+      Ham,1,each,Soup,1,each
+      Tuna,1,each,Pork,1,each
+      Egg,1,each,Ham,1,each
+      Soup,2,each,Tuna,1,each
+      """,
+  })
+
+  text = write(depot, request())
+  expect text.contains("fully supply 617 households.") and not text.contains("tangled")
+}
+
 test "a name can't send commands to the terminal" {
   files = example_files().map(file => file.replace("Co", "\u{1b}[2J").replace("co", "\u{1b}[2J"))
   expect not write(depot_of(files), request()).contains("\u{1b}")
