@@ -336,6 +336,12 @@ test "a depot of two has no doubt about what limits it" {
   expect not text.contains("tangled") and not text.contains("at least")
 }
 
+test "nor has the first with stock that its cheapest cuts don't settle" {
+  set_time_limit(120s)
+  held = each([592, 1307, 8174, 2869, 4578, 1000], [1039, 2778, 8589, 1944, 753, 1063])
+  expect not write(lentil_depot(held), request()).contains("tangled")
+}
+
 test "those kits get a certain report with any stock from none to double" {
   set_time_limit(120s)
   var rng = random.new(u64(each(0..150)))

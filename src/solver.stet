@@ -1,5 +1,6 @@
 // Solves linear inequalities exactly, for unknowns that are 0 or more and may have to be whole. It
 // uses the dual simplex method, and then branches on an unknown that isn't whole yet, or adds cuts.
+import random
 import ./fraction { Fraction }
 
 // The solver leans toward a low total cost, but stops at the first solution that it finds.
@@ -76,11 +77,28 @@ fn solve_by_rounding(unknowns: [Unknown], inequalities: [Inequality]) -> Outcome
 }
 
 // Each round makes the fractions longer, and more rounds than this have seldom helped.
-const rounds_of_cuts = 4
+const rounds_of_cuts = 3
+
+// How well cuts work depends on the corner of the solutions that they're made at.
+const corners_to_cut = 8
 
 // Solves with no branching, by adding inequalities that every whole solution meets. Those see at
 // once that an odd piece is always left over, where branching would try each place to leave it.
 pub fn solve_by_cutting(unknowns: [Unknown], inequalities: [Inequality]) -> Outcome {
+  var priced = copy unknowns, rng = random.new(0)
+  for _ in 0..corners_to_cut {
+    outcome = cut_at_cheapest_corner(priced, inequalities)
+    if outcome is not :undecided { return outcome }
+
+    // Any other costs lead to another corner. The seed is fixed, so the answer is the same each
+    // time.
+    for edit unknown in priced { unknown.cost = Fraction(rng.below(10)) }
+  }
+
+  :undecided
+}
+
+fn cut_at_cheapest_corner(unknowns: [Unknown], inequalities: [Inequality]) -> Outcome {
   var whole = List.filled_by(unknowns.size, at => at).filter(at => unknowns[at].is_whole)
   var tableau = Tableau(unknowns, inequalities)
   for at, inequality in inequalities {

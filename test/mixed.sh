@@ -1,6 +1,6 @@
 #!/bin/sh
-# Runs the built program on an ordinary depot, and on a line with too many mixes to be sure. It starts
-# in an empty folder.
+# Runs the built program on an ordinary depot, on a line with too many mixes to be sure, and on a small
+# tangled depot. It starts in an empty folder.
 set -eu
 
 mkdir ordinary many
@@ -103,3 +103,28 @@ count=$(sed -n 's/.*can fully supply at least \([0-9]*\) households.*/\1/p' out)
 test "$count" -gt "$unmixed"
 test "$count" -le $((grams / 100004))
 grep -q "^  Flour .* at least $count\$" out
+
+# A small depot, whose branching gives up, still gets a certain report. It takes a quarter of a second.
+mkdir small
+printf 'item,quantity,unit\nLentils,4,lb\nTuna,5,each\nSardines,4,each\n' > small/kit.csv
+cat > small/stock.csv <<END
+$stock_header
+A,Lentils,1137,lb,never,,
+A,Tuna,1534,each,never,,
+A,Sardines,4297,each,never,,
+A,Beans,2718,lb,never,,
+A,Canned beans,3790,each,never,,
+A,Canned pork,1769,each,never,,
+END
+cat > small/substitutes.csv <<END
+$substitutes_header
+Lentils,1,lb,Beans,1,lb
+Lentils,1,lb,Canned beans,3,each
+Tuna,2,each,Sardines,3,each
+Tuna,2,each,Canned pork,1,each
+Sardines,3,each,Canned pork,1,each
+Sardines,1,each,Canned beans,2,each
+END
+timeout 5 "$PROGRAM" small --date 2027-01-08 > out
+grep -q 'can fully supply 1,118 households' out
+test "$(grep -c -e 'at least' -e tangled out)" = 0
