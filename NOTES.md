@@ -1,11 +1,7 @@
 # Notes
 
 ## Open questions
-- **May `--prefer` cost a household?** The ticket gives the substitute to "as many kits as it can", and
-  doesn't mention rule 9. If a can replaces 400 g of a 500 g line, 10 kg of beans and 100 cans supply
-  100 households, with a can and 100 g each. Ten kits of two cans each would leave enough for 84, and
-  not 90. So rule 9 wins: a kit gets the substitute alone only if the rest of the count can still be
-  supplied, and here none does.
+None.
 
 ## Rules that must always hold
 1. No unit of stock serves two kit requirements, or two households.
@@ -40,14 +36,15 @@
   without mixing.
 - Without mixing, a counted substitute fills a household's whole line, rounded up to whole pieces,
   unless a whole number of its pieces replaces one piece (3 sheets for a blanket).
-- An ordinary depot, of 14 kit items, 15 substitute rows and 600 lots, gets a certain answer in about
-  a second at most.
+- An ordinary depot, of 14 kit items, 15 substitute rows and 600 lots, gets an answer in about a second.
+  No size of depot is promised a certain one. README.md says where a doubt remains, and what takes longer.
 - One expiry margin holds for all items.
 - What's weighed or measured may be repacked in any amount, and what's counted stays in whole pieces.
   A sealed can or bottle that mustn't be opened has to be counted.
 - A file that's valid CSV is read as it stands, even if it was cut short or has lone quotes.
 - If packs.csv or substitutes.csv is missing, the folder has to be one that can be listed, to look for that
   name in other capitals. If the right name is there, other files don't matter.
+- A depot's file that's a link to another folder is refused.
 - A month alone, as an expiry date, means its first day.
 - A lot's reserved and damaged packs are taken to be different ones, as far as the lot goes. Either
   may be as large as the lot, but not larger.
@@ -110,7 +107,8 @@
 
 ### A preferred substitute
 - As many kits as possible get their whole line from it alone, at the row's ratio, so long as the rest
-  of the order and of the count can still be supplied. If a search gives up, it may be fewer.
+  of the order and of the count can still be supplied. So it never costs a household. If a search gives
+  up, it may be fewer. The order doesn't say when it fills fewer kits than were asked for.
 - A counted one is rounded up to whole pieces for each kit. What's too little for a whole line is used
   only as it would be without the option.
 - The lines that it stands in for take it in kit.csv's order. If it's also a kit item, its own line comes
