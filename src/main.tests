@@ -759,6 +759,7 @@ fn order_portions(papers: Paperwork, item: Int, amount: Str, unit: Str) -> Span 
   portions_in(amount, match unit {
     "bag" => papers.unit(item, :bag)
     "case" => papers.unit(item, :case)
+    "g" | "ml" => papers.common_unit(item, unit)
     else => handout_unit(papers, item, unit)
   })
 }

@@ -79,6 +79,13 @@ pub fn Paperwork.metric_unit(self, item: Int) -> Unit {
   Unit { ..unit, name: unit.name.lower_ascii() }
 }
 
+// An order falls back on the gram or the milliliter, whichever `name` the item's kind calls for.
+pub fn Paperwork.common_unit(self, item: Int, name: Str) -> Unit {
+  metric = @metric_unit(item)
+  expect (metric.name[..], name) is ("kg", "g") | ("l", "ml")
+  Unit { name, per_portion: metric.per_portion * 1000 }
+}
+
 pub fn Paperwork.buying_unit(self, item: Int) -> Text {
   if @kit[item].is_bought_by_case { "case" } else { "bag" }
 }
