@@ -85,6 +85,86 @@ test "a list that gains just one household comes first" with scenarios {
   })
 }
 
+test "a report in Spanish units keeps to the ends of months, and buys whole packs" with scenarios {
+  with_depot(() => {
+    write_file("d/kit.csv", "item,quantity,unit,buy_in\nRice,10,lb,quintal\nSoap,4,each,box\n")
+    write_file(
+      "d/packs.csv",
+      "item,pack,quantity,unit\nRice,quintal,100,libra\nSoap,box,6,docena\n",
+    )
+    write_file(
+      "d/stock.csv",
+      """
+        {stock_header}
+        R1,Rice,1,quintal,2028-04,,
+        R2,Rice,2,quintal,2029-01-31,,
+        S1,Soap,2,box,never,,
+        """,
+    )
+    ran = run_command("d --date 2028-01-31 --months 2 --target 45")
+    expect ran.exit_code == 0 and ran.stderr == ""
+    expect ran.stdout == """
+      On 2028-01-31 the depot can fully supply 30 households.
+      Limited by: Rice
+
+      Month by month, if no stock arrives or leaves
+        Date        Households  Limited by  Lots newly too near expiry
+        2028-01-31          30  Rice
+        2028-02-29          30  Rice
+        2028-03-31          20  Rice        Rice
+
+      Purchases to supply 45 households
+        Buy   Amount  Unit
+        Rice       2  quintal
+        Soap       1  box
+
+      Households that each kit item could serve, taken alone
+        Item  Per kit  Unit  Own stock  With substitutes
+        Rice       10  lb           30                30
+        Soap        4  each         36                36
+
+      Stock (Expiring means expired, or with under 30 days left)
+        Item  Unit  Usable  Reserved  Damaged  Expiring
+        Rice  lb       300         0        0         0
+        Soap  each     144         0        0         0
+
+      """
+  })
+}
+
+test "a lot that's a day short of the margin shows as expiring, apart from what's reserved"
+    with scenarios {
+  with_depot(() => {
+    report = report_on(
+      "--months 0",
+      "Rice,5,lb\nSoap,2,each",
+      ["R1,Rice,52,lb,2027-11-30,,", "R2,Rice,40,lb,2027-02-06,5,", "S1,Soap,21,each,never,,"],
+      [],
+    )
+    expect report == """
+      On 2027-01-08 the depot can fully supply 10 households.
+      Limited by: Rice, Soap
+
+      Purchases to supply 11 households
+        Buy   Amount  Unit
+        Rice       3  lb
+        Soap       1  each
+      For any other number of households, use --target.
+
+      Households that each kit item could serve, taken alone
+        Item  Per kit  Unit  Own stock  With substitutes
+        Rice        5  lb           10                10
+        Soap        2  each         10                10
+
+      Stock (Expiring means expired, or with under 30 days left)
+        Item  Unit  Usable  Reserved  Damaged  Expiring
+        Rice  lb        52         5        0        35
+        Soap  each      21         0        0         0
+
+      """
+  })
+}
+
 test "there's a ranked list for each count at which an item runs out, up to five" (seed: u64)
     with scenarios {
   set_time_limit(120s)
@@ -403,6 +483,16 @@ test "a mistake in a file exits with 1, and prints no count" with scenarios {
     expect run_command("d") == CommandResult {
       exit_code: 1,
       stderr: "readiness: packs.csv, line 2: quantity must be more than 0\n",
+    }
+  })
+}
+
+test "a lot that's listed twice is refused, though its capitals differ" with scenarios {
+  with_depot(() => {
+    write_file("d/stock.csv", "{stock_header}\nR1,Rice,50,lb,never,,\nr1,rice,50,lb,never,,\n")
+    expect run_command("d --date 2027-01-08") == CommandResult {
+      exit_code: 1,
+      stderr: "readiness: stock.csv, line 3: lot r1 of rice is already on line 2\n",
     }
   })
 }

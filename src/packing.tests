@@ -446,19 +446,78 @@ test "an opened unit isn't rounded where that would cost a household" with scena
   })
 }
 
+test "an opened unit that's saved in ounces is the first to go in the next order" with scenarios {
+  rows = Rows {
+    kit: ["Oats,5,oz"],
+    stock: ["O1,Oats,5,case,2028-01-31,,"],
+    packs: ["Oats,case,48,oz"],
+  }
+
+  rows.install(() => {
+    expect order("--pack 1 --save new.csv") == """
+      Packing order for 1 household on 2027-01-08
+
+      Pull from stock
+        Item  Lot  Expires     Take
+        Oats  O1   2028-01-31  5 oz
+
+      Put in each kit
+        For   Kits  Give
+        Oats  1     Oats 5 oz
+
+      Afterwards the depot can fully supply 47 households.
+
+      """
+    saved = read_file("new.csv") else panic("it was saved")
+    expect saved.lines()[1..] == ["O1 open,Oats,43,oz,2028-01-31,,", "O1,Oats,4,case,2028-01-31,,"]
+
+    write_file("d/stock.csv", saved)
+    expect order("--pack 47") == """
+      Packing order for 47 households on 2027-01-08
+
+      Pull from stock
+        Item  Lot      Expires     Take
+        Oats  O1 open  2028-01-31  43 oz
+        Oats  O1       2028-01-31  4 case
+
+      Put in each kit
+        For   Kits  Give
+        Oats  1-47  Oats 5 oz
+
+      Afterwards the depot can fully supply 0 households.
+
+      """
+  })
+}
+
 test "there's a warning if a household needs the last third of a gram" with scenarios {
   rows = Rows {
     kit: ["Soap,1,each"],
-    stock: ["P,Powder,1,kg,never,,"],
+    stock: ["P1,Powder,1,kg,never,,"],
     substitutes: ["Soap,3,each,Powder,1,kg"],
   }
 
   rows.install(() => {
-    ran = run_command("d --pack 1 --save new.csv")
-    expect ran.exit_code == 0 and ran.stdout.ends_with("supply 2 households.\n")
+    ran = run_command("d --date 2027-01-08 --pack 1 --save new.csv")
+    expect ran.exit_code == 0
+    expect ran.stdout == """
+      Packing order for 1 household on 2027-01-08
+
+      Pull from stock
+        Item    Lot  Expires  Take
+        Powder  P1   never    333.33 g
+
+      Put in each kit
+        For   Kits  Give
+        Soap  1     Powder 333.33 g
+
+      Afterwards the depot can fully supply 2 households.
+
+      """
     expect ran.stderr
       == "readiness: an opened unit was rounded down, so the saved stock supplies 1 household\n"
-    expect read_file("new.csv")?.ends_with("P open,Powder,666.666666,g,never,,\n") == true
+    saved = read_file("new.csv") else panic("it was saved")
+    expect saved.cut('\n').1 == "P1 open,Powder,666.666666,g,never,,\n"
   })
 }
 
@@ -479,6 +538,23 @@ fn bagged_rice() -> Rows {
     ["12,oz", "400,g", "500,g", "1,lb", "2,kg", "2.27,kg", "900,g", "1,kg", "5,lb", "2,lb"],
     [6714, 1338, 6530, 7794, 2040, 69, 4066, 2983, 1136, 910],
   )
+}
+
+test "an order above a count that isn't certain is refused, and told what's sure" with scenarios {
+  set_time_limit(120s)
+  rows = sealed(
+    "Water",
+    "45,l",
+    ["2.5,gal", "500,ml", "355,ml", "591,ml", "330,ml"],
+    [3010, 44_900, 87_360, 21_430, 112_430],
+  )
+
+  rows.install(() => {
+    expect run_command("d --date 2027-01-08 --pack 2927") == CommandResult {
+      exit_code: 2,
+      stderr: "readiness: --pack is above the count, which is at least 2,926 households\n",
+    }
+  })
 }
 
 test "what's left of rice in ten sizes of bag supplies all that the order said" with scenarios {
@@ -703,6 +779,36 @@ test "a kit item can be preferred for another line, and still fills its own" wit
         Soap   1-10  Soap 4 each
 
       Afterwards the depot can fully supply 15 households.
+
+      """
+  })
+}
+
+test "a preferred kit item is held back where its own line needs it" with scenarios {
+  depot = Rows {
+    kit: ["Blanket,1,each", "Sheet,1,each", "Pot,1,each"],
+    stock: ["B1,Blanket,10,each,never,,", "S1,Sheet,17,each,never,,", "P1,Pot,10,each,never,,"],
+    substitutes: ["Blanket,1,each,Sheet,3,each"],
+  }
+
+  depot.install(() => {
+    expect order("--pack 5 --prefer Sheet") == """
+      Packing order for 5 households on 2027-01-08
+
+      Pull from stock
+        Item     Lot  Expires  Take
+        Blanket  B1   never    3 each
+        Sheet    S1   never    11 each
+        Pot      P1   never    5 each
+
+      Put in each kit
+        For      Kits  Give
+        Blanket  1-3   Blanket 1 each
+        Blanket  4-5   Sheet 3 each
+        Sheet    1-5   Sheet 1 each
+        Pot      1-5   Pot 1 each
+
+      Afterwards the depot can fully supply 5 households.
 
       """
   })
