@@ -3,10 +3,10 @@
 import graph
 import ./fraction { Fraction }
 import ./kit { Line }
-import ./listing
-import ./mixing
+import ./plan_by_cuts
+import ./plan_by_pricing
 import ./plan { Batch, Demand, Filling, Plan, can_supply, same_demand }
-import ./unmixed
+import ./plan_unmixed
 
 pub const default_max_branches = 2000
 
@@ -71,7 +71,8 @@ fn bisect(lines: [Line], stock: [Fraction], max_branches: Int, may_mix: Bool) ->
 }
 
 fn ceiling(lines: [Line], stock: [Fraction], may_mix: Bool) -> Int {
-  alone = lines.map(line => if may_mix { line.ceiling(stock) } else { unmixed.reach(line, stock) })
+  alone =
+    lines.map(line => if may_mix { line.ceiling(stock) } else { plan_unmixed.reach(line, stock) })
   lowest = alone.filter_map(households => households.to_int()).min() else fail TooManyHouseholds {}
   if lowest == Int.max_value() { fail TooManyHouseholds {} }
   lowest
@@ -149,13 +150,13 @@ fn fill_group(
     return :filled(lines.map(line => Batch.of_own_item(line, demand[line.item])))
   }
 
-  if not may_mix { return unmixed.fill(lines, stock, demand, max_branches) }
+  if not may_mix { return plan_unmixed.fill(lines, stock, demand, max_branches) }
   branched = fill_by_branching(lines, stock, demand, max_branches)
 
   // A search that's meant to be short doesn't go on to the methods for few mixes and for many.
   if branched is not :undecided or max_branches < default_max_branches { return branched }
-  listed = listing.fill(lines, stock, demand)
-  if listed is :undecided { mixing.fill_by_halves(lines, stock, demand) } else { listed }
+  listed = plan_by_cuts.fill(lines, stock, demand)
+  if listed is :undecided { plan_by_pricing.fill_by_halves(lines, stock, demand) } else { listed }
 }
 
 fn fill_by_branching(
@@ -164,17 +165,17 @@ fn fill_by_branching(
   demand: Demand,
   max_branches: Int,
 ) -> Filling {
-  if lines.all(line => unmixed.is_exact(line)) {
-    return unmixed.fill(lines, stock, demand, max_branches)
+  if lines.all(line => plan_unmixed.is_exact(line)) {
+    return plan_unmixed.fill(lines, stock, demand, max_branches)
   }
 
   // Mixed lines are more work to pack, so an unmixed plan is taken if there plainly is one.
-  simple = unmixed.fill(lines, stock, demand, min(max_branches, branches_before_mixing))
+  simple = plan_unmixed.fill(lines, stock, demand, min(max_branches, branches_before_mixing))
   if simple is :filled(_) { return simple }
-  mixed = mixing.fill(lines, stock, demand, max_branches)
+  mixed = plan_by_pricing.fill(lines, stock, demand, max_branches)
   if mixed is not :undecided { return mixed }
 
   // That no unmixed plan exists says nothing about mixed ones.
-  longer = unmixed.fill(lines, stock, demand, max_branches)
+  longer = plan_unmixed.fill(lines, stock, demand, max_branches)
   if longer is :filled(_) { longer } else { :undecided }
 }

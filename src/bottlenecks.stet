@@ -2,7 +2,7 @@
 import ./allocation { Search }
 import ./fraction { Fraction }
 import ./kit { ItemId, Line }
-import ./unmixed
+import ./plan_unmixed
 
 const default_max_conflicts = 100
 
@@ -92,7 +92,7 @@ fn contested(lines: [Line], stock: [Fraction], households: Int) -> List<Line> {
       }
     }
 
-    unmixed.reach(line, spare).is_below(Fraction(households))
+    plan_unmixed.reach(line, spare).is_below(Fraction(households))
   })
 }
 

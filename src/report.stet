@@ -9,7 +9,7 @@ import ./layout { amount_text, cells, households_text, name_list, section }
 import ./lots { Days }
 import ./plan { Plan }
 import ./purchases { Offer, Purchase }
-import ./unmixed
+import ./plan_unmixed
 
 const steps_shown = 5
 
@@ -214,7 +214,7 @@ fn kit_section(depot: Depot, stock: [Fraction], max_branches: Int) -> Text {
 
 // One line may have stock for more households than an Int holds, though the whole kit doesn't.
 fn alone_text(line: Line, stock: [Fraction], max_branches: Int) -> Text {
-  reach = unmixed.reach(line, stock)
+  reach = plan_unmixed.reach(line, stock)
   if reach == line.ceiling(stock) { return reach.rounded_down(0) }
   unmixed_text = "at least {reach.rounded_down(0)}"
   count = allocation.count([line], stock, max_branches) catch allocation.TooManyHouseholds(_) {

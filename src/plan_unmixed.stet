@@ -1,4 +1,4 @@
-// Fills lines the simple way, in steps that fit evenly into one household's need. Then only each
+// Finds a plan the simple way, in steps that fit evenly into one household's need. Then only each
 // source's total matters, which makes for a small search and few kinds of kit to pack.
 import ./fraction { Fraction }
 import ./kit { ItemId, Line, Source }

@@ -1,10 +1,11 @@
-// Fills lines that have few enough mixes to list them all. With every mix in view, the solver can
-// use cuts, which it can't while mixes are still being added.
+// Finds a plan for lines that have few enough mixes to list them all. With every mix in view, the
+// solver can use cuts, which it can't while mixes are still being added.
 import ./fraction { Fraction }
 import ./kit { ItemId, Line, Source }
 import ./mix { Mix }
 import ./plan { Batch, Demand, Filling }
 import ./solver { Inequality, Unknown }
+import ./mix_one_by_one
 
 // For all the lines together. README.md gives this limit.
 const max_mixes = 500
@@ -16,7 +17,7 @@ data Column { line: Line, use: Use }
 pub fn fill(lines: [Line], stock: [Fraction], demand: Demand) -> Filling {
   var columns = List<Column>(), room = max_mixes
   for line in lines {
-    mixes = mix.all(line, stock, room) else return :undecided
+    mixes = mix_one_by_one.all(line, stock, room) else return :undecided
     room -= mixes.size
     for listed in mixes { columns.push(Column { line, use: :mixed(listed) }) }
     for source in line.sources {

@@ -1,13 +1,14 @@
-// Fills lines with any mix of their sources, by asking how many households get each mix. It starts
+// Finds a plan with any mix of sources, by asking how many households get each mix. It starts
 // with each line's own item, and adds only the mixes that the solver's prices say could help. The
 // answer is in fractions of households, so it's rounded down, and the last few are packed from
 // what's left. If they can't be, the search branches.
 import ./fraction { Fraction }
-import ./halves
+import ./mix_by_halves
 import ./kit { Line, Source }
 import ./mix { Budget, Mix, Prices }
 import ./plan { Batch, Demand, Filling }
 import ./solver { Inequality, Tableau, Unknown }
+import ./mix_one_by_one
 
 // For all the mixes of one search. An ordinary depot's take a few hundred tries.
 const max_tries = 100_000
@@ -221,8 +222,8 @@ fn Part.find_mix(
   known: [Mix] = [],
 ) -> Mix? {
   match @finder {
-    :one_by_one => mix.find(@line, stock, prices, edit budget, to_beat, known)
-    :by_halves => halves.find(@line, stock, prices, edit budget, to_beat, known)
+    :one_by_one => mix_one_by_one.find(@line, stock, prices, edit budget, to_beat, known)
+    :by_halves => mix_by_halves.find(@line, stock, prices, edit budget, to_beat, known)
   }
 }
 

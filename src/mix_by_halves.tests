@@ -1,3 +1,5 @@
+import ./mix_one_by_one
+
 type Quarters = Int where 1 <= it <= 60
 type Held = Int where 0 <= it <= 6
 type Price = Int where 0 <= it <= 9
@@ -21,7 +23,7 @@ test "it finds as cheap a mix as trying one after another does" (
 
   var budget = Budget { tries: 1_000_000 }
   found = find(line, stock, prices, edit budget) else {
-    expect mix.find(line, stock, prices, edit budget) is none
+    expect mix_one_by_one.find(line, stock, prices, edit budget) is none
     return
   }
 
@@ -34,7 +36,7 @@ test "it finds as cheap a mix as trying one after another does" (
 
   cost = Fraction(List.filled_by(5, at => counts[at] * bags[at].price).sum())
     .plus(found.gap.times(prices.gap))
-  expect mix.find(line, stock, prices, edit budget, cost) is none
+  expect mix_one_by_one.find(line, stock, prices, edit budget, cost) is none
   expect find(line, stock, prices, edit budget, cost) is none
   expect find(line, stock, prices, edit budget, none, [found]) != found and not budget.is_spent()
 }
