@@ -21,7 +21,7 @@ test "each line can be filled for its own number of households" (drawn: Sample, 
   set_time_limit(120s)
   sample = each(drawn, drawn.all_counted())
   demand = Map.of(sample.lines(), line => (line.item, Int(wanted[line.item])))
-  filling = meet(sample.lines(), sample.stock(), demand, default_max_branches)
+  filling = planner.propose(sample.lines(), sample.stock(), demand, full_effort)
   expect (filling is :filled(_)) == sample.can_pack_lines(sample.held(), demand.values())
 
   :filled(batches) = filling else return
@@ -166,14 +166,14 @@ test "a search that gives up doesn't call its count the most" {
     line.allow(3, :count, Fraction(1, 2))
   }
 
-  expect not count(lines, amounts([0, 0, 1, 4]), max_branches: 0).is_most
+  expect not count(lines, amounts([0, 0, 1, 4]), Effort.brief(0)).is_most
   counted = count(lines, amounts([0, 0, 1, 4]))
   expect counted.is_most and counted.plan.households == 2
 }
 
 test "nor does a search among mixes" {
   lines = [line_with_pieces(19, [15, 7])]
-  expect not count(lines, amounts([7, 6, 3]), max_branches: 0).is_most
+  expect not count(lines, amounts([7, 6, 3]), Effort.brief(0)).is_most
   counted = count(lines, amounts([7, 6, 3]))
   expect counted.is_most and counted.plan.households == 5
 }
@@ -184,8 +184,8 @@ test "a search that gives up counts no fewer than it would without mixing" {
   lines[1].allow(0, :count, Fraction(1, 3))
   lines[2].allow(3, :count, Fraction(1, 3))
   stock = amounts([4, 16, 3, 18])
-  expect bisect(lines, stock, 0, may_mix: true).plan.households == 2
-  counted = count(lines, stock, max_branches: 0)
+  expect bisect(lines, stock, Effort.brief(0)).plan.households == 2
+  counted = count(lines, stock, Effort.brief(0))
   expect counted.plan.households == 4 and not counted.is_most
 }
 
@@ -209,8 +209,8 @@ test "a search that gives up loses at most a household for each counted source o
   })
 
   // The longer search's plan has passed the check, so at least that many can be supplied.
-  reachable = count(sample.lines(), stock, max_branches: 200).plan.households
-  hasty = count(sample.lines(), stock, max_branches: each(0, 1)).plan.households
+  reachable = count(sample.lines(), stock, Effort.brief(200)).plan.households
+  hasty = count(sample.lines(), stock, Effort.brief(each(0, 1))).plan.households
   expect counted_sources.any(sources => reachable - hasty <= sources)
 }
 

@@ -3,6 +3,7 @@ import ./allocation { Search }
 import ./fraction { Fraction }
 import ./kit { ItemId, Line }
 import ./plan_unmixed
+import ./planner
 
 const default_max_conflicts = 100
 
@@ -36,7 +37,7 @@ fn Findings.explore(
   households: Int,
   edit search: Search,
 ) {
-  for group in allocation.groups(lines) {
+  for group in planner.groups(lines) {
     if @names_all(group) or not @explored.add(items_of(group)) { continue }
     if search.can_fill(group, stock, households) { continue }
 

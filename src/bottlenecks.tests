@@ -1,5 +1,6 @@
 import random
 import ./model { Sample }
+import ./planner { Effort }
 
 fn amounts(numbers: [Int]) -> List<Fraction> { numbers.map(number => Fraction(number)) }
 
@@ -124,7 +125,7 @@ test "a search that gives up says so, and the lines that it doesn't name can be 
   sample = each(drawn, drawn.all_counted())
   held = sample.held()
   most = sample.most([0, 1, 2], held)
-  var search = Search(max_branches: each(0, 1))
+  var search = Search(Effort.brief(each(0, 1)))
   named = limiting(sample.lines(), sample.stock(), most + 1, edit search)
 
   rest = [0, 1, 2].filter(line => not named.has(line))
@@ -135,7 +136,7 @@ test "a search that gives up says so, and the lines that it doesn't name can be 
 test "a line that the search gave up on is named, though it may not limit" {
   // Either line could take 2 of one substitute or 1 of the other, and an odd piece makes the search
   // branch.
-  var lines = plain_lines(3), hasty = Search(max_branches: 0)
+  var lines = plain_lines(3), hasty = Search(Effort.brief(0))
   for at in 0..2 {
     lines[at] = Line(at, :count, Fraction(2))
     lines[at].allow(3, :count, Fraction(1))

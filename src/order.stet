@@ -1,9 +1,9 @@
 // Chooses the mixes for an order, so that what's left still supplies the rest of the count. It
 // starts from the count's plan, and moves households from that into the order.
-import ./allocation
 import ./fraction { Fraction }
 import ./kit { ItemId, Line, Source }
 import ./plan { Batch, Demand, Plan, same_demand, total_taken }
+import ./planner { Effort, full_effort }
 import ./rational
 
 // Leaning takes many searches, and one that gives up only costs the order a few more substitutes.
@@ -33,7 +33,7 @@ pub fn choose(
   stock: [Fraction],
   counted: Plan,
   households: Int,
-  max_branches: Int = allocation.default_max_branches,
+  effort: Effort = full_effort,
   preferred: ItemId? = none,
 ) -> Order {
   require 1 <= households <= counted.households
@@ -43,8 +43,8 @@ pub fn choose(
 
   var chosen = List<Batch>()
   var rest = Plan { households: counted.households - households, batches: [] }
-  for group in allocation.groups(lines) {
-    split = split_group(group, stock, counted, households, max_branches, preferred)
+  for group in planner.groups(lines) {
+    split = split_group(group, stock, counted, households, effort, preferred)
     chosen.extend(split.settled + split.packed)
     rest.batches.extend(split.rest)
   }
@@ -61,7 +61,7 @@ pub fn Order.sparing(
   spared: [Fraction],
   lines: [Line],
   stock: [Fraction],
-  max_branches: Int,
+  effort: Effort,
   preferred: ItemId?,
 ) -> Order? {
   claim if result is some(other) {
@@ -73,9 +73,8 @@ pub fn Order.sparing(
   households = @packed.households + @rest.households
   less = without(stock, spared)
   :filled(batches) =
-    allocation.meet(lines, less, same_demand(lines, households), max_branches) else return none
-  other =
-    choose(lines, less, Plan { households, batches }, @packed.households, max_branches, preferred)
+    planner.propose(lines, less, same_demand(lines, households), effort) else return none
+  other = choose(lines, less, Plan { households, batches }, @packed.households, effort, preferred)
   if preferred is some(item) and other.kits_of(item, lines) < @kits_of(item, lines) { return none }
   checked(lines, stock, other.packed, other.rest)
 }
@@ -166,7 +165,7 @@ fn split_group(
   stock: [Fraction],
   counted: Plan,
   households: Int,
-  max_branches: Int,
+  effort: Effort,
   preferred: ItemId?,
 ) -> Split {
   var split = Split {
@@ -177,18 +176,15 @@ fn split_group(
     rest: lines.flat_map(line => listed(line, counted.batches)),
   }
 
-  if preferred is some(item) { split.settle_preferred(item, max_branches) }
+  if preferred is some(item) { split.settle_preferred(item, effort) }
 
   // The next two steps go for kits that have just their own item.
   for line in lines { split.take_from_rest(line, only: line.item) }
   own = lines.map(line => Batch.of_own_item(line, split.waiting[line.item]))
-  if own.all(batch => batch.households == 0) or split.try_to_pack(own, max_branches) {
-    return split
-  }
+  if own.all(batch => batch.households == 0) or split.try_to_pack(own, effort) { return split }
 
-  for line in lines {
-    split.pack_most(line, line.sources[0], min(max_branches, branches_to_lean))
-  }
+  leaning = Effort.brief(min(effort.max_branches, branches_to_lean))
+  for line in lines { split.pack_most(line, line.sources[0], leaning) }
 
   for line in lines { split.take_from_rest(line) }
   split.use_spare_stock()
@@ -209,37 +205,37 @@ fn Split.pack(edit self, batch: Batch) {
 }
 
 // Packs these batches only if a new plan is found for the rest.
-fn Split.try_to_pack(edit self, batches: [Batch], max_branches: Int) -> Bool {
+fn Split.try_to_pack(edit self, batches: [Batch], effort: Effort) -> Bool {
   var after = copy self
   for batch in batches { after.pack(batch) }
   if after.shelf.any(held => held.is_negative()) { return false }
 
   demand = Map.of(@lines, line => (line.item, after.waiting[line.item] + @staying))
-  :filled(rest) = allocation.meet(@lines, after.shelf, demand, max_branches) else return false
+  :filled(rest) = planner.propose(@lines, after.shelf, demand, effort) else return false
   after.rest = @lines.flat_map(line => listed(line, rest))
   self = after
   true
 }
 
 // Each line that the item stands in for takes all the kits of it that it can, before the next.
-fn Split.settle_preferred(edit self, item: ItemId, max_branches: Int) {
+fn Split.settle_preferred(edit self, item: ItemId, effort: Effort) {
   for line in copy @lines {
     source = line.substitute(item) else continue
     @take_from_rest(line, only: item)
-    @pack_most(line, source, max_branches)
+    @pack_most(line, source, effort)
   }
 
   @settled = replace(edit @packed, [])
 }
 
 // Gives as many of the line's waiting kits as it can their whole line from the source.
-fn Split.pack_most(edit self, line: Line, source: Source, max_branches: Int) {
+fn Split.pack_most(edit self, line: Line, source: Source, effort: Effort) {
   shares = @shelf[source.item].over(line.full_share(source)).floor()
   var most =
     shares.min(Fraction(@waiting[line.item])).to_int() else panic("it's no more than are waiting")
   var attempt = most
   while attempt > 0 {
-    is_packed = @try_to_pack([Batch.of_source(line, source, attempt)], max_branches)
+    is_packed = @try_to_pack([Batch.of_source(line, source, attempt)], effort)
     most = if is_packed { most - attempt } else { attempt - 1 }
     attempt = most.ceil_div(2)
   }

@@ -1,3 +1,4 @@
+import ./allocation
 import ./model { Alone, Sample }
 
 fn amounts(numbers: [Int]) -> List<Fraction> { numbers.map(number => Fraction(number)) }
@@ -120,11 +121,11 @@ test "an order is still made if every search gives up" (drawn: Sample, portions:
   set_time_limit(120s)
   sample = each(drawn, drawn.all_counted())
   stock = List.filled_by(4, item => sample.amount(item, portions[item]))
-  counted = allocation.count(sample.lines(), stock, max_branches: 0).plan
+  counted = allocation.count(sample.lines(), stock, Effort.brief(0)).plan
   if counted.households == 0 { return }
   households = each(1, counted.households.ceil_div(2), counted.households)
   preferred: ItemId? = each(none, 0, 3)
-  order = choose(sample.lines(), stock, counted, households, max_branches: 0, preferred: preferred)
+  order = choose(sample.lines(), stock, counted, households, Effort.brief(0), preferred)
   expect order.packed.households == households
 }
 

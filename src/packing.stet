@@ -9,6 +9,7 @@ import ./leftover
 import ./lots { Days }
 import ./order { Order }
 import ./plan { Plan, total_taken }
+import ./planner { Effort, full_effort }
 import ./pulls { Pull }
 
 pub type Households = Int where it >= 1
@@ -18,7 +19,7 @@ pub data Request {
   min_days: Days,
   households: Households,
   preferred: ItemId? = none,  // a substitute to use up first
-  max_branches: Int = allocation.default_max_branches,
+  effort: Effort = full_effort,
 }
 
 // The count is below the order's households.
@@ -60,18 +61,18 @@ pub fn prepare(depot: Depot, request: Request) -> Packing {
     }
   }
 
-  Request { day, min_days, households, preferred, max_branches } = request
+  Request { day, min_days, households, preferred, effort } = request
   stock = depot.usable(day, min_days)
-  count = allocation.count(depot.lines, stock, max_branches)
+  count = allocation.count(depot.lines, stock, effort)
   if count.plan.households < households { fail TooFew { count } }
 
-  first = order.choose(depot.lines, stock, count.plan, households, max_branches, preferred)
+  first = order.choose(depot.lines, stock, count.plan, households, effort, preferred)
   chosen = with_room_to_round(first, depot, stock, request)
 
   // If what's left could supply more than the rest, the whole stock could have beaten the count.
   var afterwards = Count { plan: chosen.rest, is_most: count.is_most }
   if not count.is_most {
-    fresh = allocation.count(depot.lines, chosen.left, max_branches)
+    fresh = allocation.count(depot.lines, chosen.left, effort)
     if fresh.plan.households >= chosen.rest.households { afterwards = fresh }
   }
 
@@ -96,7 +97,7 @@ fn with_room_to_round(first: Order, depot: Depot, stock: [Fraction], request: Re
   claim result.rest.households == first.rest.households
 
   var chosen = copy first, spared = List.filled(stock.size, Fraction(0))
-  var search = allocation.Search(request.max_branches)
+  var search = allocation.Search(request.effort)
   loop {
     lost = pulls_for(chosen.packed, depot, request).map(drawn => {
       is_rounded =
@@ -111,7 +112,7 @@ fn with_room_to_round(first: Order, depot: Depot, stock: [Fraction], request: Re
     }
 
     spared = more
-    chosen = chosen.sparing(spared, depot.lines, stock, request.max_branches, request.preferred)
+    chosen = chosen.sparing(spared, depot.lines, stock, request.effort, request.preferred)
       else return chosen
   }
 }
@@ -161,7 +162,7 @@ fn Packing.saved_with(
     }
   }
 
-  count = allocation.count(next.lines, usable, request.max_branches)
+  count = allocation.count(next.lines, usable, request.effort)
   is_lower = count.plan.households < @afterwards.plan.households
   Saved { stock, lower_count: if is_lower { count } else { none } }
 }

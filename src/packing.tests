@@ -280,11 +280,12 @@ test "after a count that isn't certain, what's left is counted afresh" {
   }
 
   // The stock supplies 5, but a hasty search finds at least 4.
-  expect rows.printed(Request { ..request(5), max_branches: 0 }) fails TooFew {
+  expect rows.printed(Request { ..request(5), effort: Effort.brief(0) }) fails TooFew {
     count: Count { is_most: false, .. },
   }
 
-  expect rows.printed(Request { ..request(1), max_branches: 0 }).ends_with("supply 3 households.\n")
+  expect rows.printed(Request { ..request(1), effort: Effort.brief(0) })
+    .ends_with("supply 3 households.\n")
 }
 
 test "the last line says so if what's left is still too tangled" {
@@ -300,11 +301,11 @@ test "the last line says so if what's left is still too tangled" {
   }
 
   // The stock supplies 10, but a hasty search finds at least 8.
-  expect rows.printed(Request { ..request(9), max_branches: 0 }) fails TooFew {
+  expect rows.printed(Request { ..request(9), effort: Effort.brief(0) }) fails TooFew {
     count: Count { plan: Plan { households: 8, .. }, is_most: false },
   }
 
-  expect rows.printed(Request { ..request(1), max_branches: 0 })
+  expect rows.printed(Request { ..request(1), effort: Effort.brief(0) })
     .ends_with("supply at least 7 households.\n")
   expect rows.printed(request(1)).ends_with("supply 9 households.\n")
 }

@@ -3,9 +3,9 @@
 import ./fraction { Fraction }
 import ./kit { ItemId, Line, Source }
 import ./mix { Mix }
+import ./mix_one_by_one
 import ./plan { Batch, Demand, Filling }
 import ./solver { Inequality, Unknown }
-import ./mix_one_by_one
 
 // For all the lines together. README.md gives this limit.
 const max_mixes = 500

@@ -3,12 +3,12 @@
 // answer is in fractions of households, so it's rounded down, and the last few are packed from
 // what's left. If they can't be, the search branches.
 import ./fraction { Fraction }
-import ./mix_by_halves
 import ./kit { Line, Source }
 import ./mix { Budget, Mix, Prices }
+import ./mix_by_halves
+import ./mix_one_by_one
 import ./plan { Batch, Demand, Filling }
 import ./solver { Inequality, Tableau, Unknown }
-import ./mix_one_by_one
 
 // For all the mixes of one search. An ordinary depot's take a few hundred tries.
 const max_tries = 100_000
@@ -42,9 +42,28 @@ data Node { tableau: Tableau, parts: List<Part>, size_totals: List<Int> }
 
 type Dealing = dealt(List<Batch>) | stuck(part: Int)
 
-pub fn fill(lines: [Line], stock: [Fraction], demand: Demand, max_branches: Int) -> Filling {
-  filling = search(lines, stock, demand, :one_by_one, max_branches, max_tries)
-  if filling is :undecided { fill_by_rounding(lines, stock, demand) } else { filling }
+// Of these three ways, only this one can show that there's no plan.
+pub fn fill_by_branching(
+  lines: [Line],
+  stock: [Fraction],
+  demand: Demand,
+  max_branches: Int,
+) -> Filling {
+  search(lines, stock, demand, :one_by_one, max_branches, max_tries)
+}
+
+// Rounding costs a line no more than one household for each of its counted sources, so this asks
+// for that many more. It misses tight plans, but the branching can lose its way where there are
+// many.
+pub fn fill_by_rounding(lines: [Line], stock: [Fraction], demand: Demand) -> Filling {
+  with_room = lines.map(line => {
+    Fraction(demand[line.item]).plus(Fraction(line.sources.count(source => source.is_counted)))
+  })
+
+  var node = Node(lines, stock, with_room, :one_by_one), budget = Budget { tries: max_tries }
+  if not node.make_feasible(stock, edit budget) { return :undecided }
+  :dealt(batches) = node.deal(stock, demand, edit budget) else return :undecided
+  :filled(batches)
 }
 
 // This finds tight plans for lines with many sizes of piece, but can't rule a plan out.
@@ -94,20 +113,6 @@ fn search(
   }
 
   :undecided
-}
-
-// Rounding costs a line no more than one household for each of its counted sources, so this asks
-// for that many more. It misses tight plans, but the branching can lose its way where there are
-// many.
-fn fill_by_rounding(lines: [Line], stock: [Fraction], demand: Demand) -> Filling {
-  with_room = lines.map(line => {
-    Fraction(demand[line.item]).plus(Fraction(line.sources.count(source => source.is_counted)))
-  })
-
-  var node = Node(lines, stock, with_room, :one_by_one), budget = Budget { tries: max_tries }
-  if not node.make_feasible(stock, edit budget) { return :undecided }
-  :dealt(batches) = node.deal(stock, demand, edit budget) else return :undecided
-  :filled(batches)
 }
 
 fn all_sources(lines: [Line]) -> List<Source> { lines.flat_map(line => line.sources) }

@@ -4,6 +4,7 @@ import ./bottlenecks
 import ./fraction { Fraction }
 import ./kit { ItemId, Line }
 import ./plan { can_supply }
+import ./planner
 import ./rational { Rational }
 
 // A kit item that may be bought, in whole packs.
@@ -67,7 +68,7 @@ pub fn shopping_list(
   claim is_enough(result, lines, stock, households)
 
   var list = List<Purchase>()
-  for group in allocation.groups(lines) {
+  for group in planner.groups(lines) {
     if not search.can_fill(group, stock, households) {
       list.extend(list_for_group(group, stock, offers, households, edit search))
     }
@@ -170,7 +171,7 @@ pub fn steps(
 
   var found = List<Step>(), unbought = copy lines, households = current
   while found.size < max_steps {
-    unbought = allocation.groups(unbought)
+    unbought = planner.groups(unbought)
       .flat_map(group => fillable_part(group, stock, households + 1, edit search))
     if unbought.is_empty() { break }
 

@@ -1,4 +1,5 @@
 import ./model { Sample }
+import ./planner { Effort }
 
 type PackSize = Int where 1 <= it <= 3
 type Target = Int where 1 <= it <= 4
@@ -112,7 +113,7 @@ test "a search that gives up says so, and its list is still enough" (
   sample = each(drawn, drawn.all_counted())
   sizes = pack_sizes.map(size => Int(size))
   on_offer = offers_in_portions(sample, sizes)
-  var search = Search(max_branches: each(0, 1))
+  var search = Search(Effort.brief(each(0, 1)))
   list = shopping_list(sample.lines(), sample.stock(), on_offer, target, edit search)
 
   expect sample.can_pack(model.held_after(sample.held(), sizes, packs(list)), target)
@@ -128,7 +129,7 @@ test "a search that gives up says so, and each step is still reached" (
   sample = each(drawn, drawn.all_counted()).with_small_needs()
   sizes = pack_sizes.map(size => Int(size))
   on_offer = offers_in_portions(sample, sizes)
-  var search = Search(max_branches: each(0, 1))
+  var search = Search(Effort.brief(each(0, 1)))
   current = search.most(sample.lines(), sample.stock())
   found = steps(sample.lines(), sample.stock(), on_offer, current, 9, edit search)
 
@@ -160,7 +161,7 @@ fn tangled_lines() -> List<Line> {
 
 test "a search that gives up may buy what isn't needed" {
   stock = amounts([0, 0, 1, 4])
-  var hasty = Search(max_branches: 0)
+  var hasty = Search(Effort.brief(0))
   expect list_in_full(tangled_lines(), stock, offers([1, 1]), 2).is_empty()
   expect packs(shopping_list(tangled_lines(), stock, offers([1, 1]), 2, edit hasty))
     == [(0, 3), (1, 4)]

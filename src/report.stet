@@ -8,8 +8,9 @@ import ./kit { Line }
 import ./layout { amount_text, cells, households_text, name_list, section }
 import ./lots { Days }
 import ./plan { Plan }
-import ./purchases { Offer, Purchase }
 import ./plan_unmixed
+import ./planner { Effort, full_effort }
+import ./purchases { Offer, Purchase }
 
 const steps_shown = 5
 
@@ -21,7 +22,7 @@ pub data Request {
   min_days: Days,
   months: Months,
   target: Target? = none,
-  max_branches: Int = allocation.default_max_branches,
+  effort: Effort = full_effort,
 }
 
 pub type PastTheCalendar {}
@@ -52,8 +53,8 @@ pub fn write(depot: Depot, request: Request) -> Text {
   }
 
   stock = depot.usable(request.day, request.min_days)
-  count = allocation.count(depot.lines, stock, request.max_branches)
-  var search = Search(request.max_branches)
+  count = allocation.count(depot.lines, stock, request.effort)
+  var search = Search(request.effort)
   sections: List<Text> = [
     headline(request.day, count)
       + "Limited by: {limiting_text(depot, stock, count, edit search)}\n",
@@ -64,7 +65,7 @@ pub fn write(depot: Depot, request: Request) -> Text {
       steps_section(depot, stock, count, edit search)
     },
     doubt_section(search),
-    kit_section(depot, stock, request.max_branches),
+    kit_section(depot, stock, request.effort),
     substitutes_section(depot, count),
     stock_section(depot, request),
   ]
@@ -103,7 +104,7 @@ fn projection_section(depot: Depot, request: Request, edit search: Search) -> Te
     day = request.day.plus_months(month) else panic("the last month is in the calendar")
     stock = depot.usable(day, request.min_days)
     if month == 0 or stock != previous {
-      count = allocation.count(depot.lines, stock, request.max_branches)
+      count = allocation.count(depot.lines, stock, request.effort)
       limits = limiting_text(depot, stock, count, edit search)
     }
 
@@ -192,7 +193,7 @@ fn doubt_section(search: Search) -> Text {
     + "Each purchase list is enough, but a smaller one might do.\n"
 }
 
-fn kit_section(depot: Depot, stock: [Fraction], max_branches: Int) -> Text {
+fn kit_section(depot: Depot, stock: [Fraction], effort: Effort) -> Text {
   rows = depot.lines.map(line => {
     item = depot.items[line.item]
     cells([
@@ -200,7 +201,7 @@ fn kit_section(depot: Depot, stock: [Fraction], max_branches: Int) -> Text {
       line.need.over(item.unit.size).rounded_down(6),
       item.unit.name,
       stock[line.item].over(line.need).rounded_down(0),
-      alone_text(line, stock, max_branches),
+      alone_text(line, stock, effort),
     ])
   })
 
@@ -213,11 +214,11 @@ fn kit_section(depot: Depot, stock: [Fraction], max_branches: Int) -> Text {
 }
 
 // One line may have stock for more households than an Int holds, though the whole kit doesn't.
-fn alone_text(line: Line, stock: [Fraction], max_branches: Int) -> Text {
+fn alone_text(line: Line, stock: [Fraction], effort: Effort) -> Text {
   reach = plan_unmixed.reach(line, stock)
   if reach == line.ceiling(stock) { return reach.rounded_down(0) }
   unmixed_text = "at least {reach.rounded_down(0)}"
-  count = allocation.count([line], stock, max_branches) catch allocation.TooManyHouseholds(_) {
+  count = allocation.count([line], stock, effort) catch allocation.TooManyHouseholds(_) {
     return unmixed_text
   }
 
@@ -227,7 +228,7 @@ fn alone_text(line: Line, stock: [Fraction], max_branches: Int) -> Text {
 fn substitutes_section(depot: Depot, count: Count) -> Text {
   // Lines that share stock are listed together.
   var rows = List<List<Text>>()
-  for line in allocation.groups(depot.lines).flat_map(group => group) {
+  for line in planner.groups(depot.lines).flat_map(group => group) {
     for source in line.sources[1..] {
       total = count.plan.total(line.item, source)
       if total.amount.is_zero() { continue }
@@ -252,7 +253,7 @@ fn handout_cells(item: Item, amount: Fraction, share: Fraction) -> List<Text> {
 }
 
 fn stock_section(depot: Depot, request: Request) -> Text {
-  Request { day, min_days, months: _, target: _, max_branches: _ } = request
+  Request { day, min_days, months: _, target: _, effort: _ } = request
   columns = [
     depot.usable(day, min_days),
     depot.totals(day, min_days, lot => lot.reserved),

@@ -119,7 +119,7 @@ fn tangled_depot(sheets: Int, tarps: Int, pots: Int) -> Depot {
 const doubt = "The substitutes are too tangled to be sure of the limiting items."
 
 test "a count that's certain doesn't hide a doubt about what limits it" {
-  hasty = write(tangled_depot(1, 2, 0), Request { ..request(), max_branches: 0 })
+  hasty = write(tangled_depot(1, 2, 0), Request { ..request(), effort: Effort.brief(0) })
   expect hasty.starts_with(
     "On 2027-01-08 the depot can fully supply 0 households.\nLimited by: Blanket, Mat, Pot\n"
   )
@@ -130,7 +130,7 @@ test "a count that's certain doesn't hide a doubt about what limits it" {
 }
 
 test "each month's count says so if the search gave up" {
-  hasty = write(tangled_depot(1, 6, 9), Request { ..request(), months: 1, max_branches: 0 })
+  hasty = write(tangled_depot(1, 6, 9), Request { ..request(), months: 1, effort: Effort.brief(0) })
   expect hasty.contains("2027-02-08  at least 1  Blanket, Mat\n") and hasty.contains(doubt)
 }
 
@@ -141,10 +141,10 @@ test "nothing is bought for fewer households than were counted, though their sea
     ["Bowl,2,each,Cup,1,each", "Pot,2,each,Bowl,1,each"],
   )
 
-  var search = Search(max_branches: 0)
+  var search = Search(Effort.brief(0))
   expect not search.can_fill(depot.lines, depot.usable(request().day, 30), 5)
 
-  hasty = write(depot, Request { ..request(), target: 5, max_branches: 0 })
+  hasty = write(depot, Request { ..request(), target: 5, effort: Effort.brief(0) })
   expect hasty.contains("fully supply 6 households.")
   expect hasty.contains("Nothing has to be bought to supply 5 households.")
 }
@@ -156,7 +156,7 @@ test "nothing is bought for a target that the stock meets, though the count gave
     ["Pot,2,each,Cup,1,each", "Bowl,3,each,Pot,1,each"],
   )
 
-  hasty = write(depot, Request { ..request(), target: 3, max_branches: 0 })
+  hasty = write(depot, Request { ..request(), target: 3, effort: Effort.brief(0) })
   expect hasty.contains("fully supply at least 1 household.")
   expect hasty.contains("Nothing has to be bought to supply 3 households.")
 }
@@ -174,7 +174,7 @@ test "what a line could serve alone says so if the search gave up" {
     ["Cup,15,each,Jug,1,each", "Cup,7,each,Bowl,1,each"],
   )
 
-  expect first_alone(write(depot, Request { ..request(), max_branches: 0 })) == "at least 4"
+  expect first_alone(write(depot, Request { ..request(), effort: Effort.brief(0) })) == "at least 4"
   expect first_alone(write(depot, request())) == "5"
 }
 
