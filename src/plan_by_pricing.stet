@@ -23,18 +23,16 @@ type Finder = one_by_one | by_halves
 // The unknown is how many households get the mix.
 data Column { unknown: Int, mix: Mix }
 
-// A line's part of the problem. It has an unknown for the total that it takes of each source,
-// starting at `first_total`. Its inequalities, starting at `first_rule`, say that:
-// - its mixes serve every household
-// - their gaps come to no more than its loose totals fill
-// - their pieces come to no more than the total, for each source
-data Part {
-  line: Line,
-  first_total: Int,
-  first_rule: Int,
-  finder: Finder,
-  columns: List<Column> = [],
+// Where a line's inequalities are among all of them.
+data Rules {
+  everyone_is_served: Int,     // its mixes serve every household
+  gaps_are_filled: Int,        // their gaps come to no more than its loose totals fill
+  pieces_are_held: List<Int>,  // their pieces come to no more than the total, for each source
 }
+
+// A line's part of the problem. It has an unknown for the total that it takes of each source,
+// starting at `first_total`.
+data Part { line: Line, first_total: Int, rules: Rules, finder: Finder, columns: List<Column> = [] }
 
 // `size_totals` has a variable for each line and size of piece that another line may want too: how
 // many pieces of that size the line takes, from all of its sources.
@@ -148,20 +146,14 @@ fn Node.new(lines: [Line], stock: [Fraction], households: [Fraction], finder: Fi
   blank = Inequality { weights: sources.map(_ => Fraction(0)), limit: Fraction(0) }
   var unknowns = List<Unknown>(), rules = List<Inequality>(), parts = List<Part>()
   for at, line in lines {
-    part = Part { line, first_total: unknowns.size, first_rule: rules.size, finder }
-    rules.grow_by(2 + line.sources.size, blank)
-    rules[part.first_rule].limit = households[at].negated()
-    for index, source in line.sources {
-      fills = Fraction(1).over(source.rate)
-      unknowns.push(Unknown { cost: line.cost(source, fills), is_whole: source.is_counted })
-      if source.is_counted {
-        rules[part.first_rule + 2 + index].weights[part.first_total + index] = Fraction(-1)
-      } else {
-        rules[part.first_rule + 1].weights[part.first_total + index] = fills.negated()
-      }
-    }
+    first_total = unknowns.size
+    unknowns.extend(line.sources.map(source => Unknown {
+      cost: line.cost(source, Fraction(1).over(source.rate)),
+      is_whole: source.is_counted,
+    }))
 
-    parts.push(part)
+    added = add_rules(edit rules, line, households[at], first_total, blank)
+    parts.push(Part { line, first_total, rules: added, finder })
   }
 
   for item in Set.of(sources.map(source => source.item)) {
@@ -182,9 +174,42 @@ fn Node.new(lines: [Line], stock: [Fraction], households: [Fraction], finder: Fi
   node
 }
 
+// Adds a line's inequalities, with weights for its totals. Each mix brings its own, in Node.add.
+fn add_rules(
+  edit rules: List<Inequality>,
+  line: Line,
+  households: Fraction,
+  first_total: Int,
+  blank: Inequality,
+) -> Rules {
+  var gaps = copy blank, pieces = List.filled(line.sources.size, blank)
+  for at, source in line.sources {
+    if source.is_counted {
+      pieces[at].weights[first_total + at] = Fraction(-1)
+    } else {
+      gaps.weights[first_total + at] = Fraction(-1).over(source.rate)
+    }
+  }
+
+  Rules {
+    everyone_is_served: add_rule(edit rules, Inequality { ..blank, limit: households.negated() }),
+    gaps_are_filled: add_rule(edit rules, gaps),
+    pieces_are_held: pieces.map(rule => add_rule(edit rules, rule)),
+  }
+}
+
+// Returns where it was put.
+fn add_rule(edit rules: List<Inequality>, take rule: Inequality) -> Int {
+  rules.push(rule)
+  rules.size - 1
+}
+
 fn Node.add(edit self, part: Int, added: Mix) {
-  weights =
-    List.filled(@parts[part].first_rule, Fraction(0)) + [Fraction(-1), added.gap] + added.pieces
+  rules = @parts[part].rules
+  var weights = List.filled(@tableau.inequality_count(), Fraction(0))
+  weights[rules.everyone_is_served] = Fraction(-1)
+  weights[rules.gaps_are_filled] = added.gap
+  for source, rule in rules.pieces_are_held { weights[rule] = added.pieces[source] }
   @parts[part].columns.push(Column { unknown: @tableau.add_unknown(weights), mix: added })
 }
 
@@ -208,11 +233,11 @@ fn Node.make_feasible(edit self, stock: [Fraction], edit budget: Budget) -> Bool
 // Finds a new mix that costs less than serving a household is worth. `prices` has one for each
 // inequality.
 fn Part.helpful_mix(self, prices: [Fraction], stock: [Fraction], edit budget: Budget) -> Mix? {
-  worth = prices[@first_rule]
+  worth = prices[@rules.everyone_is_served]
   if worth.is_zero() { return none }
   own_prices = Prices {
-    gap: prices[@first_rule + 1],
-    pieces: prices[@first_rule + 2..].first_items(@line.sources.size),
+    gap: prices[@rules.gaps_are_filled],
+    pieces: @rules.pieces_are_held.map(rule => prices[rule]),
   }
 
   @find_mix(stock, own_prices, edit budget, worth, @columns.map(column => column.mix))

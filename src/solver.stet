@@ -164,6 +164,9 @@ pub fn Tableau.new(unknowns: [Unknown], inequalities: [Inequality]) -> Tableau {
   }
 }
 
+// Those that it was made with, and not any that a branch or a cut has added.
+pub fn Tableau.inequality_count(self) -> Size { @slacks.size }
+
 pub fn Tableau.value_of(self, unknown: Int) -> Fraction {
   @rows.first_where(row => row.variable == unknown)?.value else Fraction(0)
 }
