@@ -7,7 +7,7 @@ import ./kit { ItemId, Line }
 import ./layout { cells, households_text, order_text, section }
 import ./leftover
 import ./lots { Days }
-import ./order { Order }
+import ./split { Split }
 import ./plan { Plan, total_taken }
 import ./planner { Effort, full_effort }
 import ./pulls { Pull }
@@ -26,7 +26,7 @@ pub data Request {
 pub data TooFew { count: Count }
 
 // `pulls` has a list for each item. `afterwards` is the count of what's left.
-pub data Packing { order: Order, pulls: List<List<Pull>>, afterwards: Count }
+pub data Packing { split: Split, pulls: List<List<Pull>>, afterwards: Count }
 
 // What's pulled of each item is exactly what goes into the kits.
 spec fn supply_the_kits(drawn: [List<Pull>], packed: Plan, depot: Depot, request: Request) -> Bool {
@@ -38,26 +38,26 @@ spec fn supply_the_kits(drawn: [List<Pull>], packed: Plan, depot: Depot, request
 
 pub fn prepare(depot: Depot, request: Request) -> Packing {
   claim if succeeds {
-    result.order.packed.households == request.households and any stock: List<Fraction> {
+    result.split.packed.households == request.households and any stock: List<Fraction> {
       depot.is_good_stock(stock, request.day, request.min_days)
-        and result.order.keeps_the_rules(depot.lines, stock)
+        and result.split.keeps_the_rules(depot.lines, stock)
     }
   }
 
   claim if succeeds {
-    supply_the_kits(result.pulls, result.order.packed, depot, request)
+    supply_the_kits(result.pulls, result.split.packed, depot, request)
   }
 
   // The count for afterwards can be packed from what's left, and is no lower than the rest.
   claim if succeeds {
-    result.afterwards.plan.keeps_the_rules(depot.lines, result.order.left)
-      and result.afterwards.plan.households >= result.order.rest.households
+    result.afterwards.plan.keeps_the_rules(depot.lines, result.split.left)
+      and result.afterwards.plan.households >= result.split.rest.households
   }
 
   claim if succeeds {
     any count: Count {
       allocation.count returned count
-        and result.order.rest.households == count.plan.households - request.households
+        and result.split.rest.households == count.plan.households - request.households
     }
   }
 
@@ -66,7 +66,7 @@ pub fn prepare(depot: Depot, request: Request) -> Packing {
   count = allocation.count(depot.lines, stock, effort)
   if count.plan.households < households { fail TooFew { count } }
 
-  first = order.choose(depot.lines, stock, count.plan, households, effort, preferred)
+  first = split.choose(depot.lines, stock, count.plan, households, effort, preferred)
   chosen = with_room_to_round(first, depot, stock, request)
 
   // If what's left could supply more than the rest, the whole stock could have beaten the count.
@@ -76,7 +76,7 @@ pub fn prepare(depot: Depot, request: Request) -> Packing {
     if fresh.plan.households >= chosen.rest.households { afterwards = fresh }
   }
 
-  Packing { order: chosen, pulls: pulls_for(chosen.packed, depot, request), afterwards }
+  Packing { split: chosen, pulls: pulls_for(chosen.packed, depot, request), afterwards }
 }
 
 fn pulls_for(packed: Plan, depot: Depot, request: Request) -> List<List<Pull>> {
@@ -90,7 +90,7 @@ fn pulls_for(packed: Plan, depot: Depot, request: Request) -> List<List<Pull>> {
 // Leaning can leave the rest just what it needs of an item, to a third of a gram that stock.csv
 // can't hold. Then the order is chosen again, with a crumb of that item to spare. That's done
 // whether or not the stock is saved, so that the order is the same either way.
-fn with_room_to_round(first: Order, depot: Depot, stock: [Fraction], request: Request) -> Order {
+fn with_room_to_round(first: Split, depot: Depot, stock: [Fraction], request: Request) -> Split {
   proved require first.keeps_the_rules(depot.lines, stock)
   claim result.keeps_the_rules(depot.lines, stock)
   claim result.packed.households == first.packed.households
@@ -107,7 +107,7 @@ fn with_room_to_round(first: Order, depot: Depot, stock: [Fraction], request: Re
 
     more = List.filled_by(stock.size, item => spared[item].max(lost[item]))
     if more == spared { return chosen }
-    if search.can_fill(depot.lines, order.without(chosen.left, lost), chosen.rest.households) {
+    if search.can_fill(depot.lines, split.without(chosen.left, lost), chosen.rest.households) {
       return chosen
     }
 
@@ -155,7 +155,7 @@ fn Packing.saved_with(
   stock = leftover.stock_file(files.stock, depot.holdings, @pulls, rounding)
   next = Depot(Files { ..files, stock }) catch _ { panic("the saved stock can be read") }
   usable = next.usable(request.day, request.min_days)
-  for item, left in @order.left {
+  for item, left in @split.left {
     lost = left.minus(usable[item])
     if lost.is_negative() or not lost.is_below(leftover.crumb()) {
       panic("the saved stock is what's left, to 6 places")
@@ -173,9 +173,9 @@ pub fn supply_text(count: Count) -> Text {
 
 pub fn Packing.write(self, depot: Depot, day: time.Date) -> Text {
   sections: List<Text> = [
-    "Packing order for {households_text(@order.packed.households)} on {day}\n",
+    "Packing order for {households_text(@split.packed.households)} on {day}\n",
     @pull_section(depot),
-    kits_section(depot, @order.packed),
+    kits_section(depot, @split.packed),
     "Afterwards the depot can fully supply {supply_text(@afterwards)}.\n",
   ]
 
@@ -185,7 +185,7 @@ pub fn Packing.write(self, depot: Depot, day: time.Date) -> Text {
 fn Packing.pull_section(self, depot: Depot) -> Text {
   var rows = List<List<Text>>()
   for id, item in depot.items {
-    share = smallest_share(depot.lines, @order.packed, id) else continue
+    share = smallest_share(depot.lines, @split.packed, id) else continue
     for pull in @pulls[id] {
       holding = depot.holdings[pull.at]
       expires = if holding.lot.expires is some(date) { "{date}" } else { "never" }

@@ -1055,14 +1055,14 @@ test "as printed, no kit or pull is short by over a thousandth, and nothing show
   }) else panic("there are two")
 
   pulled = packed.pulls.flat_map(item_pulls => item_pulls)
-  expect pull_rows.size == pulled.size and kit_rows.size == packed.order.packed.batches.size
+  expect pull_rows.size == pulled.size and kit_rows.size == packed.split.packed.batches.size
   for at, pull in pulled {
     item = stocked.holdings[pull.at].item
     parts = pull_rows[at].split_text(" + ").map(part => stocked.read_back(part, item))
     expect_within_a_thousandth(fraction.total(parts), pull.amount)
   }
 
-  for at, batch in packed.order.packed.batches {
+  for at, batch in packed.split.packed.batches {
     var filled = Fraction(0)
     for index, part in kit_rows[at].split_text(" + ").list() {
       portion = batch.portions[index]

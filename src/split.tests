@@ -10,7 +10,7 @@ fn line_with_pieces(need: Int, grams: [Int]) -> Line {
   line
 }
 
-fn order_for(lines: [Line], held: [Int], households: Int) -> Order {
+fn order_for(lines: [Line], held: [Int], households: Int) -> Split {
   choose(lines, amounts(held), allocation.count(lines, amounts(held)).plan, households)
 }
 
@@ -63,9 +63,9 @@ test "like mixes are listed once, by their own item and then by each substitute"
 }
 
 // How many of the order's kits have just the line's own item, for each line.
-fn own_kits(order: Order) -> List<Int> {
+fn own_kits(split: Split) -> List<Int> {
   List.filled_by(3, line => {
-    order.packed.batches
+    split.packed.batches
       .filter(batch => batch.line == line)
       .filter(batch => batch.portions.all(portion => portion.source.item == line))
       .sum(batch => batch.households)
@@ -99,11 +99,11 @@ test "an order lowers the count by its size, and has a substitute only if it mus
   most = sample.most([0, 1, 2], sample.held())
   counted = allocation.count(lines, stock).plan
   for households in 1..=most {
-    order = choose(lines, stock, counted, households)
-    expect allocation.count(lines, order.left).plan.households == most - households
+    split = choose(lines, stock, counted, households)
+    expect allocation.count(lines, split.left).plan.households == most - households
 
     all_own = List.filled(3, households)
-    own = own_kits(order)
+    own = own_kits(split)
     expect (own == all_own) == sample.allows_own(all_own, most)
 
     // Nor could any line have had one more kit of just its own item.
@@ -113,7 +113,7 @@ test "an order lowers the count by its size, and has a substitute only if it mus
       expect own[line] == households or not sample.allows_own(more, most)
     }
 
-    for batch in order.packed.batches { expect_nothing_to_spare(lines[batch.line], batch) }
+    for batch in split.packed.batches { expect_nothing_to_spare(lines[batch.line], batch) }
   }
 }
 
@@ -125,8 +125,8 @@ test "an order is still made if every search gives up" (drawn: Sample, portions:
   if counted.households == 0 { return }
   households = each(1, counted.households.ceil_div(2), counted.households)
   preferred: ItemId? = each(none, 0, 3)
-  order = choose(sample.lines(), stock, counted, households, Effort.brief(0), preferred)
-  expect order.packed.households == households
+  split = choose(sample.lines(), stock, counted, households, Effort.brief(0), preferred)
+  expect split.packed.households == households
 }
 
 fn preferring(item: ItemId, lines: [Line], held: [Int], households: Int) -> List<List<Int>> {
@@ -151,8 +151,8 @@ test "spare stock of a line's own item doesn't replace a preferred substitute" {
 }
 
 // How many of the order's kits get the line from that item alone.
-fn kits_alone(order: Order, line: Int, item: Int) -> Alone {
-  kits = order.packed.batches
+fn kits_alone(split: Split, line: Int, item: Int) -> Alone {
+  kits = split.packed.batches
     .filter(
       batch => batch.line == line and batch.portions.map(portion => portion.source.item) == [item]
     )
@@ -180,21 +180,21 @@ test "lines take all they can of a preferred substitute in turn, and then of the
   counted = allocation.count(lines, stock).plan
   for item in 0..4 {
     for households in 1..=most {
-      order = choose(lines, stock, counted, households, preferred: item)
-      expect allocation.count(lines, order.left).plan.households == most - households
-      for batch in order.packed.batches { expect_nothing_to_spare(lines[batch.line], batch) }
+      split = choose(lines, stock, counted, households, preferred: item)
+      expect allocation.count(lines, split.left).plan.households == most - households
+      for batch in split.packed.batches { expect_nothing_to_spare(lines[batch.line], batch) }
 
       var preferred = List<Alone>()
       for line in sample.lines_replaced_by(item) {
-        preferred.push(kits_alone(order, line, item))
+        preferred.push(kits_alone(split, line, item))
         sample.expect_no_more(preferred, households, most)
       }
 
       if preferred.all(alone => alone.kits == 0) {
-        expect order == choose(lines, stock, counted, households)
+        expect split == choose(lines, stock, counted, households)
       }
 
-      own = List.filled_by(3, line => kits_alone(order, line, line))
+      own = List.filled_by(3, line => kits_alone(split, line, line))
       for line in 0..3 {
         others = own.filter(alone => alone.line != line)
         sample.expect_no_more(preferred + others + [own[line]], households, most)

@@ -1,5 +1,5 @@
-// Chooses the mixes for an order, so that what's left still supplies the rest of the count. It
-// starts from the count's plan, and moves households from that into the order.
+// Splits the count between an order and the rest. It chooses the order's mixes so that what's left
+// still supplies the rest, by starting from the count's plan and moving households out of it.
 import ./fraction { Fraction }
 import ./kit { ItemId, Line, Source }
 import ./plan { Batch, Demand, Plan, same_demand, total_taken }
@@ -11,10 +11,10 @@ const branches_to_lean = 32
 
 // `packed` has a batch for each different mix of each line, in the order that they're listed in.
 // `left` has the usable amount of each item afterwards, from which `rest` can be packed.
-pub data Order { packed: Plan, left: List<Fraction>, rest: Plan }
+pub data Split { packed: Plan, left: List<Fraction>, rest: Plan }
 
 // The order's kits are whole, and so are the rest, which have only the stock that the order leaves.
-pub spec fn Order.keeps_the_rules(self, lines: [Line], stock: [Fraction]) -> Bool {
+pub spec fn Split.keeps_the_rules(self, lines: [Line], stock: [Fraction]) -> Bool {
   @packed.keeps_the_rules(lines, stock)
     and leaves(@packed, stock, @left)
     and @rest.keeps_the_rules(lines, @left)
@@ -35,7 +35,7 @@ pub fn choose(
   households: Int,
   effort: Effort = full_effort,
   preferred: ItemId? = none,
-) -> Order {
+) -> Split {
   require 1 <= households <= counted.households
   claim result.keeps_the_rules(lines, stock)
   claim result.packed.households == households
@@ -44,9 +44,9 @@ pub fn choose(
   var chosen = List<Batch>()
   var rest = Plan { households: counted.households - households, batches: [] }
   for group in planner.groups(lines) {
-    split = split_group(group, stock, counted, households, effort, preferred)
-    chosen.extend(split.settled + split.packed)
-    rest.batches.extend(split.rest)
+    draft = draft_group(group, stock, counted, households, effort, preferred)
+    chosen.extend(draft.settled + draft.packed)
+    rest.batches.extend(draft.rest)
   }
 
   packed = Plan { households, batches: lines.flat_map(line => listed(line, chosen)) }
@@ -56,14 +56,14 @@ pub fn choose(
 // Chooses an order of the same size again, so that neither it nor the rest needs what's `spared` of
 // each item. Returns none if no plan is found for the count without that, or if it would cost a
 // kit its `preferred` substitute.
-pub fn Order.sparing(
+pub fn Split.sparing(
   self,
   spared: [Fraction],
   lines: [Line],
   stock: [Fraction],
   effort: Effort,
   preferred: ItemId?,
-) -> Order? {
+) -> Split? {
   claim if result is some(other) {
     other.keeps_the_rules(lines, stock)
       and other.packed.households == @packed.households
@@ -80,7 +80,7 @@ pub fn Order.sparing(
 }
 
 // How many kits have just that substitute, for each line that it stands in for.
-fn Order.kits_of(self, item: ItemId, lines: [Line]) -> List<Int> {
+fn Split.kits_of(self, item: ItemId, lines: [Line]) -> List<Int> {
   alone = @packed.batches.filter(batch => batch.has_only(item))
   lines.filter(line => line.substitute(item) is not none).map(line => {
     alone.filter(batch => batch.line == line.item).sum(batch => batch.households)
@@ -91,7 +91,7 @@ pub fn without(stock: [Fraction], amounts: [Fraction]) -> List<Fraction> {
   List.filled_by(stock.size, item => stock[item].minus(amounts[item]).max(Fraction(0)))
 }
 
-fn checked(lines: [Line], stock: [Fraction], packed: Plan, rest: Plan) -> Order {
+fn checked(lines: [Line], stock: [Fraction], packed: Plan, rest: Plan) -> Split {
   claim result.keeps_the_rules(lines, stock) and result.packed == packed and result.rest == rest
 
   left = stock_after(packed, stock)
@@ -99,7 +99,7 @@ fn checked(lines: [Line], stock: [Fraction], packed: Plan, rest: Plan) -> Order 
     panic("the order and the rest are sound")
   }
 
-  Order { packed, left, rest }
+  Split { packed, left, rest }
 }
 
 fn stock_after(packed: Plan, stock: [Fraction]) -> List<Fraction> {
@@ -150,7 +150,7 @@ fn comes_first(amounts: [Fraction], others: [Fraction]) -> Bool {
 
 // An order that's being chosen, for lines that share stock. At every step, the `rest` of the count
 // can be packed from what's on the `shelf`.
-type Split {
+type Draft {
   lines: List<Line>,
   waiting: Demand,            // kits of the order that have no mix yet
   staying: Int,               // households of the count that aren't in the order
@@ -160,15 +160,15 @@ type Split {
   rest: List<Batch>,
 }
 
-fn split_group(
+fn draft_group(
   lines: [Line],
   stock: [Fraction],
   counted: Plan,
   households: Int,
   effort: Effort,
   preferred: ItemId?,
-) -> Split {
-  var split = Split {
+) -> Draft {
+  var draft = Draft {
     lines,
     waiting: same_demand(lines, households),
     staying: counted.households - households,
@@ -176,19 +176,19 @@ fn split_group(
     rest: lines.flat_map(line => listed(line, counted.batches)),
   }
 
-  if preferred is some(item) { split.settle_preferred(item, effort) }
+  if preferred is some(item) { draft.settle_preferred(item, effort) }
 
   // The next two steps go for kits that have just their own item.
-  for line in lines { split.take_from_rest(line, only: line.item) }
-  own = lines.map(line => Batch.of_own_item(line, split.waiting[line.item]))
-  if own.all(batch => batch.households == 0) or split.try_to_pack(own, effort) { return split }
+  for line in lines { draft.take_from_rest(line, only: line.item) }
+  own = lines.map(line => Batch.of_own_item(line, draft.waiting[line.item]))
+  if own.all(batch => batch.households == 0) or draft.try_to_pack(own, effort) { return draft }
 
   leaning = Effort.brief(min(effort.max_branches, branches_to_lean))
-  for line in lines { split.pack_most(line, line.sources[0], leaning) }
+  for line in lines { draft.pack_most(line, line.sources[0], leaning) }
 
-  for line in lines { split.take_from_rest(line) }
-  split.use_spare_stock()
-  split
+  for line in lines { draft.take_from_rest(line) }
+  draft.use_spare_stock()
+  draft
 }
 
 fn take_off(edit shelf: [Fraction], batch: Batch) {
@@ -198,14 +198,14 @@ fn take_off(edit shelf: [Fraction], batch: Batch) {
   }
 }
 
-fn Split.pack(edit self, batch: Batch) {
+fn Draft.pack(edit self, batch: Batch) {
   take_off(edit @shelf, batch)
   @waiting[batch.line] -= batch.households
   @packed.push(batch)
 }
 
 // Packs these batches only if a new plan is found for the rest.
-fn Split.try_to_pack(edit self, batches: [Batch], effort: Effort) -> Bool {
+fn Draft.try_to_pack(edit self, batches: [Batch], effort: Effort) -> Bool {
   var after = copy self
   for batch in batches { after.pack(batch) }
   if after.shelf.any(held => held.is_negative()) { return false }
@@ -218,7 +218,7 @@ fn Split.try_to_pack(edit self, batches: [Batch], effort: Effort) -> Bool {
 }
 
 // Each line that the item stands in for takes all the kits of it that it can, before the next.
-fn Split.settle_preferred(edit self, item: ItemId, effort: Effort) {
+fn Draft.settle_preferred(edit self, item: ItemId, effort: Effort) {
   for line in copy @lines {
     source = line.substitute(item) else continue
     @take_from_rest(line, only: item)
@@ -229,7 +229,7 @@ fn Split.settle_preferred(edit self, item: ItemId, effort: Effort) {
 }
 
 // Gives as many of the line's waiting kits as it can their whole line from the source.
-fn Split.pack_most(edit self, line: Line, source: Source, effort: Effort) {
+fn Draft.pack_most(edit self, line: Line, source: Source, effort: Effort) {
   shares = @shelf[source.item].over(line.full_share(source)).floor()
   var most =
     shares.min(Fraction(@waiting[line.item])).to_int() else panic("it's no more than are waiting")
@@ -243,7 +243,7 @@ fn Split.pack_most(edit self, line: Line, source: Source, effort: Effort) {
 
 // Gives the line's waiting kits the first of the mixes that the rest would have had, or of those
 // that have `only` that item.
-fn Split.take_from_rest(edit self, line: Line, only: ItemId? = none) {
+fn Draft.take_from_rest(edit self, line: Line, only: ItemId? = none) {
   for at in 0..@rest.size {
     if @rest[at].line != line.item { continue }
     if only is some(item) and not @rest[at].has_only(item) { continue }
@@ -256,7 +256,7 @@ fn Split.take_from_rest(edit self, line: Line, only: ItemId? = none) {
 }
 
 // Puts what neither the order nor the rest needs of a line's own item in place of its substitutes.
-fn Split.use_spare_stock(edit self) {
+fn Draft.use_spare_stock(edit self) {
   var spare = copy @shelf, improved = List<Batch>()
   for batch in @rest { take_off(edit spare, batch) }
   for line in @lines {
