@@ -11,7 +11,7 @@ import ./allocation
 import ./depot { Depot }
 import ./leftover
 import ./lots { Days }
-import ./packing
+import ./order as packing
 import ./report
 import ./sheet
 

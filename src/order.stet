@@ -7,10 +7,10 @@ import ./kit { ItemId, Line }
 import ./layout { cells, households_text, order_text, section }
 import ./leftover
 import ./lots { Days }
-import ./split { Split }
 import ./plan { Plan, total_taken }
 import ./planner { Effort, full_effort }
 import ./pulls { Pull }
+import ./split { Split }
 
 pub type Households = Int where it >= 1
 
@@ -26,7 +26,7 @@ pub data Request {
 pub data TooFew { count: Count }
 
 // `pulls` has a list for each item. `afterwards` is the count of what's left.
-pub data Packing { split: Split, pulls: List<List<Pull>>, afterwards: Count }
+pub data Order { split: Split, pulls: List<List<Pull>>, afterwards: Count }
 
 // What's pulled of each item is exactly what goes into the kits.
 spec fn supply_the_kits(drawn: [List<Pull>], packed: Plan, depot: Depot, request: Request) -> Bool {
@@ -36,7 +36,7 @@ spec fn supply_the_kits(drawn: [List<Pull>], packed: Plan, depot: Depot, request
   }
 }
 
-pub fn prepare(depot: Depot, request: Request) -> Packing {
+pub fn prepare(depot: Depot, request: Request) -> Order {
   claim if succeeds {
     result.split.packed.households == request.households and any stock: List<Fraction> {
       depot.is_good_stock(stock, request.day, request.min_days)
@@ -76,7 +76,7 @@ pub fn prepare(depot: Depot, request: Request) -> Packing {
     if fresh.plan.households >= chosen.rest.households { afterwards = fresh }
   }
 
-  Packing { split: chosen, pulls: pulls_for(chosen.packed, depot, request), afterwards }
+  Order { split: chosen, pulls: pulls_for(chosen.packed, depot, request), afterwards }
 }
 
 fn pulls_for(packed: Plan, depot: Depot, request: Request) -> List<List<Pull>> {
@@ -123,7 +123,7 @@ pub data Saved { stock: Text, lower_count: Count? }
 
 // `depot` was read from `files`. An opened unit is rounded, unless that would cost a household and
 // can be helped.
-pub fn Packing.saved(self, depot: Depot, files: Files, request: Request) -> Saved {
+pub fn Order.saved(self, depot: Depot, files: Files, request: Request) -> Saved {
   // The file that's saved has been read back and counted, and any lower count is given.
   claim if succeeds {
     any Depot.new(reread) returned next {
@@ -145,7 +145,7 @@ pub fn Packing.saved(self, depot: Depot, files: Files, request: Request) -> Save
 }
 
 // The new stock.csv is read back, as the next run will read it.
-fn Packing.saved_with(
+fn Order.saved_with(
   self,
   rounding: leftover.Rounding,
   depot: Depot,
@@ -171,7 +171,7 @@ pub fn supply_text(count: Count) -> Text {
   "{if count.is_most { "" } else { "at least " }}{households_text(count.plan.households)}"
 }
 
-pub fn Packing.write(self, depot: Depot, day: time.Date) -> Text {
+pub fn Order.write(self, depot: Depot, day: time.Date) -> Text {
   sections: List<Text> = [
     "Packing order for {households_text(@split.packed.households)} on {day}\n",
     @pull_section(depot),
@@ -182,7 +182,7 @@ pub fn Packing.write(self, depot: Depot, day: time.Date) -> Text {
   layout.page(sections, depot)
 }
 
-fn Packing.pull_section(self, depot: Depot) -> Text {
+fn Order.pull_section(self, depot: Depot) -> Text {
   var rows = List<List<Text>>()
   for id, item in depot.items {
     share = smallest_share(depot.lines, @split.packed, id) else continue
