@@ -1,12 +1,23 @@
 // How the report and the packing order show their tables and amounts.
 import printf
 import unicode
+import ./allocation { Count }
 import ./depot { Depot, Item }
 import ./fraction { Fraction }
 import ./units { Unit }
 
+pub fn count_text(count: Count) -> Text {
+  "{if count.is_most { "" } else { "at least " }}{count.plan.households.with_commas()}"
+}
+
+pub fn supply_text(count: Count) -> Text { "{count_text(count)} {noun_for(count.plan.households)}" }
+
 pub fn households_text(households: Int) -> Text {
-  "{households.with_commas()} {if households == 1 { "household" } else { "households" }}"
+  "{households.with_commas()} {noun_for(households)}"
+}
+
+fn noun_for(households: Int) -> Str {
+  if households == 1 { "household" } else { "households" }
 }
 
 // Kits are packed by these amounts, and a hundredth of a pallet could be several households' worth.

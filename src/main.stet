@@ -9,9 +9,11 @@ import time
 import zone
 import ./allocation
 import ./depot { Depot }
+import ./layout { supply_text }
 import ./leftover
 import ./lots { Days }
-import ./order as packing
+import ./order
+import ./order_page
 import ./report
 import ./sheet
 
@@ -23,7 +25,7 @@ data Options {
   min_days: Days = 30,         // count only stock with at least N days left before it expires
   months: report.Months = 12,  // project the count N months ahead
   target: report.Target?,      // list what to buy to supply N households
-  pack: packing.Households?,   // print a packing order for N households, and not the report
+  pack: order.Households?,     // print a packing order for N households, and not the report
   prefer: Text?,               // with --pack, give this substitute to as many kits as can have it
   save: cli.File?,             // with --pack, write the stock afterwards to this new file
 }
@@ -64,7 +66,7 @@ fn run(options: Options) -> Text {
 
   // There's an order to print only once its stock is saved, and a run that's refused saves nothing.
   claim if succeeds and options.save is not none { save_or_leave_nothing returned _ }
-  claim before save_or_leave_nothing(_, _) { packing.prepare returned _ }
+  claim before save_or_leave_nothing(_, _) { order.prepare returned _ }
 
   Options { folder, date, min_days, months, target, pack, prefer, save } = options
   day = date else today()
@@ -74,9 +76,9 @@ fn run(options: Options) -> Text {
     pack else return report.write(stocked, report.Request { day, min_days, months, target })
 
   preferred = prefer.map(name => stocked.substitute_called(name))
-  request = packing.Request { day, min_days, households, preferred }
-  packed = packing.prepare(stocked, request)
-  text = packed.write(stocked, day)
+  request = order.Request { day, min_days, households, preferred }
+  packed = order.prepare(stocked, request)
+  text = order_page.write(packed, stocked, day)
   if save is some(file) {
     save_stock(file.path(), packed.saved(stocked, files, request))
   }
@@ -86,7 +88,7 @@ fn run(options: Options) -> Text {
 
 type NotSaved = exists(io.Error) | unwritten(io.Error)
 
-fn save_stock(path: Path, saved: packing.Saved) {
+fn save_stock(path: Path, saved: order.Saved) {
   save_or_leave_nothing(path, saved.stock) catch e {
     fail if e.reason is :exists { NotSaved.exists(e) } else { NotSaved.unwritten(e) }
   }
@@ -99,7 +101,7 @@ fn save_stock(path: Path, saved: packing.Saved) {
       "the substitutes are too tangled to count all that's left"
     }
 
-    io.print_error("readiness: {cause}, so the saved stock supplies {packing.supply_text(count)}")
+    io.print_error("readiness: {cause}, so the saved stock supplies {supply_text(count)}")
   }
 }
 
@@ -132,8 +134,8 @@ fn main() -> u8 {
       report.PastTheCalendar(_) => stop(2, "--months goes past the year 9999")
       depot.NotASubstitute(unknown) =>
         stop(2, "--prefer names \"{unknown.name}\", which isn't a substitute in substitutes.csv")
-      packing.TooFew(refusal) =>
-        stop(2, "--pack is above the count, which is {packing.supply_text(refusal.count)}")
+      order.TooFew(refusal) =>
+        stop(2, "--pack is above the count, which is {supply_text(refusal.count)}")
       NotSaved(:exists(failure)) => stop(2, "--save never replaces a file: {failure}")
       NotSaved(:unwritten(failure)) => stop(3, "the stock wasn't saved: {failure}")
       leftover.TooLarge(opened) =>

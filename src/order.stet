@@ -1,10 +1,9 @@
-// Works out a packing order for a depot, and writes it for the packers.
+// Works out a packing order for a depot: its kits, the lots to pull, and the count afterwards.
 import time
 import ./allocation { Count }
-import ./depot { Depot, Files, Holding, Item }
+import ./depot { Depot, Files }
 import ./fraction { Fraction }
-import ./kit { ItemId, Line }
-import ./layout { cells, households_text, order_text, section }
+import ./kit { ItemId }
 import ./leftover
 import ./lots { Days }
 import ./plan { Plan, total_taken }
@@ -165,85 +164,4 @@ fn Order.saved_with(
   count = allocation.count(next.lines, usable, request.effort)
   is_lower = count.plan.households < @afterwards.plan.households
   Saved { stock, lower_count: if is_lower { count } else { none } }
-}
-
-pub fn supply_text(count: Count) -> Text {
-  "{if count.is_most { "" } else { "at least " }}{households_text(count.plan.households)}"
-}
-
-pub fn Order.write(self, depot: Depot, day: time.Date) -> Text {
-  sections: List<Text> = [
-    "Packing order for {households_text(@split.packed.households)} on {day}\n",
-    @pull_section(depot),
-    kits_section(depot, @split.packed),
-    "Afterwards the depot can fully supply {supply_text(@afterwards)}.\n",
-  ]
-
-  layout.page(sections, depot)
-}
-
-fn Order.pull_section(self, depot: Depot) -> Text {
-  var rows = List<List<Text>>()
-  for id, item in depot.items {
-    share = smallest_share(depot.lines, @split.packed, id) else continue
-    for pull in @pulls[id] {
-      holding = depot.holdings[pull.at]
-      expires = if holding.lot.expires is some(date) { "{date}" } else { "never" }
-      rows.push(cells([
-        item.name,
-        holding.name,
-        expires,
-        take_text(item, holding, pull.amount, share),
-      ]))
-    }
-  }
-
-  section("Pull from stock", ["Item", "Lot", "Expires", "Take"], [], rows)
-}
-
-// The least of the item that would fill one of the lines that it's packed for, if there are any.
-fn smallest_share(lines: [Line], packed: Plan, item: ItemId) -> Fraction? {
-  var smallest: Fraction? = none
-  for batch in packed.batches {
-    portion = batch.portions.first_where(portion => portion.source.item == item) else continue
-    share = lines[batch.line].full_share(portion.source)
-    smallest = share.min(smallest else share)
-  }
-
-  smallest
-}
-
-fn take_text(item: Item, holding: Holding, amount: Fraction, share: Fraction) -> Text {
-  packs = amount.over(holding.unit.size).floor()
-  if not holding.unit.is_pack or packs.is_zero() {
-    return order_text(item, amount, share, whole: amount)
-  }
-
-  whole = "{packs.rounded_down(0)} {holding.unit.name}"
-  rest = order_text(item, amount.minus(packs.times(holding.unit.size)), share, whole: amount)
-  if rest.starts_with("0 ") { whole } else { "{whole} + {rest}" }
-}
-
-fn kits_section(depot: Depot, packed: Plan) -> Text {
-  var rows = List<List<Text>>()
-  for line in depot.lines {
-    var numbered = 0
-    for batch in packed.batches.filter(batch => batch.line == line.item) {
-      given = batch.portions.map(portion => {
-        item = depot.items[portion.source.item]
-        share = line.full_share(portion.source)
-        "{item.name} {order_text(item, portion.amount, share, whole: portion.amount)}"
-      })
-
-      kits = range_text(numbered + 1, numbered + batch.households)
-      rows.push(cells([depot.items[line.item].name, kits, given.join(" + ")]))
-      numbered += batch.households
-    }
-  }
-
-  section("Put in each kit", ["For", "Kits", "Give"], [], rows)
-}
-
-fn range_text(first: Int, last: Int) -> Text {
-  if first == last { first.with_commas() } else { "{first.with_commas()}-{last.with_commas()}" }
 }

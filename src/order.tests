@@ -3,6 +3,7 @@ import random
 import server/scenarios { CommandResult, main_host, read_file, run_command, write_file }
 import ./depot { Files }
 import ./main as command
+import ./order_page
 
 // A depot's files, without their headers.
 data Rows {
@@ -213,7 +214,7 @@ fn request(households: Households) -> Request {
 
 fn Rows.printed(self, asked: Request) -> Text {
   stocked = Depot(@files())
-  prepare(stocked, asked).write(stocked, asked.day)
+  order_page.write(prepare(stocked, asked), stocked, asked.day)
 }
 
 test "an amount isn't rounded away in a large pack, and a dozen isn't a pack" {
@@ -1049,7 +1050,7 @@ test "as printed, no kit or pull is short by over a thousandth, and nothing show
   (line, day) = (stocked.lines[0], request(1).day)
   most = allocation.count(stocked.lines, stocked.usable(day, 30)).plan.households
   packed = prepare(stocked, request(each(1, 1 + rng.below(most), most)))
-  tables = packed.write(stocked, day).split_text("\n\n").map(printed => printed.lines())
+  tables = order_page.write(packed, stocked, day).split_text("\n\n").map(printed => printed.lines())
   [pull_rows, kit_rows] = tables[1..3].map(rows => {
     rows[2..].map(row => Text(row.split_text("  ").last() else panic("it has cells")))
   }) else panic("there are two")

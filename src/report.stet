@@ -5,7 +5,7 @@ import ./bottlenecks
 import ./depot { Depot, Item }
 import ./fraction { Fraction }
 import ./kit { Line }
-import ./layout { amount_text, cells, households_text, name_list, section }
+import ./layout { amount_text, cells, count_text, households_text, name_list, section, supply_text }
 import ./lots { Days }
 import ./plan { Plan }
 import ./plan_unmixed
@@ -74,14 +74,9 @@ pub fn write(depot: Depot, request: Request) -> Text {
 }
 
 fn headline(day: time.Date, count: Count) -> Text {
-  households = households_text(count.plan.households)
-  if count.is_most { return "On {day} the depot can fully supply {households}.\n" }
-  "On {day} the depot can fully supply at least {households}.\n"
-    + "The substitutes are too tangled to rule out a higher count.\n"
-}
-
-fn count_text(count: Count) -> Text {
-  "{if count.is_most { "" } else { "at least " }}{count.plan.households.with_commas()}"
+  supply = "On {day} the depot can fully supply {supply_text(count)}.\n"
+  if count.is_most { return supply }
+  supply + "The substitutes are too tangled to rule out a higher count.\n"
 }
 
 fn limiting_text(depot: Depot, stock: [Fraction], count: Count, edit search: Search) -> Text {
