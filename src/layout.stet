@@ -32,17 +32,38 @@ pub fn handout_unit(item: Item, amount: Fraction, share: Fraction) -> Unit {
 
 // What's lost of the amount by rounding it down to that many places of the unit.
 fn hidden(amount: Fraction, unit: Unit, places: Size) -> Fraction {
-  var step = copy unit.size
-  for _ in 0..places { step = step.over(Fraction(10)) }
+  step = last_place(unit, places)
   amount.minus(amount.over(step).floor().times(step))
 }
 
-// An order's amount, with its unit. Packers follow it to the letter, so rounding may hide at most a
-// thousandth of the `whole` weight or volume that it's part of.
-pub fn order_text(item: Item, amount: Fraction, share: Fraction, whole: Fraction) -> Text {
+fn last_place(unit: Unit, places: Size) -> Fraction {
+  var step = copy unit.size
+  for _ in 0..places { step = step.over(Fraction(10)) }
+  step
+}
+
+// An order's amount is rounded down to that many places of the unit.
+pub data Precision { unit: Unit, places: Size }
+
+pub fn Precision.text(self, amount: Fraction) -> Text {
+  "{amount.over(@unit.size).rounded_down(@places)} {@unit.name}"
+}
+
+pub fn Precision.shows_as_zero(self, amount: Fraction) -> Bool {
+  amount.is_below(last_place(@unit, @places))
+}
+
+// Packers follow an amount to the letter, so rounding it may hide at most a thousandth of the
+// weight or volume that it's `part_of`.
+pub fn order_precision(
+  item: Item,
+  amount: Fraction,
+  share: Fraction,
+  part_of: Fraction,
+) -> Precision {
   var unit = handout_unit(item, amount, share), places: Size = 2
   if not unit.measure.is_counted {
-    allowed = whole.over(Fraction(1000))
+    allowed = part_of.over(Fraction(1000))
     if allowed.is_below(hidden(amount, unit, places)) { places = 3 }
     if allowed.is_below(hidden(amount, unit, places)) {
       unit = units.common(unit.measure)
@@ -51,7 +72,7 @@ pub fn order_text(item: Item, amount: Fraction, share: Fraction, whole: Fraction
     }
   }
 
-  "{amount.over(unit.size).rounded_down(places)} {unit.name}"
+  Precision { unit, places }
 }
 
 pub fn amount_text(amount: Fraction, unit: Unit) -> Text { amount.over(unit.size).rounded_down(2) }

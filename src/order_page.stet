@@ -3,7 +3,7 @@ import time
 import ./depot { Depot, Holding, Item }
 import ./fraction { Fraction }
 import ./kit { ItemId, Line }
-import ./layout { cells, households_text, order_text, section, supply_text }
+import ./layout { cells, households_text, order_precision, section, supply_text }
 import ./order { Order }
 import ./plan { Plan }
 
@@ -49,15 +49,15 @@ fn smallest_share(lines: [Line], packed: Plan, item: ItemId) -> Fraction? {
   smallest
 }
 
+// Gives any whole packs, and then the rest.
 fn take_text(item: Item, holding: Holding, amount: Fraction, share: Fraction) -> Text {
-  packs = amount.over(holding.unit.size).floor()
-  if not holding.unit.is_pack or packs.is_zero() {
-    return order_text(item, amount, share, whole: amount)
-  }
+  packs = if holding.unit.is_pack { amount.over(holding.unit.size).floor() } else { Fraction(0) }
+  rest = amount.minus(packs.times(holding.unit.size))
+  precision = order_precision(item, rest, share, part_of: amount)
+  if packs.is_zero() { return precision.text(rest) }
 
-  whole = "{packs.rounded_down(0)} {holding.unit.name}"
-  rest = order_text(item, amount.minus(packs.times(holding.unit.size)), share, whole: amount)
-  if rest.starts_with("0 ") { whole } else { "{whole} + {rest}" }
+  packs_text = "{packs.rounded_down(0)} {holding.unit.name}"
+  if precision.shows_as_zero(rest) { packs_text } else { "{packs_text} + {precision.text(rest)}" }
 }
 
 fn kits_section(depot: Depot, packed: Plan) -> Text {
@@ -68,7 +68,8 @@ fn kits_section(depot: Depot, packed: Plan) -> Text {
       given = batch.portions.map(portion => {
         item = depot.items[portion.source.item]
         share = line.full_share(portion.source)
-        "{item.name} {order_text(item, portion.amount, share, whole: portion.amount)}"
+        precision = order_precision(item, portion.amount, share, part_of: portion.amount)
+        "{item.name} {precision.text(portion.amount)}"
       })
 
       kits = range_text(numbered + 1, numbered + batch.households)
