@@ -15,6 +15,7 @@ import ./lots { Days }
 import ./order
 import ./order_page
 import ./report
+import ./saved_stock
 import ./sheet
 
 // Reports how many households a depot can fully supply. FOLDER holds kit.csv and stock.csv, and may
@@ -80,7 +81,7 @@ fn run(options: Options) -> Text {
   packed = order.prepare(stocked, request)
   text = order_page.write(packed, stocked, day)
   if save is some(file) {
-    save_stock(file.path(), packed.saved(stocked, files, request))
+    save_stock(file.path(), saved_stock.after(packed, stocked, files, request))
   }
 
   text
@@ -88,7 +89,7 @@ fn run(options: Options) -> Text {
 
 type NotSaved = exists(io.Error) | unwritten(io.Error)
 
-fn save_stock(path: Path, saved: order.Saved) {
+fn save_stock(path: Path, saved: saved_stock.Saved) {
   save_or_leave_nothing(path, saved.stock) catch e {
     fail if e.reason is :exists { NotSaved.exists(e) } else { NotSaved.unwritten(e) }
   }

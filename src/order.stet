@@ -1,7 +1,7 @@
 // Works out a packing order for a depot: its kits, the lots to pull, and the count afterwards.
 import time
 import ./allocation { Count }
-import ./depot { Depot, Files }
+import ./depot { Depot }
 import ./fraction { Fraction }
 import ./kit { ItemId }
 import ./leftover
@@ -114,54 +114,4 @@ fn with_room_to_round(first: Split, depot: Depot, stock: [Fraction], request: Re
     chosen = chosen.sparing(spared, depot.lines, stock, request.effort, request.preferred)
       else return chosen
   }
-}
-
-// `lower_count` is the file's count, if that's below the order's. Either an opened unit was
-// rounded, or the search can't find the order's plan again from the stock alone.
-pub data Saved { stock: Text, lower_count: Count? }
-
-// `depot` was read from `files`. An opened unit is rounded, unless that would cost a household and
-// can be helped.
-pub fn Order.saved(self, depot: Depot, files: Files, request: Request) -> Saved {
-  // The file that's saved has been read back and counted, and any lower count is given.
-  claim if succeeds {
-    any Depot.new(reread) returned next {
-      reread == Files { ..files, stock: result.stock }
-        and any allocation.count(lines, held, _) returned count {
-          lines == next.lines
-            and next.is_good_stock(held, request.day, request.min_days)
-            and result.lower_count
-              == if count.plan.households < @afterwards.plan.households { count } else { none }
-        }
-    }
-  }
-
-  rounded = @saved_with(:allowed, depot, files, request)
-  lower = rounded.lower_count else return rounded
-  exact = @saved_with(:avoided, depot, files, request)
-  is_no_better = exact.lower_count is some(count) and count.plan.households <= lower.plan.households
-  if is_no_better { rounded } else { exact }
-}
-
-// The new stock.csv is read back, as the next run will read it.
-fn Order.saved_with(
-  self,
-  rounding: leftover.Rounding,
-  depot: Depot,
-  files: Files,
-  request: Request,
-) -> Saved {
-  stock = leftover.stock_file(files.stock, depot.holdings, @pulls, rounding)
-  next = Depot(Files { ..files, stock }) catch _ { panic("the saved stock can be read") }
-  usable = next.usable(request.day, request.min_days)
-  for item, left in @split.left {
-    lost = left.minus(usable[item])
-    if lost.is_negative() or not lost.is_below(leftover.crumb()) {
-      panic("the saved stock is what's left, to 6 places")
-    }
-  }
-
-  count = allocation.count(next.lines, usable, request.effort)
-  is_lower = count.plan.households < @afterwards.plan.households
-  Saved { stock, lower_count: if is_lower { count } else { none } }
 }

@@ -4,6 +4,7 @@ import server/scenarios { CommandResult, main_host, read_file, run_command, writ
 import ./depot { Files }
 import ./main as command
 import ./order_page
+import ./saved_stock
 
 // A depot's files, without their headers.
 data Rows {
@@ -574,7 +575,7 @@ test "so does what any other order leaves of it" {
   set_time_limit(120s)
   files = bagged_rice().files()
   (stocked, asked) = (Depot(files), request(each(82, 240, 364, 388, 411, 520, 542)))
-  expect prepare(stocked, asked).saved(stocked, files, asked).lower_count is none
+  expect saved_stock.after(prepare(stocked, asked), stocked, files, asked).lower_count is none
 }
 
 test "there's a warning if the saved stock is too tangled to count, and it doesn't blame rounding"
