@@ -61,7 +61,7 @@ pub fn stock_file(
   for pull in drawn.flat_map(item_pulls => item_pulls) {
     holding = holdings[pull.at]
     Remains { quantity, opened } = remains(holding, pull.amount)
-    unit = opened_unit(opened, holding.unit.measure, rounding)
+    unit = unit_for(opened, holding.unit.measure, rounding)
     loose = sheet.rounded_down(opened.over(unit.size)) else fail TooLarge { lot: holding.name }
 
     var rows = List<Cells>()
@@ -90,13 +90,13 @@ pub fn stock_file(
 // Whether what this pull leaves of its lot can't be saved exactly in any unit.
 pub fn must_round(holding: Holding, taken: Fraction) -> Bool {
   opened = remains(holding, taken).opened
-  not fits_a_cell(opened.over(opened_unit(opened, holding.unit.measure, :avoided).size))
+  not fits_a_cell(opened.over(unit_for(opened, holding.unit.measure, :avoided).size))
 }
 
-fn opened_unit(opened: Fraction, measure: Measure, rounding: Rounding) -> Unit {
-  choices = units.for_opened(measure)
-  if rounding is :allowed { return choices[0] }
-  choices.first_where(unit => fits_a_cell(opened.over(unit.size))) else choices[0]
+fn unit_for(opened: Fraction, measure: Measure, rounding: Rounding) -> Unit {
+  if rounding is :allowed { return units.common(measure) }
+  units.for_opened(measure).first_where(unit => fits_a_cell(opened.over(unit.size)))
+    else units.common(measure)
 }
 
 fn fits_a_cell(amount: Fraction) -> Bool {

@@ -43,7 +43,18 @@ pub fn metric(measure: Measure) -> List<Unit> {
   units.map(unit => unit.as_unit())
 }
 
-// The units that an opened pack may be saved in. The first is the common unit.
+// The unit that every amount of that measure is kept in.
+pub fn common(measure: Measure) -> Unit {
+  unit: Standard = match measure {
+    :weight => :gram
+    :volume => :milliliter
+    :count => :piece
+  }
+
+  unit.as_unit()
+}
+
+// The units that an opened pack may be saved in, in the order that they're tried.
 pub fn for_opened(measure: Measure) -> List<Unit> {
   units: List<Standard> = match measure {
     :weight => [:gram, :ounce, :milligram]
@@ -53,9 +64,6 @@ pub fn for_opened(measure: Measure) -> List<Unit> {
 
   units.map(unit => unit.as_unit())
 }
-
-// The gram, the milliliter or the piece.
-pub fn common(measure: Measure) -> Unit { for_opened(measure)[0] }
 
 // The rows of packs.csv, by the keys of their item and pack.
 pub type Packs { rows: Map<(Text, Text), Row> }

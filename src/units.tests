@@ -19,6 +19,10 @@ test "standard units convert exactly" {
   expect size("", "Galón") == inch.times(inch).times(inch).times(Fraction(231))
 }
 
+test "each measure's common unit has a size of 1" (measure: Measure) {
+  expect common(measure).measure == measure and common(measure).size == Fraction(1)
+}
+
 test "packs nest, in any order" {
   expect size("rice,pallet,40,Bale\nrice,bag,0.5,kg\nRICE,bale,20,bag", "pallet")
     == Fraction(400_000)
