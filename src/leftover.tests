@@ -1,5 +1,6 @@
 import time
 import ./depot { Depot, Files }
+import ./fraction { Fraction }
 
 const header = "lot,item,quantity,unit,expires,reserved,damaged"
 

@@ -4,6 +4,7 @@ import server/scenarios { CommandResult, main_host, read_file, run_command, writ
 import ./depot { Files }
 import ./main as command
 import ./order_page
+import ./plan { Plan }
 import ./saved_stock
 
 // A depot's files, without their headers.

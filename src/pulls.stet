@@ -1,9 +1,10 @@
 // Decides which lots an order is taken from.
 import time
-import ./depot { Holding }
+import ./depot { Depot, Holding }
 import ./fraction { Fraction }
 import ./kit { ItemId }
 import ./lots { Days }
+import ./plan { Plan, total_taken }
 import ./rational { Rational, whole }
 
 // `amount` is taken from the lot at this position among the depot's holdings.
@@ -30,6 +31,29 @@ pub spec fn are_from_good_stock(
 pub spec fn pulled(pulls: [Pull]) -> Rational {
   last = pulls.last() else return whole(0)
   pulled(pulls[..pulls.size - 1]).plus(last.amount.value())
+}
+
+// What's pulled of each item is exactly what goes into the kits.
+pub spec fn supply_the_kits(
+  drawn: [List<Pull>],
+  packed: Plan,
+  depot: Depot,
+  day: time.Date,
+  min_days: Days,
+) -> Bool {
+  drawn.size == depot.items.size and every item, item_pulls in drawn {
+    pulled(item_pulls).equals(total_taken(packed.batches, item))
+      and are_from_good_stock(item_pulls, depot.holdings, item, day, min_days)
+  }
+}
+
+// Returns a list for each item.
+pub fn for_kits(packed: Plan, depot: Depot, day: time.Date, min_days: Days) -> List<List<Pull>> {
+  claim supply_the_kits(result, packed, depot, day, min_days)
+
+  List.filled_by(depot.items.size, item => {
+    draw(depot.holdings, item, packed.taken(item), day, min_days)
+  })
 }
 
 // Takes `wanted` of the item, which the usable stock has to cover. The lots that expire soonest are

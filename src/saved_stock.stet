@@ -2,14 +2,14 @@
 import ./allocation { Count }
 import ./depot { Depot, Files }
 import ./leftover
+import ./opened_unit { Rounding }
 import ./order { Order, Request }
 
 // `lower_count` is the file's count, if that's below the order's. Either an opened unit was
 // rounded, or the search can't find the order's plan again from the stock alone.
 pub data Saved { stock: Text, lower_count: Count? }
 
-// `depot` was read from `files`. An opened unit is rounded, unless that would cost a household and
-// can be helped.
+// `depot` was read from `files`.
 pub fn after(order: Order, depot: Depot, files: Files, request: Request) -> Saved {
   // The file that's saved has been read back and counted, and any lower count is given.
   claim if succeeds {
@@ -24,16 +24,16 @@ pub fn after(order: Order, depot: Depot, files: Files, request: Request) -> Save
     }
   }
 
-  rounded = write_and_count(:allowed, order, depot, files, request)
-  lower = rounded.lower_count else return rounded
-  exact = write_and_count(:avoided, order, depot, files, request)
-  is_no_better = exact.lower_count is some(count) and count.plan.households <= lower.plan.households
-  if is_no_better { rounded } else { exact }
+  promised = order.afterwards.plan.households
+  opened_unit.least_costly(
+    rounding => write_and_count(rounding, order, depot, files, request),
+    saved => if saved.lower_count is some(count) { promised - count.plan.households } else { 0 },
+  )
 }
 
 // The new stock.csv is read back, as the next run will read it.
 fn write_and_count(
-  rounding: leftover.Rounding,
+  rounding: Rounding,
   order: Order,
   depot: Depot,
   files: Files,
@@ -44,7 +44,7 @@ fn write_and_count(
   usable = next.usable(request.day, request.min_days)
   for item, left in order.split.left {
     lost = left.minus(usable[item])
-    if lost.is_negative() or not lost.is_below(leftover.crumb()) {
+    if lost.is_negative() or not lost.is_below(opened_unit.crumb()) {
       panic("the saved stock is what's left, to 6 places")
     }
   }

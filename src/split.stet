@@ -53,45 +53,15 @@ pub fn choose(
   checked(lines, stock, packed, rest)
 }
 
-// Chooses an order of the same size again, so that neither it nor the rest needs what's `spared` of
-// each item. Returns none if no plan is found for the count without that, or if it would cost a
-// kit its `preferred` substitute.
-pub fn Split.sparing(
-  self,
-  spared: [Fraction],
-  lines: [Line],
-  stock: [Fraction],
-  effort: Effort,
-  preferred: ItemId?,
-) -> Split? {
-  claim if result is some(other) {
-    other.keeps_the_rules(lines, stock)
-      and other.packed.households == @packed.households
-      and other.rest.households == @rest.households
-  }
-
-  households = @packed.households + @rest.households
-  less = without(stock, spared)
-  :filled(batches) =
-    planner.propose(lines, less, same_demand(lines, households), effort) else return none
-  other = choose(lines, less, Plan { households, batches }, @packed.households, effort, preferred)
-  if preferred is some(item) and other.kits_of(item, lines) < @kits_of(item, lines) { return none }
-  checked(lines, stock, other.packed, other.rest)
-}
-
 // How many kits have just that substitute, for each line that it stands in for.
-fn Split.kits_of(self, item: ItemId, lines: [Line]) -> List<Int> {
+pub fn Split.kits_of(self, item: ItemId, lines: [Line]) -> List<Int> {
   alone = @packed.batches.filter(batch => batch.has_only(item))
   lines.filter(line => line.substitute(item) is not none).map(line => {
     alone.filter(batch => batch.line == line.item).sum(batch => batch.households)
   })
 }
 
-pub fn without(stock: [Fraction], amounts: [Fraction]) -> List<Fraction> {
-  List.filled_by(stock.size, item => stock[item].minus(amounts[item]).max(Fraction(0)))
-}
-
-fn checked(lines: [Line], stock: [Fraction], packed: Plan, rest: Plan) -> Split {
+pub fn checked(lines: [Line], stock: [Fraction], packed: Plan, rest: Plan) -> Split {
   claim result.keeps_the_rules(lines, stock) and result.packed == packed and result.rest == rest
 
   left = stock_after(packed, stock)
