@@ -51,6 +51,18 @@ pub fn prepare(depot: Depot, request: Request) -> Order {
     }
   }
 
+  // The count for afterwards is called certain only if a search was certain, either of the count
+  // that the order was taken from, or of just what's left.
+  claim if succeeds and result.afterwards.is_most {
+    any allocation.count(lines, held, _) returned count {
+      lines == depot.lines
+        and count.is_most
+        and ((depot.is_good_stock(held, request.day, request.min_days)
+            and result.afterwards.plan.households == count.plan.households - request.households)
+          or (held == result.split.left and result.afterwards == count))
+    }
+  }
+
   Request { day, min_days, households, preferred, effort } = request
   stock = depot.usable(day, min_days)
   count = allocation.count(depot.lines, stock, effort)
