@@ -241,6 +241,11 @@ pub fn Fraction.to_int(self) -> Int? {
   if @is_whole() { @numerator().to_int() } else { none }
 }
 
+// Rounds down to a whole number, such as of households, or gives `limit` if that's less.
+pub fn Fraction.floor_up_to(self, limit: Int) -> Int {
+  @floor().min(Fraction(limit)).to_int() else panic("it's between 0 and the limit")
+}
+
 // The nearest float, or an infinity.
 pub fn Fraction.to_float(self) -> F64 {
   @numerator().divide_to_float(@denominator())

@@ -10,6 +10,15 @@ test "rounding agrees with whole-number division" (top: i16, bottom: Denominator
   expect Fraction(top, bottom).ceil().to_int() == -(-Int(top)).floor_div(bottom)
 }
 
+test "a capped number is rounded down, and stops at its limit however large it is" (
+  top: u16,
+  bottom: Denominator,
+  limit: u8,
+) {
+  expect Fraction(top, bottom).floor_up_to(limit) == min(Int(top) / bottom, Int(limit))
+  expect Fraction(Int.max_value()).times(Fraction(bottom)).floor_up_to(limit) == Int(limit)
+}
+
 test "thirds add up exactly" {
   expect total([Fraction(1, 3), Fraction(1, 2), Fraction(1, 6)]) == Fraction(1)
   expect Fraction(1, 3).minus(Fraction(1, 2)) == Fraction(-1, 6)

@@ -46,8 +46,7 @@ pub fn find(
     taken[side] += 1
 
     size = sizes[source].times(grains).to_int() else panic("it's no more than the need")
-    useful = stock[line.sources[source].item].floor().min(Fraction(need.ceil_div(size))).to_int()
-      else panic("it's no more than fill the line")
+    useful = stock[line.sources[source].item].floor_up_to(need.ceil_div(size))
     for count in doubling_parts(useful) {
       budget.tries -= halves[side].size
       if budget.is_spent() or halves[side].size > max_piles { return none }
@@ -60,8 +59,7 @@ pub fn find(
   poured = line.sources
     .filter(source => not source.is_counted)
     .map(source => stock[source.item].over(source.rate))
-  most_gap = fraction.total(poured).min(line.need).times(grains).floor().to_int()
-    else panic("it's no more than the need")
+  most_gap = fraction.total(poured).times(grains).floor_up_to(need)
   goal = Goal { need, most_gap, gap_price: prices.gap.over(grains).to_float() }
   found = try cheapest_pair(line, halves[0], halves[1], goal, known, edit budget)
 

@@ -95,7 +95,7 @@ fn deal(
   for at, column in columns {
     if column.line.item != line.item { continue }
     :mixed(chosen) = column.use else continue
-    served = values[at].min(Fraction(waiting)).to_int() else panic("it's no more than are waiting")
+    served = values[at].floor_up_to(waiting)
     if served > 0 { batches.push(chosen.hand_out(line, served, edit shelf)) }
     waiting -= served
   }

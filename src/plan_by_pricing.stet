@@ -289,8 +289,7 @@ fn Part.pack(
 ) -> List<Batch>? {
   var batches = List<Batch>(), waiting = households
   for column in @columns {
-    served = tableau.value_of(column.unknown).floor().min(Fraction(waiting)).to_int()
-      else panic("it's no more than are waiting")
+    served = tableau.value_of(column.unknown).floor_up_to(waiting)
     if served > 0 { batches.push(column.mix.hand_out(@line, served, edit shelf)) }
 
     waiting -= served

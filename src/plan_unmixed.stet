@@ -94,19 +94,18 @@ fn deal(line: Line, counts: [Fraction], households: Int) -> List<Batch> {
   var left = copy counts, waiting = households, batches = List<Batch>()
   while waiting > 0 {
     var used = List.filled(steps.size, Fraction(0)), missing = copy line.need
-    var alike = Fraction(waiting)
+    var alike = waiting
     for at in order {
       used[at] = missing.over(steps[at].gives).min(left[at])
       missing = missing.minus(used[at].times(steps[at].gives))
-      if used[at].is_positive() { alike = alike.min(left[at].over(used[at]).floor()) }
+      if used[at].is_positive() { alike = left[at].over(used[at]).floor_up_to(alike) }
     }
 
-    for at, edit count in left { count = count.minus(used[at].times(alike)) }
-    served = alike.to_int() else panic("it's no more than are waiting")
+    for at, edit count in left { count = count.minus(used[at].times(Fraction(alike))) }
     batches.push(
-      Batch(line, served, List.filled_by(steps.size, at => used[at].times(steps[at].takes)))
+      Batch(line, alike, List.filled_by(steps.size, at => used[at].times(steps[at].takes)))
     )
-    waiting -= served
+    waiting -= alike
   }
 
   batches

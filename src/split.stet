@@ -200,9 +200,7 @@ fn Draft.settle_preferred(edit self, item: ItemId, effort: Effort) {
 
 // Gives as many of the line's waiting kits as it can their whole line from the source.
 fn Draft.pack_most(edit self, line: Line, source: Source, effort: Effort) {
-  shares = @shelf[source.item].over(line.full_share(source)).floor()
-  var most =
-    shares.min(Fraction(@waiting[line.item])).to_int() else panic("it's no more than are waiting")
+  var most = @shelf[source.item].over(line.full_share(source)).floor_up_to(@waiting[line.item])
   var attempt = most
   while attempt > 0 {
     is_packed = @try_to_pack([Batch.of_source(line, source, attempt)], effort)
@@ -238,14 +236,14 @@ fn Draft.use_spare_stock(edit self) {
         extra = after[0].minus(before[0])
         if not extra.is_positive() { break }
 
-        alike = spare[line.item].over(extra).floor().min(Fraction(unchanged))
+        alike = spare[line.item].over(extra).floor_up_to(unchanged)
         for at, source in line.sources {
-          spare[source.item] = spare[source.item].minus(after[at].minus(before[at]).times(alike))
+          spare[source.item] =
+            spare[source.item].minus(after[at].minus(before[at]).times(Fraction(alike)))
         }
 
-        households = alike.to_int() else panic("it's no more than are unchanged")
-        improved.push(Batch(line, households, after))
-        unchanged -= households
+        improved.push(Batch(line, alike, after))
+        unchanged -= alike
       }
 
       improved.push(Batch { ..batch, households: unchanged })
