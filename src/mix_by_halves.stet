@@ -3,7 +3,7 @@
 // up. It compares costs only roughly, so finding no mix doesn't show that there's none.
 import ./fraction { Fraction }
 import ./kit { Line }
-import ./mix { Budget, Mix, Prices }
+import ./mix { Budget, Mix, Prices, Trimmed }
 
 // This keeps the memory small. Ten usual sizes of bag need a few thousand.
 const max_piles = 20_000
@@ -142,14 +142,7 @@ fn cheapest_pair(
 
 // The two piles together, less any pieces that they can spare.
 fn mix_of(line: Line, pile: Pile, other: Pile) -> Mix {
-  var pieces = List.filled_by(pile.pieces.size, at => Fraction(pile.pieces[at] + other.pieces[at]))
-  filled = fraction.total(List.filled_by(pieces.size, at => pieces[at].over(line.sources[at].rate)))
-  var surplus = filled.minus(line.need).max(Fraction(0))
-  for at, source in reverse line.sources {
-    spare = surplus.times(source.rate).floor().min(pieces[at])
-    pieces[at] = pieces[at].minus(spare)
-    surplus = surplus.minus(spare.over(source.rate))
-  }
-
-  Mix { pieces, gap: line.need.minus(filled).max(Fraction(0)) }
+  pieces = List.filled_by(pile.pieces.size, at => Fraction(pile.pieces[at] + other.pieces[at]))
+  Trimmed { amounts, missing } = mix.trim_surplus(line, pieces)
+  Mix { pieces: amounts, gap: missing }
 }

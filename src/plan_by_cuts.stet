@@ -2,7 +2,7 @@
 // solver can use cuts, which it can't while mixes are still being added.
 import ./fraction { Fraction }
 import ./kit { ItemId, Line, Source }
-import ./mix { Mix }
+import ./mix { Mix, Queue }
 import ./mix_one_by_one
 import ./plan { Batch, Demand, Filling }
 import ./solver { Inequality, Unknown }
@@ -85,7 +85,7 @@ fn deal(
   stock: [Fraction],
 ) -> List<Batch> {
   // The line pours only from its own share of loose goods.
-  var shelf = copy stock, waiting = households, batches = List<Batch>()
+  var shelf = copy stock, queue = Queue { waiting: households }
   for at, column in columns {
     if column.line.item == line.item and column.use is :poured(source) {
       shelf[source.item] = values[at]
@@ -93,12 +93,10 @@ fn deal(
   }
 
   for at, column in columns {
-    if column.line.item != line.item { continue }
-    :mixed(chosen) = column.use else continue
-    served = values[at].floor_up_to(waiting)
-    if served > 0 { batches.push(chosen.hand_out(line, served, edit shelf)) }
-    waiting -= served
+    if column.line.item == line.item and column.use is :mixed(chosen) {
+      queue.serve(line, chosen, values[at], edit shelf)
+    }
   }
 
-  batches
+  queue.served
 }

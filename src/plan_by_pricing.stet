@@ -4,7 +4,7 @@
 // what's left. If they can't be, the search branches.
 import ./fraction { Fraction }
 import ./kit { Line, Source }
-import ./mix { Budget, Mix, Prices }
+import ./mix { Budget, Mix, Prices, Queue }
 import ./mix_by_halves
 import ./mix_one_by_one
 import ./plan { Batch, Demand, Filling }
@@ -287,12 +287,9 @@ fn Part.pack(
   edit shelf: [Fraction],
   edit budget: Budget,
 ) -> List<Batch>? {
-  var batches = List<Batch>(), waiting = households
+  var queue = Queue { waiting: households }
   for column in @columns {
-    served = tableau.value_of(column.unknown).floor_up_to(waiting)
-    if served > 0 { batches.push(column.mix.hand_out(@line, served, edit shelf)) }
-
-    waiting -= served
+    queue.serve(@line, column.mix, tableau.value_of(column.unknown), edit shelf)
   }
 
   // If everything is priced by what it fills, the cheapest mix is the one with the least surplus.
@@ -301,10 +298,10 @@ fn Part.pack(
     gap: Fraction(1),
   }
 
-  for _ in 0..waiting {
+  while queue.waiting > 0 {
     leanest = try @find_mix(shelf, by_worth, edit budget)
-    batches.push(leanest.hand_out(@line, 1, edit shelf))
+    queue.serve(@line, leanest, Fraction(1), edit shelf)
   }
 
-  batches
+  queue.served
 }

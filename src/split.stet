@@ -2,6 +2,7 @@
 // still supplies the rest, by starting from the count's plan and moving households out of it.
 import ./fraction { Fraction }
 import ./kit { ItemId, Line, Source }
+import ./mix
 import ./plan { Batch, Demand, Plan, same_demand, total_taken }
 import ./planner { Effort, full_effort }
 import ./rational
@@ -256,18 +257,9 @@ fn Draft.use_spare_stock(edit self) {
 // Leaves out of a mix the substitutes that up to `spare` more of its own item can replace, from the
 // last to the first. `amounts` has one for each of the line's sources.
 fn with_more_own(line: Line, amounts: [Fraction], spare: Fraction) -> List<Fraction> {
-  var mix = copy amounts
-  mix[0] = mix[0].plus(spare)
-  filled = fraction.total(List.filled_by(mix.size, at => mix[at].over(line.sources[at].rate)))
+  var more = copy amounts
+  more[0] = more[0].plus(spare)
 
   // The line's own item comes first, so it's the last to give anything back.
-  var surplus = filled.minus(line.need)
-  for at, source in reverse line.sources {
-    unneeded = surplus.times(source.rate).min(mix[at])
-    removed = if source.is_counted { unneeded.floor() } else { unneeded }
-    mix[at] = mix[at].minus(removed)
-    surplus = surplus.minus(removed.over(source.rate))
-  }
-
-  mix
+  mix.trim_surplus(line, more).amounts
 }
