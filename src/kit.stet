@@ -60,6 +60,8 @@ pub fn Line.allow(edit self, item: ItemId, measure: Measure, rate: Fraction) {
   @sources.push(Source { item, rate, is_counted: measure.is_counted })
 }
 
+pub fn Line.own_source(self) -> Source { @sources[0] }
+
 // Returns none unless the item may stand in for this line's own.
 pub fn Line.substitute(self, item: ItemId) -> Source? {
   @sources[1..].first_where(source => source.item == item)

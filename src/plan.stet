@@ -38,11 +38,6 @@ pub fn Batch.new(line: Line, households: Int, amounts: [Fraction]) -> Batch {
   Batch { line: line.item, households, portions }
 }
 
-pub fn Batch.of_own_item(line: Line, households: Int) -> Batch {
-  own = Portion { source: line.sources[0], amount: line.need, fills: line.need }
-  Batch { line: line.item, households, portions: [own] }
-}
-
 // Each household gets its whole line from that one source.
 pub fn Batch.of_source(line: Line, source: Source, households: Int) -> Batch {
   share = Portion { source, amount: line.full_share(source), fills: line.need }

@@ -57,7 +57,7 @@ pub fn propose(lines: [Line], stock: [Fraction], demand: Demand, effort: Effort)
 fn search_in_turn(lines: [Line], stock: [Fraction], demand: Demand, effort: Effort) -> Filling {
   Effort { methods, max_branches } = effort
   if lines.all(line => not stock[line.item].is_below(line.need_for(demand[line.item]))) {
-    return :filled(lines.map(line => Batch.of_own_item(line, demand[line.item])))
+    return :filled(lines.map(line => Batch.of_source(line, line.own_source(), demand[line.item])))
   }
 
   mixes_could_help = methods.may_mix and not lines.all(line => plan_unmixed.is_exact(line))

@@ -151,11 +151,11 @@ fn draft_group(
 
   // The next two steps go for kits that have just their own item.
   for line in lines { draft.take_from_rest(line, only: line.item) }
-  own = lines.map(line => Batch.of_own_item(line, draft.waiting[line.item]))
+  own = lines.map(line => Batch.of_source(line, line.own_source(), draft.waiting[line.item]))
   if own.all(batch => batch.households == 0) or draft.try_to_pack(own, effort) { return draft }
 
   leaning = Effort.brief(min(effort.max_branches, branches_to_lean))
-  for line in lines { draft.pack_most(line, line.sources[0], leaning) }
+  for line in lines { draft.pack_most(line, line.own_source(), leaning) }
 
   for line in lines { draft.take_from_rest(line) }
   draft.use_spare_stock()
