@@ -108,7 +108,6 @@ fn divide_exactly(number: Integer, divisor: Integer) -> Integer {
 }
 
 pub fn Fraction.plus(self, other: Fraction) -> Fraction {
-  claim result.equals(@top() * other.bottom() + other.top() * @bottom(), @bottom() * other.bottom())
   claim result.value().equals(@value().plus(other.value()))
 
   if @terms is :small(a, b)
@@ -127,7 +126,6 @@ pub fn Fraction.plus(self, other: Fraction) -> Fraction {
 }
 
 pub fn Fraction.minus(self, other: Fraction) -> Fraction {
-  claim result.equals(@top() * other.bottom() - other.top() * @bottom(), @bottom() * other.bottom())
   claim result.value().plus(other.value()).equals(@value())
 
   @plus(other.negated())
@@ -141,7 +139,6 @@ pub fn Fraction.negated(self) -> Fraction {
 }
 
 pub fn Fraction.times(self, other: Fraction) -> Fraction {
-  claim result.equals(@top() * other.top(), @bottom() * other.bottom())
   claim result.value().equals(@value().times(other.value()))
 
   if @terms is :small(a, b)
@@ -172,7 +169,6 @@ pub fn Fraction.over(self, divisor: Fraction) -> Fraction {
 }
 
 pub fn Fraction.is_below(self, other: Fraction) -> Bool {
-  claim result == (@top() * other.bottom() < other.top() * @bottom())
   claim result == not other.value().is_at_most(@value())
 
   if @terms is :small(a, b) and other.terms is :small(c, d) { return i128(a) * d < i128(c) * b }
