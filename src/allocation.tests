@@ -1,11 +1,10 @@
 import random
+import ./fixtures { amounts, line_with_pieces, tangled_lines }
 import ./model { Sample }
 
 type Grams = Int where 0 <= it <= 100_000
 type Need = Int where 1 <= it <= 500
 type Tenths = Int where 10 <= it <= 30
-
-fn amounts(numbers: [Int]) -> List<Fraction> { numbers.map(number => Fraction(number)) }
 
 test "the count matches packing the kits one by one" (drawn: Sample) {
   set_time_limit(120s)
@@ -34,13 +33,6 @@ type Pieces = Int where 0 <= it <= 7
 type Piece = Int where 2 <= it <= 40
 type LineNeed = Int where 10 <= it <= 60
 type Loose = Int where 0 <= it <= 60
-
-// A line of loose goods, for which a piece of each other item replaces that many grams.
-fn line_with_pieces(need: Int, grams: [Int]) -> Line {
-  var line = Line(0, :weight, Fraction(need))
-  for at, replaced in grams { line.allow(at + 1, :count, Fraction(1, replaced)) }
-  line
-}
 
 // Packs households one by one, and keeps the most loose goods that can be left beside each number
 // of pieces.
@@ -160,12 +152,7 @@ test "generous ratios in both directions don't multiply each other" {
 }
 
 test "a search that gives up doesn't call its count the most" {
-  var lines = List.filled_by(2, item => Line(item, :count, Fraction(2)))
-  for edit line in lines {
-    line.allow(2, :count, Fraction(1))
-    line.allow(3, :count, Fraction(1, 2))
-  }
-
+  lines = tangled_lines()
   expect not count(lines, amounts([0, 0, 1, 4]), Effort.brief(0)).is_most
   counted = count(lines, amounts([0, 0, 1, 4]))
   expect counted.is_most and counted.plan.households == 2

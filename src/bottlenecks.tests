@@ -1,8 +1,7 @@
 import random
+import ./fixtures { amounts, tangled_lines }
 import ./model { Sample }
 import ./planner { Effort }
-
-fn amounts(numbers: [Int]) -> List<Fraction> { numbers.map(number => Fraction(number)) }
 
 fn plain_lines(count: Size) -> List<Line> {
   List.filled_by(count, item => Line(item, :count, Fraction(1)))
@@ -134,15 +133,8 @@ test "a search that gives up says so, and the lines that it doesn't name can be 
 }
 
 test "a line that the search gave up on is named, though it may not limit" {
-  // Either line could take 2 of one substitute or 1 of the other, and an odd piece makes the search
-  // branch.
-  var lines = plain_lines(3), hasty = Search(Effort.brief(0))
-  for at in 0..2 {
-    lines[at] = Line(at, :count, Fraction(2))
-    lines[at].allow(3, :count, Fraction(1))
-    lines[at].allow(4, :count, Fraction(1, 2))
-  }
-
+  lines = tangled_lines(small: 3, large: 4) + [Line(2, :count, Fraction(1))]
+  var hasty = Search(Effort.brief(0))
   stock = amounts([0, 0, 1, 1, 4])
   expect limiting_in_full(lines, stock, 2) == [2]
   expect limiting(lines, stock, 2, edit hasty) == [0, 1, 2] and hasty.has_given_up

@@ -1,3 +1,5 @@
+import ./fixtures { date }
+
 const stock_header = "lot,item,quantity,unit,expires,reserved,damaged"
 const substitutes_header = "item,quantity,unit,substitute,substitute_quantity,substitute_unit"
 
@@ -16,8 +18,7 @@ fn problem(stock: Str = "", substitutes: Str = "", kit: Str = "Rice,5,kg\nSoap,2
 }
 
 fn usable_on(day: Str, stock: Str) -> List<Int?> {
-  date = time.Date.parse(day) else panic("that's a date")
-  load(stock).usable(date, 30).map(amount => amount.to_int())
+  load(stock).usable(date(day), 30).map(amount => amount.to_int())
 }
 
 test "lots in different units add up, less what doesn't count" {
@@ -107,7 +108,7 @@ test "stock outlasts every date just where its row says never, and a blank is re
     return
   }
 
-  last_day = time.Date.of(9999, 12, 31) else panic("that's a date")
+  last_day = date("9999-12-31")
   lasting =
     rows.count(((item, expires, is_damaged)) => item.is_read and expires.lasts and not is_damaged)
   expect fraction.total(load(stock, substitutes).usable(last_day, 0)) == Fraction(lasting)

@@ -1,5 +1,5 @@
-import time
 import ./depot { Depot, Files }
+import ./fixtures { usual_day }
 import ./fraction { Fraction }
 
 const header = "lot,item,quantity,unit,expires,reserved,damaged"
@@ -22,7 +22,7 @@ fn load(stock: Str) -> Depot {
 
 // The file after these common units of the first items are pulled. It has to be readable.
 fn after(stock: Str, wanted: [Fraction], rounding: Rounding = :allowed) -> Text {
-  day = time.Date.of(2027, 1, 8) else panic("that's a date")
+  day = usual_day()
   holdings = load(stock).holdings
   drawn = List.filled_by(wanted.size, item => pulls.draw(holdings, item, wanted[item], day, 30))
   saved = stock_file(stock, holdings, drawn, rounding)

@@ -1,4 +1,4 @@
-fn date(text: Str) -> time.Date { time.Date.parse(text) else panic("that's a date") }
+import ./fixtures { date }
 
 fn usable(lot: Lot, day: Str, min_days: Days) -> Number {
   lot.breakdown(date(day), min_days).usable

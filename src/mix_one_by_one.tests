@@ -1,17 +1,11 @@
+import ./fixtures { amounts, line_with_pieces }
+
 type Grams = Int where 1 <= it <= 12
 type Held = Int where 0 <= it <= 4
 type Price = Int where 0 <= it <= 9
 
 // A piece of this replaces `grams`.
 data Can { grams: Grams, held: Held, price: Price }
-
-fn amounts(numbers: [Int]) -> List<Fraction> { numbers.map(number => Fraction(number)) }
-
-fn line_of(need: Int, cans: [Can]) -> Line {
-  var line = Line(0, :weight, Fraction(need))
-  for at, can in cans { line.allow(at + 1, :count, Fraction(1, can.grams)) }
-  line
-}
 
 test "every mix with no piece to spare is found, the cheapest first, up to the price to beat" (
   need: Grams,
@@ -39,9 +33,9 @@ test "every mix with no piece to spare is found, the cheapest first, up to the p
     gap: Fraction(gap_price),
   }
 
+  line = line_with_pieces(need, cans.map(can => Int(can.grams)))
   var known = List<Mix>(), costs = List<Int>(), budget = Budget { tries: 100_000 }
-  while find(line_of(need, cans), stock, prices, edit budget, Fraction(to_beat), known)
-      is some(mix) {
+  while find(line, stock, prices, edit budget, Fraction(to_beat), known) is some(mix) {
     numbers = ([mix.gap] + mix.pieces).map(number => number.to_int())
     costs.push(expected.swap_remove(numbers) else panic("that mix is wrong, or came twice"))
     known.push(mix)
@@ -55,7 +49,8 @@ test "listing the mixes gives those that are found one by one" (
   loose: Held,
   cans: [Can; 3],
 ) {
-  (line, stock) = (line_of(need, cans), [Fraction(loose)] + cans.map(can => Fraction(can.held)))
+  line = line_with_pieces(need, cans.map(can => Int(can.grams)))
+  stock = [Fraction(loose)] + cans.map(can => Fraction(can.held))
   prices = Prices { pieces: amounts([0, 0, 0, 0]), gap: Fraction(0) }
   var known = List<Mix>(), budget = Budget { tries: 100_000 }
   while find(line, stock, prices, edit budget, none, known) is some(mix) { known.push(mix) }
@@ -66,14 +61,14 @@ test "listing the mixes gives those that are found one by one" (
 }
 
 test "part of a piece on the shelf isn't a piece" {
-  line = line_of(5, [Can { grams: 2, held: 0, price: 0 }])
+  line = line_with_pieces(5, [2])
   prices = Prices { pieces: amounts([0, 0]), gap: Fraction(0) }
   var budget = Budget { tries: 99 }
   expect find(line, [Fraction(0), Fraction(5, 2)], prices, edit budget) is none
 }
 
 test "a search that's cut short says so" {
-  line = line_of(5, [Can { grams: 4, held: 0, price: 0 }])
+  line = line_with_pieces(5, [4])
   prices = Prices { pieces: amounts([0, 1]), gap: Fraction(1) }
   var short = Budget { tries: 0 }, ample = Budget { tries: 9 }
   expect find(line, amounts([1, 1]), prices, edit short) is none and short.is_spent()

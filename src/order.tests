@@ -2,6 +2,7 @@
 import random
 import server/scenarios { CommandResult, main_host, read_file, run_command, write_file }
 import ./depot { Files }
+import ./fixtures { usual_day }
 import ./main as command
 import ./order_page
 import ./plan { Plan }
@@ -211,7 +212,7 @@ test "an order for nobody, beside a target or above the count is refused" with s
 }
 
 fn request(households: Households) -> Request {
-  Request { day: time.Date.of(2027, 1, 8) else panic("that's a date"), min_days: 30, households }
+  Request { day: usual_day(), min_days: 30, households }
 }
 
 fn Rows.printed(self, asked: Request) -> Text {

@@ -1,3 +1,5 @@
+import ./fixtures { amounts }
+
 const rice = 0
 const pasta = 1
 const pots = 2
@@ -9,8 +11,8 @@ fn kit_lines() -> List<Line> {
   [rice_line, Line(pasta, :weight, Fraction(1)), Line(pots, :count, Fraction(1))]
 }
 
-fn batch(line: ItemId, households: Int, amounts: [Int]) -> Batch {
-  Batch(kit_lines()[line], households, amounts.map(amount => Fraction(amount)))
+fn batch(line: ItemId, households: Int, given: [Int]) -> Batch {
+  Batch(kit_lines()[line], households, amounts(given))
 }
 
 fn good_plan() -> Plan {
@@ -25,9 +27,7 @@ fn good_plan() -> Plan {
   }
 }
 
-fn passes(plan: Plan, stock: [Int]) -> Bool {
-  plan.is_sound(kit_lines(), stock.map(amount => Fraction(amount)))
-}
+fn passes(plan: Plan, stock: [Int]) -> Bool { plan.is_sound(kit_lines(), amounts(stock)) }
 
 test "a plan may use the last of everything" { expect passes(good_plan(), [7, 8, 2]) }
 

@@ -1,3 +1,4 @@
+import ./fixtures { amounts }
 import ./model { Sample }
 import ./plan { Plan, same_demand }
 
@@ -21,7 +22,7 @@ test "a line that shares loose goods pours just its own part of them" {
   lines[0].allow(3, :weight, Fraction(1))
   lines[0].allow(4, :count, Fraction(1, 400))
   lines[1].allow(2, :weight, Fraction(1))
-  stock = [0, 0, 5000, 1000, 10].map(amount => Fraction(amount))
+  stock = amounts([0, 0, 5000, 1000, 10])
   :filled(batches) = fill(lines, stock, same_demand(lines, 10)) else panic("there's enough")
   expect (Plan { households: 10, batches }).is_sound(lines, stock)
   expect fill(lines, stock, same_demand(lines, 11)) == :short

@@ -1,6 +1,5 @@
+import ./fixtures { amounts }
 import ./plan
-
-fn amounts(numbers: [Int]) -> List<Fraction> { numbers.map(number => Fraction(number)) }
 
 test "a line reaches only whole households" {
   expect reach(Line(0, :weight, Fraction(5)), amounts([14])) == Fraction(2)

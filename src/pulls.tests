@@ -1,4 +1,5 @@
 import ./depot { Depot, Files }
+import ./fixtures { usual_day }
 
 // `rank` says when it's used: a lower one goes first. A lot that has none is too near its date.
 table Expiry   | cell: Str    | rank: Int? {
@@ -51,7 +52,7 @@ test "pulls match taking the piece that expires soonest, one at a time" (
   var expected = Map<Int, Int>()
   for lot in bars[..wanted] { expected.increment(lot) }
 
-  day = time.Date.of(2027, 1, 8) else panic("that's a date")
+  day = usual_day()
   expect draw(depot_of(rows).holdings, 0, Fraction(wanted), day, 30)
     == expected.map((at, taken) => Pull { at, amount: Fraction(taken) })
 }

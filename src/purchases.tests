@@ -1,10 +1,9 @@
+import ./fixtures { amounts, tangled_lines }
 import ./model { Sample }
 import ./planner { Effort }
 
 type PackSize = Int where 1 <= it <= 3
 type Target = Int where 1 <= it <= 4
-
-fn amounts(numbers: [Int]) -> List<Fraction> { numbers.map(number => Fraction(number)) }
 
 fn offers(sizes: [Int]) -> List<Offer> {
   List.filled_by(sizes.size, item => Offer { item, pack_size: Fraction(sizes[item]) })
@@ -145,18 +144,6 @@ test "a search that gives up says so, and each step is still reached" (
 
   expect search.has_given_up
     or found == steps_in_full(sample.lines(), sample.stock(), on_offer, current, 9)
-}
-
-// Two lines that could each take 2 of one substitute or 1 of the other. An odd piece makes the
-// search branch.
-fn tangled_lines() -> List<Line> {
-  var lines = List.filled_by(2, item => Line(item, :count, Fraction(2)))
-  for edit line in lines {
-    line.allow(2, :count, Fraction(1))
-    line.allow(3, :count, Fraction(1, 2))
-  }
-
-  lines
 }
 
 test "a search that gives up may buy what isn't needed" {

@@ -1,4 +1,5 @@
 import random
+import ./fixtures { date, usual_day }
 import ./plan
 import ./sheet
 
@@ -12,9 +13,7 @@ fn example_files() -> List<List<u8>> {
   [copy kit_file, copy stock_file, copy packs_file, copy substitutes_file]
 }
 
-fn request() -> Request {
-  Request { day: time.Date.of(2027, 1, 8) else panic("that's a date"), min_days: 30, months: 12 }
-}
+fn request() -> Request { Request { day: usual_day(), min_days: 30, months: 12 } }
 
 fn depot_of(files: [List<u8>]) -> Depot {
   texts = files.map(file => Text(file.utf8_lossy()))
@@ -41,7 +40,7 @@ test "each month's count is the one that a report on that day gives" {
 }
 
 test "a projection from the 31st keeps to the ends of months" {
-  day = time.Date.of(2028, 1, 31) else panic("that's a date")
+  day = date("2028-01-31")
   var search = Search()
   text = projection_section(example_depot(), Request { ..request(), day, months: 2 }, edit search)
   expect text.contains("2028-02-29") and text.contains("2028-03-31")

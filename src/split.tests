@@ -1,14 +1,6 @@
 import ./allocation
+import ./fixtures { amounts, line_with_pieces }
 import ./model { Alone, Sample }
-
-fn amounts(numbers: [Int]) -> List<Fraction> { numbers.map(number => Fraction(number)) }
-
-// A line of loose goods, for which a piece of each other item replaces that many grams.
-fn line_with_pieces(need: Int, grams: [Int]) -> Line {
-  var line = Line(0, :weight, Fraction(need))
-  for at, replaced in grams { line.allow(at + 1, :count, Fraction(1, replaced)) }
-  line
-}
 
 fn order_for(lines: [Line], held: [Int], households: Int) -> Split {
   choose(lines, amounts(held), allocation.count(lines, amounts(held)).plan, households)
@@ -62,14 +54,14 @@ test "like mixes are listed once, by their own item and then by each substitute"
     == [[2, 500, 0, 0], [2, 100, 1, 0], [4, 100, 0, 4], [2, 0, 1, 1], [2, 0, 0, 5]]
 }
 
-// How many of the order's kits have just the line's own item, for each line.
-fn own_kits(split: Split) -> List<Int> {
-  List.filled_by(3, line => {
-    split.packed.batches
-      .filter(batch => batch.line == line)
-      .filter(batch => batch.portions.all(portion => portion.source.item == line))
-      .sum(batch => batch.households)
-  })
+// How many of the order's kits get the line from that item alone.
+fn kits_alone(split: Split, line: Int, item: Int) -> Alone {
+  kits = split.packed.batches
+    .filter(
+      batch => batch.line == line and batch.portions.map(portion => portion.source.item) == [item]
+    )
+    .sum(batch => batch.households)
+  Alone { line, item, kits }
 }
 
 // Whether the model can pack each line for `most` households, with that many kits of its own item.
@@ -103,7 +95,7 @@ test "an order lowers the count by its size, and has a substitute only if it mus
     expect allocation.count(lines, split.left).plan.households == most - households
 
     all_own = List.filled(3, households)
-    own = own_kits(split)
+    own = List.filled_by(3, line => kits_alone(split, line, line).kits)
     expect (own == all_own) == sample.allows_own(all_own, most)
 
     // Nor could any line have had one more kit of just its own item.
@@ -148,16 +140,6 @@ test "spare stock of a line's own item doesn't replace a preferred substitute" {
   lines = [line_with_pieces(500, [400, 100]), pots(3)]
   expect preferring(1, lines, [700, 4, 100, 5], 5)
     == [[1, 500, 0, 0], [1, 200, 0, 3], [2, 0, 2, 0], [1, 0, 0, 5]]
-}
-
-// How many of the order's kits get the line from that item alone.
-fn kits_alone(split: Split, line: Int, item: Int) -> Alone {
-  kits = split.packed.batches
-    .filter(
-      batch => batch.line == line and batch.portions.map(portion => portion.source.item) == [item]
-    )
-    .sum(batch => batch.households)
-  Alone { line, item, kits }
 }
 
 // These are in the order, and its last line can't have one more such kit.
