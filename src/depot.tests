@@ -1,24 +1,22 @@
 import ./fixtures { date }
+import ./rows { Rows, stock_header }
 
-const stock_header = "lot,item,quantity,unit,expires,reserved,damaged"
-const substitutes_header = "item,quantity,unit,substitute,substitute_quantity,substitute_unit"
-
-fn load(stock: Str = "", substitutes: Str = "", kit: Str = "Rice,5,kg\nSoap,2,each") -> Depot {
-  Depot(Files {
-    kit: "item,quantity,unit\n{kit}",
-    stock: "{stock_header}\n{stock}",
-    packs: "item,pack,quantity,unit\nrice,sack,25,kg\nsoap,box,5,each",
-    substitutes: "{substitutes_header}\n{substitutes}",
-  })
+fn rice_and_soap(stock: Str = "", substitutes: Str = "") -> Rows {
+  Rows {
+    kit: ["Rice,5,kg", "Soap,2,each"],
+    stock: [stock],
+    packs: ["rice,sack,25,kg", "soap,box,5,each"],
+    substitutes: [substitutes],
+  }
 }
 
-fn problem(stock: Str = "", substitutes: Str = "", kit: Str = "Rice,5,kg\nSoap,2,each") -> Text {
-  _ = load(stock, substitutes, kit) catch e { return "{e}" }
+fn problem(rows: Rows) -> Text {
+  _ = rows.depot() catch e { return "{e}" }
   "none"
 }
 
 fn usable_on(day: Str, stock: Str) -> List<Int?> {
-  load(stock).usable(date(day), 30).map(amount => amount.to_int())
+  rice_and_soap(stock).depot().usable(date(day), 30).map(amount => amount.to_int())
 }
 
 test "lots in different units add up, less what doesn't count" {
@@ -40,7 +38,7 @@ test "a month alone expires on its first day" {
 }
 
 test "a substitute is allowed in the direction and ratio of its row" {
-  depot = load(substitutes: "rice,1,sack,Pasta,30,kg\nsoap,1,each,rice,100,g")
+  depot = rice_and_soap(substitutes: "rice,1,sack,Pasta,30,kg\nsoap,1,each,rice,100,g").depot()
   expect depot.items.map(item => item.name) == ["Rice", "Soap", "Pasta"]
   rates = depot.lines.map(line => { line.sources[1..].map(source => (source.item, source.rate)) })
 
@@ -48,7 +46,9 @@ test "a substitute is allowed in the direction and ratio of its row" {
 }
 
 test "a row's ratio is kept across packs and measures, and a counted substitute stays whole" {
-  depot = load(substitutes: "rice,400,g,Can,1,each\nsoap,1,box,Gel,0.5,l\nsoap,1,each,Wipe,1,dozen")
+  depot = rice_and_soap(
+    substitutes: "rice,400,g,Can,1,each\nsoap,1,box,Gel,0.5,l\nsoap,1,each,Wipe,1,dozen"
+  ).depot()
   rates = depot.lines.flat_map(line => {
     line.sources[1..].map(source => (source.rate, source.is_counted))
   })
@@ -57,7 +57,7 @@ test "a row's ratio is kept across packs and measures, and a counted substitute 
 }
 
 test "a donation that the kit can't use is named, and needs no pack size" {
-  expect load("A,Toys,some,crates,,,\nB,toys,1,bag,,,").unused.values() == ["Toys"]
+  expect rice_and_soap("A,Toys,some,crates,,,\nB,toys,1,bag,,,").depot().unused.values() == ["Toys"]
 }
 
 table BadLot  | rows: Str                                  | message: Str {
@@ -74,7 +74,7 @@ table BadLot  | rows: Str                                  | message: Str {
 
 test "a lot that's in doubt is refused" {
   bad = each(BadLot.all)
-  expect problem(bad.rows).starts_with("stock.csv, {bad.message}")
+  expect problem(rice_and_soap(bad.rows)).starts_with("stock.csv, {bad.message}")
 }
 
 table Stocked | cell: Str | is_read: Bool {
@@ -103,7 +103,7 @@ test "stock outlasts every date just where its row says never, and a blank is re
 
   substitutes = "rice,1,g,pasta,1,g"
   if rows.find_where(((item, expires, _)) => item.is_read and expires.is_blank) is some(at) {
-    expect problem(stock, substitutes)
+    expect problem(rice_and_soap(stock, substitutes))
       == "stock.csv, line {at + 2}: expires is blank, so give a date or write never"
     return
   }
@@ -111,7 +111,8 @@ test "stock outlasts every date just where its row says never, and a blank is re
   last_day = date("9999-12-31")
   lasting =
     rows.count(((item, expires, is_damaged)) => item.is_read and expires.lasts and not is_damaged)
-  expect fraction.total(load(stock, substitutes).usable(last_day, 0)) == Fraction(lasting)
+  expect fraction.total(rice_and_soap(stock, substitutes).depot().usable(last_day, 0))
+    == Fraction(lasting)
 }
 
 test "a misspelled reserved column is refused" {
@@ -120,20 +121,21 @@ test "a misspelled reserved column is refused" {
 }
 
 test "a kit that's in doubt is refused" {
-  expect problem(kit: "") == "kit.csv, line 1: the kit has no items"
-  expect problem(kit: "rice,1,kg\nRice,2,kg") == "kit.csv, line 3: Rice is already in the kit"
-  expect problem(kit: "rice,0,kg") == "kit.csv, line 2: quantity must be more than 0"
-  expect problem(kit: "pot,0.5,each")
+  expect problem(Rows { kit: [] }) == "kit.csv, line 1: the kit has no items"
+  expect problem(Rows { kit: ["rice,1,kg", "Rice,2,kg"] })
+    == "kit.csv, line 3: Rice is already in the kit"
+  expect problem(Rows { kit: ["rice,0,kg"] }) == "kit.csv, line 2: quantity must be more than 0"
+  expect problem(Rows { kit: ["pot,0.5,each"] })
     == "kit.csv, line 2: quantity doesn't come to a whole number of pieces"
 }
 
 test "a substitute that's in doubt is refused" {
-  expect problem(substitutes: "pasta,1,kg,rice,1,kg")
+  expect problem(rice_and_soap(substitutes: "pasta,1,kg,rice,1,kg"))
     == "substitutes.csv, line 2: pasta isn't in the kit"
-  expect problem(substitutes: "rice,2,kg,rice,1,kg")
+  expect problem(rice_and_soap(substitutes: "rice,2,kg,rice,1,kg"))
     == "substitutes.csv, line 2: rice already counts as rice"
-  expect problem(substitutes: "rice,1,kg,pasta,1,kg\nrice,1,kg,pasta,2,kg")
+  expect problem(rice_and_soap(substitutes: "rice,1,kg,pasta,1,kg\nrice,1,kg,pasta,2,kg"))
     == "substitutes.csv, line 3: pasta already counts as rice"
-  expect problem(substitutes: "rice,1,kg,pasta,0,kg")
+  expect problem(rice_and_soap(substitutes: "rice,1,kg,pasta,0,kg"))
     == "substitutes.csv, line 2: substitute_quantity must be more than 0"
 }

@@ -1,38 +1,29 @@
 import ./depot { Depot, Files }
 import ./fixtures { usual_day }
 import ./fraction { Fraction }
+import ./rows { Rows, stock_header }
 
-const header = "lot,item,quantity,unit,expires,reserved,damaged"
-
-fn load(stock: Str) -> Depot {
-  Depot(Files {
-    kit: "item,quantity,unit\nTuna,5,each\nRice,5,oz\nOil,1,l",
-    packs: """
-      item,pack,quantity,unit
-      Tuna,case,48,each
-      Tuna,odd,1.5,each
-      Tuna,fleet,3000000,ship
-      Tuna,ship,7000000,each
-      Rice,case,48,oz
-      Oil,case,3,gal
-      """,
-    stock,
-  })
+const unstocked = Rows {
+  kit: ["Tuna,5,each", "Rice,5,oz", "Oil,1,l"],
+  packs: [
+    "Tuna,case,48,each", "Tuna,odd,1.5,each", "Tuna,fleet,3000000,ship", "Tuna,ship,7000000,each",
+    "Rice,case,48,oz", "Oil,case,3,gal",
+  ],
 }
 
 // The file after these common units of the first items are pulled. It has to be readable.
 fn after(stock: Str, wanted: [Fraction], rounding: Rounding = :allowed) -> Text {
   day = usual_day()
-  holdings = load(stock).holdings
+  holdings = Depot(Files { ..unstocked.files(), stock }).holdings
   drawn = List.filled_by(wanted.size, item => pulls.draw(holdings, item, wanted[item], day, 30))
   saved = stock_file(stock, holdings, drawn, rounding)
-  _ = load(saved)
+  _ = Depot(Files { ..unstocked.files(), stock: saved })
   saved
 }
 
 // The same, for tuna, without the header and with a bar between rows.
 fn after_tuna(rows: Str, cans: Int) -> Text {
-  after("{header}\n{rows.replace("|", "\n")}\n", [Fraction(cans)]).lines()[1..].join("|")
+  after("{stock_header}\n{rows.replace("|", "\n")}\n", [Fraction(cans)]).lines()[1..].join("|")
 }
 
 table Case        | before: Str                                   | cans: Int | left: Str {
@@ -63,7 +54,7 @@ test "an opened unit gets a number only if a lot of that item keeps its name" {
 
 test "an opened unit is in grams or milliliters, rounded down only past 6 places" {
   ounce = Fraction(28_349_523_125, 1_000_000_000)
-  stock = "{header}\nR,Rice,2,case,never,,\nO,Oil,1,case,never,,\n"
+  stock = "{stock_header}\nR,Rice,2,case,never,,\nO,Oil,1,case,never,,\n"
   expect after(stock, [Fraction(0), ounce.times(Fraction(5)), Fraction(1000)]).lines()[1..] == [
     "R open,Rice,1219.029494,g,never,,",
     "R,Rice,1,case,never,,",
@@ -71,8 +62,8 @@ test "an opened unit is in grams or milliliters, rounded down only past 6 places
   ]
 
   crumb = Fraction(1, 3_000_000)
-  expect after("{header}\nR,Rice,2,g,never,,\n", [Fraction(0), Fraction(1).minus(crumb)])
-    == "{header}\nR,Rice,1,g,never,,\n"
+  expect after("{stock_header}\nR,Rice,2,g,never,,\n", [Fraction(0), Fraction(1).minus(crumb)])
+    == "{stock_header}\nR,Rice,1,g,never,,\n"
 }
 
 test "where rounding is avoided, only a row that needs it changes unit" {
@@ -83,7 +74,7 @@ test "where rounding is avoided, only a row that needs it changes unit" {
     ("1,lb", Fraction(1), "452.59237,g"),
     ("2,kg", Fraction(1, 3), "999.666666,g"),
   ] {
-    saved = after("{header}\nR,Rice,{lot},never,,\n", [Fraction(0), wanted], :avoided)
+    saved = after("{stock_header}\nR,Rice,{lot},never,,\n", [Fraction(0), wanted], :avoided)
     expect saved.lines()[1] == "R open,Rice,{opened},never,,"
   }
 }

@@ -4,16 +4,24 @@ import random
 import system { FakeDisk }
 import server/scenarios { CommandResult, read_file, run_command, start_command, write_file }
 import ./paperwork { Paperwork, Unit, item_names, report_days }
+import ./rows { Rows, output_of, packs_header, stock_header, substitutes_header }
 
-const stock_header = "lot,item,quantity,unit,expires,reserved,damaged"
-const substitutes_header = "item,quantity,unit,substitute,substitute_quantity,substitute_unit"
 const ignored_title = "In stock, but neither in the kit nor a substitute: "
 
-// Runs a test's commands on a machine that has a small depot in the folder d.
+// Runs a test's commands on a machine that has a small depot in the folder d, with neither optional
+// file.
 fn with_depot(scene: fn()) {
-  kit = "item,quantity,unit\nRice,5,lb\nSoap,2,each\n"
-  stock = "{stock_header}\nA,Rice,50,lb,2027-04-01,,\nB,Soap,30,each,never,4,2\n"
-  scenarios.run(main, autostart: false, files: [("d/kit.csv", kit), ("d/stock.csv", stock)], scene)
+  small = Rows {
+    kit: ["Rice,5,lb", "Soap,2,each"],
+    stock: ["A,Rice,50,lb,2027-04-01,,", "B,Soap,30,each,never,4,2"],
+  }.files()
+
+  scenarios.run(
+    main,
+    autostart: false,
+    files: [("d/kit.csv", small.kit), ("d/stock.csv", small.stock)],
+    scene,
+  )
 }
 
 fn first_line(arguments: Str) -> Text { run_command(arguments).stdout.cut('\n').0 }
@@ -47,18 +55,13 @@ test "a target is met in whole packs" with scenarios {
 }
 
 test "a list that gains just one household comes first" with scenarios {
-  with_depot(() => {
-    write_file("d/kit.csv", "item,quantity,unit\nRice,2,kg\nOil,1,l\nSoap,1,each\n")
-    write_file(
-      "d/stock.csv",
-      """
-        {stock_header}
-        A,Rice,20,kg,2028-01-31,,
-        B,Oil,11,l,2028-01-31,,
-        C,Soap,20,each,never,,
-        """,
-    )
-    expect run_command("d --date 2027-01-08 --months 0").stdout == """
+  depot = Rows {
+    kit: ["Rice,2,kg", "Oil,1,l", "Soap,1,each"],
+    stock: ["A,Rice,20,kg,2028-01-31,,", "B,Oil,11,l,2028-01-31,,", "C,Soap,20,each,never,,"],
+  }
+
+  depot.install(() => {
+    expect output_of("--months 0") == """
       On 2027-01-08 the depot can fully supply 10 households.
       Limited by: Rice
 
@@ -86,21 +89,16 @@ test "a list that gains just one household comes first" with scenarios {
 }
 
 test "a report in Spanish units keeps to the ends of months, and buys whole packs" with scenarios {
-  with_depot(() => {
-    write_file("d/kit.csv", "item,quantity,unit,buy_in\nRice,10,lb,quintal\nSoap,4,each,box\n")
-    write_file(
-      "d/packs.csv",
-      "item,pack,quantity,unit\nRice,quintal,100,libra\nSoap,box,6,docena\n",
-    )
-    write_file(
-      "d/stock.csv",
-      """
-        {stock_header}
-        R1,Rice,1,quintal,2028-04,,
-        R2,Rice,2,quintal,2029-01-31,,
-        S1,Soap,2,box,never,,
-        """,
-    )
+  depot = Rows {
+    kit: ["Rice,10,lb,quintal", "Soap,4,each,box"],
+    has_buy_in: true,
+    packs: ["Rice,quintal,100,libra", "Soap,box,6,docena"],
+    stock: [
+      "R1,Rice,1,quintal,2028-04,,", "R2,Rice,2,quintal,2029-01-31,,", "S1,Soap,2,box,never,,",
+    ],
+  }
+
+  depot.install(() => {
     ran = run_command("d --date 2028-01-31 --months 2 --target 45")
     expect ran.exit_code == 0 and ran.stderr == ""
     expect ran.stdout == """
@@ -134,14 +132,13 @@ test "a report in Spanish units keeps to the ends of months, and buys whole pack
 
 test "a lot that's a day short of the margin shows as expiring, apart from what's reserved"
     with scenarios {
-  with_depot(() => {
-    report = report_on(
-      "--months 0",
-      "Rice,5,lb\nSoap,2,each",
-      ["R1,Rice,52,lb,2027-11-30,,", "R2,Rice,40,lb,2027-02-06,5,", "S1,Soap,21,each,never,,"],
-      [],
-    )
-    expect report == """
+  depot = Rows {
+    kit: ["Rice,5,lb", "Soap,2,each"],
+    stock: ["R1,Rice,52,lb,2027-11-30,,", "R2,Rice,40,lb,2027-02-06,5,", "S1,Soap,21,each,never,,"],
+  }
+
+  depot.install(() => {
+    expect output_of("--months 0") == """
       On 2027-01-08 the depot can fully supply 10 households.
       Limited by: Rice, Soap
 
@@ -170,67 +167,43 @@ test "there's a ranked list for each count at which an item runs out, up to five
   set_time_limit(120s)
   var rng = random.new(seed)
   held = List.filled_by(2 + rng.below(9), _ => rng.below(10))
-  with_depot(() => {
-    var kit = "item,quantity,unit\n", stock = "{stock_header}\n"
-    for item, pieces in held {
-      kit.add("Item{item},1,each\n")
-      stock.add("A,Item{item},{pieces},each,never,,\n")
-    }
+  depot = Rows {
+    kit: List.filled_by(held.size, item => "Item{item},1,each"),
+    stock: List.filled_by(held.size, item => "A,Item{item},{held[item]},each,never,,"),
+  }
 
-    write_file("d/kit.csv", kit)
-    write_file("d/stock.csv", stock)
+  depot.install(() => {
     counts = Set.of(held).keys().sorted()
     expect ranked_goals(run_command("d --months 0").stdout) == counts[1..].first_items(5)
   })
 }
 
 test "a substitute isn't rounded away in a large pack" with scenarios {
-  with_depot(() => {
-    write_file("d/kit.csv", "item,quantity,unit\nWater,20,l\nSoap,1,each\nPot,1,each\n")
-    write_file("d/packs.csv", "item,pack,quantity,unit\nBottled,pallet,1000,l\nBar,box,144,each\n")
-    write_file(
-      "d/substitutes.csv",
-      """
-        item,quantity,unit,substitute,substitute_quantity,substitute_unit
-        Water,1000,l,Bottled,1,pallet
-        Soap,144,each,Bar,1,box
-        """,
-    )
-    write_file(
-      "d/stock.csv",
-      """
-        {stock_header}
-        A,Water,191,l,never,,
-        B,Bottled,2,pallet,never,,
-        C,Soap,9,each,never,,
-        D,Bar,1,box,never,,
-        E,Pot,10,each,never,,
-        """,
-    )
+  depot = Rows {
+    kit: ["Water,20,l", "Soap,1,each", "Pot,1,each"],
+    packs: ["Bottled,pallet,1000,l", "Bar,box,144,each"],
+    substitutes: ["Water,1000,l,Bottled,1,pallet", "Soap,144,each,Bar,1,box"],
+    stock: [
+      "A,Water,191,l,never,,", "B,Bottled,2,pallet,never,,", "C,Soap,9,each,never,,",
+      "D,Bar,1,box,never,,", "E,Pot,10,each,never,,",
+    ],
+  }
+
+  depot.install(() => {
     expect table_rows(run_command("d").stdout, "Substitutes that")
       == [["Bottled", "9", "l", "Water", "9", "l"], ["Bar", "1", "each", "Soap", "1", "each"]]
   })
 }
 
-// Reports on a depot whose files have these rows.
-fn report_on(options: Str, kit: Str, stock: [Str], substitutes: [Str]) -> Text {
-  write_file("d/kit.csv", "item,quantity,unit\n{kit}\n")
-  write_file("d/stock.csv", "{stock_header}\n{stock.join("\n")}\n")
-  write_file("d/substitutes.csv", "{substitutes_header}\n{substitutes.join("\n")}\n")
-  ran = run_command("d --date 2027-01-08 {options}")
-  expect ran.exit_code == 0 and ran.stderr == ""
-  ran.stdout
-}
-
 test "a can and loose beans make up one household's line" with scenarios {
-  with_depot(() => {
-    report = report_on(
-      "--months 0 --target 100",
-      "Beans,500,g",
-      ["A,Beans,10,kg,2028-01-31,,", "B,Canned beans,100,each,2029-01-31,,"],
-      ["Beans,400,g,Canned beans,1,each"],
-    )
-    expect report == """
+  depot = Rows {
+    kit: ["Beans,500,g"],
+    stock: ["A,Beans,10,kg,2028-01-31,,", "B,Canned beans,100,each,2029-01-31,,"],
+    substitutes: ["Beans,400,g,Canned beans,1,each"],
+  }
+
+  depot.install(() => {
+    expect output_of("--months 0 --target 100") == """
       On 2027-01-08 the depot can fully supply 100 households.
       Limited by: Beans
 
@@ -254,14 +227,14 @@ test "a can and loose beans make up one household's line" with scenarios {
 }
 
 test "a tuna and two pork make up five tuna" with scenarios {
-  with_depot(() => {
-    report = report_on(
-      "--months 0 --target 110",
-      "Tuna,5,each",
-      ["A,Tuna,100,each,2029-01-31,,", "B,Pork,200,each,2029-01-31,,"],
-      ["Tuna,2,each,Pork,1,each"],
-    )
-    expect report == """
+  depot = Rows {
+    kit: ["Tuna,5,each"],
+    stock: ["A,Tuna,100,each,2029-01-31,,", "B,Pork,200,each,2029-01-31,,"],
+    substitutes: ["Tuna,2,each,Pork,1,each"],
+  }
+
+  depot.install(() => {
+    expect output_of("--months 0 --target 110") == """
       On 2027-01-08 the depot can fully supply 100 households.
       Limited by: Tuna
 
@@ -287,19 +260,19 @@ test "a tuna and two pork make up five tuna" with scenarios {
 }
 
 test "what a piece gives beyond one household's need helps nobody else" with scenarios {
-  with_depot(() => {
-    report = report_on(
-      "--months 0",
-      "Tuna,5,each\nSoap,1,each",
-      [
-        "A,Tuna,10,each,2029-01-31,,",
-        "B,Pork,230,each,2029-01-31,20,10",
-        "C,Soap,90,each,never,,",
-        "D,Winter coats,12,box,,,",
-      ],
-      ["Tuna,2,each,Pork,1,each"],
-    )
-    expect report == """
+  depot = Rows {
+    kit: ["Tuna,5,each", "Soap,1,each"],
+    stock: [
+      "A,Tuna,10,each,2029-01-31,,",
+      "B,Pork,230,each,2029-01-31,20,10",
+      "C,Soap,90,each,never,,",
+      "D,Winter coats,12,box,,,",
+    ],
+    substitutes: ["Tuna,2,each,Pork,1,each"],
+  }
+
+  depot.install(() => {
+    expect output_of("--months 0") == """
       On 2027-01-08 the depot can fully supply 70 households.
       Limited by: Tuna
 
@@ -330,14 +303,14 @@ test "what a piece gives beyond one household's need helps nobody else" with sce
 }
 
 test "two substitutes make up a line between them" with scenarios {
-  with_depot(() => {
-    report = report_on(
-      "--months 0 --target 10",
-      "Tuna,5,each",
-      ["A,Pork,20,each,2029-01-31,,", "B,Sardines,20,each,2029-01-31,,"],
-      ["Tuna,2,each,Pork,1,each", "Tuna,1,each,Sardines,2,each"],
-    )
-    expect report == """
+  depot = Rows {
+    kit: ["Tuna,5,each"],
+    stock: ["A,Pork,20,each,2029-01-31,,", "B,Sardines,20,each,2029-01-31,,"],
+    substitutes: ["Tuna,2,each,Pork,1,each", "Tuna,1,each,Sardines,2,each"],
+  }
+
+  depot.install(() => {
+    expect output_of("--months 0 --target 10") == """
       On 2027-01-08 the depot can fully supply 10 households.
       Limited by: Tuna
 
@@ -363,14 +336,16 @@ test "two substitutes make up a line between them" with scenarios {
 }
 
 test "lines that share a substitute are both mixed, month by month" with scenarios {
-  with_depot(() => {
-    report = report_on(
-      "--months 1 --target 10",
-      "Tuna,5,each\nBeans,500,g",
-      ["A,Tuna,10,each,2029-01-31,,", "B,Beans,1,kg,2027-02-28,,", "C,Pork,30,each,2029-01-31,,"],
-      ["Tuna,2,each,Pork,1,each", "Beans,400,g,Pork,1,each"],
-    )
-    expect report == """
+  depot = Rows {
+    kit: ["Tuna,5,each", "Beans,500,g"],
+    stock: [
+      "A,Tuna,10,each,2029-01-31,,", "B,Beans,1,kg,2027-02-28,,", "C,Pork,30,each,2029-01-31,,",
+    ],
+    substitutes: ["Tuna,2,each,Pork,1,each", "Beans,400,g,Pork,1,each"],
+  }
+
+  depot.install(() => {
+    expect output_of("--months 1 --target 10") == """
       On 2027-01-08 the depot can fully supply 10 households.
       Limited by: Tuna, Beans
 
@@ -402,14 +377,14 @@ test "lines that share a substitute are both mixed, month by month" with scenari
 }
 
 test "small pieces and a liquid make up one piece" with scenarios {
-  with_depot(() => {
-    report = report_on(
-      "--months 0 --target 2",
-      "Soap,1,each",
-      ["A,Hotel soap,7,each,never,,", "B,Liquid soap,50,ml,never,,"],
-      ["Soap,1,each,Hotel soap,4,each", "Soap,1,each,Liquid soap,200,ml"],
-    )
-    expect report == """
+  depot = Rows {
+    kit: ["Soap,1,each"],
+    stock: ["A,Hotel soap,7,each,never,,", "B,Liquid soap,50,ml,never,,"],
+    substitutes: ["Soap,1,each,Hotel soap,4,each", "Soap,1,each,Liquid soap,200,ml"],
+  }
+
+  depot.install(() => {
+    expect output_of("--months 0 --target 2") == """
       On 2027-01-08 the depot can fully supply 2 households.
       Limited by: Soap
 
@@ -479,7 +454,7 @@ test "an empty depot is told what one kit takes" with scenarios {
 
 test "a mistake in a file exits with 1, and prints no count" with scenarios {
   with_depot(() => {
-    write_file("d/packs.csv", "item,pack,quantity,unit\nRice,sack,0,kg\n")
+    write_file("d/packs.csv", "{packs_header}\nRice,sack,0,kg\n")
     expect run_command("d") == CommandResult {
       exit_code: 1,
       stderr: "readiness: packs.csv, line 2: quantity must be more than 0\n",
@@ -498,9 +473,9 @@ test "a lot that's listed twice is refused, though its capitals differ" with sce
 }
 
 test "a forgotten date is refused, though the item has no other lot" with scenarios {
-  with_depot(() => {
-    write_file("d/kit.csv", "item,quantity,unit\nMilk,1,l\n")
-    write_file("d/stock.csv", "{stock_header}\nA,Milk,50,l,,,\n")
+  depot = Rows { kit: ["Milk,1,l"], stock: ["A,Milk,50,l,,,"] }
+
+  depot.install(() => {
     expect run_command("d --date {each("2027-01-08", "2035-01-08")} --months 0") == CommandResult {
       exit_code: 1,
       stderr: "readiness: stock.csv, line 2: expires is blank, so give a date or write never\n",
@@ -509,9 +484,9 @@ test "a forgotten date is refused, though the item has no other lot" with scenar
 }
 
 test "absurd stock is refused" with scenarios {
-  with_depot(() => {
-    write_file("d/kit.csv", "item,quantity,unit\nSalt,0.000001,mg\n")
-    write_file("d/stock.csv", "{stock_header}\nA,Salt,9000000000000,kg,never,,\n")
+  depot = Rows { kit: ["Salt,0.000001,mg"], stock: ["A,Salt,9000000000000,kg,never,,"] }
+
+  depot.install(() => {
     expect run_command("d") == CommandResult {
       exit_code: 1,
       stderr: "readiness: there are too many kits to count; check the units\n",
@@ -546,7 +521,7 @@ test "a file whose name has other capitals is refused, and not left out" with sc
         "{substitutes_header}\nRice,1,lb,Soap,1,each\n",
         "--months 0",
       ),
-      ("PACKS.CSV", "packs.csv", "item,pack,quantity,unit\nRice,quintal,100,lb\n", "--pack 1"),
+      ("PACKS.CSV", "packs.csv", "{packs_header}\nRice,quintal,100,lb\n", "--pack 1"),
     )
     write_file("d/{name}", text)
     expect run_command("d --date 2027-01-08 {options}") == CommandResult {
@@ -612,29 +587,23 @@ test "the report on a drawn depot's files agrees with packing its kits one by on
   target: SmallTarget?,
 ) with scenarios {
   set_time_limit(120s)
-  files = papers.files()
-  scenarios.run(
-    main,
-    autostart: false,
-    files: files.map(((name, text)) => (name[..], text[..])),
-    () => {
-      option = if target is some(households) { " --target {households}" } else { "" }
-      ran = run_command("d --date {report_days[0]} --months 2{option}")
-      expect ran.exit_code == 0 and ran.stderr == "" and not ran.stdout.contains("tangled")
+  papers.rows().install(() => {
+    option = if target is some(households) { " --target {households}" } else { "" }
+    ran = run_command("d --date {report_days[0]} --months 2{option}")
+    expect ran.exit_code == 0 and ran.stderr == "" and not ran.stdout.contains("tangled")
 
-      most = papers.sample.most([0, 1, 2], papers.held(0))
-      lines = ran.stdout.lines()
-      expect lines[0]
-        == "On {report_days[0]} the depot can fully supply {most.with_noun("household", "households")}."
-      papers.sample.expect_limiting(papers.held(0), items_in(lines[1].trim_prefix("Limited by: ")))
+    most = papers.sample.most([0, 1, 2], papers.held(0))
+    lines = ran.stdout.lines()
+    expect lines[0]
+      == "On {report_days[0]} the depot can fully supply {most.with_noun("household", "households")}."
+    papers.sample.expect_limiting(papers.held(0), items_in(lines[1].trim_prefix("Limited by: ")))
 
-      expect_projection(papers, ran.stdout)
-      expect_purchases(papers, ran.stdout, most, target)
-      expect_kit(papers, ran.stdout)
-      expect_substitutes(papers, ran.stdout, most)
-      expect_stock(papers, ran.stdout)
-    },
-  )
+    expect_projection(papers, ran.stdout)
+    expect_purchases(papers, ran.stdout, most, target)
+    expect_kit(papers, ran.stdout)
+    expect_substitutes(papers, ran.stdout, most)
+    expect_stock(papers, ran.stdout)
+  })
 }
 
 // The rows of the table whose title starts with `title`, without its header or any blank cells.
@@ -801,40 +770,34 @@ test "a drawn depot's order, as printed, makes whole kits of just what its saved
   substitutes = [0, 1, 2, 3].filter(item => papers.sample.lines_replaced_by(item).size > 0)
   choices: List<Text> = [""]
   prefer = each(choices + substitutes.map(item => " --prefer {item_names[item]}"))
-  files = papers.files()
-  scenarios.run(
-    main,
-    autostart: false,
-    files: files.map(((name, text)) => (name[..], text[..])),
-    () => {
-      dated = "d --date {report_days[0]} --months 0"
-      before = run_command(dated).stdout
-      ran = run_command("{dated} --pack {households}{prefer} --save new.csv")
-      rest = (most - households).with_noun("household", "households")
-      ignored = if papers.report_unit(3) is none { "\n{ignored_title}Elm\n" } else { "" }
-      expect ran.exit_code == 0 and ran.stdout.ends_with("can fully supply {rest}.\n{ignored}")
+  papers.rows().install(() => {
+    dated = "d --date {report_days[0]} --months 0"
+    before = run_command(dated).stdout
+    ran = run_command("{dated} --pack {households}{prefer} --save new.csv")
+    rest = (most - households).with_noun("household", "households")
+    ignored = if papers.report_unit(3) is none { "\n{ignored_title}Elm\n" } else { "" }
+    expect ran.exit_code == 0 and ran.stdout.ends_with("can fully supply {rest}.\n{ignored}")
 
-      write_file("d/stock.csv", read_file("new.csv") else panic("it was saved"))
-      after = run_command(dated).stdout
-      supplied =
-        after.lines()[0].cut_text(" fully supply ").1?.trim_suffix(".") else panic("it's read")
-      expect ran.stderr
-        == if supplied == rest {
-          ""
-        } else {
-          "readiness: an opened unit was rounded down, so the saved stock supplies {supplied}\n"
-        }
-
-      (given, taken) =
-        (expect_whole_kits(papers, ran.stdout, households), expect_pulls(papers, ran.stdout))
-      for item, row in table_rows(after, "Stock (") {
-        left = portions_in(row[2], unit_of(papers, item))
-        expect taken[item].overlaps(given[item])
-        expect taken[item].plus(left).overlaps(exact_span(papers.held(0)[item]))
-        expect row[3..] == table_rows(before, "Stock (")[item][3..]
+    write_file("d/stock.csv", read_file("new.csv") else panic("it was saved"))
+    after = run_command(dated).stdout
+    supplied =
+      after.lines()[0].cut_text(" fully supply ").1?.trim_suffix(".") else panic("it's read")
+    expect ran.stderr
+      == if supplied == rest {
+        ""
+      } else {
+        "readiness: an opened unit was rounded down, so the saved stock supplies {supplied}\n"
       }
-    },
-  )
+
+    (given, taken) =
+      (expect_whole_kits(papers, ran.stdout, households), expect_pulls(papers, ran.stdout))
+    for item, row in table_rows(after, "Stock (") {
+      left = portions_in(row[2], unit_of(papers, item))
+      expect taken[item].overlaps(given[item])
+      expect taken[item].plus(left).overlaps(exact_span(papers.held(0)[item]))
+      expect row[3..] == table_rows(before, "Stock (")[item][3..]
+    }
+  })
 }
 
 fn exact_span(portions: Int) -> Span { Span { low: F64(portions), high: F64(portions) } }

@@ -1,47 +1,11 @@
 // Most of these tests run the real main on a simulated machine.
 import random
 import server/scenarios { CommandResult, main_host, read_file, run_command, write_file }
-import ./depot { Files }
 import ./fixtures { usual_day }
-import ./main as command
 import ./order_page
 import ./plan { Plan }
+import ./rows { Rows, output_of }
 import ./saved_stock
-
-// A depot's files, without their headers.
-data Rows {
-  kit: List<Text>,
-  stock: List<Text>,
-  packs: List<Text> = [],
-  substitutes: List<Text> = [],
-}
-
-fn Rows.files(self) -> Files {
-  Files {
-    kit: "item,quantity,unit\n{@kit.join("\n")}\n",
-    stock: "lot,item,quantity,unit,expires,reserved,damaged\n{@stock.join("\n")}\n",
-    packs: "item,pack,quantity,unit\n{@packs.join("\n")}\n",
-    substitutes: "item,quantity,unit,substitute,substitute_quantity,substitute_unit\n{@substitutes.join("\n")}\n",
-  }
-}
-
-// Runs a test's commands on a machine that has the depot in the folder d.
-fn Rows.install(self, scene: fn()) {
-  Files { kit, stock, packs, substitutes } = @files()
-  files: List<(Str, [u8])> = [
-    ("d/kit.csv", kit),
-    ("d/stock.csv", stock),
-    ("d/packs.csv", packs),
-    ("d/substitutes.csv", substitutes),
-  ]
-  scenarios.run(command.main, autostart: false, files: files, scene)
-}
-
-fn order(options: Str) -> Text {
-  ran = run_command("d --date 2027-01-08 {options}")
-  expect ran.exit_code == 0 and ran.stderr == ""
-  ran.stdout
-}
 
 test "lots are emptied soonest first, and taken in whole packs" with scenarios {
   depot = Rows {
@@ -56,7 +20,7 @@ test "lots are emptied soonest first, and taken in whole packs" with scenarios {
   }
 
   depot.install(() => {
-    expect order("--pack 30") == """
+    expect output_of("--pack 30") == """
       Packing order for 30 households on 2027-01-08
 
       Pull from stock
@@ -87,7 +51,7 @@ test "an order leaves the loose beans that the other cans need" with scenarios {
   }
 
   depot.install(() => {
-    expect order("--pack 10") == """
+    expect output_of("--pack 10") == """
       Packing order for 10 households on 2027-01-08
 
       Pull from stock
@@ -114,7 +78,7 @@ test "each mix has its own kits, and an item is pulled once for all its lines" w
   }
 
   depot.install(() => {
-    expect order("--pack 5") == """
+    expect output_of("--pack 5") == """
       Packing order for 5 households on 2027-01-08
 
       Pull from stock
@@ -146,7 +110,7 @@ test "the margin applies to an order, and the months don't" with scenarios {
   }
 
   depot.install(() => {
-    expect order("--min-days 60 --months 3 --pack 1") == """
+    expect output_of("--min-days 60 --months 3 --pack 1") == """
       Packing order for 1 household on 2027-01-08
 
       Pull from stock
@@ -170,7 +134,7 @@ test "an order names the stock that it ignored" with scenarios {
   }
 
   depot.install(() => {
-    expect order("--pack 100") == """
+    expect output_of("--pack 100") == """
       Packing order for 100 households on 2027-01-08
 
       Pull from stock
@@ -207,7 +171,7 @@ test "an order for nobody, beside a target or above the count is refused" with s
     refused =
       run_command("d --date 2027-01-08 {each("--pack 0", "--pack -1", "--pack 1 --target 5")}")
     expect refused.exit_code == 2 and refused.stdout == "" and refused.stderr.contains("--pack")
-    expect order("--pack 99 --months 99999").ends_with("can fully supply 1 household.\n")
+    expect output_of("--pack 99 --months 99999").ends_with("can fully supply 1 household.\n")
   })
 }
 
@@ -216,7 +180,7 @@ fn request(households: Households) -> Request {
 }
 
 fn Rows.printed(self, asked: Request) -> Text {
-  stocked = Depot(@files())
+  stocked = @depot()
   order_page.write(prepare(stocked, asked), stocked, asked.day)
 }
 
@@ -333,7 +297,7 @@ test "the saved stock supplies the rest, starting with the opened case" with sce
     write_file("d/stock.csv", before)
     write_file("after/kit.csv", depot.files().kit)
     write_file("after/packs.csv", depot.files().packs)
-    expect order("--pack 4 --save after/stock.csv") == """
+    expect output_of("--pack 4 --save after/stock.csv") == """
       Packing order for 4 households on 2027-01-08
 
       Pull from stock
@@ -394,7 +358,7 @@ test "a file is never replaced" with scenarios {
 
 test "nor is one removed, though it's just what a run on a failing disk would save" with scenarios {
   beans().install(() => {
-    _ = order("--pack 10 --save new.csv")
+    _ = output_of("--pack 10 --save new.csv")
     first = read_file("new.csv")
     main_host().edit_disk(disk => { disk.free_bytes = 0 })
     expect run_command("d --date 2027-01-08 --pack 10 --save new.csv").exit_code == 2
@@ -442,11 +406,11 @@ test "of two runs that save to one name, one is refused" with scenarios {
 test "an opened unit isn't rounded where that would cost a household" with scenarios {
   rows = Rows { kit: ["Rice,5,oz"], stock: ["R,Rice,5,case,never,,"], packs: ["Rice,case,48,oz"] }
   rows.install(() => {
-    expect order("--pack 1 --save tight.csv").ends_with("supply 47 households.\n")
+    expect output_of("--pack 1 --save tight.csv").ends_with("supply 47 households.\n")
     expect read_file("tight.csv")?.contains("R open,Rice,43,oz,") == true
 
     write_file("d/stock.csv", rows.files().stock.replace(",5,", ",6,"))
-    expect order("--pack 1 --save roomy.csv").ends_with("supply 56 households.\n")
+    expect output_of("--pack 1 --save roomy.csv").ends_with("supply 56 households.\n")
     expect read_file("roomy.csv")?.contains("R open,Rice,1219.029494,g,") == true
   })
 }
@@ -459,7 +423,7 @@ test "an opened unit that's saved in ounces is the first to go in the next order
   }
 
   rows.install(() => {
-    expect order("--pack 1 --save new.csv") == """
+    expect output_of("--pack 1 --save new.csv") == """
       Packing order for 1 household on 2027-01-08
 
       Pull from stock
@@ -477,7 +441,7 @@ test "an opened unit that's saved in ounces is the first to go in the next order
     expect saved.lines()[1..] == ["O1 open,Oats,43,oz,2028-01-31,,", "O1,Oats,4,case,2028-01-31,,"]
 
     write_file("d/stock.csv", saved)
-    expect order("--pack 47") == """
+    expect output_of("--pack 47") == """
       Packing order for 47 households on 2027-01-08
 
       Pull from stock
@@ -566,10 +530,10 @@ test "what's left of rice in ten sizes of bag supplies all that the order said" 
   set_time_limit(120s)
   bagged_rice().install(() => {
     expect run_command("d --pack 957").stderr.ends_with("which is 956 households\n")
-    expect order("--pack 500 --save new.csv").ends_with("supply 456 households.\n")
+    expect output_of("--pack 500 --save new.csv").ends_with("supply 456 households.\n")
     write_file("d/stock.csv", read_file("new.csv") else panic("it was saved"))
     expect run_command("d --pack 457").stderr.ends_with("which is 456 households\n")
-    expect order("--pack 456").ends_with("supply 0 households.\n")
+    expect output_of("--pack 456").ends_with("supply 0 households.\n")
   })
 }
 
@@ -621,11 +585,11 @@ test "an order leaves a crumb to spare of what the rest needs, if that has to be
 
   // Each household's lentils are 666.666… g of beans, and the order takes the other beans.
   rows.install(() => {
-    printed = order("--pack 1")
+    printed = output_of("--pack 1")
     expect printed.contains("Beans 0.666 kg + Peas 333.33 g")
-    expect order("--pack 1 --save new.csv") == printed
+    expect output_of("--pack 1 --save new.csv") == printed
     write_file("d/stock.csv", read_file("new.csv") else panic("it was saved"))
-    expect order("").starts_with("On 2027-01-08 the depot can fully supply 1 household.")
+    expect output_of("").starts_with("On 2027-01-08 the depot can fully supply 1 household.")
   })
 }
 
@@ -637,7 +601,7 @@ test "a preferred substitute goes out before the kit's own item" with scenarios 
   }
 
   depot.install(() => {
-    expect order("--pack 100 --prefer Beans") == """
+    expect output_of("--pack 100 --prefer Beans") == """
       Packing order for 100 households on 2027-01-08
 
       Pull from stock
@@ -667,7 +631,7 @@ test "a preferred substitute fills whole lines, from its soonest lots, whatever 
   }
 
   depot.install(() => {
-    expect order("--pack 20 --prefer beans") == """
+    expect output_of("--pack 20 --prefer beans") == """
       Packing order for 20 households on 2027-01-08
 
       Pull from stock
@@ -700,7 +664,7 @@ test "a preferred substitute that's counted is rounded up for each kit" with sce
   }
 
   depot.install(() => {
-    expect order("--pack 15 --prefer Sardines") == """
+    expect output_of("--pack 15 --prefer Sardines") == """
       Packing order for 15 households on 2027-01-08
 
       Pull from stock
@@ -734,7 +698,7 @@ test "lines take a preferred substitute in the kit's order" with scenarios {
   }
 
   depot.install(() => {
-    expect order("--pack 5 --prefer 'Canned pork'") == """
+    expect output_of("--pack 5 --prefer 'Canned pork'") == """
       Packing order for 5 households on 2027-01-08
 
       Pull from stock
@@ -769,7 +733,7 @@ test "a kit item can be preferred for another line, and still fills its own" wit
   }
 
   depot.install(() => {
-    expect order("--pack 10 --prefer Pasta") == """
+    expect output_of("--pack 10 --prefer Pasta") == """
       Packing order for 10 households on 2027-01-08
 
       Pull from stock
@@ -797,7 +761,7 @@ test "a preferred kit item is held back where its own line needs it" with scenar
   }
 
   depot.install(() => {
-    expect order("--pack 5 --prefer Sheet") == """
+    expect output_of("--pack 5 --prefer Sheet") == """
       Packing order for 5 households on 2027-01-08
 
       Pull from stock
@@ -827,7 +791,7 @@ test "too little of a preferred substitute for one kit changes nothing" with sce
   }
 
   depot.install(() => {
-    expect order("--pack 10 --prefer Beans") == """
+    expect output_of("--pack 10 --prefer Beans") == """
       Packing order for 10 households on 2027-01-08
 
       Pull from stock
@@ -865,8 +829,9 @@ test "only a substitute can be preferred, and only for an order" with scenarios 
     expect alone.exit_code == 2 and alone.stdout == "" and alone.stderr.contains("needs --pack")
 
     // A substitute needn't be in stock.
-    expect order("--pack 10 --prefer ñAME") == order("--pack 10")
-    expect order("--pack 10 --prefer Ñame --prefer Beans") == order("--pack 10 --prefer Beans")
+    expect output_of("--pack 10 --prefer ñAME") == output_of("--pack 10")
+    expect output_of("--pack 10 --prefer Ñame --prefer Beans")
+      == output_of("--pack 10 --prefer Beans")
   })
 }
 
@@ -882,9 +847,9 @@ test "an order that's chosen again, to spare a crumb, still has the preferred su
   }
 
   rows.install(() => {
-    printed = order("--pack 1 --prefer Pan --save new.csv")
+    printed = output_of("--pack 1 --prefer Pan --save new.csv")
     expect printed.contains("Beans 0.666 kg + Peas 333.33 g") and printed.contains("Pan 1 each")
-    expect order("--pack 1 --prefer Pan") == printed
+    expect output_of("--pack 1 --prefer Pan") == printed
   })
 }
 
@@ -903,7 +868,7 @@ test "no kit loses the preferred substitute for a crumb, and there's a warning i
     expect ran.stdout.ends_with("supply 1 household.\n")
     expect ran.stderr
       == "readiness: an opened unit was rounded down, so the saved stock supplies 0 households\n"
-    expect order("--pack 1 --prefer Powder") == ran.stdout
+    expect output_of("--pack 1 --prefer Powder") == ran.stdout
   })
 }
 
@@ -915,7 +880,7 @@ test "a small part of a kit isn't shown as nothing" with scenarios {
   }
 
   depot.install(() => {
-    expect order("--pack 1000") == """
+    expect output_of("--pack 1000") == """
       Packing order for 1,000 households on 2027-01-08
 
       Pull from stock
@@ -930,7 +895,7 @@ test "a small part of a kit isn't shown as nothing" with scenarios {
       Afterwards the depot can fully supply 0 households.
 
       """
-    expect order("--pack 1").contains("  Beans         B1   never    3.59 g\n")
+    expect output_of("--pack 1").contains("  Beans         B1   never    3.59 g\n")
   })
 }
 
@@ -955,7 +920,7 @@ test "an amount gets a third place, or is in g or ml, only if it needs that" wit
   }
 
   depot.install(() => {
-    expect order("--pack 3 --prefer pasta") == """
+    expect output_of("--pack 3 --prefer pasta") == """
       Packing order for 3 households on 2027-01-08
 
       Pull from stock
@@ -1049,7 +1014,7 @@ test "as printed, no kit or pull is short by over a thousandth, and nothing show
 ) {
   set_time_limit(120s)
   var rng = random.new(seed)
-  stocked = Depot(drawn_rows(edit rng).files())
+  stocked = drawn_rows(edit rng).depot()
   (line, day) = (stocked.lines[0], request(1).day)
   most = allocation.count(stocked.lines, stocked.usable(day, 30)).plan.households
   packed = prepare(stocked, request(each(1, 1 + rng.below(most), most)))

@@ -1,6 +1,7 @@
 // Writes a sample depot out as a coordinator would: in lots, packs and assorted units. What the
 // report should say is worked out here in portions, with none of the program's code.
 import ./model { Kind, Sample }
+import ./rows { Rows }
 
 pub const item_names: List<Text> = ["Ash", "Birch", "Cedar", "Elm"]
 
@@ -112,63 +113,63 @@ fn Unit.cell(self, portions: Int) -> Text {
 
 fn Unit.cells(self, portions: Int) -> Text { "{@cell(portions)},{@name}" }
 
-// The name and text of each file in the depot's folder, d.
-pub fn Paperwork.files(self) -> List<(Text, Text)> {
-  [
-    ("d/kit.csv", @kit_file()),
-    ("d/packs.csv", @packs_file()),
-    ("d/substitutes.csv", @substitutes_file()),
-    ("d/stock.csv", @stock_file()),
-  ]
+pub fn Paperwork.rows(self) -> Rows {
+  Rows {
+    kit: @kit_rows(),
+    stock: @stock_rows(),
+    packs: @packs_rows(),
+    substitutes: @substitutes_rows(),
+    has_buy_in: true,
+  }
 }
 
-fn Paperwork.kit_file(self) -> Text {
-  var text = "item,quantity,unit,buy_in\n"
+fn Paperwork.kit_rows(self) -> List<Text> {
+  var rows = List<Text>()
   for item, row in @kit {
     unit = @unit(item, row.unit)
     buy_in = if unit.name == @buying_unit(item) { "" } else { @buying_unit(item) }
-    text.add("{item_names[item]},{unit.cells(@sample.needs[item])},{buy_in}\n")
+    rows.push("{item_names[item]},{unit.cells(@sample.needs[item])},{buy_in}")
   }
 
-  text
+  rows
 }
 
-fn Paperwork.packs_file(self) -> Text {
-  var text = "item,pack,quantity,unit\n"
+fn Paperwork.packs_rows(self) -> List<Text> {
+  var rows = List<Text>()
   for item, name in item_names {
-    text.add("{name},case,{@case_sizes[item].bags},bag\n")
-    text.add("{name},bag,{@unit(item, :second).cells(1)}\n")
+    rows.push("{name},case,{@case_sizes[item].bags},bag")
+    rows.push("{name},bag,{@unit(item, :second).cells(1)}")
   }
 
-  text
+  rows
 }
 
-fn Paperwork.substitutes_file(self) -> Text {
-  var text = "item,quantity,unit,substitute,substitute_quantity,substitute_unit\n"
+fn Paperwork.substitutes_rows(self) -> List<Text> {
+  var rows = List<Text>()
   for line in 0..3 {
     for item, row in @substitutes[line] {
       if item == line { continue }
       ratio = @sample.ratios[line][item] else continue
       replaced = @unit(line, row.unit).cells(ratio.replaces)
       used = @unit(item, row.substitute_unit).cells(ratio.uses)
-      text.add("{item_names[line]},{replaced},{item_names[item]},{used}\n")
+      rows.push("{item_names[line]},{replaced},{item_names[item]},{used}")
     }
   }
 
-  text
+  rows
 }
 
-fn Paperwork.stock_file(self) -> Text {
-  var text = "lot,item,quantity,unit,expires,reserved,damaged\n"
+fn Paperwork.stock_rows(self) -> List<Text> {
+  var rows = List<Text>()
   for lot in 0..2 {
     for item in reverse 0..4 {
       row = @lots[item][lot]
       unit = @unit(item, row.unit)
       quantity = unit.cells(@free(item, lot) + row.reserved + row.damaged)
       set_apart = "{unit.cell(row.reserved)},{unit.cell(row.damaged)}"
-      text.add("{lot},{item_names[item]},{quantity},{row.expiry.cell},{set_apart}\n")
+      rows.push("{lot},{item_names[item]},{quantity},{row.expiry.cell},{set_apart}")
     }
   }
 
-  text
+  rows
 }

@@ -1,5 +1,6 @@
-import ./depot { Depot, Files }
+import ./depot { Depot }
 import ./fixtures { usual_day }
+import ./rows { Rows }
 
 // `rank` says when it's used: a lower one goes first. A lot that has none is too near its date.
 table Expiry   | cell: Str    | rank: Int? {
@@ -23,15 +24,15 @@ data LotRow {
 }
 
 fn depot_of(rows: [LotRow]) -> Depot {
-  var stock = "lot,item,quantity,unit,expires,reserved,damaged\n"
+  var stock = List<Text>()
   for lot, row in rows {
     item = if row.is_soap { "Soap" } else { "Pot" }
     unit = if row.is_boxed { "dozen" } else { "each" }
     quantity = row.free + row.reserved + row.damaged
-    stock.add("{lot},{item},{quantity},{unit},{row.expiry.cell},{row.reserved},{row.damaged}\n")
+    stock.push("{lot},{item},{quantity},{unit},{row.expiry.cell},{row.reserved},{row.damaged}")
   }
 
-  Depot(Files { kit: "item,quantity,unit\nSoap,1,each\nPot,1,each", stock })
+  Rows { kit: ["Soap,1,each", "Pot,1,each"], stock }.depot()
 }
 
 test "pulls match taking the piece that expires soonest, one at a time" (

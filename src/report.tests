@@ -1,6 +1,7 @@
 import random
 import ./fixtures { date, usual_day }
 import ./plan
+import ./rows { Rows, counted_lots }
 import ./sheet
 
 const kit_file: [u8] = embed "../example/kit.csv"
@@ -54,33 +55,28 @@ test "a count that may not be the most says so" {
   ]
 }
 
-// A depot of counted items, with one lot of each.
-fn counted_depot(kit: Str, held: [(Str, Int)], substitutes: [Str]) -> Depot {
-  lots = held.map(((item, pieces)) => "A,{item},{pieces},each,never,,\n")
-  Depot(depot.Files {
-    kit: "item,quantity,unit\n{kit}",
-    stock: "lot,item,quantity,unit,expires,reserved,damaged\n{lots.join("")}",
-    substitutes: "item,quantity,unit,substitute,substitute_quantity,substitute_unit\n"
-      + substitutes.join("\n"),
-  })
-}
-
 test "an item that competes is named, whatever the order of the kit" {
   kit = each(
     "Blanket,1,each\nTowel,1,each\nMat,1,each\nTarp,1,each",
     "Towel,1,each\nBlanket,1,each\nMat,1,each\nTarp,1,each",
   )
 
-  depot = counted_depot(
-    kit,
-    [("Blanket", 100), ("Towel", 100), ("Mat", 100), ("Tarp", 100), ("Sheet", 1)],
-    [
+  depot = Rows {
+    kit: [kit],
+    stock: counted_lots([
+      ("Blanket", 100),
+      ("Towel", 100),
+      ("Mat", 100),
+      ("Tarp", 100),
+      ("Sheet", 1),
+    ]),
+    substitutes: [
       "Blanket,1,each,Sheet,1,each",
       "Towel,1,each,Blanket,1,each",
       "Mat,1,each,Sheet,1,each",
       "Tarp,1,each,Sheet,1,each",
     ],
-  )
+  }.depot()
 
   text = write(depot, request())
   named = text.lines()[1].trim_prefix("Limited by: ").split_text(", ").list()
@@ -88,11 +84,13 @@ test "an item that competes is named, whatever the order of the kit" {
 }
 
 test "the substitutes of lines that share stock are listed together" {
-  depot = counted_depot(
-    "Blanket,1,each\nPot,1,each\nMat,1,each",
-    [("Sheet", 2), ("Pan", 1)],
-    ["Blanket,1,each,Sheet,1,each", "Pot,1,each,Pan,1,each", "Mat,1,each,Sheet,1,each"],
-  )
+  depot = Rows {
+    kit: ["Blanket,1,each", "Pot,1,each", "Mat,1,each"],
+    stock: counted_lots([("Sheet", 2), ("Pan", 1)]),
+    substitutes: [
+      "Blanket,1,each,Sheet,1,each", "Pot,1,each,Pan,1,each", "Mat,1,each,Sheet,1,each",
+    ],
+  }.depot()
 
   rows = write(depot, request())
     .lines()
@@ -103,16 +101,16 @@ test "the substitutes of lines that share stock are listed together" {
 
 // An odd number of sheets makes the search branch.
 fn tangled_depot(sheets: Int, tarps: Int, pots: Int) -> Depot {
-  counted_depot(
-    "Blanket,2,each\nMat,2,each\nPot,1,each",
-    [("Sheet", sheets), ("Tarp", tarps), ("Pot", pots)],
-    [
+  Rows {
+    kit: ["Blanket,2,each", "Mat,2,each", "Pot,1,each"],
+    stock: counted_lots([("Sheet", sheets), ("Tarp", tarps), ("Pot", pots)]),
+    substitutes: [
       "Blanket,1,each,Sheet,1,each",
       "Blanket,2,each,Tarp,1,each",
       "Mat,1,each,Sheet,1,each",
       "Mat,2,each,Tarp,1,each",
     ],
-  )
+  }.depot()
 }
 
 const doubt = "The substitutes are too tangled to be sure of the limiting items."
@@ -134,11 +132,11 @@ test "each month's count says so if the search gave up" {
 }
 
 test "nothing is bought for fewer households than were counted, though their search gives up" {
-  depot = counted_depot(
-    "Cup,1,each\nPot,1,each\nBowl,2,each",
-    [("Cup", 9), ("Pot", 5), ("Bowl", 7)],
-    ["Bowl,2,each,Cup,1,each", "Pot,2,each,Bowl,1,each"],
-  )
+  depot = Rows {
+    kit: ["Cup,1,each", "Pot,1,each", "Bowl,2,each"],
+    stock: counted_lots([("Cup", 9), ("Pot", 5), ("Bowl", 7)]),
+    substitutes: ["Bowl,2,each,Cup,1,each", "Pot,2,each,Bowl,1,each"],
+  }.depot()
 
   var search = Search(Effort.brief(0))
   expect not search.can_fill(depot.lines, depot.usable(request().day, 30), 5)
@@ -149,11 +147,11 @@ test "nothing is bought for fewer households than were counted, though their sea
 }
 
 test "nothing is bought for a target that the stock meets, though the count gave up below it" {
-  depot = counted_depot(
-    "Cup,1,each\nPot,2,each\nBowl,2,each",
-    [("Cup", 5), ("Pot", 4), ("Bowl", 2)],
-    ["Pot,2,each,Cup,1,each", "Bowl,3,each,Pot,1,each"],
-  )
+  depot = Rows {
+    kit: ["Cup,1,each", "Pot,2,each", "Bowl,2,each"],
+    stock: counted_lots([("Cup", 5), ("Pot", 4), ("Bowl", 2)]),
+    substitutes: ["Pot,2,each,Cup,1,each", "Bowl,3,each,Pot,1,each"],
+  }.depot()
 
   hasty = write(depot, Request { ..request(), target: 3, effort: Effort.brief(0) })
   expect hasty.contains("fully supply at least 1 household.")
@@ -167,11 +165,11 @@ fn first_alone(text: Str) -> Text {
 }
 
 test "what a line could serve alone says so if the search gave up" {
-  depot = counted_depot(
-    "Cup,19,each",
-    [("Cup", 7), ("Jug", 6), ("Bowl", 3)],
-    ["Cup,15,each,Jug,1,each", "Cup,7,each,Bowl,1,each"],
-  )
+  depot = Rows {
+    kit: ["Cup,19,each"],
+    stock: counted_lots([("Cup", 7), ("Jug", 6), ("Bowl", 3)]),
+    substitutes: ["Cup,15,each,Jug,1,each", "Cup,7,each,Bowl,1,each"],
+  }.depot()
 
   expect first_alone(write(depot, Request { ..request(), effort: Effort.brief(0) })) == "at least 4"
   expect first_alone(write(depot, request())) == "5"
@@ -182,12 +180,12 @@ test "one line may have stock for more households than can be counted" {
     (5000, "20,000,000,000,000,000,000"),
     (4000, "at least 10,000,000,000,000,000,000"),
   ] {
-    depot = Depot(depot.Files {
-      kit: "item,quantity,unit\nSalt,5000,g\nPot,1,each",
-      packs: "item,pack,quantity,unit\nCan,ship,20000000000,each",
-      stock: "lot,item,quantity,unit,expires,reserved,damaged\nA,Can,1000000000,ship,never,,\nA,Pot,3,each,never,,",
-      substitutes: "item,quantity,unit,substitute,substitute_quantity,substitute_unit\nSalt,{replaced},g,Can,1,each",
-    })
+    depot = Rows {
+      kit: ["Salt,5000,g", "Pot,1,each"],
+      packs: ["Can,ship,20000000000,each"],
+      stock: ["A,Can,1000000000,ship,never,,", "A,Pot,3,each,never,,"],
+      substitutes: ["Salt,{replaced},g,Can,1,each"],
+    }.depot()
 
     text = write(depot, Request { ..request(), target: 3 })
     expect text.contains("fully supply 3 households") and first_alone(text) == alone
@@ -224,14 +222,16 @@ test "the substitutes as printed make up the shortfall, whatever the size of the
   need = thousands * thousandths
   shortfall = 1 + lacking % (need * households)
   text = write(
-    Depot(depot.Files {
-      kit: "item,quantity,unit\nOwn,0.{thousandths.zero_pad(3)},crate\nPot,1,each",
-      packs: "item,pack,quantity,unit\nOwn,crate,{thousands}000,{unit}\nOther,crate,{crate},{unit}",
-      substitutes: "item,quantity,unit,substitute,substitute_quantity,substitute_unit\n"
-        + "Own,{crate},{unit},Other,{uses},crate",
-      stock: "lot,item,quantity,unit,expires,reserved,damaged\nA,Pot,{households},each,never,,\n"
-        + "A,Own,{need * households - shortfall},{unit},never,,\nA,Other,1000000,crate,never,,",
-    }),
+    Rows {
+      kit: ["Own,0.{thousandths.zero_pad(3)},crate", "Pot,1,each"],
+      packs: ["Own,crate,{thousands}000,{unit}", "Other,crate,{crate},{unit}"],
+      substitutes: ["Own,{crate},{unit},Other,{uses},crate"],
+      stock: [
+        "A,Pot,{households},each,never,,",
+        "A,Own,{need * households - shortfall},{unit},never,,",
+        "A,Other,1000000,crate,never,,",
+      ],
+    }.depot(),
     Request { ..request(), months: 0 },
   )
 
@@ -251,34 +251,20 @@ test "the substitutes as printed make up the shortfall, whatever the size of the
 
 test "a tangled depot isn't told to buy for households that it can plainly supply" {
   set_time_limit(120s)
-  depot = Depot(depot.Files {
-    kit: "item,quantity,unit\nRice,3,kg\nTuna,3,each\nBeans,3,kg",
-    stock: """
-      lot,item,quantity,unit,expires,reserved,damaged
-      A,Rice,36600,kg,never,,
-      A,Tuna,36773,each,never,,
-      A,Beans,1687,kg,never,,
-      A,Soup,14813,each,never,,
-      A,Stew,10786,each,never,,
-      A,Ham,7697,each,never,,
-      """,
-    substitutes: """
-      item,quantity,unit,substitute,substitute_quantity,substitute_unit
-      Rice,1,kg,Beans,1.25,kg
-      Rice,1,kg,Soup,3,each
-      Rice,1,kg,Stew,2,each
-      Rice,1,kg,Ham,2,each
-      Tuna,1,each,Beans,1.5,kg
-      Tuna,1,each,Soup,2,each
-      Tuna,2,each,Stew,1,each
-      Tuna,1,each,Ham,1,each
-      Beans,0.5,kg,Rice,1,kg
-      Beans,0.4,kg,Tuna,2,each
-      Beans,1,kg,Soup,2,each
-      Beans,0.4,kg,Stew,2,each
-      Beans,0.4,kg,Ham,1,each
-      """,
-  })
+  depot = Rows {
+    kit: ["Rice,3,kg", "Tuna,3,each", "Beans,3,kg"],
+    stock: [
+      "A,Rice,36600,kg,never,,", "A,Tuna,36773,each,never,,", "A,Beans,1687,kg,never,,",
+      "A,Soup,14813,each,never,,", "A,Stew,10786,each,never,,", "A,Ham,7697,each,never,,",
+    ],
+    substitutes: [
+      "Rice,1,kg,Beans,1.25,kg", "Rice,1,kg,Soup,3,each", "Rice,1,kg,Stew,2,each",
+      "Rice,1,kg,Ham,2,each", "Tuna,1,each,Beans,1.5,kg", "Tuna,1,each,Soup,2,each",
+      "Tuna,2,each,Stew,1,each", "Tuna,1,each,Ham,1,each", "Beans,0.5,kg,Rice,1,kg",
+      "Beans,0.4,kg,Tuna,2,each", "Beans,1,kg,Soup,2,each", "Beans,0.4,kg,Stew,2,each",
+      "Beans,0.4,kg,Ham,1,each",
+    ],
+  }.depot()
 
   // The stock is enough for 8,012.
   expect write(depot, Request { ..request(), months: 0, target: 8000 })
@@ -288,37 +274,40 @@ test "a tangled depot isn't told to buy for households that it can plainly suppl
 const lentil_stock = [1137, 1534, 4297, 2718, 3790, 1769]
 
 fn lentil_depot(held: [Int]) -> Depot {
-  Depot(depot.Files {
-    kit: "item,quantity,unit\nLentils,4,lb\nTuna,5,each\nSardines,4,each",
-    stock: """
-      lot,item,quantity,unit,expires,reserved,damaged
-      A,Lentils,{held[0]},lb,never,,
-      A,Tuna,{held[1]},each,never,,
-      A,Sardines,{held[2]},each,never,,
-      A,Beans,{held[3]},lb,never,,
-      A,Canned beans,{held[4]},each,never,,
-      A,Canned pork,{held[5]},each,never,,
-      """,
-    substitutes: """
-      item,quantity,unit,substitute,substitute_quantity,substitute_unit
-      Lentils,1,lb,Beans,1,lb
-      Lentils,1,lb,Canned beans,3,each
-      Tuna,2,each,Sardines,3,each
-      Tuna,2,each,Canned pork,1,each
-      Sardines,3,each,Canned pork,1,each
-      Sardines,1,each,Canned beans,2,each
-      """,
-  })
+  Rows {
+    kit: ["Lentils,4,lb", "Tuna,5,each", "Sardines,4,each"],
+    stock: [
+      "A,Lentils,{held[0]},lb,never,,",
+      "A,Tuna,{held[1]},each,never,,",
+      "A,Sardines,{held[2]},each,never,,",
+      "A,Beans,{held[3]},lb,never,,",
+      "A,Canned beans,{held[4]},each,never,,",
+      "A,Canned pork,{held[5]},each,never,,",
+    ],
+    substitutes: [
+      "Lentils,1,lb,Beans,1,lb",
+      "Lentils,1,lb,Canned beans,3,each",
+      "Tuna,2,each,Sardines,3,each",
+      "Tuna,2,each,Canned pork,1,each",
+      "Sardines,3,each,Canned pork,1,each",
+      "Sardines,1,each,Canned beans,2,each",
+    ],
+  }.depot()
 }
 
 const fish_stock = [269, 2925, 2807, 71, 6335, 91]
 
 fn fish_depot(held: [Int]) -> Depot {
   names = ["Sardines", "Tuna", "Pork", "Sausage", "Mackerel", "Ham"]
-  counted_depot("Sardines,3,each\nTuna,5,each", List.filled_by(6, at => (names[at], held[at])), [
-    "Sardines,2,each,Pork,1,each", "Sardines,1,each,Sausage,4,each", "Tuna,5,each,Mackerel,4,each",
-    "Tuna,4,each,Ham,1,each", "Tuna,4,each,Pork,2,each", "Tuna,1,each,Sardines,1,each",
-  ])
+  Rows {
+    kit: ["Sardines,3,each", "Tuna,5,each"],
+    stock: counted_lots(List.filled_by(6, at => (names[at], held[at]))),
+    substitutes: [
+      "Sardines,2,each,Pork,1,each", "Sardines,1,each,Sausage,4,each",
+      "Tuna,5,each,Mackerel,4,each", "Tuna,4,each,Ham,1,each", "Tuna,4,each,Pork,2,each",
+      "Tuna,1,each,Sardines,1,each",
+    ],
+  }.depot()
 }
 
 test "a depot of three kit items has a certain count" {
@@ -358,31 +347,19 @@ test "those kits get a certain report with any stock from none to double" {
 
 test "so does a small depot whose lines need no mixing" {
   set_time_limit(120s)
-  depot = Depot(depot.Files {
-    kit: "item,quantity,unit\nTuna,6,each\nHam,5,each\nSoup,2,each\nEgg,3,each",
-    stock: """
-      lot,item,quantity,unit,expires,reserved,damaged
-      A,Tuna,29,each,never,,
-      A,Ham,29,each,never,,
-      A,Soup,3560,each,never,,
-      A,Egg,4195,each,never,,
-      A,Pork,3645,each,never,,
-      A,Beans,4106,lb,never,,
-      """,
-    substitutes: """
-      item,quantity,unit,substitute,substitute_quantity,substitute_unit
-      Tuna,1,each,Ham,1,each
-      Ham,5,each,Pork,1,each
-      Egg,3,each,Tuna,1,each
-      Egg,3,each,Pork,1,each
-      Ham,5,each,Tuna,1,each
-      Ham,5,each,Beans,3,lb
-      Ham,1,each,Soup,1,each
-      Tuna,1,each,Pork,1,each
-      Egg,1,each,Ham,1,each
-      Soup,2,each,Tuna,1,each
-      """,
-  })
+  depot = Rows {
+    kit: ["Tuna,6,each", "Ham,5,each", "Soup,2,each", "Egg,3,each"],
+    stock: [
+      "A,Tuna,29,each,never,,", "A,Ham,29,each,never,,", "A,Soup,3560,each,never,,",
+      "A,Egg,4195,each,never,,", "A,Pork,3645,each,never,,", "A,Beans,4106,lb,never,,",
+    ],
+    substitutes: [
+      "Tuna,1,each,Ham,1,each", "Ham,5,each,Pork,1,each", "Egg,3,each,Tuna,1,each",
+      "Egg,3,each,Pork,1,each", "Ham,5,each,Tuna,1,each", "Ham,5,each,Beans,3,lb",
+      "Ham,1,each,Soup,1,each", "Tuna,1,each,Pork,1,each", "Egg,1,each,Ham,1,each",
+      "Soup,2,each,Tuna,1,each",
+    ],
+  }.depot()
 
   text = write(depot, request())
   expect text.contains("fully supply 617 households.") and not text.contains("tangled")

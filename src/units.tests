@@ -1,6 +1,8 @@
+import ./rows { packs_header }
+
 fn size(packs: Str, unit: Str) -> Fraction {
   rows = sheet.rows("a.csv", "item,unit\nRice,{unit}", [])
-  Packs("item,pack,quantity,unit\n{packs}").unit(rows[0], "item", "unit").size
+  Packs("{packs_header}\n{packs}").unit(rows[0], "item", "unit").size
 }
 
 fn problem(packs: Str, unit: Str = "kg") -> Text {
