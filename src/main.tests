@@ -4,9 +4,8 @@ import random
 import system { FakeDisk }
 import server/scenarios { CommandResult, read_file, run_command, start_command, write_file }
 import ./paperwork { Paperwork, Unit, item_names, report_days }
+import ./printed { amount_in, ignored_title, number_in, ranked_goals, table_rows }
 import ./rows { Rows, output_of, packs_header, stock_header, substitutes_header }
-
-const ignored_title = "In stock, but neither in the kit nor a substitute: "
 
 // Runs a test's commands on a machine that has a small depot in the folder d, with neither optional
 // file.
@@ -606,27 +605,9 @@ test "the report on a drawn depot's files agrees with packing its kits one by on
   })
 }
 
-// The rows of the table whose title starts with `title`, without its header or any blank cells.
-fn table_rows(report: Str, title: Str) -> List<List<Text>> {
-  section =
-    report.split_text("\n\n").first_where(section => section.starts_with(title)) else return []
-  section.lines()[2..].filter(line => line.starts_with("  ")).map(line => {
-    line.split_text("  ").filter(cell => not cell.is_blank()).map(cell => Text(cell.trim()))
-  })
-}
-
-// The households that each ranked list is for.
-fn ranked_goals(report: Str) -> List<Int> {
-  table_rows(report, "Purchases that raise")
-    .filter(row => row.size == 5)
-    .map(row => number_in(row[0]))
-}
-
 fn item_called(name: Str) -> Int { item_names.find(name) else panic("no item is called {name}") }
 
 fn items_in(names: Str) -> List<Int> { names.split_text(", ").map(name => item_called(name)) }
-
-fn number_in(cell: Str) -> Int { cell.to_int() else panic("{cell} isn't a whole number") }
 
 fn unit_of(papers: Paperwork, item: Int) -> Unit {
   papers.report_unit(item) else panic("the item is used")
@@ -705,7 +686,7 @@ fn expect_kit(papers: Paperwork, report: Str) {
 data Span { low: F64, high: F64 }
 
 fn portions_in(cell: Str, unit: Unit) -> Span {
-  amount = cell.replace(",", "").to_float() else panic("{cell} isn't a number")
+  amount = amount_in(cell).to_float()
   per_portion = F64(unit.per_portion) / 1e6
   Span { low: (amount - 1e-6) / per_portion, high: (amount + 0.01) / per_portion }
 }

@@ -4,6 +4,7 @@ import server/scenarios { CommandResult, main_host, read_file, run_command, writ
 import ./fixtures { usual_day }
 import ./order_page
 import ./plan { Plan }
+import ./printed { amount_in, standard_size, table_rows }
 import ./rows { Rows, output_of }
 import ./saved_stock
 
@@ -948,25 +949,12 @@ test "an amount gets a third place, or is in g or ml, only if it needs that" wit
 // Reads an amount such as "1,250.5 lb" back, in grams, milliliters or pieces.
 fn Depot.read_back(self, printed: Str, item: ItemId) -> Fraction {
   [number, unit] = printed.words().list() else panic("{printed} has two words")
-  (units, decimals) = number.replace(",", "").cut('.')
-  var amount = Fraction(0), place = Fraction(1)
-  for _, digit in reverse "{units}{decimals else ""}".bytes {
-    amount = amount.plus(place.times(Fraction(digit - '0')))
-    place = place.times(Fraction(10))
-  }
-
-  for _ in (decimals else "").bytes { amount = amount.over(Fraction(10)) }
+  size = standard_size(unit)
+    else @holdings.first_where(lot => lot.item == item and lot.unit.name == unit)?.unit.size
+    else panic("{unit} is a pack")
+  amount = amount_in(number).times(size)
   expect amount.is_positive()
-  amount.times(match unit {
-    "mg" => Fraction(1, 1000)
-    "g" | "ml" | "each" => Fraction(1)
-    "kg" | "l" => Fraction(1000)
-    "oz" => Fraction(45_359_237, 1_600_000)
-    "lb" => Fraction(45_359_237, 100_000)
-    "gal" => Fraction(3_785_411_784, 1_000_000)
-    else => @holdings.first_where(lot => lot.item == item and lot.unit.name == unit)?.unit.size
-      else panic("{unit} is a pack")
-  })
+  amount
 }
 
 fn expect_within_a_thousandth(printed: Fraction, exact: Fraction) {
@@ -1018,10 +1006,9 @@ test "as printed, no kit or pull is short by over a thousandth, and nothing show
   (line, day) = (stocked.lines[0], request(1).day)
   most = allocation.count(stocked.lines, stocked.usable(day, 30)).plan.households
   packed = prepare(stocked, request(each(1, 1 + rng.below(most), most)))
-  tables = order_page.write(packed, stocked, day).split_text("\n\n").map(printed => printed.lines())
-  [pull_rows, kit_rows] = tables[1..3].map(rows => {
-    rows[2..].map(row => Text(row.split_text("  ").last() else panic("it has cells")))
-  }) else panic("there are two")
+  page = order_page.write(packed, stocked, day)
+  pull_rows = table_rows(page, "Pull from stock").map(row => row[3])
+  kit_rows = table_rows(page, "Put in each kit").map(row => row[2])
 
   pulled = packed.pulls.flat_map(item_pulls => item_pulls)
   expect pull_rows.size == pulled.size and kit_rows.size == packed.split.packed.batches.size

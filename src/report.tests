@@ -1,6 +1,7 @@
 import random
 import ./fixtures { date, usual_day }
 import ./plan
+import ./printed { amount_in, standard_size, table_rows }
 import ./rows { Rows, counted_lots }
 import ./sheet
 
@@ -159,10 +160,7 @@ test "nothing is bought for a target that the stock meets, though the count gave
 }
 
 // What the table of kit items says that the first could serve with its substitutes.
-fn first_alone(text: Str) -> Text {
-  table_lines = text.split_text("With substitutes\n").list()[1].lines()
-  table_lines[0].split_text("  ").last()?.trim() else panic("the row has cells")
-}
+fn first_alone(text: Str) -> Text { table_rows(text, "Households that each")[0][4] }
 
 test "what a line could serve alone says so if the search gave up" {
   depot = Rows {
@@ -197,16 +195,10 @@ type Crate = Int where 1 <= it <= 2_000_000
 
 // Reads an amount back, in hundredths of a gram, a milliliter or a piece.
 fn hundredths_in(amount: Str, unit: Str, crate: Int) -> Int {
-  size = match unit {
-    "crate" => crate
-    "kg" | "l" => 1000
-    "g" | "ml" | "each" => 1
-    else => panic("{unit} isn't a unit")
-  }
-
-  (units, decimals) = amount.cut('.')
-  digits = "{units.replace(",", "")}{(decimals else "").pad_end(2, '0')}"
-  size * (digits.to_int() else panic("{amount} isn't a number"))
+  expect unit is "crate" | "kg" | "l" | "g" | "ml" | "each"
+  hundredths =
+    amount_in(amount).times(Fraction(100)).to_int() else panic("{amount} has over 2 places")
+  hundredths * (standard_size(unit)?.to_int() else crate)
 }
 
 test "the substitutes as printed make up the shortfall, whatever the size of their packs" (
