@@ -3,6 +3,8 @@ import server/scenarios { run_command }
 import ./depot { Depot, Files }
 import ./fixtures { usual_day }
 import ./main as command
+import ./order
+import ./order_page
 
 pub const stock_header = "lot,item,quantity,unit,expires,reserved,damaged"
 pub const packs_header = "item,pack,quantity,unit"
@@ -29,6 +31,11 @@ pub fn Rows.files(self) -> Files {
 fn csv_text(header: Str, rows: [Text]) -> Text { "{header}\n{rows.join("\n")}\n" }
 
 pub fn Rows.depot(self) -> Depot { Depot(@files()) }
+
+pub fn Rows.printed_order(self, request: order.Request) -> Text {
+  stocked = @depot()
+  order_page.write(order.prepare(stocked, request), stocked, request.day)
+}
 
 // One lot of each item, with that many pieces.
 pub fn counted_lots(held: [(Str, Int)]) -> List<Text> {
