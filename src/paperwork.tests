@@ -5,6 +5,10 @@ import ./rows { Rows }
 
 pub const item_names: List<Text> = ["Ash", "Birch", "Cedar", "Elm"]
 
+pub fn item_called(name: Str) -> Int {
+  item_names.find(name) else panic("no item is called {name}")
+}
+
 // A bag is one portion, and the size of a case differs from item to item.
 pub type UnitChoice = first | second | third | bag | case
 
@@ -74,10 +78,22 @@ pub fn Paperwork.report_unit(self, item: Int) -> Unit? {
   @unit(item, @substitutes[line][item].substitute_unit)
 }
 
+pub fn unit_of(papers: Paperwork, item: Int) -> Unit {
+  papers.report_unit(item) else panic("the item is used")
+}
+
 // The unit that's shown in place of a pack that's too large.
 pub fn Paperwork.metric_unit(self, item: Int) -> Unit {
   unit = @unit(item, if @sample.is_counted(item) { :first } else { :second })
   Unit { ..unit, name: unit.name.lower_ascii() }
+}
+
+// An amount is in its item's unit, unless that's a pack and too large to show it in.
+pub fn handout_unit(papers: Paperwork, item: Int, name: Str) -> Unit {
+  usual = unit_of(papers, item)
+  if name == usual.name { return usual }
+  expect usual.name is "bag" | "case" and name == papers.metric_unit(item).name
+  papers.metric_unit(item)
 }
 
 // An order falls back on the gram or the milliliter, whichever `name` the item's kind calls for.
