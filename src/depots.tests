@@ -2,6 +2,11 @@
 import ./fixtures { usual_day }
 import ./order
 import ./rows { Rows, counted_lots }
+import ./report
+
+pub fn report_request() -> report.Request {
+  report.Request { day: usual_day(), min_days: 30, months: 12 }
+}
 
 pub fn order_request(households: order.Households) -> order.Request {
   order.Request { day: usual_day(), min_days: 30, households }
