@@ -158,7 +158,7 @@ test "a search that gives up doesn't call its count the most" {
   expect counted.is_most and counted.plan.households == 2
 }
 
-test "nor does a search among mixes" {
+test "a search among mixes that gives up doesn't call its count the most" {
   lines = [line_with_pieces(19, [15, 7])]
   expect not count(lines, amounts([7, 6, 3]), Effort.brief(0)).is_most
   counted = count(lines, amounts([7, 6, 3]))

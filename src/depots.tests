@@ -1,8 +1,8 @@
 // Depots and requests that the tests of several subjects use.
 import ./fixtures { usual_day }
 import ./order
-import ./rows { Rows, counted_lots }
 import ./report
+import ./rows { Rows, counted_lots }
 
 pub fn report_request() -> report.Request {
   report.Request { day: usual_day(), min_days: 30, months: 12 }

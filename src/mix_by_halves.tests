@@ -7,7 +7,7 @@ type Price = Int where 0 <= it <= 9
 // A piece of this replaces that many quarters of a gram.
 data Bag { quarters: Quarters, held: Held, price: Price }
 
-test "it finds as cheap a mix as trying one after another does" (
+test "pairing halves finds as cheap a mix as trying one after another does" (
   need: Quarters,
   loose: Held,
   gap_price: Price,
@@ -41,7 +41,7 @@ test "it finds as cheap a mix as trying one after another does" (
   expect find(line, stock, prices, edit budget, none, [found]) != found and not budget.is_spent()
 }
 
-test "it gives up on sizes that are too fine to count, or when its budget is spent" {
+test "pairing halves gives up on sizes that are too fine to count, or when its budget is spent" {
   var line = Line(0, :weight, Fraction(1000))
   line.allow(1, :count, Fraction(1, 7))
   stock = [Fraction(0), Fraction(999), Fraction(999)]

@@ -67,7 +67,7 @@ test "part of a piece on the shelf isn't a piece" {
   expect find(line, [Fraction(0), Fraction(5, 2)], prices, edit budget) is none
 }
 
-test "a search that's cut short says so" {
+test "a search for a mix that's cut short says that its budget is spent" {
   line = line_with_pieces(5, [4])
   prices = Prices { pieces: amounts([0, 1]), gap: Fraction(1) }
   var short = Budget { tries: 0 }, ample = Budget { tries: 9 }

@@ -95,7 +95,7 @@ test "after a count that isn't certain, what's left is counted afresh" {
     .ends_with("supply 3 households.\n")
 }
 
-test "the last line says so if what's left is still too tangled" {
+test "an order's count for afterwards says at least if what's left is still too tangled" {
   rows = tangled(sheets: 1, tarps: 20)
 
   // The stock supplies 10, but a hasty search finds at least 8.

@@ -2,7 +2,7 @@ import ./fixtures { amounts }
 import ./model { Sample }
 import ./plan { Plan, same_demand }
 
-test "what it decides agrees with packing the kits one by one" (drawn: Sample) {
+test "what the search by cuts decides agrees with packing the kits one by one" (drawn: Sample) {
   set_time_limit(120s)
   sample = each(drawn, drawn.all_counted())
   (lines, stock) = (sample.lines(), sample.stock())

@@ -35,7 +35,7 @@ fn hundredths_in(amount: Str, unit: Str, crate: Int) -> Int {
   hundredths * (standard_size(unit)?.to_int() else crate)
 }
 
-test "the example depot's report" {
+test "the example depot's report is the one in example/report.txt" {
   expect write(example_depot(), report_request()) == expected.utf8_lossy()
 }
 

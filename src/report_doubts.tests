@@ -154,27 +154,27 @@ test "a tangled depot isn't told to buy for households that it can plainly suppl
     .contains("Nothing has to be bought to supply 8,000 households.")
 }
 
-test "a depot of three kit items has a certain count" {
+test "a kit of lentils, tuna and sardines has a certain count" {
   set_time_limit(120s)
   text = write(lentil_depot(lentil_stock), report_request())
   expect text.starts_with("On 2027-01-08 the depot can fully supply 1,118 households.\n")
   expect not text.contains("tangled") and not text.contains("at least")
 }
 
-test "a depot of two has no doubt about what limits it" {
+test "a kit of sardines and tuna has no doubt about what limits it" {
   set_time_limit(120s)
   text = write(fish_depot(fish_stock), report_request())
   expect text.contains("fully supply 1,546 households.\nLimited by: Sardines\n")
   expect not text.contains("tangled") and not text.contains("at least")
 }
 
-test "nor has the first with stock that its cheapest cuts don't settle" {
+test "the lentil kit has no doubt even with stock that the cheapest cuts don't settle" {
   set_time_limit(120s)
   held = each([592, 1307, 8174, 2869, 4578, 1000], [1039, 2778, 8589, 1944, 753, 1063])
   expect not write(lentil_depot(held), report_request()).contains("tangled")
 }
 
-test "those kits get a certain report with any stock from none to double" {
+test "the lentil and fish kits get a certain report with any stock from none to double" {
   set_time_limit(120s)
   var rng = random.new(u64(each(0..150)))
 
@@ -189,7 +189,7 @@ test "those kits get a certain report with any stock from none to double" {
   }
 }
 
-test "so does a small depot whose lines need no mixing" {
+test "a small depot whose lines compete, but need no mixing, gets a certain report" {
   set_time_limit(120s)
   depot = Rows {
     kit: ["Tuna,6,each", "Ham,5,each", "Soup,2,each", "Egg,3,each"],

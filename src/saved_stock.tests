@@ -92,7 +92,7 @@ test "what's left of rice in ten sizes of bag supplies all that the order said" 
   })
 }
 
-test "so does what any other order leaves of it" {
+test "orders of assorted sizes from rice in ten sizes of bag leave a file with their full count" {
   set_time_limit(120s)
   files = bagged_rice().files()
   (stocked, asked) = (Depot(files), order_request(each(82, 240, 364, 388, 411, 520, 542)))
@@ -130,7 +130,7 @@ test "there's a warning if the saved stock is too tangled to count, and it doesn
   })
 }
 
-test "a file is never replaced" with scenarios {
+test "saving never replaces a file" with scenarios {
   beans().install(() => {
     file = each("d/stock.csv", "d")
     refused = run_command("d --date 2027-01-08 --pack 10 --save {file}")
@@ -139,7 +139,7 @@ test "a file is never replaced" with scenarios {
   })
 }
 
-test "nor is one removed, though it's just what a run on a failing disk would save" with scenarios {
+test "saving on a failing disk doesn't remove an older file that has the same text" with scenarios {
   beans().install(() => {
     _ = output_of("--pack 10 --save new.csv")
     first = read_file("new.csv")

@@ -8,7 +8,7 @@ fn problem(text: Str) -> Text {
   "none"
 }
 
-test "reads what a spreadsheet exports" {
+test "a file is read as a spreadsheet exports it" {
   text = "\u{feff}Quantity, Item ,Buy in,,\r\n,,,,\r\n 2.5 ,\"Rice, WHITE\",,,\r\n"
   [row] = rows("a.csv", text, ["item", "quantity", "buy_in"]) else panic("there's one row")
   expect row.line == 3 and row.key("item") == "rice, white"

@@ -26,7 +26,7 @@ test "a search that's cut short still finds a solution that has room to be round
   expect solve(unknowns([1, 2], true), rules, 0) == :solved([Fraction(4), Fraction(5)])
 }
 
-test "agrees with trying every point" (rows: [(Weight, Weight, Weight, Limit); 3]) {
+test "the solver agrees with trying every point" (rows: [(Weight, Weight, Weight, Limit); 3]) {
   fits = List.filled_by(125, n => [n % 5, n / 5 % 5, n / 25]).filter(point => {
     rows.all(((a, b, c, limit)) => a * point[0] + b * point[1] + c * point[2] <= limit)
   })
