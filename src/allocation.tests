@@ -5,30 +5,7 @@ import ./model { Sample }
 type Grams = Int where 0 <= it <= 100_000
 type Need = Int where 1 <= it <= 500
 type Tenths = Int where 10 <= it <= 30
-
-test "the count matches packing the kits one by one" (drawn: Sample) {
-  set_time_limit(120s)
-  sample = each(drawn, drawn.all_counted())
-  counted = count(sample.lines(), sample.stock())
-  expect counted.plan.households == sample.most([0, 1, 2], sample.held())
-  expect counted.is_most
-}
-
 type Few = Int where 0 <= it <= 3
-
-test "each line can be filled for its own number of households" (drawn: Sample, wanted: [Few; 3]) {
-  set_time_limit(120s)
-  sample = each(drawn, drawn.all_counted())
-  demand = Map.of(sample.lines(), line => (line.item, Int(wanted[line.item])))
-  filling = planner.propose(sample.lines(), sample.stock(), demand, full_effort)
-  expect (filling is :filled(_)) == sample.can_pack_lines(sample.held(), demand.values())
-
-  :filled(batches) = filling else return
-  for line, households in demand {
-    expect batches.filter(batch => batch.line == line).sum(batch => batch.households) == households
-  }
-}
-
 type Pieces = Int where 0 <= it <= 7
 type Piece = Int where 2 <= it <= 40
 type LineNeed = Int where 10 <= it <= 60
@@ -53,6 +30,27 @@ fn most_by_packing(need: Int, loose: Int, grams: [Int], held: [Int]) -> Int {
     if next.is_empty() { return households }
     shelves = next
     households += 1
+  }
+}
+
+test "the count matches packing the kits one by one" (drawn: Sample) {
+  set_time_limit(120s)
+  sample = each(drawn, drawn.all_counted())
+  counted = count(sample.lines(), sample.stock())
+  expect counted.plan.households == sample.most([0, 1, 2], sample.held())
+  expect counted.is_most
+}
+
+test "each line can be filled for its own number of households" (drawn: Sample, wanted: [Few; 3]) {
+  set_time_limit(120s)
+  sample = each(drawn, drawn.all_counted())
+  demand = Map.of(sample.lines(), line => (line.item, Int(wanted[line.item])))
+  filling = planner.propose(sample.lines(), sample.stock(), demand, full_effort)
+  expect (filling is :filled(_)) == sample.can_pack_lines(sample.held(), demand.values())
+
+  :filled(batches) = filling else return
+  for line, households in demand {
+    expect batches.filter(batch => batch.line == line).sum(batch => batch.households) == households
   }
 }
 
@@ -108,6 +106,14 @@ test "a can for 400 g may be mixed into a line, and so may 400 g for a can" {
   tuna.allow(1, :weight, Fraction(400))
   expect count([tuna], amounts([4, 799])).plan.households == 1
   expect count([tuna], amounts([4, 800])).plan.households == 2
+}
+
+test "a line with enough of its own gets no substitute, though the one beside it is mixed" {
+  var lines = List.filled_by(2, item => Line(item, :weight, Fraction(500)))
+  for edit line in lines { line.allow(2, :count, Fraction(1, 400)) }
+  pots = Line(3, :count, Fraction(1))
+  plan = count(lines + [pots], amounts([10_000, 50_000, 150, 100])).plan
+  expect plan.households == 100 and plan.total(1, lines[1].sources[1]).amount.is_zero()
 }
 
 test "two foods that stand in for each other share their surplus" (
@@ -174,14 +180,6 @@ test "a search that gives up counts no fewer than it would without mixing" {
   expect bisect(lines, stock, Effort.brief(0)).plan.households == 2
   counted = count(lines, stock, Effort.brief(0))
   expect counted.plan.households == 4 and not counted.is_most
-}
-
-test "a line with enough of its own gets no substitute, though the one beside it is mixed" {
-  var lines = List.filled_by(2, item => Line(item, :weight, Fraction(500)))
-  for edit line in lines { line.allow(2, :count, Fraction(1, 400)) }
-  pots = Line(3, :count, Fraction(1))
-  plan = count(lines + [pots], amounts([10_000, 50_000, 150, 100])).plan
-  expect plan.households == 100 and plan.total(1, lines[1].sources[1]).amount.is_zero()
 }
 
 test "a search that gives up loses at most a household for each counted source of a line" (

@@ -14,26 +14,6 @@ fn limiting_in_full(lines: [Line], stock: [Fraction], households: Int) -> List<I
   named
 }
 
-test "every item in a tie is named" {
-  expect limiting_in_full(plain_lines(3), amounts([4, 5, 4]), 5) == [0, 2]
-}
-
-test "lines that compete are all named, but not one that has another source" {
-  var lines = plain_lines(4)
-  for edit line in lines { line.allow(4, :count, Fraction(1)) }
-  lines[1].allow(5, :count, Fraction(1))
-  expect limiting_in_full(lines, amounts([4, 0, 4, 4, 1, 99]), 5) == [0, 2, 3]
-}
-
-test "the named lines do limit the count, and the others don't" (drawn: Sample) {
-  set_time_limit(120s)
-  sample = each(drawn, drawn.all_counted())
-  held = sample.held()
-  most = sample.most([0, 1, 2], held)
-  named = limiting_in_full(sample.lines(), sample.stock(), most + 1)
-  sample.expect_limiting(held, named.map(line => Int(line)))
-}
-
 // A larger kit than the model's. Each of a line's `sources` fills it one for one, so a set of lines
 // can be filled just when no part of it needs more than that part's sources hold.
 data Web { needs: List<Int>, sources: List<List<Int>>, held: List<Int> }
@@ -86,6 +66,33 @@ fn Web.limiting(self, households: Int) -> List<Int> {
   Set.of(least.flat_map(set => set.keys())).keys().sorted()
 }
 
+test "every item in a tie is named" {
+  expect limiting_in_full(plain_lines(3), amounts([4, 5, 4]), 5) == [0, 2]
+}
+
+test "lines that compete are all named, but not one that has another source" {
+  var lines = plain_lines(4)
+  for edit line in lines { line.allow(4, :count, Fraction(1)) }
+  lines[1].allow(5, :count, Fraction(1))
+  expect limiting_in_full(lines, amounts([4, 0, 4, 4, 1, 99]), 5) == [0, 2, 3]
+}
+
+test "thirty lines that tie for one substitute are named, and ten that don't need it aren't" {
+  var lines = plain_lines(40)
+  for edit line in lines { line.allow(40, :count, Fraction(1)) }
+  held = List.filled(30, 100) + List.filled(10, 200) + [15]
+  expect limiting_in_full(lines, amounts(held), 101) == List.filled_by(30, item => Size(item))
+}
+
+test "the named lines do limit the count, and the others don't" (drawn: Sample) {
+  set_time_limit(120s)
+  sample = each(drawn, drawn.all_counted())
+  held = sample.held()
+  most = sample.most([0, 1, 2], held)
+  named = limiting_in_full(sample.lines(), sample.stock(), most + 1)
+  sample.expect_limiting(held, named.map(line => Int(line)))
+}
+
 test "the named lines are just those that trying every set of lines finds" (seed: u64) {
   set_time_limit(120s)
   var rng = random.new(seed)
@@ -108,13 +115,6 @@ test "a search that stops at too many conflicts says so, and the rest can be fil
   all = web.limiting(households)
   expect named.all(line => all.has(line)) and (search.has_given_up or named == all)
   expect web.short_sets(households).all(set => set.any(line => named.has(line)))
-}
-
-test "thirty lines that tie for one substitute are named, and ten that don't need it aren't" {
-  var lines = plain_lines(40)
-  for edit line in lines { line.allow(40, :count, Fraction(1)) }
-  held = List.filled(30, 100) + List.filled(10, 200) + [15]
-  expect limiting_in_full(lines, amounts(held), 101) == List.filled_by(30, item => Size(item))
 }
 
 test "a search that gives up says so, and the lines that it doesn't name can be filled" (

@@ -20,6 +20,54 @@ fn mixes(lines: [Line], held: [Int], households: Int) -> List<List<Int>> {
 
 fn pots(item: Int) -> Line { Line(item, :count, Fraction(1)) }
 
+// How many of the order's kits get the line from that item alone.
+fn kits_alone(split: Split, line: Int, item: Int) -> Alone {
+  kits = split.packed.batches
+    .filter(
+      batch => batch.line == line and batch.portions.map(portion => portion.source.item) == [item]
+    )
+    .sum(batch => batch.households)
+  Alone { line, item, kits }
+}
+
+// Whether the model can pack each line for `most` households, with that many kits of its own item.
+fn Sample.allows_own(self, kits: [Int], most: Int) -> Bool {
+  var held = @held()
+  for line, own in kits { held[line] -= own * @needs[line] }
+  held.all(portions => portions >= 0) and @can_pack_lines(held, kits.map(own => most - own))
+}
+
+// A kit is handed no piece that it could do without, and no more loose goods than it needs.
+fn expect_nothing_to_spare(line: Line, batch: Batch) {
+  given = fraction.total(batch.portions.map(portion => portion.amount.over(portion.source.rate)))
+  surplus = given.minus(line.need)
+  for portion in batch.portions {
+    expect if portion.source.is_counted {
+      surplus.times(portion.source.rate).is_below(Fraction(1))
+    } else {
+      surplus.is_zero()
+    }
+  }
+}
+
+fn preferring(item: ItemId, lines: [Line], held: [Int], households: Int) -> List<List<Int>> {
+  counted = allocation.count(lines, amounts(held)).plan
+  first_mixes(
+    lines,
+    choose(lines, amounts(held), counted, households, preferred: item).packed.batches,
+  )
+}
+
+// These are in the order, and its last line can't have one more such kit.
+fn Sample.expect_no_more(self, given: [Alone], households: Int, most: Int) {
+  var more = copy given
+  more[more.size - 1].kits += 1
+  line = more[more.size - 1].line
+  expect @can_pack_with(given, most)
+  expect more.filter(alone => alone.line == line).sum(alone => alone.kits) > households
+    or not @can_pack_with(more, most)
+}
+
 test "loose beans are kept for the cans that they complete" {
   lines = [line_with_pieces(500, [400])]
   expect mixes(lines, [10_000, 100], 10) == [[10, 100, 1]]
@@ -52,36 +100,6 @@ test "like mixes are listed once, by their own item and then by each substitute"
   batches = given.map(mix => Batch(line, 2, amounts(mix))) + [Batch(line, 0, amounts([0, 2, 0]))]
   expect first_mixes([line], listed(line, batches))
     == [[2, 500, 0, 0], [2, 100, 1, 0], [4, 100, 0, 4], [2, 0, 1, 1], [2, 0, 0, 5]]
-}
-
-// How many of the order's kits get the line from that item alone.
-fn kits_alone(split: Split, line: Int, item: Int) -> Alone {
-  kits = split.packed.batches
-    .filter(
-      batch => batch.line == line and batch.portions.map(portion => portion.source.item) == [item]
-    )
-    .sum(batch => batch.households)
-  Alone { line, item, kits }
-}
-
-// Whether the model can pack each line for `most` households, with that many kits of its own item.
-fn Sample.allows_own(self, kits: [Int], most: Int) -> Bool {
-  var held = @held()
-  for line, own in kits { held[line] -= own * @needs[line] }
-  held.all(portions => portions >= 0) and @can_pack_lines(held, kits.map(own => most - own))
-}
-
-// A kit is handed no piece that it could do without, and no more loose goods than it needs.
-fn expect_nothing_to_spare(line: Line, batch: Batch) {
-  given = fraction.total(batch.portions.map(portion => portion.amount.over(portion.source.rate)))
-  surplus = given.minus(line.need)
-  for portion in batch.portions {
-    expect if portion.source.is_counted {
-      surplus.times(portion.source.rate).is_below(Fraction(1))
-    } else {
-      surplus.is_zero()
-    }
-  }
 }
 
 test "an order lowers the count by its size, and has a substitute only if it must" (drawn: Sample) {
@@ -121,14 +139,6 @@ test "an order is still made if every search gives up" (drawn: Sample, portions:
   expect split.packed.households == households
 }
 
-fn preferring(item: ItemId, lines: [Line], held: [Int], households: Int) -> List<List<Int>> {
-  counted = allocation.count(lines, amounts(held)).plan
-  first_mixes(
-    lines,
-    choose(lines, amounts(held), counted, households, preferred: item).packed.batches,
-  )
-}
-
 test "a preferred substitute fills only the kits that the rest of the count can spare it for" {
   lines = [line_with_pieces(500, [400]), pots(2)]
   expect preferring(1, lines, [10_000, 100, 100], 10) == [[10, 100, 1]]
@@ -140,16 +150,6 @@ test "spare stock of a line's own item doesn't replace a preferred substitute" {
   lines = [line_with_pieces(500, [400, 100]), pots(3)]
   expect preferring(1, lines, [700, 4, 100, 5], 5)
     == [[1, 500, 0, 0], [1, 200, 0, 3], [2, 0, 2, 0], [1, 0, 0, 5]]
-}
-
-// These are in the order, and its last line can't have one more such kit.
-fn Sample.expect_no_more(self, given: [Alone], households: Int, most: Int) {
-  var more = copy given
-  more[more.size - 1].kits += 1
-  line = more[more.size - 1].line
-  expect @can_pack_with(given, most)
-  expect more.filter(alone => alone.line == line).sum(alone => alone.kits) > households
-    or not @can_pack_with(more, most)
 }
 
 test "lines take all they can of a preferred substitute in turn, and then of their own items" (
