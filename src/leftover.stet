@@ -1,6 +1,7 @@
 // Rewrites stock.csv as it will stand after an order.
 import unicode
 import ./depot { Holding }
+import ./fraction { Fraction }
 import ./lots { Quantity }
 import ./opened_unit { Remains, Rounding }
 import ./pulls { Pull }
@@ -21,23 +22,14 @@ pub fn stock_file(
   for pull in drawn.flat_map(item_pulls => item_pulls) {
     holding = holdings[pull.at]
     Remains { quantity, opened } = opened_unit.remains(holding, pull.amount)
-    (loose, unit) = opened_unit.as_written(opened, holding.unit.measure, rounding)
-      else fail TooLarge { lot: holding.name }
-
     var rows = List<Cells>()
-    if loose > 0 {
+    if not opened.is_zero() {
       // Only an item's last pull can open a unit, so the lots that are dropped are known by now.
       staying = holdings.filter(other => {
         other.item == holding.item and replacements.get(other.line)?.size != 0
       })
 
-      rows.push([
-        ("lot", open_name(holding.name, staying)),
-        ("quantity", quantity_text(loose)),
-        ("unit", unit.name),
-        ("reserved", ""),
-        ("damaged", ""),
-      ])
+      if opened_row(holding, opened, staying, rounding) is some(row) { rows.push(row) }
     }
 
     if quantity > 0 { rows.push([("quantity", quantity_text(quantity))]) }
@@ -45,6 +37,25 @@ pub fn stock_file(
   }
 
   sheet.replace_rows("stock.csv", stock, replacements)
+}
+
+// Returns none if what's `opened` rounds down to nothing. `staying` has the item's saved lots.
+fn opened_row(
+  holding: Holding,
+  opened: Fraction,
+  staying: [Holding],
+  rounding: Rounding,
+) -> Cells? {
+  (loose, unit) = opened_unit.as_written(opened, holding.unit.measure, rounding)
+    else fail TooLarge { lot: holding.name }
+  if loose == 0 { return none }
+  [
+    ("lot", open_name(holding.name, staying)),
+    ("quantity", quantity_text(loose)),
+    ("unit", unit.name),
+    ("reserved", ""),
+    ("damaged", ""),
+  ]
 }
 
 fn quantity_text(quantity: Quantity) -> Text { quantity.text().without_trailing_zeros() }

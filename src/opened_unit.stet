@@ -78,8 +78,8 @@ pub fn least_costly<T, E>(write: fn(Rounding) -> T fails E, households_lost: fn(
 }
 
 // An order can leave the rest just what it needs of an item, to a third of a gram that stock.csv
-// can't hold. Then it's chosen again, with a crumb of that item to spare. That's done
-// whether or not the stock is saved, so that the order is the same either way.
+// can't hold. Then it's chosen again, with a crumb of that item to spare. That's done whether or
+// not the stock is saved, so that the order is the same either way.
 pub fn with_room_to_round(
   first: Split,
   depot: Depot,

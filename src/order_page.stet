@@ -51,12 +51,14 @@ fn smallest_share(lines: [Line], packed: Plan, item: ItemId) -> Fraction? {
 
 // Gives any whole packs, and then the rest.
 fn take_text(item: Item, holding: Holding, amount: Fraction, share: Fraction) -> Text {
-  packs = if holding.unit.is_pack { amount.over(holding.unit.size).floor() } else { Fraction(0) }
+  if not holding.unit.is_pack or amount.is_below(holding.unit.size) {
+    return order_precision(item, amount, share, part_of: amount).text(amount)
+  }
+
+  packs = amount.over(holding.unit.size).floor()
+  packs_text = "{packs.rounded_down(0)} {holding.unit.name}"
   rest = amount.minus(packs.times(holding.unit.size))
   precision = order_precision(item, rest, share, part_of: amount)
-  if packs.is_zero() { return precision.text(rest) }
-
-  packs_text = "{packs.rounded_down(0)} {holding.unit.name}"
   if precision.shows_as_zero(rest) { packs_text } else { "{packs_text} + {precision.text(rest)}" }
 }
 
