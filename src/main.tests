@@ -133,6 +133,26 @@ test "absurd stock is refused" with scenarios {
   })
 }
 
+test "an order is refused if a substitute's ratio makes too many kits to count" with scenarios {
+  // The tubs would fill about 25,000,000,000,000,000,000 kits.
+  depot = Rows {
+    kit: ["Own,0.3,sack"],
+    packs: ["Own,sack,0.000408,mg", "Loose,tub,61.1,mg"],
+    substitutes: ["Own,0.2912,sack,Can,1,each", "Own,9.43,lb,Loose,0.000357,mg"],
+    stock: [
+      "A,Own,0.576,sack,2028-01,,", "B,Own,19,lb,never,,", "A,Loose,4148,tub,never,,",
+      "A,Can,6,each,never,,",
+    ],
+  }
+
+  depot.install(() => {
+    expect run_command("d --pack 1") == CommandResult {
+      exit_code: 1,
+      stderr: "readiness: there are too many kits to count; check the units\n",
+    }
+  })
+}
+
 test "a wrong option or a file that can't be read exits with 2" with scenarios {
   with_depot(() => {
     expect run_command("x") == CommandResult {

@@ -181,7 +181,17 @@ test "as printed, no kit or pull is short by over a thousandth, and nothing show
   var rng = random.new(seed)
   stocked = drawn_rows(edit rng).depot()
   (line, day) = (stocked.lines[0], usual_day())
-  most = allocation.count(stocked.lines, stocked.usable(day, 30)).plan.households
+  stock = stocked.usable(day, 30)
+
+  // Now and then the loose goods fill more kits than an Int holds, which has to be refused.
+  loose = line.sources.filter(source => not source.is_counted)
+  fills = fraction.total(loose.map(source => stock[source.item].over(source.rate)))
+  if not fills.over(line.need).is_below(Fraction(Int.max_value())) {
+    expect order.prepare(stocked, order_request(1)) fails allocation.TooManyHouseholds {}
+    return
+  }
+
+  most = allocation.count(stocked.lines, stock).plan.households
   packed = order.prepare(stocked, order_request(each(1, 1 + rng.below(most), most)))
   page = order_page.write(packed, stocked, day)
   pull_rows = table_rows(page, "Pull from stock").map(row => row[3])
