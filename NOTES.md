@@ -48,8 +48,8 @@
   than it strictly has to.
 
 ### Printed amounts
-- An amount is rounded down to 2 places, with no trailing zeros. It's in the unit that kit.csv gives its
-  item, or else that of its first row in substitutes.csv. There are two exceptions, taken in turn:
+- What's in stock, pulled or given is rounded down to 2 places, with no trailing zeros. It's in the unit that
+  kit.csv gives its item, or else that of its first row in substitutes.csv. Two exceptions apply in turn:
   - In the table of substitutes or an order, if that would hide a hundredth of a piece or of one household's
     share, it's in pieces or a metric unit instead: 9 l, and not 0 pallets. If an item is pulled for several
     lines, the smallest of their shares decides.
